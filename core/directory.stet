@@ -6,6 +6,12 @@
 
 const page_size = 32
 
+// A page with no more entries than this is merged with a neighbor, if there's room to spare.
+const thin_page = page_size / 4
+
+// A slot that gets this far is retired, since starting again at 0 would revive its old handles.
+const last_generation: u32 = 0xffff_ffff
+
 // Refers to a fragment, wherever it has moved to. Use it only with the region that it came from.
 pub type Handle { slot: u32, generation: u32 }
 
@@ -26,22 +32,28 @@ type Entry { span: Span, slot: u32 }
 // No page in the ring is empty.
 type Page { count: u32, previous: u32, next: u32, entries: [Entry; page_size] }
 
-// What a handle leads to.
+// What a handle leads to. The generation goes up when the slot is vacated and when it's reused, so
+// it's odd while the slot is vacant, and no handle matches it then.
 type Slot { page: u32, generation: u32 }
 
 // The first and last entries are markers of no size, for the two ends of the region, so every
 // fragment has a neighbor on each side. They have the first two slots, and no handles.
-pub type Directory { pages: List<Page>, slots: List<Slot> }
+pub type Directory {
+  pages: List<Page>,
+  slots: List<Slot>,
+  vacant_pages: List<u32> = [],
+  vacant_slots: List<u32> = [],
+}
 
 const marker_count = 2
 
-fn Page.empty(previous: u32, next: u32) -> Page {
+fn Page.empty() -> Page {
   unused = Entry { span: Span { offset: 0, size: 0 }, slot: 0 }
-  Page { count: 0, previous, next, entries: [unused; page_size] }
+  Page { count: 0, previous: 0, next: 0, entries: [unused; page_size] }
 }
 
 pub fn Directory.new(capacity: Size) -> Directory {
-  var page = Page.empty(0, 0)
+  var page = Page.empty()
   page.entries[1] = Entry { span: Span { offset: capacity, size: 0 }, slot: 1 }
   page.count = marker_count
   Directory { pages: [page], slots: List.filled(marker_count, Slot { page: 0, generation: 0 }) }
@@ -101,6 +113,12 @@ pub fn Directory.insert_after(edit self, left: Cursor, span: Span) -> Handle {
 }
 
 fn Directory.claim_slot(edit self, page: u32) -> Handle {
+  if @vacant_slots.pop() is some(vacant) {
+    generation = @slots[vacant].generation + 1
+    @slots[vacant] = Slot { page, generation }
+    return Handle { slot: vacant, generation }
+  }
+
   slot = u32.of(@slots.size) else panic("a region has used all 2^32 of its handle slots")
   @slots.push(Slot { page, generation: 0 })
   Handle { slot, generation: 0 }
@@ -109,11 +127,49 @@ fn Directory.claim_slot(edit self, page: u32) -> Handle {
 // Moves the second half of a full page to a new page, which follows it.
 fn Directory.split(edit self, id: u32) {
   next = @pages[id].next
-  added = u32(@pages.size)
-  @pages.push(Page.empty(id, next))
-  @pages[id].next = added
-  @pages[next].previous = added
+  added = @vacant_pages.pop() else u32(@pages.size)
+  if added == @pages.size { @pages.push(Page.empty()) }
+  @link(id, added)
+  @link(added, next)
   @transfer(id, page_size / 2, added)
+}
+
+// Removes an entry, which can't be a marker.
+pub fn Directory.remove(edit self, at: Cursor) {
+  edit page = @pages[at.page]
+  slot = page.entries[at.index].slot
+  page.entries.copy_items(at.index + 1, at.index, page.count - at.index - 1)
+  page.count -= 1
+
+  @slots[slot].generation += 1
+  if @slots[slot].generation < last_generation { @vacant_slots.push(slot) }
+
+  if @pages[at.page].count > thin_page { return }
+  previous = @pages[at.page].previous
+  if @should_absorb_next(previous) {
+    @absorb_next(previous)
+  } else if @should_absorb_next(at.page) {
+    @absorb_next(at.page)
+  }
+}
+
+// Page 0 holds the start marker, so it's never absorbed.
+fn Directory.should_absorb_next(self, id: u32) -> Bool {
+  page = @pages[id]
+  next_count = @pages[page.next].count
+  page.next != 0 and (next_count == 0 or page.count + next_count <= 2 * thin_page)
+}
+
+fn Directory.absorb_next(edit self, id: u32) {
+  next = @pages[id].next
+  @transfer(next, 0, id)
+  @link(id, @pages[next].next)
+  @vacant_pages.push(next)
+}
+
+fn Directory.link(edit self, left: u32, right: u32) {
+  @pages[left].next = right
+  @pages[right].previous = left
 }
 
 // Moves a page's entries, from `first` on, to the end of another page.

@@ -48,3 +48,66 @@ test "entries keep their order over many pages" (seed: u8) {
   for label in 0..300 { directory.add(edit model, rng.below(model.size + 1), label) }
   expect_same(directory, model)
 }
+
+fn Directory.drop(edit self, edit model: List<Listed>, position: Size) -> Handle {
+  listed = model.remove(position)
+  @remove(@cursor_of(listed))
+  listed.handle
+}
+
+// Every page has entries, and no two neighbors are both thin, so the pages are at least an eighth
+// full on average.
+fn expect_well_filled(directory: Directory) {
+  var id: u32 = 0
+  while directory.pages[id].next != 0 {
+    page = directory.pages[id]
+    next_count = directory.pages[page.next].count
+    expect page.count > 0 and next_count > 0 and max(page.count, next_count) > thin_page
+    id = page.next
+  }
+}
+
+type Removal = front | back | middle | anywhere
+
+test "entries keep their order as pages empty and fill again" (seed: u8, removal: Removal) {
+  var rng = random.new(seed), directory = Directory.new(0), model = List<Listed>()
+  var removed = List<Handle>()
+  for _ in 0..2 {
+    for label in 0..150 { directory.add(edit model, rng.below(model.size + 1), label) }
+    expect removed.all(handle => directory.find(handle) is none)
+    while not model.is_empty() {
+      position = match removal {
+        :front => 0
+        :back => model.size - 1
+        :middle => model.size / 2
+        :anywhere => rng.below(model.size)
+      }
+
+      removed.push(directory.drop(edit model, position))
+      expect_well_filled(directory)
+      if model.size % 25 == 0 { expect_same(directory, model) }
+    }
+  }
+}
+
+test "a steady turnover needs no more memory" {
+  var directory = Directory.new(0), model = List<Listed>()
+  for label in 0..3000 {
+    directory.add(edit model, model.size, label)
+    if model.size > 100 { _ = directory.drop(edit model, 0) }
+  }
+
+  expect_same(directory, model)
+  expect directory.slots.size == marker_count + 101 and directory.pages.size <= 8
+}
+
+test "a slot is retired before its generation can wrap around" {
+  var directory = Directory.new(0), model = List<Listed>()
+  directory.add(edit model, 0, 0)
+  first = directory.drop(edit model, 0)
+  directory.slots[first.slot].generation = last_generation - 2
+  directory.add(edit model, 0, 1)
+  expect directory.drop(edit model, 0).slot == first.slot
+  directory.add(edit model, 0, 2)
+  expect model[0].handle.slot != first.slot and directory.find(first) is none
+}
