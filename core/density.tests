@@ -1,0 +1,35 @@
+const megabyte = 1 << 20
+
+test is_sparse_enough {
+  // A small window can be nearly full.
+  10, 12, megabyte                        => true
+  10, 11, megabyte                        => false
+  10, 10, megabyte                        => false
+  13, 12, megabyte                        => false
+
+  // Halfway up the levels, the limit is about three quarters.
+  760, 1000, megabyte                     => true
+  770, 1000, megabyte                     => false
+
+  // The whole region can be about half full.
+  megabyte / 2, megabyte, megabyte        => true
+  megabyte * 53 / 100, megabyte, megabyte => false
+}
+
+test "a region that has just grown is sparse enough" (size: u32) {
+  capacity = capacity_for(weight(size))
+  expect is_sparse_enough(weight(size), capacity, capacity)
+}
+
+test "free bytes are shared in proportion to weight" {
+  // Fragments of 10 and 30 bytes, then the spot, and then one of 40, with as much again to spare.
+  spread = Spread.new(Load { before: 40, needed: 20, after: 40 }, 200)
+  expect spread.offset(0, 10) == 5 and spread.offset(10, 30) == 35 and spread.offset(40, 40) == 140
+}
+
+test "a huge window is spread without overflow" {
+  huge = 1 << 54
+  spread = Spread.new(Load { before: 0, needed: huge, after: huge }, 4 * huge)
+  expect spread.offset(0, huge) == 2 * huge + huge / 2
+  expect Spread.new(Load { before: 0, needed: 1, after: 1 }, 4 * huge).offset(0, 1) < 4 * huge
+}
