@@ -63,6 +63,8 @@ pub fn Directory.start_marker(self) -> Cursor { Cursor { page: 0, index: 0 } }
 
 pub fn Directory.end_marker(self) -> Cursor { @previous(@start_marker()) }
 
+pub fn Directory.capacity(self) -> Size { @span(@end_marker()).offset }
+
 pub fn Directory.is_marker(self, at: Cursor) -> Bool {
   @pages[at.page].entries[at.index].slot < marker_count
 }

@@ -1,0 +1,80 @@
+import ./directory { Handle }
+
+// A region that's laid out by hand. In its picture, a run of one letter is a fragment, and a dot is
+// a free byte.
+type Drawn { directory: Directory, bytes: List<u8>, handles: Map<u8, Handle> }
+
+fn Drawn.new(picture: Str) -> Drawn {
+  var directory = Directory.new(picture.size), handles = Map<u8, Handle>(), offset = 0
+  for run in picture.bytes.chunks_by(letter => letter) {
+    if run[0] != '.' {
+      last = directory.previous(directory.end_marker())
+      handles[run[0]] = directory.insert_after(last, Span { offset, size: run.size })
+    }
+
+    offset += run.size
+  }
+
+  Drawn { directory, bytes: copy picture.bytes, handles }
+}
+
+fn Drawn.cursor(self, letter: u8) -> Cursor {
+  @directory.find(@handles[letter]) else panic("the letter isn't in the picture")
+}
+
+fn Drawn.window_after(self, letter: u8, needed: Size) -> Window {
+  Window.around(@directory, @cursor(letter), needed)
+}
+
+fn Drawn.picture(self) -> Text {
+  var picture = List.filled(@bytes.size, u8('.'))
+  for letter, _ in @handles {
+    span = @directory.span(@cursor(letter))
+    picture[span.offset..span.end()].copy_from(@bytes[span.offset..span.end()])
+  }
+
+  picture.utf8_lossy()
+}
+
+// Returns the picture after making room behind a fragment, and the number of bytes that moved.
+fn respaced(picture: Str, letter: u8, needed: Size) -> (Text, Size) {
+  var drawn = Drawn.new(picture)
+  window = drawn.window_after(letter, needed)
+  expect window.is_sparse_enough(drawn.directory)
+  moved = window.respace(edit drawn.directory, edit drawn.bytes)
+  (drawn.picture(), moved)
+}
+
+test "fragments move left and right without overwriting each other" {
+  expect respaced("......aabbccdd......", 'b', 2) == (".aa..bb......cc..dd.", 8)
+  expect respaced("aabbccdd............", 'b', 2) == (".aa..bb......cc..dd.", 8)
+  expect respaced("............aabbccdd", 'b', 2) == (".aa..bb......cc..dd.", 8)
+}
+
+test "a fragment that's already in its place isn't copied" {
+  expect respaced(".aa....bbcc......dd.", 'b', 2) == (".aa..bb......cc..dd.", 4)
+}
+
+test "long neighbors stay put if the short ones can make room" {
+  x = "x".repeat(17)
+  y = "y".repeat(17)
+  expect respaced(".{x}aabb........{y}.", 'a', 2) == (".{x}.aa......bb.{y}.", 4)
+}
+
+test "the window widens until it's sparse enough, and no further" {
+  a = "a".repeat(16)
+  b = "b".repeat(16)
+  c = "c".repeat(16)
+  d = "d".repeat(16)
+  drawn = Drawn.new("{a}{b}{c}{".".repeat(60)}{d}{"e".repeat(16)}")
+  window = drawn.window_after('a', 4)
+  expect window.load == Load { before: 16, needed: 4, after: 32 }
+  expect window.span(drawn.directory) == Span { offset: 0, size: 108 }
+}
+
+test "if nothing is sparse enough, the window is the whole region" {
+  drawn = Drawn.new("aaaa.bbbb.cccc")
+  window = drawn.window_after('a', 2)
+  expect not window.is_sparse_enough(drawn.directory)
+  expect window.span(drawn.directory) == Span { offset: 0, size: 14 }
+}
