@@ -65,11 +65,19 @@ pub fn Directory.end_marker(self) -> Cursor { @previous(@start_marker()) }
 
 pub fn Directory.capacity(self) -> Size { @span(@end_marker()).offset }
 
+pub fn Directory.set_capacity(edit self, capacity: Size) { @span(@end_marker()).offset = capacity }
+
 pub fn Directory.is_marker(self, at: Cursor) -> Bool {
   @pages[at.page].entries[at.index].slot < marker_count
 }
 
 pub fn Directory.span(self, at: Cursor) -> edit Span { @pages[at.page].entries[at.index].span }
+
+// The bytes from the end of one entry to the start of a later one.
+pub fn Directory.between(self, left: Cursor, right: Cursor) -> Span {
+  offset = @span(left).end()
+  Span { offset, size: @span(right).offset - offset }
+}
 
 pub fn Directory.next(self, at: Cursor) -> Cursor {
   page = @pages[at.page]

@@ -62,8 +62,7 @@ pub fn Window.is_sparse_enough(self, directory: Directory) -> Bool {
 
 // The bytes between the walls.
 pub fn Window.span(self, directory: Directory) -> Span {
-  offset = directory.span(@left_wall).end()
-  Span { offset, size: directory.span(@right_wall).offset - offset }
+  directory.between(@left_wall, @right_wall)
 }
 
 // Spreads out the window's fragments, and returns how many bytes it moved.

@@ -1,0 +1,54 @@
+fn Region.text(self) -> Text { @to_bytes().utf8_lossy() }
+
+test "fragments come out in document order" {
+  var region = Region.new()
+  world = region.insert(:last, "world")
+  hello = region.insert(:first, "Hello")
+  _ = region.insert(:after(world), "!")
+  _ = region.insert(:before(world), ", ")
+  expect region.text() == "Hello, world!" and region.count == 4 and region.size == 13
+  expect try region.get(hello) == "Hello".bytes
+}
+
+test "a new region is empty" {
+  region = Region.new(each(0, 64))
+  expect region.text() == "" and region.count == 0 and region.last_window is none
+}
+
+test "an empty fragment holds a place, even in a region of no bytes" {
+  var region = Region.new()
+  mark = region.insert(:first, "")
+  expect region.capacity() == 0
+  _ = region.insert(:after(mark), "b")
+  _ = region.insert(:before(mark), "a")
+  expect region.text() == "ab" and region.get(mark)?.size == 0
+}
+
+test "a fragment that fills its gap exactly moves nothing" {
+  var region = Region.new(12)
+  middle = region.insert(:first, "bbbb")
+  gap = try region.span(middle)
+  _ = region.insert(:before(middle), "a".repeat(gap.offset))
+  _ = region.insert(:after(middle), "c".repeat(12 - gap.end()))
+  expect region.size == 12 and region.capacity() == 12 and region.last_window is none
+}
+
+test "a fragment can be changed in place" {
+  var region = Region.new()
+  word = region.insert(:first, "cat")
+  if edit region.get(word) is some(bytes) { bytes[0] = 'b' }
+  expect region.text() == "bat"
+}
+
+data OutputClosed {}
+
+test "a sweep stops at the first write that fails" {
+  var region = Region.new(), written = List<u8>()
+  for word in ["a", "b", "c"] { _ = region.insert(:last, word) }
+  expect region.sweep(fragment => {
+    if fragment[0] == 'b' { fail OutputClosed {} }
+    written.extend(fragment)
+  }) fails OutputClosed {}
+
+  expect written == "a".bytes
+}
