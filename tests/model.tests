@@ -1,0 +1,146 @@
+// Runs edits on a Region and on a plain list of fragments, and checks the rules in NOTES.md after
+// each one. It sees only what a user of the package does.
+
+import fragments { Handle, Place, Region, Span }
+import random
+
+// The span is where the fragment was after the previous edit.
+data Fragment { handle: Handle, contents: List<u8>, span: Span }
+
+type Checked { region: Region, document: List<Fragment> = [], next_byte: u8 = 1 }
+
+// Fresh contents differ from their neighbors, and are never 0.
+fn Checked.fresh_contents(edit self, size: Size) -> List<u8> {
+  List.filled_by(size, _ => {
+    @next_byte = @next_byte % 251 + 1
+    @next_byte
+  })
+}
+
+// The end of the fragment before `position`, and the start of the one at it.
+fn Checked.end_before(self, position: Int) -> Int {
+  if position == 0 { 0 } else { @document[position - 1].span.end() }
+}
+
+fn Checked.start_at(self, position: Int) -> Int {
+  if position == @document.size { @region.capacity() } else { @document[position].span.offset }
+}
+
+// What an edit may do to the layout. With no window, nothing may move.
+data Expected { window: Span?, capacity: Int, bytes_moved_before: Int }
+
+fn Checked.expect_no_moves(self) -> Expected {
+  Expected { window: none, capacity: @region.capacity(), bytes_moved_before: @region.bytes_moved }
+}
+
+fn load_of(run: [Fragment]) -> Int { run.sum(fragment => max(fragment.span.size, 1)) }
+
+// Works out, the slow way, what it takes to fit `needed` bytes in the gap before `position`.
+fn Checked.expect_room(self, position: Int, needed: Int) -> Expected {
+  unmoved = @expect_no_moves()
+  if @start_at(position) - @end_before(position) >= needed { return unmoved }
+
+  levels = unmoved.capacity.bit_width()
+  var reach = 16, first = position, end = position
+  loop {
+    while first > 0 and load_of(@document[first - 1..position]) <= reach { first -= 1 }
+    while end < @document.size and load_of(@document[position..end + 1]) <= reach { end += 1 }
+    load = load_of(@document[first..end]) + needed
+    offset = @end_before(first)
+    width = @start_at(end) - offset
+
+    // The density is at most 1 - level / (2 * levels).
+    if load < width and load * 2 * levels <= width * (2 * levels - load.bit_width()) {
+      return Expected { ..unmoved, window: Span { offset, size: width } }
+    }
+
+    if end - first == @document.size {
+      return Expected { ..unmoved, window: Span { offset: 0, size: 3 * load }, capacity: 3 * load }
+    }
+
+    reach *= 2
+  }
+}
+
+fn is_inside(span: Span, window: Span) -> Bool {
+  window.offset <= span.offset and span.end() <= window.end()
+}
+
+// Compares the region with the list, and then records where each fragment now is. `written` is a
+// fragment that the edit put in its place, and so didn't move.
+fn Checked.verify(edit self, expected: Expected, written: Handle?) {
+  var end = 0, moved = 0, output = List<u8>()
+  for edit fragment in @document {
+    span = @region.span(fragment.handle) else panic("a handle has lost its fragment")
+    expect end <= span.offset and span.end() <= @region.capacity()
+    expect @region.get(fragment.handle) == fragment.contents[..]
+    if fragment.handle != written and span.offset != fragment.span.offset {
+      expect expected.window is some(window)
+        and is_inside(fragment.span, window)
+        and is_inside(span, window)
+      moved += fragment.span.size
+    }
+
+    fragment.span = span
+    end = span.end()
+    output.extend(fragment.contents)
+  }
+
+  expect expected.window is none or @region.last_window == expected.window
+  expect @region.capacity() == expected.capacity
+  expect @region.bytes_moved == expected.bytes_moved_before + moved
+  expect @region.to_bytes() == output
+  expect @region.count == @document.size and @region.size == output.size
+}
+
+// There are two ways to name each position.
+type Anchor = left | right
+
+fn Checked.insert(edit self, position: Size, anchor: Anchor, size: Size) {
+  place: Place = match anchor {
+    :left => if position == 0 { :first } else { :after(@document[position - 1].handle) }
+    :right => if position == @document.size { :last } else { :before(@document[position].handle) }
+  }
+
+  expected = @expect_room(position, size)
+  contents = @fresh_contents(size)
+  handle = @region.insert(place, contents)
+  @document.insert(position, Fragment { handle, contents, span: Span { offset: 0, size } })
+  @verify(expected, handle)
+}
+
+// A step's first number picks a position in the document, and its last is a size.
+type Step = insert(u8, Anchor, u8)
+
+fn Checked.take_step(edit self, step: Step) {
+  match step {
+    :insert(pick, anchor, size) => @insert(Int(pick) % (@document.size + 1), anchor, size)
+  }
+}
+
+test "a region follows the rules through any edits" (capacity: u8, steps: List<Step>) {
+  var checked = Checked { region: Region.new(capacity) }
+  for step in steps { checked.take_step(step) }
+}
+
+// Mostly short, sometimes empty, and now and then long enough to wall a window in.
+fn random_size(edit rng: random.Rng) -> u8 {
+  u8(if rng.below(12) == 0 { rng.below(256) } else { rng.below(9) })
+}
+
+fn random_step(edit rng: random.Rng, pick: u8) -> Step {
+  :insert(pick, if rng.below(2) == 0 { :left } else { :right }, random_size(edit rng))
+}
+
+// Generated lists are too short to fill several of the directory's pages.
+test "a region follows the rules through a long session" {
+  set_time_limit(120s)
+  var rng = random.new(each(1, 2, 3)), checked = Checked { region: Region.new() }, pick: u8 = 0
+  moves_on_every = each(1, 40)
+  for n in 0..400 {
+    if n % moves_on_every == 0 { pick = u8(rng.below(256)) }
+    checked.take_step(random_step(edit rng, pick))
+  }
+
+  expect checked.region.count > 100
+}
