@@ -64,6 +64,23 @@ pub fn Region.get(self, handle: Handle) -> edit [u8]? {
   @bytes[span.offset..span.end()]
 }
 
+// These four walk the document. They return none past either end, or for a removed fragment.
+pub fn Region.first(self) -> Handle? {
+  @directory.handle(@directory.next(@directory.start_marker()))
+}
+
+pub fn Region.last(self) -> Handle? {
+  @directory.handle(@directory.previous(@directory.end_marker()))
+}
+
+pub fn Region.next(self, handle: Handle) -> Handle? {
+  @directory.handle(@directory.next(try @directory.find(handle)))
+}
+
+pub fn Region.previous(self, handle: Handle) -> Handle? {
+  @directory.handle(@directory.previous(try @directory.find(handle)))
+}
+
 // Adds a fragment, and returns a handle that this region has never returned before.
 pub fn Region.insert(edit self, place: Place, contents: [u8]) -> Handle fails NoSuchFragment {
   claim fails == match place {
@@ -82,6 +99,18 @@ pub fn Region.insert(edit self, place: Place, contents: [u8]) -> Handle fails No
   @count += 1
   @size += contents.size
   handle
+}
+
+// Removes a fragment. Its bytes join the gaps on either side, and nothing moves.
+pub fn Region.remove(edit self, handle: Handle) fails NoSuchFragment {
+  claim fails == not (old self).has(handle)
+  claim if fails { identical(self, old self) }
+  claim @bytes == old @bytes
+
+  at = @locate(handle)
+  @count -= 1
+  @size -= @directory.span(at).size
+  @directory.remove(at)
 }
 
 // Calls `write` with each fragment in document order, which is also the order of their addresses.

@@ -40,6 +40,19 @@ test "a fragment can be changed in place" {
   expect region.text() == "bat"
 }
 
+test "a removed fragment's handle doesn't find the one that takes its place" {
+  var region = Region.new()
+  old_word = region.insert(:first, "old")
+  region.remove(old_word)
+  new_word = region.insert(:first, "new")
+  expect not region.has(old_word) and region.has(new_word)
+  expect region.remove(old_word) fails NoSuchFragment {}
+  expect region.insert(each(:before(old_word), :after(old_word)), "x") fails NoSuchFragment {}
+  expect region.text() == "new"
+}
+
+expect "{NoSuchFragment {}}" == "the handle doesn't refer to a fragment in this region"
+
 data OutputClosed {}
 
 test "a sweep stops at the first write that fails" {

@@ -1,13 +1,18 @@
 // Runs edits on a Region and on a plain list of fragments, and checks the rules in NOTES.md after
 // each one. It sees only what a user of the package does.
 
-import fragments { Handle, Place, Region, Span }
+import fragments { Handle, NoSuchFragment, Place, Region, Span }
 import random
 
 // The span is where the fragment was after the previous edit.
 data Fragment { handle: Handle, contents: List<u8>, span: Span }
 
-type Checked { region: Region, document: List<Fragment> = [], next_byte: u8 = 1 }
+type Checked {
+  region: Region,
+  document: List<Fragment> = [],
+  removed: List<Handle> = [],
+  next_byte: u8 = 1,
+}
 
 // Fresh contents differ from their neighbors, and are never 0.
 fn Checked.fresh_contents(edit self, size: Size) -> List<u8> {
@@ -93,6 +98,26 @@ fn Checked.verify(edit self, expected: Expected, written: Handle?) {
   expect @region.count == @document.size and @region.size == output.size
 }
 
+// Walks the document both ways, and tries every call on each handle that has been removed.
+fn Checked.verify_handles(edit self) {
+  expect @region.first() == @document.first()?.handle and @region.last() == @document.last()?.handle
+  for position, fragment in @document {
+    expect @region.next(fragment.handle) == @document.get(position + 1)?.handle
+    expect @region.previous(fragment.handle) == @document.get(position - 1)?.handle
+  }
+
+  expected = @expect_no_moves()
+  for handle in @removed {
+    expect not @region.has(handle) and @region.get(handle) is none and @region.span(handle) is none
+    expect @region.next(handle) is none and @region.previous(handle) is none
+    expect @region.insert(:after(handle), "x") fails NoSuchFragment {}
+    expect @region.insert(:before(handle), "x") fails NoSuchFragment {}
+    expect @region.remove(handle) fails NoSuchFragment {}
+  }
+
+  @verify(expected, none)
+}
+
 // There are two ways to name each position.
 type Anchor = left | right
 
@@ -109,18 +134,32 @@ fn Checked.insert(edit self, position: Size, anchor: Anchor, size: Size) {
   @verify(expected, handle)
 }
 
-// A step's first number picks a position in the document, and its last is a size.
-type Step = insert(u8, Anchor, u8)
+fn Checked.remove(edit self, position: Size) {
+  expected = @expect_no_moves()
+  handle = @document.remove(position).handle
+  @region.remove(handle)
+  @removed.push(handle)
+  @verify(expected, none)
+}
+
+// A step's first number picks a position in the document, and its second is a size.
+type Step = insert(u8, Anchor, u8) | remove(u8)
 
 fn Checked.take_step(edit self, step: Step) {
   match step {
     :insert(pick, anchor, size) => @insert(Int(pick) % (@document.size + 1), anchor, size)
+    :remove(pick) => if @position_of(pick) is some(position) { @remove(position) }
   }
+}
+
+fn Checked.position_of(self, pick: u8) -> Size? {
+  if @document.is_empty() { none } else { Int(pick) % @document.size }
 }
 
 test "a region follows the rules through any edits" (capacity: u8, steps: List<Step>) {
   var checked = Checked { region: Region.new(capacity) }
   for step in steps { checked.take_step(step) }
+  checked.verify_handles()
 }
 
 // Mostly short, sometimes empty, and now and then long enough to wall a window in.
@@ -129,7 +168,11 @@ fn random_size(edit rng: random.Rng) -> u8 {
 }
 
 fn random_step(edit rng: random.Rng, pick: u8) -> Step {
-  :insert(pick, if rng.below(2) == 0 { :left } else { :right }, random_size(edit rng))
+  match rng.below(5) {
+    0 => :remove(pick)
+    1 | 2 => :insert(pick, :left, random_size(edit rng))
+    else => :insert(pick, :right, random_size(edit rng))
+  }
 }
 
 // Generated lists are too short to fill several of the directory's pages.
@@ -143,4 +186,7 @@ test "a region follows the rules through a long session" {
   }
 
   expect checked.region.count > 100
+  checked.verify_handles()
+  while checked.region.count > 0 { checked.take_step(:remove(u8(rng.below(256)))) }
+  checked.verify_handles()
 }
