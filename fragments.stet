@@ -92,13 +92,51 @@ pub fn Region.insert(edit self, place: Place, contents: [u8]) -> Handle fails No
 
   left = @left_of(place)
   @make_room(left, contents.size)
-  gap = @gap_after(left)
-  span = Span { offset: gap.offset + (gap.size - contents.size) / 2, size: contents.size }
+  span = centered(@gap_after(left), contents.size)
   handle = @directory.insert_after(left, span)
   @bytes[span.offset..span.end()].copy_from(contents)
   @count += 1
   @size += contents.size
   handle
+}
+
+// Cuts a fragment short, or adds zeros to its end. Nothing moves if the gap after it is big enough.
+pub fn Region.resize(edit self, handle: Handle, size: Size) fails NoSuchFragment {
+  claim fails == not (old self).has(handle)
+  claim if fails { identical(self, old self) }
+
+  at = @locate(handle)
+  growth = size - @directory.span(at).size
+  if growth > 0 {
+    @make_room(at, growth)
+    end = @directory.span(at).end()
+    @bytes[end..end + growth].fill(0)
+  }
+
+  @directory.span(at).size = size
+  @size += growth
+}
+
+// Gives a fragment new contents, of any size. No other fragment moves if they fit between its
+// neighbors, and it keeps its own offset if they fit from there.
+pub fn Region.replace(edit self, handle: Handle, contents: [u8]) fails NoSuchFragment {
+  claim fails == not (old self).has(handle)
+  claim if fails { identical(self, old self) }
+
+  at = @locate(handle)
+  previous = @directory.previous(at)
+  growth = contents.size - @directory.span(at).size
+  var span = Span { offset: @directory.span(at).offset, size: contents.size }
+  if growth > @gap_after(at).size {
+    // The old contents aren't worth moving. Emptying the fragment also joins its two gaps.
+    @directory.span(at) = Span { offset: @directory.span(previous).end(), size: 0 }
+    @make_room(at, contents.size)
+    span = centered(@directory.between(previous, @directory.next(at)), contents.size)
+  }
+
+  @directory.span(at) = span
+  @bytes[span.offset..span.end()].copy_from(contents)
+  @size += growth
 }
 
 // Removes a fragment. Its bytes join the gaps on either side, and nothing moves.
@@ -165,4 +203,12 @@ fn Region.grow(edit self, capacity: Size) {
   @bytes.reserve_exact(capacity - @bytes.size)
   @bytes.grow_to(capacity, 0)
   @directory.set_capacity(capacity)
+}
+
+fn centered(gap: Span, size: Size) -> Span {
+  require size <= gap.size
+
+  claim gap.offset <= result.offset and result.end() <= gap.end() and result.size == size
+
+  Span { offset: gap.offset + (gap.size - size) / 2, size }
 }

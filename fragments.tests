@@ -51,6 +51,31 @@ test "a removed fragment's handle doesn't find the one that takes its place" {
   expect region.text() == "new"
 }
 
+test "a fragment that grows gets zeros, and not what used to be there" {
+  var region = Region.new()
+  word = region.insert(:first, "secret")
+  region.resize(word, 3)
+  region.resize(word, 6)
+  expect region.text() == "sec\u{0}\u{0}\u{0}"
+}
+
+test "a replacement can use the gaps on both sides without moving a neighbor" {
+  var region = Region.new(100)
+  middle = region.insert(:first, "b")
+  first = region.insert(:first, "a")
+  last = region.insert(:last, "c")
+  room = (try region.span(last)).offset - (try region.span(first)).end()
+  region.replace(middle, "B".repeat(room))
+  expect region.text() == "a{"B".repeat(room)}c" and region.last_window is none
+}
+
+test "a replaced fragment's old contents aren't moved" {
+  var region = Region.new()
+  word = region.insert(:first, "short")
+  region.replace(word, "long".repeat(50))
+  expect region.text() == "long".repeat(50) and region.bytes_moved == 0
+}
+
 expect "{NoSuchFragment {}}" == "the handle doesn't refer to a fragment in this region"
 
 data OutputClosed {}

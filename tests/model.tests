@@ -112,6 +112,8 @@ fn Checked.verify_handles(edit self) {
     expect @region.next(handle) is none and @region.previous(handle) is none
     expect @region.insert(:after(handle), "x") fails NoSuchFragment {}
     expect @region.insert(:before(handle), "x") fails NoSuchFragment {}
+    expect @region.resize(handle, 1) fails NoSuchFragment {}
+    expect @region.replace(handle, "x") fails NoSuchFragment {}
     expect @region.remove(handle) fails NoSuchFragment {}
   }
 
@@ -134,6 +136,29 @@ fn Checked.insert(edit self, position: Size, anchor: Anchor, size: Size) {
   @verify(expected, handle)
 }
 
+fn Checked.resize(edit self, position: Size, size: Size) {
+  expected = @expect_room(position + 1, size - @document[position].contents.size)
+  edit fragment = @document[position]
+  @region.resize(fragment.handle, size)
+  fragment.contents.truncate(size)
+  fragment.contents.grow_to(size, 0)
+  @verify(expected, none)
+}
+
+fn Checked.replace(edit self, position: Size, size: Size) {
+  handle = @document[position].handle
+  fits_in_place = @document[position].span.offset + size <= @start_at(position + 1)
+  if not fits_in_place {
+    @document[position].span = Span { offset: @end_before(position), size: 0 }
+  }
+
+  expected = @expect_room(position + 1, if fits_in_place { 0 } else { size })
+  contents = @fresh_contents(size)
+  @region.replace(handle, contents)
+  @document[position].contents = contents
+  @verify(expected, if fits_in_place { none } else { handle })
+}
+
 fn Checked.remove(edit self, position: Size) {
   expected = @expect_no_moves()
   handle = @document.remove(position).handle
@@ -143,11 +168,13 @@ fn Checked.remove(edit self, position: Size) {
 }
 
 // A step's first number picks a position in the document, and its second is a size.
-type Step = insert(u8, Anchor, u8) | remove(u8)
+type Step = insert(u8, Anchor, u8) | resize(u8, u8) | replace(u8, u8) | remove(u8)
 
 fn Checked.take_step(edit self, step: Step) {
   match step {
     :insert(pick, anchor, size) => @insert(Int(pick) % (@document.size + 1), anchor, size)
+    :resize(pick, size) => if @position_of(pick) is some(position) { @resize(position, size) }
+    :replace(pick, size) => if @position_of(pick) is some(position) { @replace(position, size) }
     :remove(pick) => if @position_of(pick) is some(position) { @remove(position) }
   }
 }
@@ -168,9 +195,11 @@ fn random_size(edit rng: random.Rng) -> u8 {
 }
 
 fn random_step(edit rng: random.Rng, pick: u8) -> Step {
-  match rng.below(5) {
+  match rng.below(7) {
     0 => :remove(pick)
-    1 | 2 => :insert(pick, :left, random_size(edit rng))
+    1 => :resize(pick, random_size(edit rng))
+    2 => :replace(pick, random_size(edit rng))
+    3 | 4 => :insert(pick, :left, random_size(edit rng))
     else => :insert(pick, :right, random_size(edit rng))
   }
 }
@@ -180,7 +209,7 @@ test "a region follows the rules through a long session" {
   set_time_limit(120s)
   var rng = random.new(each(1, 2, 3)), checked = Checked { region: Region.new() }, pick: u8 = 0
   moves_on_every = each(1, 40)
-  for n in 0..400 {
+  for n in 0..600 {
     if n % moves_on_every == 0 { pick = u8(rng.below(256)) }
     checked.take_step(random_step(edit rng, pick))
   }
