@@ -1,0 +1,127 @@
+// Patterns of edits, both everyday and hostile, for measuring how much a region copies.
+
+import fragments { Handle, Place, Region }
+import random
+
+pub type Pattern =
+  | append        // Always at the end.
+  | prepend       // Always at the start.
+  | scattered     // After any fragment.
+  | typing        // After the previous insertion.
+  | same_spot     // Always after the same fragment.
+  | many_cursors  // Typing at 16 places in turn.
+  | bisecting     // On a random side of the previous insertion.
+  | wandering     // Within ten fragments of the previous insertion.
+  | grow_one      // One fragment keeps growing.
+  | mixed_edits   // Inserts, resizes, replacements and removals, anywhere.
+  | mixed_sizes   // Scattered, from 8 bytes to 256 KiB, with each size half as common as the last.
+  | beside_giant  // Single bytes at both ends of a fragment as big as the rest of the document.
+  | empties       // Single bytes, in the midst of ever more empty fragments.
+  | queue         // Added at the end, and removed from the start.
+
+const filler = List.filled(256 << 10, u8('x'))
+
+// `handles` has every fragment, and `bytes_added` is the total by which edits have grown them.
+pub type Session {
+  pub readonly region: Region,
+  pub readonly bytes_added: Size = 0,
+  handles: List<Handle> = [],
+  rng: random.Rng,
+}
+
+pub fn Session.new() -> Session { Session { region: Region.new(), rng: random.new(1) } }
+
+pub fn Session.copies_per_byte(self) -> F64 { F64(@region.bytes_moved) / F64(@bytes_added) }
+
+// Builds a small document, and then makes about `edits` edits to it.
+pub fn Session.run(edit self, pattern: Pattern, edits: Size) {
+  _ = @add(:first)
+  for _ in 0..edits / 10 { _ = @add(:after(@any_handle())) }
+  var cursor = @any_handle()
+
+  match pattern {
+    :append => for _ in 0..edits { _ = @add(:last) }
+    :prepend => for _ in 0..edits { _ = @add(:first) }
+    :scattered => for _ in 0..edits { _ = @add(:after(@any_handle())) }
+    :typing => for _ in 0..edits { cursor = @add(:after(cursor)) }
+    :same_spot => for _ in 0..edits { _ = @add(:after(cursor)) }
+    :many_cursors => {
+      var cursors = List.filled_by(16, _ => @any_handle())
+      for n in 0..edits { cursors[n % 16] = @add(:after(cursors[n % 16])) }
+    }
+    :bisecting => for _ in 0..edits {
+      cursor = @add(if @rng.below(2) == 0 { :before(cursor) } else { :after(cursor) })
+    }
+    :wandering => for _ in 0..edits { cursor = @add(:after(@near(cursor))) }
+    :grow_one => for _ in 0..edits { @resize(cursor, @size_of(cursor) + @word_size()) }
+    :mixed_edits => for _ in 0..edits { @edit_anywhere() }
+    :mixed_sizes => for _ in 0..edits {
+      _ = @add_sized(:after(@any_handle()), (256 << 10) >> @rng.below(1 << 15).bit_width())
+    }
+    :beside_giant => {
+      @resize(cursor, @region.size)
+      for _ in 0..edits / 3 {
+        _ = @add_sized(:before(cursor), 1)
+        _ = @add_sized(:after(cursor), 1)
+        @resize(cursor, @size_of(cursor) + 1)
+      }
+    }
+    :empties => for n in 0..edits {
+      cursor = @add_sized(if @rng.below(2) == 0 { :before(cursor) } else { :after(cursor) }, n % 2)
+    }
+    :queue => {
+      @handles.clear()
+      for _ in 0..edits / 2 {
+        _ = @add(:last)
+        @region.remove(@region.first() else panic("a fragment has just been added"))
+      }
+    }
+  }
+}
+
+fn Session.word_size(edit self) -> Size { 1 + @rng.below(63) }
+
+fn Session.any_handle(edit self) -> Handle { @handles[@rng.below(@handles.size)] }
+
+fn Session.size_of(self, handle: Handle) -> Size {
+  @region.span(handle)?.size else panic("a session only keeps handles that are in use")
+}
+
+fn Session.near(edit self, handle: Handle) -> Handle {
+  var found = handle
+  goes_forward = @rng.below(2) == 0
+  for _ in 0..@rng.below(11) {
+    found = (if goes_forward { @region.next(found) } else { @region.previous(found) }) else break
+  }
+
+  found
+}
+
+fn Session.add(edit self, place: Place) -> Handle { @add_sized(place, @word_size()) }
+
+fn Session.add_sized(edit self, place: Place, size: Size) -> Handle {
+  handle = @region.insert(place, filler[..size])
+  @handles.push(handle)
+  @bytes_added += size
+  handle
+}
+
+fn Session.resize(edit self, handle: Handle, size: Size) {
+  @bytes_added += max(size - @size_of(handle), 0)
+  @region.resize(handle, size)
+}
+
+fn Session.edit_anywhere(edit self) {
+  index = @rng.below(@handles.size)
+  handle = @handles[index]
+  match @rng.below(5) {
+    0 => @resize(handle, @word_size())
+    1 => {
+      size = @word_size()
+      @bytes_added += max(size - @size_of(handle), 0)
+      @region.replace(handle, filler[..size])
+    }
+    2 if @handles.size > 1 => @region.remove(@handles.swap_remove(index))
+    else => _ = @add(:before(handle))
+  }
+}

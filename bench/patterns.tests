@@ -1,0 +1,8 @@
+// A buffer with no gaps would copy thousands of bytes for each one that these sessions add.
+test "no pattern copies more than a packed memory array should" {
+  set_time_limit(120s)
+  var session = Session.new()
+  session.run(each(Pattern.all), 5000)
+  levels = F64(session.region.capacity().bit_width())
+  expect session.copies_per_byte() <= levels * levels / 6.0
+}
