@@ -91,9 +91,15 @@ pub fn Region.insert(edit self, place: Place, contents: [u8]) -> Handle fails No
   claim if fails { identical(self, old self) }
 
   left = @left_of(place)
-  @make_room(left, contents.size)
-  span = centered(@gap_after(left), contents.size)
-  handle = @directory.insert_after(left, span)
+
+  // The new fragment takes over its neighbors' credit, so that credit follows a run of insertions.
+  left_credit = replace(edit @directory.credit(left), 0)
+  right_credit = replace(edit @directory.credit(@directory.next(left)), 0)
+  credit = density.earn(left_credit, Int(right_credit) + contents.size)
+  unspent = @make_room(left, contents.size, credit)
+
+  span = placed(@gap_after(left), contents.size, keep_left: left_credit >= right_credit)
+  handle = @directory.insert_after(left, span, unspent)
   @bytes[span.offset..span.end()].copy_from(contents)
   @count += 1
   @size += contents.size
@@ -108,7 +114,7 @@ pub fn Region.resize(edit self, handle: Handle, size: Size) fails NoSuchFragment
   at = @locate(handle)
   growth = size - @directory.span(at).size
   if growth > 0 {
-    @make_room(at, growth)
+    @make_room_to_grow(at, growth, needed: growth)
     end = @directory.span(at).end()
     @bytes[end..end + growth].fill(0)
   }
@@ -130,8 +136,8 @@ pub fn Region.replace(edit self, handle: Handle, contents: [u8]) fails NoSuchFra
   if growth > @gap_after(at).size {
     // The old contents aren't worth moving. Emptying the fragment also joins its two gaps.
     @directory.span(at) = Span { offset: @directory.span(previous).end(), size: 0 }
-    @make_room(at, contents.size)
-    span = centered(@directory.between(previous, @directory.next(at)), contents.size)
+    @make_room_to_grow(at, growth, needed: contents.size)
+    span = placed(@directory.between(previous, @directory.next(at)), contents.size, keep_left: true)
   }
 
   @directory.span(at) = span
@@ -186,17 +192,26 @@ fn Region.left_of(self, place: Place) -> Cursor {
 
 fn Region.gap_after(self, left: Cursor) -> Span { @directory.between(left, @directory.next(left)) }
 
-// Sees that the gap after `left` has at least `needed` bytes. Nothing else moves a fragment's
-// neighbors.
-fn Region.make_room(edit self, left: Cursor, needed: Size) {
+// Sees that the gap after `left` has at least `needed` bytes, and returns what's left of the
+// credit. Nothing else moves a fragment's neighbors.
+fn Region.make_room(edit self, left: Cursor, needed: Size, credit: u32) -> u32 {
   claim if (old self).gap_after(left).size >= needed { identical(self, old self) }
 
-  if @gap_after(left).size >= needed { return }
+  if @gap_after(left).size >= needed { return credit }
 
   crowded = Window.around(@directory, left, needed)
   if not crowded.is_sparse_enough(@directory) { @grow(density.capacity_for(crowded.load.total())) }
-  @last_window = crowded.span(@directory)
-  @bytes_moved += crowded.respace(edit @directory, edit @bytes)
+  span = crowded.span(@directory)
+  var unspent = credit
+  extra = density.buy_extra_room(edit unspent, crowded.load, span.size)
+  @bytes_moved += crowded.respace(edit @directory, edit @bytes, extra)
+  @last_window = span
+  unspent
+}
+
+fn Region.make_room_to_grow(edit self, at: Cursor, growth: Size, needed: Size) {
+  unspent = @make_room(at, needed, density.earn(@directory.credit(at), growth))
+  @directory.credit(at) = unspent
 }
 
 fn Region.grow(edit self, capacity: Size) {
@@ -205,10 +220,14 @@ fn Region.grow(edit self, capacity: Size) {
   @directory.set_capacity(capacity)
 }
 
-fn centered(gap: Span, size: Size) -> Span {
+// Puts a fragment near one end of a gap, leaving most of a wide one for whatever comes next. It
+// stops a little short of its neighbor, so that a run of insertions has gaps of its own.
+fn placed(gap: Span, size: Size, keep_left: Bool) -> Span {
   require size <= gap.size
 
   claim gap.offset <= result.offset and result.end() <= gap.end() and result.size == size
 
-  Span { offset: gap.offset + (gap.size - size) / 2, size }
+  spare = gap.size - size
+  margin = min(spare, size) / 2
+  Span { offset: gap.offset + if keep_left { margin } else { spare - margin }, size }
 }

@@ -61,12 +61,13 @@ test "a fragment that grows gets zeros, and not what used to be there" {
 
 test "a replacement can use the gaps on both sides without moving a neighbor" {
   var region = Region.new(100)
-  middle = region.insert(:first, "b")
-  first = region.insert(:first, "a")
-  last = region.insert(:last, "c")
+  first = region.insert(:last, "aaaa")
+  middle = region.insert(:last, "bbbb")
+  last = region.insert(:last, "cccc")
+  expect (try region.span(first)).end() < (try region.span(middle)).offset
   room = (try region.span(last)).offset - (try region.span(first)).end()
   region.replace(middle, "B".repeat(room))
-  expect region.text() == "a{"B".repeat(room)}c" and region.last_window is none
+  expect region.text() == "aaaa{"B".repeat(room)}cccc" and region.last_window is none
 }
 
 test "a replaced fragment's old contents aren't moved" {

@@ -6,3 +6,16 @@ test "no pattern copies more than a packed memory array should" {
   levels = F64(session.region.capacity().bit_width())
   expect session.copies_per_byte() <= levels * levels / 6.0
 }
+
+test "everyday patterns copy only a few bytes for each one added" {
+  set_time_limit(120s)
+  var session = Session.new()
+  session.run(
+    each(
+      :append, :prepend, :scattered, :typing, :same_spot, :many_cursors, :grow_one, :mixed_edits,
+      :queue,
+    ),
+    5000,
+  )
+  expect session.copies_per_byte() <= 8.0
+}

@@ -32,40 +32,72 @@ pub data Load { before: Size, needed: Size, after: Size }
 
 pub fn Load.total(self) -> Int { @before + @needed + @after }
 
+// Edits tend to come where the last ones did, and an even spread would soon have that spot crowded
+// again. So bytes that are added earn credit, which buys extra room at their spot. Credit is spent
+// when it's used, so a wrong guess costs no more than adding a few times as many bytes would have.
+const room_per_credit = 4
+
+// Credit only steers spacing, so any that doesn't fit is simply not earned.
+pub fn earn(credit: u32, bytes: Size) -> u32 { u32(min(credit + bytes, u32.max_value())) }
+
+// Returns how many of a window's free bytes to set aside for the crowded spot, and charges for
+// them.
+pub fn buy_extra_room(edit credit: u32, load: Load, width: Size) -> Size {
+  require load.total() <= width
+
+  // The rest of the window keeps at least a quarter of its free bytes.
+  claim 4 * result <= 3 * (width - load.total())
+  claim credit <= old credit
+
+  extra = min(room_per_credit * Int(credit), (width - load.total()) * 3 / 4)
+
+  // The harm is in packing the other fragments closer, so it's limited by their weight.
+  credit -= u32(min(extra, load.total()).ceil_div(room_per_credit))
+  extra
+}
+
 // The number of fractional bits in a Spread's rate.
 const rate_bits = 32
 
 // A plan for sharing out a window's free bytes. Each fragment gets a share in proportion to its
-// weight, half on each side. So do the bytes that are needed at the crowded spot.
+// weight, half on each side. So do the bytes that are needed at the crowded spot, which also gets
+// any extra room that has been set aside.
 pub type Spread {
   load: Load,
+  extra: Size,
   rate: i128,  // Free bytes for each byte of load.
 }
 
-pub fn Spread.new(load: Load, width: Size) -> Spread {
-  require 1 <= load.needed, load.total() <= width
+pub fn Spread.new(load: Load, extra: Size, width: Size) -> Spread {
+  require 1 <= load.needed, load.total() + extra <= width
 
-  Spread { load, rate: (i128(width - load.total()) << rate_bits) / load.total() }
+  Spread { load, extra, rate: (i128(width - extra - load.total()) << rate_bits) / load.total() }
 }
 
 // Returns a fragment's offset in the window, given the weight of the fragments that come before it.
 pub fn Spread.offset(self, preceding: Size, size: Size) -> Size {
-  filled = if preceding < @load.before { preceding } else { preceding + @load.needed }
-  filled + Int((i128(2 * filled + weight(size)) * @rate) >> (rate_bits + 1))
+  (filled, extra) = if preceding < @load.before {
+    (preceding, 0)
+  } else {
+    (preceding + @load.needed, @extra)
+  }
+
+  filled + extra + Int((i128(2 * filled + weight(size)) * @rate) >> (rate_bits + 1))
 }
 
 // Each fragment ends before the next begins, and at the crowded spot the needed bytes fit between.
 pub proof fn neighbors_stay_apart(
   load: Load,
+  extra: Size,
   width: Size,
   preceding: Size,
   size: Size,
   next: Size,
 ) {
-  require 1 <= load.needed, load.total() <= width
+  require 1 <= load.needed, load.total() + extra <= width
   require preceding + weight(size) + weight(next) <= load.before + load.after
 
-  spec spread = Spread.new(load, width)
+  spec spread = Spread.new(load, extra, width)
   spec through = preceding + weight(size)
   spec gap = if through == load.before { load.needed } else { 0 }
 
@@ -73,11 +105,17 @@ pub proof fn neighbors_stay_apart(
 }
 
 // Each fragment lies inside the window, and the needed bytes fit if the spot is at either edge.
-pub proof fn fragments_stay_inside(load: Load, width: Size, preceding: Size, size: Size) {
-  require 1 <= load.needed, load.total() <= width
+pub proof fn fragments_stay_inside(
+  load: Load,
+  extra: Size,
+  width: Size,
+  preceding: Size,
+  size: Size,
+) {
+  require 1 <= load.needed, load.total() + extra <= width
   require preceding + weight(size) <= load.before + load.after
 
-  spec offset = Spread.new(load, width).offset(preceding, size)
+  spec offset = Spread.new(load, extra, width).offset(preceding, size)
   spec gap = if preceding + weight(size) == load.before { load.needed } else { 0 }
 
   claim offset + size + gap <= width

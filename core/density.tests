@@ -23,13 +23,34 @@ test "a region that has just grown is sparse enough" (size: u32) {
 
 test "free bytes are shared in proportion to weight" {
   // Fragments of 10 and 30 bytes, then the spot, and then one of 40, with as much again to spare.
-  spread = Spread.new(Load { before: 40, needed: 20, after: 40 }, 200)
+  spread = Spread.new(Load { before: 40, needed: 20, after: 40 }, 0, 200)
   expect spread.offset(0, 10) == 5 and spread.offset(10, 30) == 35 and spread.offset(40, 40) == 140
 }
 
+test "extra room goes to the spot, and the rest is shared as usual" {
+  spread = Spread.new(Load { before: 40, needed: 20, after: 40 }, 50, 250)
+  expect spread.offset(0, 10) == 5 and spread.offset(10, 30) == 35 and spread.offset(40, 40) == 190
+}
+
+// Returns the extra room, and the credit that's left.
+fn purchase(credit: u32, width: Size) -> (Size, u32) {
+  var left = credit
+  extra = buy_extra_room(edit left, Load { before: 40, needed: 20, after: 40 }, width)
+  (extra, left)
+}
+
+test purchase {
+  0, 200       => (0, 0)
+  10, 200      => (40, 0)
+  1000, 200    => (75, 981)
+  1000, 10_000 => (4000, 975)
+}
+
+expect earn(5, 7) == 12 and earn(5, 1 << 40) == u32.max_value()
+
 test "a huge window is spread without overflow" {
   huge = 1 << 54
-  spread = Spread.new(Load { before: 0, needed: huge, after: huge }, 4 * huge)
+  spread = Spread.new(Load { before: 0, needed: huge, after: huge }, 0, 4 * huge)
   expect spread.offset(0, huge) == 2 * huge + huge / 2
-  expect Spread.new(Load { before: 0, needed: 1, after: 1 }, 4 * huge).offset(0, 1) < 4 * huge
+  expect Spread.new(Load { before: 0, needed: 1, after: 1 }, 0, 4 * huge).offset(0, 1) < 4 * huge
 }

@@ -27,7 +27,8 @@ pub type Cursor { page: u32, index: u32 }
 
 pub Cursor is Equal
 
-type Entry { span: Span, slot: u32 }
+// The credit is for bytes that were added here lately (see density.stet).
+type Entry { span: Span, slot: u32, credit: u32 = 0 }
 
 // No page in the ring is empty.
 type Page { count: u32, previous: u32, next: u32, entries: [Entry; page_size] }
@@ -73,6 +74,8 @@ pub fn Directory.is_marker(self, at: Cursor) -> Bool {
 
 pub fn Directory.span(self, at: Cursor) -> edit Span { @pages[at.page].entries[at.index].span }
 
+pub fn Directory.credit(self, at: Cursor) -> edit u32 { @pages[at.page].entries[at.index].credit }
+
 // The bytes from the end of one entry to the start of a later one.
 pub fn Directory.between(self, left: Cursor, right: Cursor) -> Span {
   offset = @span(left).end()
@@ -107,7 +110,7 @@ pub fn Directory.handle(self, at: Cursor) -> Handle? {
 }
 
 // Adds an entry after `left`, which can't be the end marker.
-pub fn Directory.insert_after(edit self, left: Cursor, span: Span) -> Handle {
+pub fn Directory.insert_after(edit self, left: Cursor, span: Span, credit: u32 = 0) -> Handle {
   var id = left.page, index = left.index + 1
   if @pages[id].count == page_size {
     @split(id)
@@ -117,7 +120,7 @@ pub fn Directory.insert_after(edit self, left: Cursor, span: Span) -> Handle {
   handle = @claim_slot(id)
   edit page = @pages[id]
   page.entries.copy_items(index, index + 1, page.count - index)
-  page.entries[index] = Entry { span, slot: handle.slot }
+  page.entries[index] = Entry { span, slot: handle.slot, credit }
   page.count += 1
   handle
 }

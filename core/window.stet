@@ -65,8 +65,9 @@ pub fn Window.span(self, directory: Directory) -> Span {
   directory.between(@left_wall, @right_wall)
 }
 
-// Spreads out the window's fragments, and returns how many bytes it moved.
-pub fn Window.respace(self, edit directory: Directory, edit bytes: [u8]) -> Size {
+// Spreads out the window's fragments, with `extra` bytes set aside for the crowded spot, and
+// returns how many bytes it moved.
+pub fn Window.respace(self, edit directory: Directory, edit bytes: [u8], extra: Size) -> Size {
   spec inside = @span(old directory)
 
   claim every i in 0..bytes.size {
@@ -74,15 +75,21 @@ pub fn Window.respace(self, edit directory: Directory, edit bytes: [u8]) -> Size
   }
 
   span = @span(directory)
-  @spread_over(edit directory, edit bytes[span.offset..span.end()], span.offset)
+  @spread_over(edit directory, edit bytes[span.offset..span.end()], span.offset, extra)
 }
 
 // `room` is the window's bytes, which begin at `start` in the region.
 //
 // Fragments that go left are moved first to last, and then those that go right last to first. So
 // each is copied at most once, and never onto one that has yet to move.
-fn Window.spread_over(self, edit directory: Directory, edit room: [u8], start: Size) -> Size {
-  spread = Spread.new(@load, room.size)
+fn Window.spread_over(
+  self,
+  edit directory: Directory,
+  edit room: [u8],
+  start: Size,
+  extra: Size,
+) -> Size {
+  spread = Spread.new(@load, extra, room.size)
   var at = @left_wall, preceding = 0, moved = 0
   while preceding < @load.before + @load.after {
     at = directory.next(at)

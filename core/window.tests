@@ -37,11 +37,12 @@ fn Drawn.picture(self) -> Text {
 }
 
 // Returns the picture after making room behind a fragment, and the number of bytes that moved.
-fn respaced(picture: Str, letter: u8, needed: Size) -> (Text, Size) {
+fn respaced(picture: Str, letter: u8, needed: Size, extra: Size = 0) -> (Text, Size) {
   var drawn = Drawn.new(picture)
   window = drawn.window_after(letter, needed)
   expect window.is_sparse_enough(drawn.directory)
-  moved = window.respace(edit drawn.directory, edit drawn.bytes)
+  expect window.load.total() + extra <= window.span(drawn.directory).size
+  moved = window.respace(edit drawn.directory, edit drawn.bytes, extra)
   (drawn.picture(), moved)
 }
 
@@ -49,6 +50,10 @@ test "fragments move left and right without overwriting each other" {
   expect respaced("......aabbccdd......", 'b', 2) == (".aa..bb......cc..dd.", 8)
   expect respaced("aabbccdd............", 'b', 2) == (".aa..bb......cc..dd.", 8)
   expect respaced("............aabbccdd", 'b', 2) == (".aa..bb......cc..dd.", 8)
+}
+
+test "extra room packs the other fragments closer" {
+  expect respaced("......aabbccdd......", 'b', 2, extra: 10) == ("aabb............ccdd", 8)
 }
 
 test "a fragment that's already in its place isn't copied" {
