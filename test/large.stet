@@ -1,0 +1,62 @@
+// Checks, at a size that the other tests can't reach, that copying stays low and that no fragment
+// is lost, damaged or put out of order.
+
+import fragments { Handle, Region }
+import random
+import ../bench/patterns { Pattern, Session }
+
+const edits = 300_000
+
+// The most bytes that a pattern may copy for each one that it adds.
+table copying_limit(pattern: Pattern) -> F64 {
+  :append or :prepend or :typing or :same_spot or :grow_one or :queue          => 4.0
+  :scattered or :many_cursors or :mixed_edits or :mixed_sizes or :beside_giant => 12.0
+  :bisecting or :wandering or :empties                                         => 120.0
+}
+
+data CheckFailed { reason: Text }
+
+CheckFailed is Shown {
+  fn text(self) -> Text { @reason }
+}
+
+fn check_copying() {
+  for pattern in Pattern.all {
+    var session = Session.new()
+    session.run(pattern, edits)
+    if session.copies_per_byte() > copying_limit(pattern) {
+      fail CheckFailed { reason: "{pattern.name} copied {session.copies_per_byte()} per byte" }
+    }
+  }
+}
+
+fn contents_of(number: Int) -> Text { "{number};".repeat(number % 4) }
+
+// Fragment n is inserted after an earlier one. The order is kept beside it as a plain linked list.
+fn check_contents() {
+  var region = Region.new(), rng = random.new(7)
+  var handles: List<Handle> = [region.insert(:first, contents_of(0))]
+  var followers: List<Int?> = [none]
+  for number in 1..edits {
+    anchor = if rng.below(20) == 0 { rng.below(number) } else { number - 1 }
+    handles.push(region.insert(:after(handles[anchor]), contents_of(number)))
+    followers.push(followers[anchor])
+    followers[anchor] = number
+  }
+
+  var expected = "", next: Int? = 0, end = 0
+  while next is some(number) {
+    span = region.span(handles[number]) else fail CheckFailed { reason: "{number} was lost" }
+    if span.offset < end { fail CheckFailed { reason: "{number} is out of order" } }
+    end = span.end()
+    expected.add(contents_of(number))
+    next = followers[number]
+  }
+
+  if region.to_bytes() != expected.bytes { fail CheckFailed { reason: "the output is wrong" } }
+}
+
+fn main() {
+  check_copying()
+  check_contents()
+}
