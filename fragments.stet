@@ -44,7 +44,7 @@ pub type Region {
   pub readonly last_window: Span? = none,
 }
 
-// The region grows as it needs to. It won't need to while it's no more than half full.
+// The region grows as it needs to. It won't need to until it's about half full.
 pub fn Region.new(capacity: Size = 0) -> Region {
   Region { bytes: List.filled(capacity, u8(0)), directory: Directory.new(capacity) }
 }
@@ -89,6 +89,10 @@ pub fn Region.insert(edit self, place: Place, contents: [u8]) -> Handle fails No
   }
 
   claim if fails { identical(self, old self) }
+  claim if succeeds {
+    gap = (old self).gap_after((old self).left_of(place))
+    if contents.size <= gap.size { differ_only_in(gap, old @bytes, @bytes) }
+  }
 
   left = @left_of(place)
 
@@ -110,6 +114,12 @@ pub fn Region.insert(edit self, place: Place, contents: [u8]) -> Handle fails No
 pub fn Region.resize(edit self, handle: Handle, size: Size) fails NoSuchFragment {
   claim fails == not (old self).has(handle)
   claim if fails { identical(self, old self) }
+  claim if (old @directory).find(handle) is some(found) {
+    gap = (old self).gap_after(found)
+    if size <= (old @directory).span(found).size + gap.size {
+      differ_only_in(gap, old @bytes, @bytes)
+    }
+  }
 
   at = @locate(handle)
   growth = size - @directory.span(at).size
@@ -230,4 +240,10 @@ fn placed(gap: Span, size: Size, keep_left: Bool) -> Span {
   spare = gap.size - size
   margin = min(spare, size) / 2
   Span { offset: gap.offset + if keep_left { margin } else { spare - margin }, size }
+}
+
+spec fn differ_only_in(gap: Span, before: [u8], after: [u8]) -> Bool {
+  after.size == before.size and every i in 0..after.size {
+    gap.offset <= i < gap.offset + gap.size or after[i] == before[i]
+  }
 }
