@@ -3,7 +3,8 @@
 ## Open questions
 - **Which gap adjoins a fragment that grows?** The one after it, since that's where the new bytes go. Using the gap before it would mean moving the fragment, which is respacing, and so has to meet the density thresholds. Otherwise a long fragment could be copied again for every byte that it gains.
 - **Is the region's size fixed?** SPEC.md doesn't say. It grows, as a packed memory array does, when even the window of all the fragments is too dense. Refusing would add a limit, and filling it to the brim would make copying costly.
-- **How low is "low" copying?** It's taken to mean a packed memory array's cost: bytes moved for each byte added grow with the square of the logarithm of the region's size, and not with the size.
+- **Which windows count, for "the smallest"?** Runs of whole fragments, centered on the crowded spot and doubling in reach. The aligned windows of a textbook packed memory array would cut through long fragments.
+- **How low is "low" copying?** It's taken to mean a packed memory array's cost: bytes moved for each byte added grow at most with the square of the logarithm of the region's size, and not with the size.
 
 ## Rules that must always hold
 1. Fragments lie in the region, and come out of it, in the order that I put them in, and never overlap.
@@ -13,3 +14,12 @@
 5. Respacing uses the smallest window that's sparse enough, and touches nothing outside it.
 6. Average copying stays low, wherever I make my edits.
 7. A call that's refused changes nothing.
+
+## Other rules
+- A fragment may be empty. It keeps its place in the order and takes no bytes, but counts as one byte toward density.
+- Shrinking a fragment, or removing one, moves nothing.
+- `replace` keeps a fragment's offset if the new contents fit from there. Otherwise it may use the gaps on both sides, and only if those are too small does another fragment move.
+- The region never shrinks. Freed bytes are reused but not wiped, and no call shows them.
+- `bytes_moved` counts respacing alone, and not any copy that the system makes when the region grows.
+- Asking for more memory than there is panics, as it does for a List. So does needing more than about 2^32 fragments at once.
+- A region holds bytes, so `resize` can cut a UTF-8 character in two.
