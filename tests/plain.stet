@@ -1,0 +1,144 @@
+// A plain version of Region, which the tuned one has to agree with, down to each offset. It shares
+// no code with the package. Fragments are in a linked list, and each keeps its own bytes.
+
+pub data Fragment { offset: Int, contents: List<u8>, credit: Int, previous: Size, next: Size }
+
+// A fragment's id is its index, which is never reused. These two mark the ends of the region.
+pub const start_marker = 0
+pub const end_marker = 1
+
+pub type PlainRegion {
+  pub readonly fragments: List<Fragment>,
+  pub readonly bytes_moved: Int = 0,
+  pub readonly last_window: (Int, Int)? = none,
+}
+
+// The walls are the fragments just outside it, and the rest are weights.
+data Window { left_wall: Size, right_wall: Size, before: Int, needed: Int, after: Int }
+
+fn Window.load(self) -> Int { @before + @needed + @after }
+
+fn Fragment.end(self) -> Int { @offset + @contents.size }
+
+fn Fragment.weight(self) -> Int { max(@contents.size, 1) }
+
+pub fn PlainRegion.new(capacity: Size) -> PlainRegion {
+  marker = Fragment { offset: 0, contents: [], credit: 0, previous: start_marker, next: end_marker }
+  PlainRegion { fragments: [marker, Fragment { ..marker, offset: capacity }] }
+}
+
+pub fn PlainRegion.capacity(self) -> Int { @fragments[end_marker].offset }
+
+pub fn PlainRegion.insert_after(edit self, left: Size, contents: [u8]) -> Size {
+  right = @fragments[left].next
+  left_credit = replace(edit @fragments[left].credit, 0)
+  right_credit = replace(edit @fragments[right].credit, 0)
+  credit = @make_room(left, contents.size, left_credit + right_credit + contents.size)
+  offset = @place(left, right, contents.size, keep_left: left_credit >= right_credit)
+  id = @fragments.size
+  @fragments.push(Fragment { offset, contents, credit, previous: left, next: right })
+  @fragments[left].next = id
+  @fragments[right].previous = id
+  id
+}
+
+pub fn PlainRegion.resize(edit self, id: Size, size: Size) {
+  growth = size - @fragments[id].contents.size
+  if growth > 0 {
+    credit = @make_room(id, growth, @fragments[id].credit + growth)
+    @fragments[id].credit = credit
+  }
+
+  @fragments[id].contents.truncate(size)
+  @fragments[id].contents.grow_to(size, 0)
+}
+
+pub fn PlainRegion.replace(edit self, id: Size, contents: [u8]) {
+  (left, right) = (@fragments[id].previous, @fragments[id].next)
+  growth = contents.size - @fragments[id].contents.size
+  if growth > @distance(id, right) {
+    @fragments[id].contents.clear()
+    @fragments[id].offset = @fragments[left].end()
+    credit = @make_room(id, contents.size, @fragments[id].credit + growth)
+    @fragments[id].credit = credit
+    @fragments[id].offset = @place(left, right, contents.size, keep_left: true)
+  }
+
+  @fragments[id].contents = contents
+}
+
+pub fn PlainRegion.remove(edit self, id: Size) {
+  (left, right) = (@fragments[id].previous, @fragments[id].next)
+  @fragments[left].next = right
+  @fragments[right].previous = left
+  @fragments[id].contents = []
+}
+
+fn PlainRegion.distance(self, left: Size, right: Size) -> Int {
+  @fragments[right].offset - @fragments[left].end()
+}
+
+fn PlainRegion.place(self, left: Size, right: Size, size: Int, keep_left: Bool) -> Int {
+  spare = @distance(left, right) - size
+  margin = min(spare, size) / 2
+  @fragments[left].end() + if keep_left { margin } else { spare - margin }
+}
+
+// Returns the credit that's left.
+fn PlainRegion.make_room(edit self, left: Size, needed: Int, earned: Int) -> Int {
+  credit = min(earned, 0xffff_ffff)
+  if @distance(left, @fragments[left].next) >= needed { return credit }
+
+  window = @window_around(left, needed)
+  if not @is_sparse_enough(window) { @fragments[end_marker].offset = 3 * window.load() }
+  free = @distance(window.left_wall, window.right_wall) - window.load()
+  extra = min(4 * credit, free * 3 / 4)
+  @respace(window, extra)
+  credit - min(extra, window.load()).ceil_div(4)
+}
+
+fn PlainRegion.window_around(self, left: Size, needed: Int) -> Window {
+  var left_wall = left, right_wall = @fragments[left].next, before = 0, after = 0, reach = 16
+  loop {
+    while left_wall != start_marker and before + @fragments[left_wall].weight() <= reach {
+      before += @fragments[left_wall].weight()
+      left_wall = @fragments[left_wall].previous
+    }
+
+    while right_wall != end_marker and after + @fragments[right_wall].weight() <= reach {
+      after += @fragments[right_wall].weight()
+      right_wall = @fragments[right_wall].next
+    }
+
+    window = Window { left_wall, right_wall, before, needed, after }
+    is_whole = left_wall == start_marker and right_wall == end_marker
+    if is_whole or @is_sparse_enough(window) { return window }
+    reach *= 2
+  }
+}
+
+fn PlainRegion.is_sparse_enough(self, window: Window) -> Bool {
+  (load, width) = (window.load(), @distance(window.left_wall, window.right_wall))
+  levels = @capacity().bit_width()
+  load < width and load * 2 * levels <= width * (2 * levels - load.bit_width())
+}
+
+fn PlainRegion.respace(edit self, window: Window, extra: Int) {
+  start = @fragments[window.left_wall].end()
+  width = @distance(window.left_wall, window.right_wall)
+  rate = (i128(width - extra - window.load()) << 32) / window.load()
+  var id = @fragments[window.left_wall].next, preceding = 0
+  while id != window.right_wall {
+    edit fragment = @fragments[id]
+    is_past_spot = preceding >= window.before
+    filled = preceding + if is_past_spot { window.needed } else { 0 }
+    share = Int((i128(2 * filled + fragment.weight()) * rate) >> 33)
+    offset = start + filled + share + if is_past_spot { extra } else { 0 }
+    if offset != fragment.offset { @bytes_moved += fragment.contents.size }
+    fragment.offset = offset
+    preceding += fragment.weight()
+    id = fragment.next
+  }
+
+  @last_window = (start, width)
+}

@@ -1,0 +1,129 @@
+// Makes the same bursts of edits to a Region and to the plain version, and fails if they differ.
+
+import fragments { Handle, Region }
+import random
+import ./plain { PlainRegion, end_marker, start_marker }
+
+pub data Mismatch { subject: Text }
+
+Mismatch is Shown {
+  fn text(self) -> Text { "the region and its plain version differ in {@subject}" }
+}
+
+// How the sizes of fragments are drawn.
+pub type Sizes =
+  | page        // As in the renderer's long run.
+  | tiny        // Many fragments to a window, and a third of them empty.
+  | up_to_300   // Every size that a short copy might treat in its own way.
+  | around_64k  // A few on either side of what 16 bits can count.
+
+const noise = List.filled_by(70_000, i => u8(1 + i * 7 % 251))
+
+// `handles` is indexed by the plain version's ids, and `cursor` is one of those.
+pub type Twins {
+  region: Region,
+  plain: PlainRegion,
+  handles: List<Handle?> = [none, none],
+  cursor: Size = start_marker,
+  sizes: Sizes,
+  rng: random.Rng,
+}
+
+pub fn Twins.new(capacity: Size, sizes: Sizes, seed: Int) -> Twins {
+  Twins { region: Region(capacity), plain: PlainRegion(capacity), sizes, rng: random.new(seed) }
+}
+
+pub fn Twins.append(edit self, count: Size) {
+  for _ in 0..count {
+    contents = any_contents(edit @rng, @sizes)
+    @handles.push(@region.insert(:last, contents))
+    @cursor = @plain.insert_after(@plain.fragments[end_marker].previous, contents)
+  }
+}
+
+// Starts at any fragment, and makes each edit within three fragments of the last.
+pub fn Twins.burst(edit self, edits: Size) {
+  @cursor = @rng.below(@handles.size)
+  while @region.count > 0 and @handles[@cursor] is none { @cursor = @rng.below(@handles.size) }
+  for _ in 0..edits {
+    @walk(@rng.between(-3, 3))
+    if @handles[@cursor] is some(handle) { @edit_at(handle) } else { @append(1) }
+    check(@region.bytes_moved == @plain.bytes_moved, "the bytes moved")
+    check(@region.capacity() == @plain.capacity(), "capacity")
+    window = @region.last_window.map(span => (Int(span.offset), Int(span.size)))
+    check(window == @plain.last_window, "the last window")
+  }
+}
+
+fn Twins.walk(edit self, distance: Int) {
+  for _ in 0..distance.abs() {
+    handle = @handles[@cursor] else return
+    (found, id) = if distance > 0 {
+      (@region.next(handle), @plain.fragments[@cursor].next)
+    } else {
+      (@region.previous(handle), @plain.fragments[@cursor].previous)
+    }
+
+    check(found == @handles[id], "a neighbor")
+    if found is not none { @cursor = id }
+  }
+}
+
+fn Twins.edit_at(edit self, handle: Handle) {
+  contents = any_contents(edit @rng, @sizes)
+  match @rng.below(100) {
+    0..=17 => {
+      @handles.push(@region.insert(:after(handle), contents))
+      @cursor = @plain.insert_after(@cursor, contents)
+    }
+    18..=34 => {
+      @handles.push(@region.insert(:before(handle), contents))
+      @cursor = @plain.insert_after(@plain.fragments[@cursor].previous, contents)
+    }
+    35..=59 => {
+      @region.replace(handle, contents)
+      @plain.replace(@cursor, contents)
+    }
+    60..=74 => {
+      @region.resize(handle, contents.size)
+      @plain.resize(@cursor, contents.size)
+    }
+    else => {
+      @region.remove(handle)
+      @plain.remove(@cursor)
+      check(not @region.has(handle), "a removed handle")
+      @handles[@cursor] = none
+      @cursor = @plain.fragments[@cursor].next
+    }
+  }
+}
+
+// Compares every fragment's place and contents, and the whole document.
+pub fn Twins.compare(self) {
+  var id = @plain.fragments[start_marker].next, document = List<u8>()
+  while @handles[id] is some(handle) {
+    fragment = @plain.fragments[id]
+    check(@region.span(handle) is some(span) and span.offset == fragment.offset, "an offset")
+    check(@region.get(handle) == fragment.contents[..], "a fragment's contents")
+    document.extend(fragment.contents)
+    id = fragment.next
+  }
+
+  check(@region.to_bytes() == document, "the document")
+}
+
+fn check(agrees: Bool, subject: Str) {
+  if not agrees { fail Mismatch { subject } }
+}
+
+fn any_contents(edit rng: random.Rng, sizes: Sizes) -> [u8] {
+  size = match sizes {
+    :page => if rng.below(100) == 0 { rng.between(200, 4000) } else { rng.between(1, 80) }
+    :tiny => rng.below(3)
+    :up_to_300 => rng.below(301)
+    :around_64k => if rng.below(12) == 0 { rng.between(65_533, 65_537) } else { rng.below(40) }
+  }
+
+  start = rng.below(251)
+  noise[start..start + size]
+}
