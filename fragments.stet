@@ -83,13 +83,13 @@ pub fn Region.previous(self, handle: Handle) -> Handle? {
 
 // Adds a fragment, and returns a handle that this region has never returned before.
 pub fn Region.insert(edit self, place: Place, contents: [u8]) -> Handle fails NoSuchFragment {
-  claim fails == match place {
+  tested claim fails == match place {
     :first | :last => false
     :before(neighbor) | :after(neighbor) => not (old self).has(neighbor)
   }
 
-  claim if fails { identical(self, old self) }
-  claim if succeeds {
+  tested claim if fails { identical(self, old self) }
+  tested claim if succeeds {
     gap = (old self).gap_after((old self).left_of(place))
     if contents.size <= gap.size { differ_only_in(gap, old @bytes, @bytes) }
   }
@@ -112,9 +112,9 @@ pub fn Region.insert(edit self, place: Place, contents: [u8]) -> Handle fails No
 
 // Cuts a fragment short, or adds zeros to its end. Nothing moves if the gap after it is big enough.
 pub fn Region.resize(edit self, handle: Handle, size: Size) fails NoSuchFragment {
-  claim fails == not (old self).has(handle)
-  claim if fails { identical(self, old self) }
-  claim if (old @directory).find(handle) is some(found) {
+  tested claim fails == not (old self).has(handle)
+  tested claim if fails { identical(self, old self) }
+  tested claim if (old @directory).find(handle) is some(found) {
     gap = (old self).gap_after(found)
     if size <= (old @directory).span(found).size + gap.size {
       differ_only_in(gap, old @bytes, @bytes)
@@ -122,48 +122,50 @@ pub fn Region.resize(edit self, handle: Handle, size: Size) fails NoSuchFragment
   }
 
   at = @locate(handle)
-  growth = size - @directory.span(at).size
+  @directory.focus(at)
+  growth = size - @directory.size(at)
   if growth > 0 {
     @make_room_to_grow(at, growth, needed: growth)
     end = @directory.span(at).end()
     @bytes[end..end + growth].fill(0)
   }
 
-  @directory.span(at).size = size
+  @directory.set_span(at, Span { offset: @directory.offset(at), size })
   @size += growth
 }
 
 // Gives a fragment new contents, of any size. No other fragment moves if they fit between its
 // neighbors, and it keeps its own offset if they fit from there.
 pub fn Region.replace(edit self, handle: Handle, contents: [u8]) fails NoSuchFragment {
-  claim fails == not (old self).has(handle)
-  claim if fails { identical(self, old self) }
+  tested claim fails == not (old self).has(handle)
+  tested claim if fails { identical(self, old self) }
 
   at = @locate(handle)
+  @directory.focus(at)
   previous = @directory.previous(at)
-  growth = contents.size - @directory.span(at).size
-  var span = Span { offset: @directory.span(at).offset, size: contents.size }
+  growth = contents.size - @directory.size(at)
+  var span = Span { offset: @directory.offset(at), size: contents.size }
   if growth > @gap_after(at).size {
     // The old contents aren't worth moving. Emptying the fragment also joins its two gaps.
-    @directory.span(at) = Span { offset: @directory.span(previous).end(), size: 0 }
+    @directory.set_span(at, Span { offset: @directory.span(previous).end(), size: 0 })
     @make_room_to_grow(at, growth, needed: contents.size)
     span = placed(@directory.between(previous, @directory.next(at)), contents.size, keep_left: true)
   }
 
-  @directory.span(at) = span
+  @directory.set_span(at, span)
   @bytes[span.offset..span.end()].copy_from(contents)
   @size += growth
 }
 
 // Removes a fragment. Its bytes join the gaps on either side, and nothing moves.
 pub fn Region.remove(edit self, handle: Handle) fails NoSuchFragment {
-  claim fails == not (old self).has(handle)
-  claim if fails { identical(self, old self) }
-  claim @bytes == old @bytes
+  tested claim fails == not (old self).has(handle)
+  tested claim if fails { identical(self, old self) }
+  tested claim @bytes == old @bytes
 
   at = @locate(handle)
   @count -= 1
-  @size -= @directory.span(at).size
+  @size -= @directory.size(at)
   @directory.remove(at)
 }
 
@@ -205,7 +207,7 @@ fn Region.gap_after(self, left: Cursor) -> Span { @directory.between(left, @dire
 // Sees that the gap after `left` has at least `needed` bytes, and returns what's left of the
 // credit. Nothing else moves a fragment's neighbors.
 fn Region.make_room(edit self, left: Cursor, needed: Size, credit: u32) -> u32 {
-  claim if (old self).gap_after(left).size >= needed { identical(self, old self) }
+  tested claim if (old self).gap_after(left).size >= needed { identical(self, old self) }
 
   if @gap_after(left).size >= needed { return credit }
 

@@ -4,7 +4,8 @@
 // the cache, and adding one shifts only its own page. A handle leads to a page, which is searched.
 // That way, moving a fragment changes its entry and nothing else.
 
-const page_size = 32
+import hint
+import ./page { Entry, Index, Page, page_size }
 
 // A page with no more entries than this is merged with a neighbor, if there's room to spare.
 const thin_page = page_size / 4
@@ -22,126 +23,190 @@ pub data Span { offset: Size, size: Size }
 
 pub fn Span.end(self) -> Int { @offset + @size }
 
+// An entry packs its span into one word, with the size in the low 16 bits. That leaves the offset
+// 48, which is as many as an address has.
+const size_bits = 16
+
+// In an entry, this stands for any size that's at least as big.
+const long_size = (1 << size_bits) - 1
+
 // The position of an entry. It's only good until an entry is added or removed.
-pub type Cursor { page: u32, index: u32 }
+pub type Cursor { page: u32, index: Index }
 
 pub Cursor is Equal
 
-// The credit is for bytes that were added here lately (see density.stet).
-type Entry { span: Span, slot: u32, credit: u32 = 0 }
-
-// No page in the ring is empty.
-type Page { count: u32, previous: u32, next: u32, entries: [Entry; page_size] }
-
-// What a handle leads to. The generation goes up when the slot is vacated and when it's reused, so
-// it's odd while the slot is vacant, and no handle matches it then.
-type Slot { page: u32, generation: u32 }
+// A page's place in the ring, and its number of entries. No page in the ring is empty.
+type Link { count: u32, previous: u32, next: u32 }
 
 // The first and last entries are markers of no size, for the two ends of the region, so every
 // fragment has a neighbor on each side. They have the first two slots, and no handles.
 pub type Directory {
   pages: List<Page>,
-  slots: List<Slot>,
+  links: List<Link>,
+
+  // The page that has each slot's entry, or last had it.
+  slot_pages: List<u32>,
+
+  // The sizes that don't fit in their entries, by slot.
+  long_sizes: Map<u32, Size> = Map(),
+
+  // Edits tend to come near each other, so this page is searched first. That saves looking in
+  // `slot_pages`, where neighbors are far apart and seldom in the cache.
+  focused_page: u32 = 0,
+
   vacant_pages: List<u32> = [],
-  vacant_slots: List<u32> = [],
+
+  // For each vacant slot, the handle that it will give out next.
+  spare_handles: List<Handle> = [],
 }
 
 const marker_count = 2
 
-fn Page.empty() -> Page {
-  unused = Entry { span: Span { offset: 0, size: 0 }, slot: 0 }
-  Page { count: 0, previous: 0, next: 0, entries: [unused; page_size] }
-}
-
 pub fn Directory.new(capacity: Size) -> Directory {
-  var page = Page.empty()
-  page.entries[1] = Entry { span: Span { offset: capacity, size: 0 }, slot: 1 }
-  page.count = marker_count
-  Directory { pages: [page], slots: List.filled(marker_count, Slot { page: 0, generation: 0 }) }
+  var directory = Directory {
+    pages: [Page {}],
+    links: [Link { count: marker_count, previous: 0, next: 0 }],
+    slot_pages: List.filled(marker_count, u32(0)),
+  }
+
+  directory.pages[0].slots[1] = 1
+  directory.set_capacity(capacity)
+  directory
 }
 
 pub fn Directory.start_marker(self) -> Cursor { Cursor { page: 0, index: 0 } }
 
 pub fn Directory.end_marker(self) -> Cursor { @previous(@start_marker()) }
 
-pub fn Directory.capacity(self) -> Size { @span(@end_marker()).offset }
+pub fn Directory.capacity(self) -> Size { @offset(@end_marker()) }
 
-pub fn Directory.set_capacity(edit self, capacity: Size) { @span(@end_marker()).offset = capacity }
+pub fn Directory.set_capacity(edit self, capacity: Size) { @set_offset(@end_marker(), capacity) }
 
-pub fn Directory.is_marker(self, at: Cursor) -> Bool {
-  @pages[at.page].entries[at.index].slot < marker_count
+pub fn Directory.is_marker(self, at: Cursor) -> Bool { @slot(at) < marker_count }
+
+fn Directory.slot(self, at: Cursor) -> u32 { @pages[at.page].slots[at.index] }
+
+pub fn Directory.offset(self, at: Cursor) -> Size {
+  Int(@pages[at.page].spans[at.index] >> size_bits)
 }
 
-pub fn Directory.span(self, at: Cursor) -> edit Span { @pages[at.page].entries[at.index].span }
+pub inline fn Directory.size(self, at: Cursor) -> Size {
+  size = Int(@pages[at.page].spans[at.index] & long_size)
+  if size < long_size { size } else { @look_up_size(@slot(at)) }
+}
 
-pub fn Directory.credit(self, at: Cursor) -> edit u32 { @pages[at.page].entries[at.index].credit }
+fn Directory.look_up_size(self, slot: u32) -> Size {
+  hint.no_inline()
+  hint.cold_path()
+  @long_sizes[slot]
+}
+
+pub inline fn Directory.span(self, at: Cursor) -> Span {
+  Span { offset: @offset(at), size: @size(at) }
+}
+
+pub fn Directory.set_offset(edit self, at: Cursor, offset: Size) {
+  edit packed = @pages[at.page].spans[at.index]
+  packed = (u64(offset) << size_bits) | (packed & long_size)
+}
+
+pub inline fn Directory.set_span(edit self, at: Cursor, span: Span) {
+  if @is_long(at) or span.size >= long_size { @record_size(@slot(at), span.size) }
+  @pages[at.page].spans[at.index] = pack(span)
+}
+
+fn pack(span: Span) -> u64 {
+  (u64(span.offset) << size_bits) | u64(min(span.size, long_size))
+}
+
+fn Directory.is_long(self, at: Cursor) -> Bool {
+  (@pages[at.page].spans[at.index] & long_size) == long_size
+}
+
+fn Directory.record_size(edit self, slot: u32, size: Size) {
+  hint.no_inline()
+  hint.cold_path()
+  if size >= long_size { @long_sizes[slot] = size } else { _ = @long_sizes.swap_remove(slot) }
+}
+
+pub fn Directory.credit(self, at: Cursor) -> edit u32 { @pages[at.page].credits[at.index] }
 
 // The bytes from the end of one entry to the start of a later one.
-pub fn Directory.between(self, left: Cursor, right: Cursor) -> Span {
+pub inline fn Directory.between(self, left: Cursor, right: Cursor) -> Span {
   offset = @span(left).end()
-  Span { offset, size: @span(right).offset - offset }
+  Span { offset, size: @offset(right) - offset }
 }
 
-pub fn Directory.next(self, at: Cursor) -> Cursor {
-  page = @pages[at.page]
-  if at.index + 1 < page.count { return Cursor { page: at.page, index: at.index + 1 } }
-  Cursor { page: page.next, index: 0 }
+pub inline fn Directory.next(self, at: Cursor) -> Cursor {
+  link = @links[at.page]
+  if at.index + 1 < link.count { return Cursor { page: at.page, index: at.index + 1 } }
+  Cursor { page: link.next, index: 0 }
 }
 
-pub fn Directory.previous(self, at: Cursor) -> Cursor {
+pub inline fn Directory.previous(self, at: Cursor) -> Cursor {
   if at.index > 0 { return Cursor { page: at.page, index: at.index - 1 } }
-  page = @pages[at.page].previous
-  Cursor { page, index: @pages[page].count - 1 }
+  id = @links[at.page].previous
+  Cursor { page: id, index: @links[id].count - 1 }
 }
 
-pub fn Directory.find(self, handle: Handle) -> Cursor? {
-  slot = try @slots.get(handle.slot)
-  if slot.generation != handle.generation { return none }
-  page = @pages[slot.page]
-  index = page.entries[..page.count].find_where(entry => entry.slot == handle.slot)
-  Cursor { page: slot.page, index: u32(index else panic("a slot names the page with its entry")) }
+pub inline fn Directory.find(self, handle: Handle) -> Cursor? {
+  if @pages[@focused_page].find(handle.slot, handle.generation) is some(index) {
+    return Cursor { page: @focused_page, index }
+  }
+
+  id = try @slot_pages.get(handle.slot)
+  @links.prefetch(id)
+  @pages.prefetch(id)
+  Cursor { page: id, index: try @pages[id].find(handle.slot, handle.generation) }
 }
+
+// Makes the entries near this one quicker to find.
+pub fn Directory.focus(edit self, at: Cursor) { @focused_page = at.page }
 
 // Returns none for a marker.
-pub fn Directory.handle(self, at: Cursor) -> Handle? {
+pub inline fn Directory.handle(self, at: Cursor) -> Handle? {
   if @is_marker(at) { return none }
-  slot = @pages[at.page].entries[at.index].slot
-  Handle { slot, generation: @slots[slot].generation }
+  Handle { slot: @slot(at), generation: @pages[at.page].generations[at.index] }
 }
 
 // Adds an entry after `left`, which can't be the end marker.
 pub fn Directory.insert_after(edit self, left: Cursor, span: Span, credit: u32 = 0) -> Handle {
   var id = left.page, index = left.index + 1
-  if @pages[id].count == page_size {
+  if @links[id].count == page_size {
     @split(id)
-    if index > page_size / 2 { (id, index) = (@pages[id].next, index - page_size / 2) }
+    if index > page_size / 2 { (id, index) = (@links[id].next, index - page_size / 2) }
   }
 
   handle = @claim_slot(id)
-  edit page = @pages[id]
-  page.entries.copy_items(index, index + 1, page.count - index)
-  page.entries[index] = Entry { span, slot: handle.slot, credit }
-  page.count += 1
+  if span.size >= long_size { @record_size(handle.slot, span.size) }
+  entry = Entry { span: pack(span), slot: handle.slot, generation: handle.generation, credit }
+  @pages[id].insert(index, entry)
+  @links[id].count += 1
+  @focused_page = id
   handle
 }
 
-fn Directory.claim_slot(edit self, page: u32) -> Handle {
-  if @vacant_slots.pop() is some(vacant) {
-    generation = @slots[vacant].generation + 1
-    @slots[vacant] = Slot { page, generation }
-    return Handle { slot: vacant, generation }
+fn Directory.claim_slot(edit self, id: u32) -> Handle {
+  if @spare_handles.pop() is some(spare) {
+    @slot_pages[spare.slot] = id
+    return spare
   }
 
-  slot = u32.of(@slots.size) else panic("a region has used all 2^32 of its handle slots")
-  @slots.push(Slot { page, generation: 0 })
+  slot = u32.of(@slot_pages.size) else panic("a region has used all 2^32 of its handle slots")
+  @slot_pages.push(id)
   Handle { slot, generation: 0 }
 }
 
 // Moves the second half of a full page to a new page, which follows it.
 fn Directory.split(edit self, id: u32) {
-  next = @pages[id].next
+  hint.no_inline()
+  next = @links[id].next
   added = @vacant_pages.pop() else u32(@pages.size)
-  if added == @pages.size { @pages.push(Page.empty()) }
+  if added == @pages.size {
+    @pages.push(Page {})
+    @links.push(Link { count: 0, previous: 0, next: 0 })
+  }
+
   @link(id, added)
   @link(added, next)
   @transfer(id, page_size / 2, added)
@@ -149,16 +214,17 @@ fn Directory.split(edit self, id: u32) {
 
 // Removes an entry, which can't be a marker.
 pub fn Directory.remove(edit self, at: Cursor) {
-  edit page = @pages[at.page]
-  slot = page.entries[at.index].slot
-  page.entries.copy_items(at.index + 1, at.index, page.count - at.index - 1)
-  page.count -= 1
+  entry = @pages[at.page].get(at.index)
+  if @is_long(at) { @record_size(entry.slot, 0) }
+  @pages[at.page].remove(at.index)
+  @links[at.page].count -= 1
+  @focused_page = at.page
+  if entry.generation < last_generation {
+    @spare_handles.push(Handle { slot: entry.slot, generation: entry.generation + 1 })
+  }
 
-  @slots[slot].generation += 1
-  if @slots[slot].generation < last_generation { @vacant_slots.push(slot) }
-
-  if @pages[at.page].count > thin_page { return }
-  previous = @pages[at.page].previous
+  if @links[at.page].count > thin_page { return }
+  previous = @links[at.page].previous
   if @should_absorb_next(previous) {
     @absorb_next(previous)
   } else if @should_absorb_next(at.page) {
@@ -168,32 +234,32 @@ pub fn Directory.remove(edit self, at: Cursor) {
 
 // Page 0 holds the start marker, so it's never absorbed.
 fn Directory.should_absorb_next(self, id: u32) -> Bool {
-  page = @pages[id]
-  next_count = @pages[page.next].count
-  page.next != 0 and (next_count == 0 or page.count + next_count <= 2 * thin_page)
+  link = @links[id]
+  next_count = @links[link.next].count
+  link.next != 0 and (next_count == 0 or link.count + next_count <= 2 * thin_page)
 }
 
 fn Directory.absorb_next(edit self, id: u32) {
-  next = @pages[id].next
+  next = @links[id].next
   @transfer(next, 0, id)
-  @link(id, @pages[next].next)
+  @link(id, @links[next].next)
   @vacant_pages.push(next)
 }
 
 fn Directory.link(edit self, left: u32, right: u32) {
-  @pages[left].next = right
-  @pages[right].previous = left
+  @links[left].next = right
+  @links[right].previous = left
 }
 
 // Moves a page's entries, from `first` on, to the end of another page.
 fn Directory.transfer(edit self, source: u32, first: u32, target: u32) {
-  for index in first..@pages[source].count {
-    entry = @pages[source].entries[index]
-    edit page = @pages[target]
-    page.entries[page.count] = entry
-    page.count += 1
-    @slots[entry.slot].page = target
+  for index in first..@links[source].count {
+    entry = @pages[source].get(index)
+    @pages[source].slots[index] = 0
+    @pages[target].set(@links[target].count, entry)
+    @links[target].count += 1
+    @slot_pages[entry.slot] = target
   }
 
-  @pages[source].count = first
+  @links[source].count = first
 }

@@ -59,11 +59,11 @@ fn Directory.drop(edit self, edit model: List<Listed>, position: Size) -> Handle
 // full on average.
 fn expect_well_filled(directory: Directory) {
   var id: u32 = 0
-  while directory.pages[id].next != 0 {
-    page = directory.pages[id]
-    next_count = directory.pages[page.next].count
-    expect page.count > 0 and next_count > 0 and max(page.count, next_count) > thin_page
-    id = page.next
+  while directory.links[id].next != 0 {
+    link = directory.links[id]
+    next_count = directory.links[link.next].count
+    expect link.count > 0 and next_count > 0 and max(link.count, next_count) > thin_page
+    id = link.next
   }
 }
 
@@ -98,16 +98,30 @@ test "a steady turnover needs no more memory" {
   }
 
   expect_same(directory, model)
-  expect directory.slots.size == marker_count + 101 and directory.pages.size <= 8
+  expect directory.slot_pages.size == marker_count + 101 and directory.pages.size <= 8
 }
 
 test "a slot is retired before its generation can wrap around" {
   var directory = Directory.new(0), model = List<Listed>()
   directory.add(edit model, 0, 0)
   first = directory.drop(edit model, 0)
-  directory.slots[first.slot].generation = last_generation - 2
+  directory.spare_handles[0].generation = last_generation
   directory.add(edit model, 0, 1)
   expect directory.drop(edit model, 0).slot == first.slot
   directory.add(edit model, 0, 2)
   expect model[0].handle.slot != first.slot and directory.find(first) is none
+}
+
+test "a span survives packing, however far out or long it is" {
+  var directory = Directory.new(0)
+  first = Span { offset: (1 << 48) - 1, size: each(0, long_size - 1, long_size, 1 << 40) }
+  second = Span { offset: 1 << 32, size: each(0, long_size - 1, long_size, long_size + 1) }
+  at = try directory.find(directory.insert_after(directory.start_marker(), first))
+  expect directory.span(at) == first
+  directory.set_span(at, second)
+  expect directory.span(at) == second
+  directory.set_offset(at, 7)
+  expect directory.span(at) == Span { ..second, offset: 7 }
+  directory.remove(at)
+  expect directory.long_sizes.is_empty()
 }

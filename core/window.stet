@@ -70,7 +70,7 @@ pub fn Window.span(self, directory: Directory) -> Span {
 pub fn Window.respace(self, edit directory: Directory, edit bytes: [u8], extra: Size) -> Size {
   spec inside = @span(old directory)
 
-  claim every i in 0..bytes.size {
+  tested claim every i in 0..bytes.size {
     if not inside.offset <= i < inside.end() { bytes[i] == (old bytes)[i] }
   }
 
@@ -93,17 +93,19 @@ fn Window.spread_over(
   var at = @left_wall, preceding = 0, moved = 0
   while preceding < @load.before + @load.after {
     at = directory.next(at)
-    edit span = directory.span(at)
+    var span = directory.span(at)
     target = start + spread.offset(preceding, span.size)
     if target < span.offset { moved += move(edit room, start, edit span, target) }
+    directory.set_offset(at, span.offset)
     preceding += weight(span.size)
   }
 
   while preceding > 0 {
-    edit span = directory.span(at)
+    var span = directory.span(at)
     preceding -= weight(span.size)
     target = start + spread.offset(preceding, span.size)
     if target > span.offset { moved += move(edit room, start, edit span, target) }
+    directory.set_offset(at, span.offset)
     at = directory.previous(at)
   }
 
@@ -112,9 +114,9 @@ fn Window.spread_over(
 
 // Returns how many bytes it moved.
 fn move(edit room: [u8], start: Size, edit span: Span, target: Size) -> Size {
-  claim room[target - start..target - start + span.size]
+  tested claim room[target - start..target - start + span.size]
     == (old room)[old span.offset - start..old span.offset - start + span.size]
-  claim span == Span { offset: target, size: old span.size }
+  tested claim span == Span { offset: target, size: old span.size }
 
   room.copy_items(span.offset - start, target - start, span.size)
   span.offset = target

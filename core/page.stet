@@ -1,0 +1,81 @@
+// A page of the directory, which has a column for each part of an entry. A sweep then reads only
+// the spans, and a search only the slots.
+//
+// Whole columns are searched and shifted, with vector instructions. That's quicker than doing just
+// the part that matters, whose length the processor can't predict.
+
+import masks
+
+pub const page_size = 32
+
+pub type Index = Int where 0 <= it < page_size
+
+// The credit is for bytes that were added here lately (see density.stet).
+pub data Entry { span: u64, slot: u32, generation: u32 = 0, credit: u32 = 0 }
+
+// Rows that aren't in use have slot 0, which no handle has.
+pub data Page {
+  spans: [u64; page_size] = [0; page_size],
+  slots: [u32; page_size] = [0; page_size],
+  generations: [u32; page_size] = [0; page_size],
+  credits: [u32; page_size] = [0; page_size],
+}
+
+pub inline fn Page.find(self, slot: u32, generation: u32) -> Index? {
+  matches = masks.bitmask_x32(index => @slots[index] == slot)
+  if matches == 0 { return none }
+  index = matches.trailing_zeros()
+  if @generations[index] == generation { index } else { none }
+}
+
+pub fn Page.get(self, index: Index) -> Entry {
+  Entry {
+    span: @spans[index],
+    slot: @slots[index],
+    generation: @generations[index],
+    credit: @credits[index],
+  }
+}
+
+pub fn Page.set(edit self, index: Index, entry: Entry) {
+  @spans[index] = entry.span
+  @slots[index] = entry.slot
+  @generations[index] = entry.generation
+  @credits[index] = entry.credit
+}
+
+// The last row has to be unused.
+pub simd fn Page.insert(edit self, index: Index, entry: Entry) {
+  shift_in(edit @spans, index, entry.span)
+  shift_in(edit @slots, index, entry.slot)
+  shift_in(edit @generations, index, entry.generation)
+  shift_in(edit @credits, index, entry.credit)
+}
+
+pub simd fn Page.remove(edit self, index: Index) {
+  shift_out(edit @spans, index, 0)
+  shift_out(edit @slots, index, 0)
+  shift_out(edit @generations, index, 0)
+  shift_out(edit @credits, index, 0)
+}
+
+inline fn shift_in<T: Plain>(edit column: [T; page_size], index: Index, added: T) {
+  var before = [added; page_size], shifted = [added; page_size]
+  for k in 0..page_size { before[k] = column[k] }
+  for k in 0..page_size { shifted[k] = before[(k + page_size - 1) % page_size] }
+  for k in 0..page_size {
+    column[k] = if k < index { before[k] } else if k == index { added } else { shifted[k] }
+  }
+}
+
+inline fn shift_out<T: Plain>(edit column: [T; page_size], index: Index, unused: T) {
+  var before = [unused; page_size], shifted = [unused; page_size]
+  for k in 0..page_size { before[k] = column[k] }
+  for k in 0..page_size {
+    shifted[k] = if k + 1 < page_size { before[k + 1] } else { unused }
+  }
+
+  for k in 0..page_size {
+    column[k] = if k < index { before[k] } else { shifted[k] }
+  }
+}
