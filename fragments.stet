@@ -172,12 +172,7 @@ pub fn Region.remove(edit self, handle: Handle) fails NoSuchFragment {
 // Calls `write` with each fragment in document order, which is also the order of their addresses.
 // It stops at the first call that fails.
 pub fn Region.sweep<E>(self, write: fn([u8]) fails E) fails E {
-  var at = @directory.start_marker()
-  for _ in 0..@count {
-    at = @directory.next(at)
-    span = @directory.span(at)
-    write(@bytes[span.offset..span.end()])
-  }
+  @directory.sweep(@bytes, span => write(@bytes[span.offset..span.end()]))
 }
 
 // Returns the whole document, without the gaps.

@@ -5,7 +5,7 @@
 // That way, moving a fragment changes its entry and nothing else.
 
 import hint
-import ./page { Entry, Index, Page, page_size }
+import ./page { Entry, Index, Page, cache_line, page_size }
 
 // A page with no more entries than this is merged with a neighbor, if there's room to spare.
 const thin_page = page_size / 4
@@ -90,19 +90,24 @@ pub fn Directory.offset(self, at: Cursor) -> Size {
   Int(@pages[at.page].spans[at.index] >> size_bits)
 }
 
-pub inline fn Directory.size(self, at: Cursor) -> Size {
-  size = Int(@pages[at.page].spans[at.index] & long_size)
-  if size < long_size { size } else { @look_up_size(@slot(at)) }
-}
-
-fn Directory.look_up_size(self, slot: u32) -> Size {
-  hint.no_inline()
-  hint.cold_path()
-  @long_sizes[slot]
-}
+pub inline fn Directory.size(self, at: Cursor) -> Size { @span(at).size }
 
 pub inline fn Directory.span(self, at: Cursor) -> Span {
-  Span { offset: @offset(at), size: @size(at) }
+  @unpack(@pages[at.page].spans[at.index], at)
+}
+
+inline fn Directory.unpack(self, packed: u64, at: Cursor) -> Span {
+  size = Int(packed & long_size)
+  Span {
+    offset: Int(packed >> size_bits),
+    size: if size < long_size { size } else { @look_up_size(at) },
+  }
+}
+
+fn Directory.look_up_size(self, at: Cursor) -> Size {
+  hint.no_inline()
+  hint.cold_path()
+  @long_sizes[@slot(at)]
 }
 
 pub fn Directory.set_offset(edit self, at: Cursor, offset: Size) {
@@ -167,6 +172,34 @@ pub fn Directory.focus(edit self, at: Cursor) { @focused_page = at.page }
 pub inline fn Directory.handle(self, at: Cursor) -> Handle? {
   if @is_marker(at) { return none }
   Handle { slot: @slot(at), generation: @pages[at.page].generations[at.index] }
+}
+
+// How many bytes ahead of a sweep the region is fetched into the cache.
+const fetch_distance = 4096
+
+// Calls `visit` with each fragment's span, in order, having fetched its part of `bytes`.
+pub inline fn Directory.sweep<E>(self, bytes: [u8], visit: fn(Span) fails E) fails E {
+  var id: u32 = 0, ahead = @links[@links[0].next].next
+  loop {
+    // Neighboring pages are far apart in memory, so the processor can't guess which comes next.
+    ahead = @links[ahead].next
+    @links.prefetch(ahead)
+    @pages[ahead].prefetch_spans()
+
+    link = @links[id]
+    spans = @pages[id].spans
+    for index in Int(id == 0)..link.count - Int(link.next == 0) {
+      span = @unpack(spans[index], Cursor { page: id, index })
+      for line in 0..3 {
+        bytes.prefetch(span.offset + fetch_distance + line * cache_line)
+      }
+
+      visit(span)
+    }
+
+    id = link.next
+    if id == 0 { return }
+  }
 }
 
 // Adds an entry after `left`, which can't be the end marker.

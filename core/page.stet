@@ -7,6 +7,7 @@
 import masks
 
 pub const page_size = 32
+pub const cache_line = 64
 
 pub type Index = Int where 0 <= it < page_size
 
@@ -26,6 +27,11 @@ pub inline fn Page.find(self, slot: u32, generation: u32) -> Index? {
   if matches == 0 { return none }
   index = matches.trailing_zeros()
   if @generations[index] == generation { index } else { none }
+}
+
+pub inline fn Page.prefetch_spans(self) {
+  for index in 0..page_size by cache_line / 8 { @spans.prefetch(index) }
+  @spans.prefetch(page_size - 1)
 }
 
 pub fn Page.get(self, index: Index) -> Entry {
