@@ -7,8 +7,10 @@
 
 pub module
 
+import ./core/copying
 import ./core/density
 import ./core/directory { Cursor, Directory }
+import ./core/page { cache_line }
 import ./core/window { Window }
 
 // Refers to a fragment, wherever it has moved to. Use it only with the region that it came from.
@@ -30,6 +32,9 @@ NoSuchFragment is Shown {
 pub type Region {
   bytes: List<u8>,
   directory: Directory,
+
+  // Scratch space for respacing.
+  draft: List<u8> = [],
 
   // The number of fragments.
   pub readonly count: Size = 0,
@@ -82,7 +87,7 @@ pub fn Region.previous(self, handle: Handle) -> Handle? {
 }
 
 // Adds a fragment, and returns a handle that this region has never returned before.
-pub fn Region.insert(edit self, place: Place, contents: [u8]) -> Handle fails NoSuchFragment {
+pub simd fn Region.insert(edit self, place: Place, contents: [u8]) -> Handle fails NoSuchFragment {
   tested claim fails == match place {
     :first | :last => false
     :before(neighbor) | :after(neighbor) => not (old self).has(neighbor)
@@ -104,14 +109,14 @@ pub fn Region.insert(edit self, place: Place, contents: [u8]) -> Handle fails No
 
   span = placed(@gap_after(left), contents.size, keep_left: left_credit >= right_credit)
   handle = @directory.insert_after(left, span, unspent)
-  @bytes[span.offset..span.end()].copy_from(contents)
+  copying.write(edit @bytes[span.offset..span.end()], contents)
   @count += 1
   @size += contents.size
   handle
 }
 
 // Cuts a fragment short, or adds zeros to its end. Nothing moves if the gap after it is big enough.
-pub fn Region.resize(edit self, handle: Handle, size: Size) fails NoSuchFragment {
+pub simd fn Region.resize(edit self, handle: Handle, size: Size) fails NoSuchFragment {
   tested claim fails == not (old self).has(handle)
   tested claim if fails { identical(self, old self) }
   tested claim if (old @directory).find(handle) is some(found) {
@@ -136,7 +141,7 @@ pub fn Region.resize(edit self, handle: Handle, size: Size) fails NoSuchFragment
 
 // Gives a fragment new contents, of any size. No other fragment moves if they fit between its
 // neighbors, and it keeps its own offset if they fit from there.
-pub fn Region.replace(edit self, handle: Handle, contents: [u8]) fails NoSuchFragment {
+pub simd fn Region.replace(edit self, handle: Handle, contents: [u8]) fails NoSuchFragment {
   tested claim fails == not (old self).has(handle)
   tested claim if fails { identical(self, old self) }
 
@@ -153,12 +158,12 @@ pub fn Region.replace(edit self, handle: Handle, contents: [u8]) fails NoSuchFra
   }
 
   @directory.set_span(at, span)
-  @bytes[span.offset..span.end()].copy_from(contents)
+  copying.write(edit @bytes[span.offset..span.end()], contents)
   @size += growth
 }
 
 // Removes a fragment. Its bytes join the gaps on either side, and nothing moves.
-pub fn Region.remove(edit self, handle: Handle) fails NoSuchFragment {
+pub simd fn Region.remove(edit self, handle: Handle) fails NoSuchFragment {
   tested claim fails == not (old self).has(handle)
   tested claim if fails { identical(self, old self) }
   tested claim @bytes == old @bytes
@@ -183,12 +188,16 @@ pub fn Region.to_bytes(self) -> List<u8> {
   document
 }
 
-fn Region.locate(self, handle: Handle) -> Cursor {
-  @directory.find(handle) else fail NoSuchFragment {}
+// Finds a fragment for an edit, and starts fetching the bytes around it.
+inline fn Region.locate(self, handle: Handle) -> Cursor {
+  at = @directory.find(handle) else fail NoSuchFragment {}
+  offset = @directory.offset(at)
+  for line in -2..4 { @bytes.prefetch(offset + line * cache_line) }
+  at
 }
 
 // Returns the entry that a fragment inserted at `place` would follow.
-fn Region.left_of(self, place: Place) -> Cursor {
+inline fn Region.left_of(self, place: Place) -> Cursor {
   match place {
     :first => @directory.start_marker()
     :last => @directory.previous(@directory.end_marker())
@@ -197,26 +206,30 @@ fn Region.left_of(self, place: Place) -> Cursor {
   }
 }
 
-fn Region.gap_after(self, left: Cursor) -> Span { @directory.between(left, @directory.next(left)) }
+inline fn Region.gap_after(self, left: Cursor) -> Span {
+  @directory.between(left, @directory.next(left))
+}
 
 // Sees that the gap after `left` has at least `needed` bytes, and returns what's left of the
 // credit. Nothing else moves a fragment's neighbors.
-fn Region.make_room(edit self, left: Cursor, needed: Size, credit: u32) -> u32 {
+inline fn Region.make_room(edit self, left: Cursor, needed: Size, credit: u32) -> u32 {
   tested claim if (old self).gap_after(left).size >= needed { identical(self, old self) }
 
-  if @gap_after(left).size >= needed { return credit }
+  if @gap_after(left).size >= needed { credit } else { @respace(left, needed, credit) }
+}
 
-  crowded = Window.around(@directory, left, needed)
+simd fn Region.respace(edit self, left: Cursor, needed: Size, credit: u32) -> u32 {
+  crowded = Window.around(@directory, @bytes, left, needed)
   if not crowded.is_sparse_enough(@directory) { @grow(density.capacity_for(crowded.load.total())) }
   span = crowded.span(@directory)
   var unspent = credit
   extra = density.buy_extra_room(edit unspent, crowded.load, span.size)
-  @bytes_moved += crowded.respace(edit @directory, edit @bytes, extra)
+  @bytes_moved += crowded.respace(edit @directory, edit @bytes, edit @draft, extra)
   @last_window = span
   unspent
 }
 
-fn Region.make_room_to_grow(edit self, at: Cursor, growth: Size, needed: Size) {
+inline fn Region.make_room_to_grow(edit self, at: Cursor, growth: Size, needed: Size) {
   unspent = @make_room(at, needed, density.earn(@directory.credit(at), growth))
   @directory.credit(at) = unspent
 }

@@ -17,10 +17,9 @@ pub fn is_sparse_enough(load: Size, width: Size, capacity: Size) -> Bool {
   claim if result { load < width }
   claim if 2 * load <= width { result }
 
-  if load >= width { return false }
   levels = capacity.bit_width()
   level = min(load.bit_width(), levels)
-  i128(width - load) * 2 * levels >= i128(width) * level
+  (load < width) & ((width - load) * 2 * levels >= width * level)
 }
 
 // The capacity that a region grows to when even the window of all its fragments is too dense.
@@ -68,14 +67,14 @@ pub type Spread {
   rate: i128,  // Free bytes for each byte of load.
 }
 
-pub fn Spread.new(load: Load, extra: Size, width: Size) -> Spread {
+pub inline fn Spread.new(load: Load, extra: Size, width: Size) -> Spread {
   require 1 <= load.needed, load.total() + extra <= width
 
   Spread { load, extra, rate: (i128(width - extra - load.total()) << rate_bits) / load.total() }
 }
 
 // Returns a fragment's offset in the window, given the weight of the fragments that come before it.
-pub fn Spread.offset(self, preceding: Size, size: Size) -> Size {
+pub inline fn Spread.offset(self, preceding: Size, size: Size) -> Size {
   (filled, extra) = if preceding < @load.before {
     (preceding, 0)
   } else {
@@ -120,4 +119,28 @@ pub proof fn fragments_stay_inside(
 
   claim offset + size + gap <= width
   claim if preceding == load.before { offset >= load.needed }
+}
+
+// The widest window that a NarrowSpread is for. It and a draft of it fit in a core's own cache.
+pub const widest_narrow = 512 << 10
+
+type NarrowSize = Int where 0 <= it <= widest_narrow
+
+// Gives the same offsets as a Spread, in 64-bit arithmetic. Each byte of preceding weight adds
+// `step` to an offset, and passing the crowded spot adds `jump`. Those have one more fractional bit
+// than the rate.
+pub type NarrowSpread { before: Size, rate: Int, step: Int, jump: Int }
+
+pub inline fn NarrowSpread.new(load: Load, extra: NarrowSize, width: NarrowSize) -> NarrowSpread {
+  require 1 <= load.needed, load.total() + extra <= width
+
+  rate = ((width - extra - load.total()) << rate_bits) / load.total()
+  step = (2 << rate_bits) + 2 * rate
+  jump = load.needed * step + (extra << (rate_bits + 1))
+  NarrowSpread { before: load.before, rate, step, jump }
+}
+
+pub inline fn NarrowSpread.offset(self, preceding: Int, size: Size) -> Int {
+  jump = if preceding < @before { 0 } else { @jump }
+  (preceding * @step + weight(size) * @rate + jump) >> (rate_bits + 1)
 }

@@ -54,3 +54,14 @@ test "a huge window is spread without overflow" {
   expect spread.offset(0, huge) == 2 * huge + huge / 2
   expect Spread.new(Load { before: 0, needed: 1, after: 1 }, 0, 4 * huge).offset(0, 1) < 4 * huge
 }
+
+test "a narrow spread agrees with the general one, up to the widest window" {
+  load = Load { before: each(0, 1, 99_999), needed: each(1, 777), after: each(1, 300_000) }
+  extra = each(0, 5000)
+  width = each(load.total() + extra, widest_narrow)
+  narrow = NarrowSpread.new(load, extra, width)
+  general = Spread.new(load, extra, width)
+  for (preceding, size) in [(0, 0), (load.before / 2, 1), (load.before, load.after)] {
+    expect narrow.offset(preceding, size) == general.offset(preceding, size)
+  }
+}

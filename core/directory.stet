@@ -76,13 +76,17 @@ pub fn Directory.new(capacity: Size) -> Directory {
 
 pub fn Directory.start_marker(self) -> Cursor { Cursor { page: 0, index: 0 } }
 
-pub fn Directory.end_marker(self) -> Cursor { @previous(@start_marker()) }
+pub inline fn Directory.end_marker(self) -> Cursor { @last_of(@links[0].previous) }
+
+inline fn Directory.last_of(self, id: u32) -> Cursor {
+  Cursor { page: id, index: @links[id].count - 1 }
+}
 
 pub fn Directory.capacity(self) -> Size { @offset(@end_marker()) }
 
 pub fn Directory.set_capacity(edit self, capacity: Size) { @set_offset(@end_marker(), capacity) }
 
-pub fn Directory.is_marker(self, at: Cursor) -> Bool { @slot(at) < marker_count }
+fn Directory.is_marker(self, at: Cursor) -> Bool { @slot(at) < marker_count }
 
 fn Directory.slot(self, at: Cursor) -> u32 { @pages[at.page].slots[at.index] }
 
@@ -145,13 +149,22 @@ pub inline fn Directory.between(self, left: Cursor, right: Cursor) -> Span {
 pub inline fn Directory.next(self, at: Cursor) -> Cursor {
   link = @links[at.page]
   if at.index + 1 < link.count { return Cursor { page: at.page, index: at.index + 1 } }
+  hint.cold_path()
+  @prefetch_spans(@links[link.next].next)
   Cursor { page: link.next, index: 0 }
 }
 
 pub inline fn Directory.previous(self, at: Cursor) -> Cursor {
   if at.index > 0 { return Cursor { page: at.page, index: at.index - 1 } }
   id = @links[at.page].previous
-  Cursor { page: id, index: @links[id].count - 1 }
+  @prefetch_spans(@links[id].previous)
+  @last_of(id)
+}
+
+// Neighboring pages are far apart in memory, so the processor can't guess which a walk needs next.
+inline fn Directory.prefetch_spans(self, id: u32) {
+  @links.prefetch(id)
+  @pages[id].prefetch_spans()
 }
 
 pub inline fn Directory.find(self, handle: Handle) -> Cursor? {
@@ -161,7 +174,7 @@ pub inline fn Directory.find(self, handle: Handle) -> Cursor? {
 
   id = try @slot_pages.get(handle.slot)
   @links.prefetch(id)
-  @pages.prefetch(id)
+  @pages[id].prefetch()
   Cursor { page: id, index: try @pages[id].find(handle.slot, handle.generation) }
 }
 
@@ -174,6 +187,21 @@ pub inline fn Directory.handle(self, at: Cursor) -> Handle? {
   Handle { slot: @slot(at), generation: @pages[at.page].generations[at.index] }
 }
 
+// Gives each entry between two others, in order, the offset that `place` returns for its span.
+pub inline fn Directory.move_each(edit self, left: Cursor, right: Cursor, place: fn(Span) -> Int) {
+  var id = left.page, first = left.index + 1
+  loop {
+    end = if id == right.page { right.index } else { Int(@links[id].count) }
+    for index in first..end {
+      at = Cursor { page: id, index }
+      @set_offset(at, place(@span(at)))
+    }
+
+    if id == right.page { return }
+    (id, first) = (@links[id].next, 0)
+  }
+}
+
 // How many bytes ahead of a sweep the region is fetched into the cache.
 const fetch_distance = 4096
 
@@ -181,10 +209,8 @@ const fetch_distance = 4096
 pub inline fn Directory.sweep<E>(self, bytes: [u8], visit: fn(Span) fails E) fails E {
   var id: u32 = 0, ahead = @links[@links[0].next].next
   loop {
-    // Neighboring pages are far apart in memory, so the processor can't guess which comes next.
     ahead = @links[ahead].next
-    @links.prefetch(ahead)
-    @pages[ahead].prefetch_spans()
+    @prefetch_spans(ahead)
 
     link = @links[id]
     spans = @pages[id].spans
@@ -203,7 +229,12 @@ pub inline fn Directory.sweep<E>(self, bytes: [u8], visit: fn(Span) fails E) fai
 }
 
 // Adds an entry after `left`, which can't be the end marker.
-pub fn Directory.insert_after(edit self, left: Cursor, span: Span, credit: u32 = 0) -> Handle {
+pub inline fn Directory.insert_after(
+  edit self,
+  left: Cursor,
+  span: Span,
+  credit: u32 = 0,
+) -> Handle {
   var id = left.page, index = left.index + 1
   if @links[id].count == page_size {
     @split(id)
@@ -246,7 +277,7 @@ fn Directory.split(edit self, id: u32) {
 }
 
 // Removes an entry, which can't be a marker.
-pub fn Directory.remove(edit self, at: Cursor) {
+pub inline fn Directory.remove(edit self, at: Cursor) {
   entry = @pages[at.page].get(at.index)
   if @is_long(at) { @record_size(entry.slot, 0) }
   @pages[at.page].remove(at.index)
@@ -256,12 +287,16 @@ pub fn Directory.remove(edit self, at: Cursor) {
     @spare_handles.push(Handle { slot: entry.slot, generation: entry.generation + 1 })
   }
 
-  if @links[at.page].count > thin_page { return }
-  previous = @links[at.page].previous
+  if @links[at.page].count <= thin_page { @merge_thin_page(at.page) }
+}
+
+fn Directory.merge_thin_page(edit self, id: u32) {
+  hint.no_inline()
+  previous = @links[id].previous
   if @should_absorb_next(previous) {
     @absorb_next(previous)
-  } else if @should_absorb_next(at.page) {
-    @absorb_next(at.page)
+  } else if @should_absorb_next(id) {
+    @absorb_next(id)
   }
 }
 

@@ -7,7 +7,10 @@
 import masks
 
 pub const page_size = 32
+
 pub const cache_line = 64
+const spans_per_line = cache_line / 8
+const slots_per_line = cache_line / 4
 
 pub type Index = Int where 0 <= it < page_size
 
@@ -30,8 +33,18 @@ pub inline fn Page.find(self, slot: u32, generation: u32) -> Index? {
 }
 
 pub inline fn Page.prefetch_spans(self) {
-  for index in 0..page_size by cache_line / 8 { @spans.prefetch(index) }
-  @spans.prefetch(page_size - 1)
+  for line in 0..page_size / spans_per_line { @spans.prefetch(line * spans_per_line) }
+}
+
+pub inline fn Page.prefetch(self) {
+  for line in 0..page_size / slots_per_line {
+    index = line * slots_per_line
+    @slots.prefetch(index)
+    @generations.prefetch(index)
+    @credits.prefetch(index)
+  }
+
+  @prefetch_spans()
 }
 
 pub fn Page.get(self, index: Index) -> Entry {
@@ -51,14 +64,14 @@ pub fn Page.set(edit self, index: Index, entry: Entry) {
 }
 
 // The last row has to be unused.
-pub simd fn Page.insert(edit self, index: Index, entry: Entry) {
+pub inline fn Page.insert(edit self, index: Index, entry: Entry) {
   shift_in(edit @spans, index, entry.span)
   shift_in(edit @slots, index, entry.slot)
   shift_in(edit @generations, index, entry.generation)
   shift_in(edit @credits, index, entry.credit)
 }
 
-pub simd fn Page.remove(edit self, index: Index) {
+pub inline fn Page.remove(edit self, index: Index) {
   shift_out(edit @spans, index, 0)
   shift_out(edit @slots, index, 0)
   shift_out(edit @generations, index, 0)

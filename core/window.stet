@@ -3,8 +3,11 @@
 // Windows are centered on the spot, and not aligned to powers of two as in the usual packed memory
 // array. A long fragment would straddle aligned ones, and could be moved for a few bytes' sake.
 
-import ./density { Load, Spread, weight }
+import hint
+import ./copying { block_size }
+import ./density { Load, NarrowSpread, Spread, weight }
 import ./directory { Cursor, Directory, Span }
+import ./page { cache_line }
 
 // How much weight the smallest window may take in on each side. It doubles for each wider one.
 const first_reach = 16
@@ -18,56 +21,77 @@ pub data Window {
 }
 
 // Returns the smallest window that's sparse enough to take `needed` more bytes after `left`. If
-// there's none, it returns the window of all the fragments, and the region has to grow.
-pub fn Window.around(directory: Directory, left: Cursor, needed: Size) -> Window {
-  var window = Window {
-    left_wall: left,
-    right_wall: directory.next(left),
-    load: Load { before: 0, needed, after: 0 },
-  }
-
+// there's none, it returns the window of all the fragments, and the region has to grow. It starts
+// fetching the window's fragments from `bytes`, since they're about to be moved.
+pub inline fn Window.around(
+  directory: Directory,
+  bytes: [u8],
+  left: Cursor,
+  needed: Size,
+) -> Window {
+  capacity = directory.capacity()
+  (start, end) = (directory.start_marker(), directory.end_marker())
+  var before = Side.new(directory, left, start, 0)
+  var after = Side.new(directory, directory.next(left), end, 0)
   var reach = first_reach
   loop {
-    window.widen(directory, reach)
-    if window.is_sparse_enough(directory) or window.is_whole(directory) { return window }
-    reach *= 2
+    while before.with_wall <= reach {
+      before.prefetch_wall(bytes)
+      before = Side.new(directory, directory.previous(before.wall), start, before.with_wall)
+    }
+
+    while after.with_wall <= reach {
+      after.prefetch_wall(bytes)
+      after = Side.new(directory, directory.next(after.wall), end, after.with_wall)
+    }
+
+    load = Load { before: before.weight, needed, after: after.weight }
+    width = after.wall_span.offset - before.wall_span.end()
+    lighter = min(before.with_wall, after.with_wall)
+    if density.is_sparse_enough(load.total(), width, capacity) or lighter == out_of_reach {
+      return Window { left_wall: before.wall, right_wall: after.wall, load }
+    }
+
+    // Any reach short of this would give the same window again.
+    reach = 1 << (lighter - 1).bit_width()
   }
 }
 
-// Takes in fragments on each side for as long as that side's weight stays within reach. A long
-// fragment is therefore left alone until the window is as big as it is.
-fn Window.widen(edit self, directory: Directory, reach: Int) {
-  while not directory.is_marker(@left_wall) {
-    widened = @load.before + weight(directory.span(@left_wall).size)
-    if widened > reach { break }
-    @load.before = widened
-    @left_wall = directory.previous(@left_wall)
-  }
+// The part of a window on one side of the crowded spot. `with_wall` is what it would weigh if it
+// took in its wall, so a long fragment is left alone until the window is as big as it is.
+data Side { weight: Size, wall: Cursor, wall_span: Span, with_wall: Int }
 
-  while not directory.is_marker(@right_wall) {
-    widened = @load.after + weight(directory.span(@right_wall).size)
-    if widened > reach { break }
-    @load.after = widened
-    @right_wall = directory.next(@right_wall)
-  }
+const out_of_reach = Int.max_value()
+
+inline fn Side.new(directory: Directory, wall: Cursor, marker: Cursor, inside: Size) -> Side {
+  wall_span = directory.span(wall)
+  with_wall = if wall == marker { out_of_reach } else { inside + weight(wall_span.size) }
+  Side { weight: inside, wall, wall_span, with_wall }
 }
 
-fn Window.is_whole(self, directory: Directory) -> Bool {
-  directory.is_marker(@left_wall) and directory.is_marker(@right_wall)
+inline fn Side.prefetch_wall(self, bytes: [u8]) {
+  bytes.prefetch(@wall_span.offset)
+  bytes.prefetch(@wall_span.offset + cache_line)
 }
 
-pub fn Window.is_sparse_enough(self, directory: Directory) -> Bool {
+pub inline fn Window.is_sparse_enough(self, directory: Directory) -> Bool {
   density.is_sparse_enough(@load.total(), @span(directory).size, directory.capacity())
 }
 
 // The bytes between the walls.
-pub fn Window.span(self, directory: Directory) -> Span {
+pub inline fn Window.span(self, directory: Directory) -> Span {
   directory.between(@left_wall, @right_wall)
 }
 
 // Spreads out the window's fragments, with `extra` bytes set aside for the crowded spot, and
-// returns how many bytes it moved.
-pub fn Window.respace(self, edit directory: Directory, edit bytes: [u8], extra: Size) -> Size {
+// returns how many bytes it moved. `draft` is scratch space.
+pub inline fn Window.respace(
+  self,
+  edit directory: Directory,
+  edit bytes: [u8],
+  edit draft: List<u8>,
+  extra: Size,
+) -> Size {
   spec inside = @span(old directory)
 
   tested claim every i in 0..bytes.size {
@@ -75,14 +99,53 @@ pub fn Window.respace(self, edit directory: Directory, edit bytes: [u8], extra: 
   }
 
   span = @span(directory)
-  @spread_over(edit directory, edit bytes[span.offset..span.end()], span.offset, extra)
+  if not @suits_draft(span, bytes.size) {
+    return @spread_over(edit directory, edit bytes[span.offset..span.end()], span.offset, extra)
+  }
+
+  draft.grow_to(span.size + block_size, 0)
+  moved = @draw_up(edit directory, bytes, edit draft, span, extra)
+  bytes[span.offset..span.end()].copy_from(draft[..span.size])
+  moved
+}
+
+// A draft is copied back with its gaps, so a window can't have one if it's mostly gaps, or copying
+// wouldn't be in proportion to its load. A few blocks' worth cost next to nothing.
+inline fn Window.suits_draft(self, span: Span, capacity: Size) -> Bool {
+  span.size <= min(4 * (@load.total() + block_size), density.widest_narrow)
+    and span.end() + block_size <= capacity
+}
+
+// Lays out the window's fragments in `draft`, and records their new offsets. That's quicker than
+// moving them in place, as it takes one pass, and each copy may spill over what comes next.
+simd fn Window.draw_up(
+  self,
+  edit directory: Directory,
+  bytes: [u8],
+  edit draft: [u8],
+  window: Span,
+  extra: Size,
+) -> Size {
+  hint.no_inline()
+  spread = NarrowSpread.new(@load, extra, window.size)
+  var preceding = 0, moved = 0
+  directory.move_each(@left_wall, @right_wall, span => {
+    position = spread.offset(preceding, span.size)
+    copying.spill(edit draft, position, bytes, span.offset, span.size)
+    preceding += weight(span.size)
+    target = window.offset + position
+    moved += if target == span.offset { 0 } else { span.size }
+    target
+  })
+
+  moved
 }
 
 // `room` is the window's bytes, which begin at `start` in the region.
 //
 // Fragments that go left are moved first to last, and then those that go right last to first. So
 // each is copied at most once, and never onto one that has yet to move.
-fn Window.spread_over(
+simd fn Window.spread_over(
   self,
   edit directory: Directory,
   edit room: [u8],

@@ -23,11 +23,11 @@ fn Drawn.cursor(self, letter: u8) -> Cursor {
 }
 
 fn Drawn.window_after(self, letter: u8, needed: Size) -> Window {
-  Window.around(@directory, @cursor(letter), needed)
+  Window.around(@directory, @bytes, @cursor(letter), needed)
 }
 
 fn Drawn.picture(self) -> Text {
-  var picture = List.filled(@bytes.size, u8('.'))
+  var picture = List.filled(@directory.capacity(), u8('.'))
   for letter, _ in @handles {
     span = @directory.span(@cursor(letter))
     picture[span.offset..span.end()].copy_from(@bytes[span.offset..span.end()])
@@ -42,7 +42,14 @@ fn respaced(picture: Str, letter: u8, needed: Size, extra: Size = 0) -> (Text, S
   window = drawn.window_after(letter, needed)
   expect window.is_sparse_enough(drawn.directory)
   expect window.load.total() + extra <= window.span(drawn.directory).size
-  moved = window.respace(edit drawn.directory, edit drawn.bytes, extra)
+
+  // A window is only drafted if there's a block to spare after it, so this tries both ways.
+  var padded = copy drawn, draft = List<u8>()
+  padded.bytes.grow_by(block_size, '#')
+  moved = window.respace(edit drawn.directory, edit drawn.bytes, edit draft, extra)
+  expect draft.is_empty()
+  expect window.respace(edit padded.directory, edit padded.bytes, edit draft, extra) == moved
+  expect not draft.is_empty() and padded.picture() == drawn.picture()
   (drawn.picture(), moved)
 }
 
