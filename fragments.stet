@@ -9,7 +9,8 @@ pub module
 
 import ./core/copying
 import ./core/density
-import ./core/directory { Cursor, Directory }
+import ./core/directory { Cursor, Directory, Stretch }
+import ./core/joining
 import ./core/page { cache_line }
 import ./core/window { Window }
 
@@ -177,15 +178,22 @@ pub simd fn Region.remove(edit self, handle: Handle) fails NoSuchFragment {
 // Calls `write` with each fragment in document order, which is also the order of their addresses.
 // It stops at the first call that fails.
 pub fn Region.sweep<E>(self, write: fn([u8]) fails E) fails E {
-  @directory.sweep(@bytes, span => write(@bytes[span.offset..span.end()]))
+  @directory.sweep(Stretch.whole(), @bytes, span => write(@bytes[span.offset..span.end()]))
 }
 
 // Returns the whole document, without the gaps.
 pub fn Region.to_bytes(self) -> List<u8> {
-  var document = List<u8>()
-  document.reserve(@size)
-  @sweep(fragment => document.extend(fragment))
+  var document = List.filled(@size, u8(0))
+  joining.join(@directory, Stretch.whole(), @bytes, edit document)
   document
+}
+
+// Replaces a buffer's contents with the whole document. A large one is copied on all cores, since
+// one core can use only a part of the memory's bandwidth.
+pub fn Region.copy_into(self, edit buffer: List<u8>) {
+  buffer.truncate(@size)
+  buffer.grow_to(@size, 0)
+  joining.join_in_parallel(@directory, joining.pages_per_stretch, @bytes, edit buffer)
 }
 
 // Finds a fragment for an edit, and starts fetching the bytes around it.

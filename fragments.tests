@@ -91,3 +91,11 @@ test "a sweep stops at the first write that fails" {
 
   expect written == "a".bytes
 }
+
+test "copying into a buffer replaces whatever it held" {
+  var region = Region.new(), buffer = List.filled(each(0, 3, 500), u8('?'))
+  text = each("", "short", "long ".repeat(50))
+  _ = region.insert(:first, text)
+  region.copy_into(edit buffer)
+  expect buffer == text.bytes
+}

@@ -202,29 +202,63 @@ pub inline fn Directory.move_each(edit self, left: Cursor, right: Cursor, place:
   }
 }
 
-// How many bytes ahead of a sweep the region is fetched into the cache.
-const fetch_distance = 4096
+// A run of pages, from `first` up to but not including `end`, which is 0 at the end of the ring.
+pub type Stretch { first: u32, end: u32 }
+
+pub fn Stretch.whole() -> Stretch { Stretch { first: 0, end: 0 } }
+
+pub fn Directory.page_count(self) -> Int { @pages.size - @vacant_pages.size }
+
+// Divides the ring into stretches of `page_count` pages. The last may have fewer.
+pub fn Directory.stretches(self, page_count: Size) -> List<Stretch> {
+  var stretches = List<Stretch>(), id: u32 = 0
+  for passed in 0..@page_count() by page_count {
+    first = id
+    for _ in passed..min(passed + page_count, @page_count()) { id = @links[id].next }
+    stretches.push(Stretch { first, end: id })
+  }
+
+  stretches
+}
+
+pub fn Directory.total_size(self, stretch: Stretch) -> Int {
+  var total = 0
+  @each_span(stretch, span => { total += span.size })
+  total
+}
+
+// How far ahead of a sweep the region's bytes and the directory's pages are fetched into the cache.
+const bytes_ahead = 4096
+const pages_ahead = 6
 
 // Calls `visit` with each fragment's span, in order, having fetched its part of `bytes`.
-pub inline fn Directory.sweep<E>(self, bytes: [u8], visit: fn(Span) fails E) fails E {
-  var id: u32 = 0, ahead = @links[@links[0].next].next
+pub inline fn Directory.sweep<E>(self, stretch: Stretch, bytes: [u8], visit: fn(Span) fails E)
+    fails E {
+  @each_span(stretch, span => {
+    for line in 0..3 {
+      bytes.prefetch(span.offset + bytes_ahead + line * cache_line)
+    }
+
+    visit(span)
+  })
+}
+
+inline fn Directory.each_span<E>(self, stretch: Stretch, visit: fn(Span) fails E) fails E {
+  var id = stretch.first, ahead = id
+  for _ in 0..pages_ahead { ahead = @links[ahead].next }
   loop {
     ahead = @links[ahead].next
     @prefetch_spans(ahead)
 
+    // The range leaves out the markers.
     link = @links[id]
     spans = @pages[id].spans
     for index in Int(id == 0)..link.count - Int(link.next == 0) {
-      span = @unpack(spans[index], Cursor { page: id, index })
-      for line in 0..3 {
-        bytes.prefetch(span.offset + fetch_distance + line * cache_line)
-      }
-
-      visit(span)
+      visit(@unpack(spans[index], Cursor { page: id, index }))
     }
 
     id = link.next
-    if id == 0 { return }
+    if id == stretch.end { return }
   }
 }
 

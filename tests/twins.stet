@@ -109,7 +109,10 @@ pub fn Twins.compare(self) {
     id = fragment.next
   }
 
-  check(@region.to_bytes() == document, "the document")
+  var swept = List<u8>(), copied = List<u8>()
+  @region.sweep(fragment => swept.extend(fragment))
+  @region.copy_into(edit copied)
+  check(swept == document and copied == document and @region.to_bytes() == document, "the document")
 }
 
 fn check(agrees: Bool, subject: Str) {

@@ -1,18 +1,18 @@
-// Times a renderer's long run over one large page. The argument is a seed.
+// Times a renderer's long run over one large page.
 
-import ./renderer { Renderer, full_run }
+import ./renderer { Method, Renderer, full_run }
 
 fn main() -> u8 {
-  seed = match Env.args() {
-    [] => 1
-    [number] if number.to_int() is some(given) => given
+  method = match Env.args() {
+    [] => Method.sweep
+    [name] if Method.from_name(name) is some(named) => named
     else => {
-      Log.line("usage: long_run [SEED]")
+      Log.line("usage: long_run [sweep | copy_into]")
       return 2
     }
   }
 
-  var renderer = Renderer.new(seed)
+  var renderer = Renderer.new(method)
   started = Clock.monotonic()
   renderer.run(full_run)
   editing = Clock.monotonic() - started - renderer.time_sweeping

@@ -14,17 +14,21 @@ pub data Workload { fragments: Size, edits: Size, edits_per_sweep: Size }
 
 pub const full_run = Workload { fragments: 200_000, edits: 5_000_000, edits_per_sweep: 25_000 }
 
+// The call that fills the output buffer.
+pub type Method = sweep | copy_into
+
 // `handles` has every fragment, and the removed ones that haven't been picked since.
 pub type Renderer {
   pub readonly page: Region,
   pub readonly output: List<u8> = [],
   pub readonly time_sweeping: Duration = 0s,
   handles: List<Handle> = [],
+  method: Method,
   rng: random.Rng,
 }
 
-pub fn Renderer.new(seed: Int) -> Renderer {
-  Renderer { page: Region.new(), rng: random.new(seed) }
+pub fn Renderer.new(method: Method) -> Renderer {
+  Renderer { page: Region.new(), method, rng: random.new(1) }
 }
 
 pub fn Renderer.run(edit self, workload: Workload) {
@@ -95,8 +99,14 @@ fn Renderer.edit_at(edit self, handle: Handle) -> Handle {
 
 fn Renderer.render(edit self) {
   started = Clock.monotonic()
-  @output.clear()
-  @page.sweep(fragment => @output.extend(fragment))
+  match @method {
+    :sweep => {
+      @output.clear()
+      @page.sweep(fragment => @output.extend(fragment))
+    }
+    :copy_into => @page.copy_into(edit @output)
+  }
+
   @time_sweeping += Clock.monotonic() - started
 }
 
