@@ -269,12 +269,8 @@ pub inline fn Directory.insert_after(
   span: Span,
   credit: u32 = 0,
 ) -> Handle {
-  var id = left.page, index = left.index + 1
-  if @links[id].count == page_size {
-    @split(id)
-    if index > page_size / 2 { (id, index) = (@links[id].next, index - page_size / 2) }
-  }
-
+  at = if @links[left.page].count == page_size { @relieve_page(left) } else { left }
+  (id, index) = (at.page, at.index + 1)
   handle = @claim_slot(id)
   if span.size >= long_size { @record_size(handle.slot, span.size) }
   entry = Entry { span: pack(span), slot: handle.slot, generation: handle.generation, credit }
@@ -294,6 +290,40 @@ fn Directory.claim_slot(edit self, id: u32) -> Handle {
   @slot_pages.push(id)
   Handle { slot, generation: 0 }
 }
+
+// Makes room in a full page, and returns where the given entry is afterward. Sharing with a
+// neighbor keeps pages fuller than splitting does.
+simd fn Directory.relieve_page(edit self, at: Cursor) -> Cursor {
+  hint.no_inline()
+  (previous, next) = (@links[at.page].previous, @links[at.page].next)
+  var id = at.page, index: Int = at.index
+  if next != 0 and @spare_rows(next) >= thin_page {
+    for _ in 0..@spare_rows(next) / 2 { @move_entry(@last_of(id), Cursor { page: next, index: 0 }) }
+  } else if id != 0 and @spare_rows(previous) >= thin_page {
+    (id, index) = (previous, index + @links[previous].count)
+    for _ in 0..@spare_rows(previous) / 2 {
+      end = Cursor { page: previous, index: @links[previous].count }
+      @move_entry(Cursor { page: at.page, index: 0 }, end)
+    }
+  } else {
+    @split(id)
+  }
+
+  link = @links[id]
+  if index < link.count { return Cursor { page: id, index } }
+  Cursor { page: link.next, index: index - link.count }
+}
+
+inline fn Directory.move_entry(edit self, from: Cursor, to: Cursor) {
+  entry = @pages[from.page].get(from.index)
+  @pages[from.page].remove(from.index)
+  @links[from.page].count -= 1
+  @pages[to.page].insert(to.index, entry)
+  @links[to.page].count += 1
+  @slot_pages[entry.slot] = to.page
+}
+
+fn Directory.spare_rows(self, id: u32) -> Int { page_size - Int(@links[id].count) }
 
 // Moves the second half of a full page to a new page, which follows it.
 fn Directory.split(edit self, id: u32) {

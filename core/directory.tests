@@ -43,6 +43,19 @@ test "a full page takes an entry at any position" {
   expect_same(directory, model)
 }
 
+test "a full page shares its entries with a neighbor, instead of splitting" {
+  var directory = Directory.new(0), model = List<Listed>()
+  fills_first_page = each(false, true)
+  for label in 0..page_size * 3 / 2 - marker_count {
+    directory.add(edit model, if fills_first_page { 0 } else { label }, label)
+  }
+
+  expect directory.links.any(link => link.count == page_size)
+  directory.add(edit model, each(0..=page_size * 3 / 2 - marker_count), 99)
+  expect directory.pages.size == 2
+  expect_same(directory, model)
+}
+
 test "entries keep their order over many pages" (seed: u8) {
   var rng = random.new(seed), directory = Directory.new(0), model = List<Listed>()
   for label in 0..300 { directory.add(edit model, rng.below(model.size + 1), label) }

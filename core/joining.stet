@@ -39,6 +39,7 @@ pub fn join_in_parallel(directory: Directory, page_count: Size, bytes: [u8], edi
     bounds.push(bounds[n] + size)
   }
 
+  // allow(slow-guard): there's only one bound to check for each stretch.
   parallel.parts(
     edit output,
     bounds,
