@@ -89,13 +89,13 @@ pub fn Region.previous(self, handle: Handle) -> Handle? {
 
 // Adds a fragment, and returns a handle that this region has never returned before.
 pub simd fn Region.insert(edit self, place: Place, contents: [u8]) -> Handle fails NoSuchFragment {
-  tested claim fails == match place {
+  claim fails == match place {
     :first | :last => false
     :before(neighbor) | :after(neighbor) => not (old self).has(neighbor)
   }
 
-  tested claim if fails { identical(self, old self) }
-  tested claim if succeeds {
+  claim if fails { identical(self, old self) }
+  claim if succeeds {
     gap = (old self).gap_after((old self).left_of(place))
     if contents.size <= gap.size { differ_only_in(gap, old @bytes, @bytes) }
   }
@@ -118,9 +118,9 @@ pub simd fn Region.insert(edit self, place: Place, contents: [u8]) -> Handle fai
 
 // Cuts a fragment short, or adds zeros to its end. Nothing moves if the gap after it is big enough.
 pub simd fn Region.resize(edit self, handle: Handle, size: Size) fails NoSuchFragment {
-  tested claim fails == not (old self).has(handle)
-  tested claim if fails { identical(self, old self) }
-  tested claim if (old @directory).find(handle) is some(found) {
+  claim fails == not (old self).has(handle)
+  claim if fails { identical(self, old self) }
+  claim if (old @directory).find(handle) is some(found) {
     gap = (old self).gap_after(found)
     if size <= (old @directory).span(found).size + gap.size {
       differ_only_in(gap, old @bytes, @bytes)
@@ -143,8 +143,8 @@ pub simd fn Region.resize(edit self, handle: Handle, size: Size) fails NoSuchFra
 // Gives a fragment new contents, of any size. No other fragment moves if they fit between its
 // neighbors, and it keeps its own offset if they fit from there.
 pub simd fn Region.replace(edit self, handle: Handle, contents: [u8]) fails NoSuchFragment {
-  tested claim fails == not (old self).has(handle)
-  tested claim if fails { identical(self, old self) }
+  claim fails == not (old self).has(handle)
+  claim if fails { identical(self, old self) }
 
   at = @locate(handle)
   @directory.focus(at)
@@ -165,9 +165,9 @@ pub simd fn Region.replace(edit self, handle: Handle, contents: [u8]) fails NoSu
 
 // Removes a fragment. Its bytes join the gaps on either side, and nothing moves.
 pub simd fn Region.remove(edit self, handle: Handle) fails NoSuchFragment {
-  tested claim fails == not (old self).has(handle)
-  tested claim if fails { identical(self, old self) }
-  tested claim @bytes == old @bytes
+  claim fails == not (old self).has(handle)
+  claim if fails { identical(self, old self) }
+  claim @bytes == old @bytes
 
   at = @locate(handle)
   @count -= 1
@@ -221,7 +221,7 @@ inline fn Region.gap_after(self, left: Cursor) -> Span {
 // Sees that the gap after `left` has at least `needed` bytes, and returns what's left of the
 // credit. Nothing else moves a fragment's neighbors.
 inline fn Region.make_room(edit self, left: Cursor, needed: Size, credit: u32) -> u32 {
-  tested claim if (old self).gap_after(left).size >= needed { identical(self, old self) }
+  claim if (old self).gap_after(left).size >= needed { identical(self, old self) }
 
   if @gap_after(left).size >= needed { credit } else { @respace(left, needed, credit) }
 }

@@ -12,7 +12,7 @@ const piece_size = 16
 pub inline fn write(edit target: [u8], source: [u8]) {
   require target.size == source.size
 
-  tested claim target == source
+  claim target == source
 
   if not piece_size <= source.size <= block_size { return target.copy_from(source) }
   for piece in 0..block_size / piece_size {
@@ -23,8 +23,8 @@ pub inline fn write(edit target: [u8], source: [u8]) {
 
 // Copies `size` bytes, or a whole block if that's more. Both sides need room for that.
 pub inline fn spill(edit target: [u8], to: Size, source: [u8], from: Size, size: Size) {
-  tested claim target[to..to + size] == source[from..from + size]
-  tested claim target[..to] == (old target)[..to]
+  claim target[to..to + size] == source[from..from + size]
+  claim target[..to] == (old target)[..to]
 
   if size <= block_size {
     var block = [u8(0); block_size]

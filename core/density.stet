@@ -144,3 +144,18 @@ pub inline fn NarrowSpread.offset(self, preceding: Int, size: Size) -> Int {
   jump = if preceding < @before { 0 } else { @jump }
   (preceding * @step + weight(size) * @rate + jump) >> (rate_bits + 1)
 }
+
+// So the two proofs about a Spread hold for a NarrowSpread too.
+pub proof fn narrow_spread_agrees(
+  load: Load,
+  extra: NarrowSize,
+  width: NarrowSize,
+  preceding: Size,
+  size: Size,
+) {
+  require 1 <= load.needed, load.total() + extra <= width
+  require preceding + weight(size) <= load.before + load.after
+
+  claim NarrowSpread.new(load, extra, width).offset(preceding, size)
+    == Spread.new(load, extra, width).offset(preceding, size)
+}

@@ -94,7 +94,7 @@ pub inline fn Window.respace(
 ) -> Size {
   spec inside = @span(old directory)
 
-  tested claim every i in 0..bytes.size {
+  claim every i in 0..bytes.size {
     if not inside.offset <= i < inside.end() { bytes[i] == (old bytes)[i] }
   }
 
@@ -177,9 +177,9 @@ simd fn Window.spread_over(
 
 // Returns how many bytes it moved.
 fn move(edit room: [u8], start: Size, edit span: Span, target: Size) -> Size {
-  tested claim room[target - start..target - start + span.size]
+  claim room[target - start..target - start + span.size]
     == (old room)[old span.offset - start..old span.offset - start + span.size]
-  tested claim span == Span { offset: target, size: old span.size }
+  claim span == Span { offset: target, size: old span.size }
 
   room.copy_items(span.offset - start, target - start, span.size)
   span.offset = target
