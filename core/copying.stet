@@ -1,8 +1,6 @@
 // Copies fragments with fewer branches on their sizes than `copy_from` takes. Sizes vary at random,
 // and a mispredicted branch costs more than copying a short fragment does.
 
-import hint
-
 // A fragment up to this size is copied by a fixed number of vector instructions.
 pub const block_size = 96
 
@@ -31,7 +29,6 @@ pub inline fn spill(edit target: [u8], to: Size, source: [u8], from: Size, size:
     block.copy_from(source[from..from + block_size])
     target[to..to + block_size].copy_from(block)
   } else {
-    hint.cold_path()
     target[to..to + size].copy_from(source[from..from + size])
   }
 }

@@ -4,7 +4,6 @@
 // the cache, and adding one shifts only its own page. A handle leads to a page, which is searched.
 // That way, moving a fragment changes its entry and nothing else.
 
-import hint
 import ./page { Entry, Index, Page, cache_line, page_size }
 
 // A page with no more entries than this is merged with a neighbor, if there's room to spare.
@@ -47,8 +46,9 @@ pub type Directory {
   // The page that has each slot's entry, or last had it.
   slot_pages: List<u32>,
 
-  // The sizes that don't fit in their entries, by slot.
-  long_sizes: Map<u32, Size> = Map(),
+  // The sizes that don't fit in their entries, by slot. It stays empty until there is one. A Map
+  // would be smaller, but its lookup would be inlined in every loop that reads a span.
+  long_sizes: List<Size> = [],
 
   // Edits tend to come near each other, so this page is searched first. That saves looking in
   // `slot_pages`, where neighbors are far apart and seldom in the cache.
@@ -104,14 +104,8 @@ inline fn Directory.unpack(self, packed: u64, at: Cursor) -> Span {
   size = Int(packed & long_size)
   Span {
     offset: Int(packed >> size_bits),
-    size: if size < long_size { size } else { @look_up_size(at) },
+    size: if size < long_size { size } else { @long_sizes[@slot(at)] },
   }
-}
-
-fn Directory.look_up_size(self, at: Cursor) -> Size {
-  hint.no_inline()
-  hint.cold_path()
-  @long_sizes[@slot(at)]
 }
 
 pub fn Directory.set_offset(edit self, at: Cursor, offset: Size) {
@@ -120,22 +114,17 @@ pub fn Directory.set_offset(edit self, at: Cursor, offset: Size) {
 }
 
 pub inline fn Directory.set_span(edit self, at: Cursor, span: Span) {
-  if @is_long(at) or span.size >= long_size { @record_size(@slot(at), span.size) }
-  @pages[at.page].spans[at.index] = pack(span)
+  packed = @pack(span, @slot(at))
+  @pages[at.page].spans[at.index] = packed
 }
 
-fn pack(span: Span) -> u64 {
+inline fn Directory.pack(edit self, span: Span, slot: u32) -> u64 {
+  if span.size >= long_size {
+    @long_sizes.grow_to(Int(slot) + 1, 0)
+    @long_sizes[slot] = span.size
+  }
+
   (u64(span.offset) << size_bits) | u64(min(span.size, long_size))
-}
-
-fn Directory.is_long(self, at: Cursor) -> Bool {
-  (@pages[at.page].spans[at.index] & long_size) == long_size
-}
-
-fn Directory.record_size(edit self, slot: u32, size: Size) {
-  hint.no_inline()
-  hint.cold_path()
-  if size >= long_size { @long_sizes[slot] = size } else { _ = @long_sizes.swap_remove(slot) }
 }
 
 pub fn Directory.credit(self, at: Cursor) -> edit u32 { @pages[at.page].credits[at.index] }
@@ -149,7 +138,6 @@ pub inline fn Directory.between(self, left: Cursor, right: Cursor) -> Span {
 pub inline fn Directory.next(self, at: Cursor) -> Cursor {
   link = @links[at.page]
   if at.index + 1 < link.count { return Cursor { page: at.page, index: at.index + 1 } }
-  hint.cold_path()
   @prefetch_spans(@links[link.next].next)
   Cursor { page: link.next, index: 0 }
 }
@@ -272,8 +260,8 @@ pub inline fn Directory.insert_after(
   at = if @links[left.page].count == page_size { @relieve_page(left) } else { left }
   (id, index) = (at.page, at.index + 1)
   handle = @claim_slot(id)
-  if span.size >= long_size { @record_size(handle.slot, span.size) }
-  entry = Entry { span: pack(span), slot: handle.slot, generation: handle.generation, credit }
+  packed = @pack(span, handle.slot)
+  entry = Entry { span: packed, slot: handle.slot, generation: handle.generation, credit }
   @pages[id].insert(index, entry)
   @links[id].count += 1
   @focused_page = id
@@ -294,7 +282,6 @@ fn Directory.claim_slot(edit self, id: u32) -> Handle {
 // Makes room in a full page, and returns where the given entry is afterward. Sharing with a
 // neighbor keeps pages fuller than splitting does.
 simd fn Directory.relieve_page(edit self, at: Cursor) -> Cursor {
-  hint.no_inline()
   (previous, next) = (@links[at.page].previous, @links[at.page].next)
   var id = at.page, index: Int = at.index
   if next != 0 and @spare_rows(next) >= thin_page {
@@ -327,7 +314,6 @@ fn Directory.spare_rows(self, id: u32) -> Int { page_size - Int(@links[id].count
 
 // Moves the second half of a full page to a new page, which follows it.
 fn Directory.split(edit self, id: u32) {
-  hint.no_inline()
   next = @links[id].next
   added = @vacant_pages.pop() else u32(@pages.size)
   if added == @pages.size {
@@ -343,7 +329,6 @@ fn Directory.split(edit self, id: u32) {
 // Removes an entry, which can't be a marker.
 pub inline fn Directory.remove(edit self, at: Cursor) {
   entry = @pages[at.page].get(at.index)
-  if @is_long(at) { @record_size(entry.slot, 0) }
   @pages[at.page].remove(at.index)
   @links[at.page].count -= 1
   @focused_page = at.page
@@ -355,7 +340,6 @@ pub inline fn Directory.remove(edit self, at: Cursor) {
 }
 
 fn Directory.merge_thin_page(edit self, id: u32) {
-  hint.no_inline()
   previous = @links[id].previous
   if @should_absorb_next(previous) {
     @absorb_next(previous)

@@ -3,7 +3,6 @@
 // Windows are centered on the spot, and not aligned to powers of two as in the usual packed memory
 // array. A long fragment would straddle aligned ones, and could be moved for a few bytes' sake.
 
-import hint
 import ./copying { block_size }
 import ./density { Load, NarrowSpread, Spread, weight }
 import ./directory { Cursor, Directory, Span }
@@ -126,7 +125,6 @@ simd fn Window.draw_up(
   window: Span,
   extra: Size,
 ) -> Size {
-  hint.no_inline()
   spread = NarrowSpread.new(@load, extra, window.size)
   var preceding = 0, moved = 0
   directory.move_each(@left_wall, @right_wall, span => {
