@@ -5,6 +5,7 @@
 - **Is the region's size fixed?** SPEC.md doesn't say. It grows, as a packed memory array does, when even the window of all the fragments is too dense. Refusing would add a limit, and filling it to the brim would make copying costly.
 - **Which windows count, for "the smallest"?** Runs of whole fragments, centered on the crowded spot and doubling in reach. The aligned windows of a textbook packed memory array would cut through long fragments.
 - **How low is "low" copying?** It's taken to mean a packed memory array's cost: bytes moved for each byte added grow at most with the square of the logarithm of the region's size, and not with the size.
+- **Does all output have to be "one forward sweep"?** `sweep` and `to_bytes` are. `copy_into` is an extra for callers who only want the finished buffer. It cuts a large document into stretches, and sweeps those side by side on several threads.
 
 ## Rules that must always hold
 1. Fragments lie in the region, and come out of it, in the order that I put them in, and never overlap.
@@ -20,6 +21,6 @@
 - Shrinking a fragment, or removing one, moves nothing.
 - `replace` keeps a fragment's offset if the new contents fit from there. Otherwise it may use the gaps on both sides, and only if those are too small does another fragment move.
 - The region never shrinks. Freed bytes are reused but not wiped, and no call shows them.
-- `bytes_moved` counts respacing alone, and not any copy that the system makes when the region grows.
+- `bytes_moved` counts the bytes of the fragments that respacing gives a new offset. It leaves out any copy that the system makes when the region grows, and the copying of a small window through scratch space, gaps included.
 - Asking for more memory than there is panics, as it does for a List. So does needing more than about 2^32 fragments at once.
 - A region holds bytes, so `resize` can cut a UTF-8 character in two.
