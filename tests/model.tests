@@ -11,15 +11,19 @@ type Checked {
   region: Region,
   document: List<Fragment> = [],
   removed: List<Handle> = [],
-  next_byte: u8 = 1,
+  writes: Size = 0,
 }
+
+const noise = List.filled_by(251, i => u8(1 + i))
 
 // Fresh contents differ from their neighbors, and are never 0.
 fn Checked.fresh_contents(edit self, size: Size) -> List<u8> {
-  List.filled_by(size, _ => {
-    @next_byte = @next_byte % 251 + 1
-    @next_byte
-  })
+  @writes += 1
+  start = @writes * 97 % noise.size
+  var contents = noise[start..] + noise[..start]
+  while contents.size < size { contents += copy contents }
+  contents.truncate(size)
+  contents
 }
 
 // The end of the fragment before `position`, and the start of the one at it.
@@ -32,10 +36,15 @@ fn Checked.start_at(self, position: Int) -> Int {
 }
 
 // What an edit may do to the layout. With no window, nothing may move.
-data Expected { window: Span?, capacity: Int, bytes_moved_before: Int }
+data Expected { window: Span?, capacity: Int, bytes_moved_before: Int, window_before: Span? }
 
 fn Checked.expect_no_moves(self) -> Expected {
-  Expected { window: none, capacity: @region.capacity(), bytes_moved_before: @region.bytes_moved }
+  Expected {
+    window: none,
+    capacity: @region.capacity(),
+    bytes_moved_before: @region.bytes_moved,
+    window_before: @region.last_window,
+  }
 }
 
 fn load_of(run: [Fragment]) -> Int { run.sum(fragment => max(fragment.span.size, 1)) }
@@ -91,11 +100,20 @@ fn Checked.verify(edit self, expected: Expected, written: Handle?) {
     output.extend(fragment.contents)
   }
 
-  expect expected.window is none or @region.last_window == expected.window
+  expect @region.last_window == (expected.window else expected.window_before)
   expect @region.capacity() == expected.capacity
   expect @region.bytes_moved == expected.bytes_moved_before + moved
   expect @region.to_bytes() == output
   expect @region.count == @document.size and @region.size == output.size
+
+  var swept = 0, buffer = copy noise
+  @region.sweep(contents => {
+    expect contents == @document[swept].contents
+    swept += 1
+  })
+
+  @region.copy_into(edit buffer)
+  expect swept == @document.size and buffer == output
 }
 
 // Walks the document both ways, and tries every call on each handle that has been removed.
@@ -167,15 +185,44 @@ fn Checked.remove(edit self, position: Size) {
   @verify(expected, none)
 }
 
-// A step's first number picks a position in the document, and its second is a size.
-type Step = insert(u8, Anchor, u8) | resize(u8, u8) | replace(u8, u8) | remove(u8)
+fn Checked.overwrite(edit self, position: Size) {
+  expected = @expect_no_moves()
+  contents = @fresh_contents(@document[position].contents.size)
+  if edit @region.get(@document[position].handle) is some(bytes) { bytes.copy_from(contents) }
+  @document[position].contents = contents
+  @verify(expected, none)
+}
+
+// A long size is within two of a power of two, since that's where a size outgrows its entry in the
+// directory, and a window outgrows its draft.
+type Length = short(u8) | long(Power, Nudge)
+type Power = Int where 8 <= it <= 20
+type Nudge = Int where -2 <= it <= 2
+
+fn Length.size(self) -> Size {
+  match self {
+    :short(size) => size
+    :long(power, nudge) => (1 << power) + nudge
+  }
+}
+
+// A step's number picks a position in the document.
+type Step =
+  | insert(u8, Anchor, Length)
+  | resize(u8, Length)
+  | replace(u8, Length)
+  | overwrite(u8)
+  | remove(u8)
 
 fn Checked.take_step(edit self, step: Step) {
   match step {
-    :insert(pick, anchor, size) => @insert(Int(pick) % (@document.size + 1), anchor, size)
-    :resize(pick, size) => if @position_of(pick) is some(position) { @resize(position, size) }
-    :replace(pick, size) => if @position_of(pick) is some(position) { @replace(position, size) }
-    :remove(pick) => if @position_of(pick) is some(position) { @remove(position) }
+    :insert(pick, anchor, length) => {
+      @insert(Int(pick) % (@document.size + 1), anchor, length.size())
+    }
+    :resize(pick, length) => @resize(@position_of(pick) else return, length.size())
+    :replace(pick, length) => @replace(@position_of(pick) else return, length.size())
+    :overwrite(pick) => @overwrite(@position_of(pick) else return)
+    :remove(pick) => @remove(@position_of(pick) else return)
   }
 }
 
@@ -183,24 +230,26 @@ fn Checked.position_of(self, pick: u8) -> Size? {
   if @document.is_empty() { none } else { Int(pick) % @document.size }
 }
 
-test "a region follows the rules through any edits" (capacity: u8, steps: List<Step>) {
-  var checked = Checked { region: Region.new(capacity) }
+test "a region follows the rules through any edits" (capacity: Length, steps: List<Step>) {
+  set_time_limit(120s)
+  var checked = Checked { region: Region.new(capacity.size()) }
   for step in steps { checked.take_step(step) }
   checked.verify_handles()
 }
 
 // Mostly short, sometimes empty, and now and then long enough to wall a window in.
-fn random_size(edit rng: random.Rng) -> u8 {
-  u8(if rng.below(12) == 0 { rng.below(256) } else { rng.below(9) })
+fn random_length(edit rng: random.Rng, has_long: Bool) -> Length {
+  if has_long and rng.below(20) == 0 { return :long(rng.between(8, 20), rng.between(-2, 2)) }
+  :short(u8(if rng.below(12) == 0 { rng.below(256) } else { rng.below(9) }))
 }
 
-fn random_step(edit rng: random.Rng, pick: u8) -> Step {
+fn random_step(edit rng: random.Rng, pick: u8, has_long: Bool) -> Step {
   match rng.below(7) {
     0 => :remove(pick)
-    1 => :resize(pick, random_size(edit rng))
-    2 => :replace(pick, random_size(edit rng))
-    3 | 4 => :insert(pick, :left, random_size(edit rng))
-    else => :insert(pick, :right, random_size(edit rng))
+    1 => :resize(pick, random_length(edit rng, has_long))
+    2 => :replace(pick, random_length(edit rng, has_long))
+    3 | 4 => :insert(pick, :left, random_length(edit rng, has_long))
+    else => :insert(pick, :right, random_length(edit rng, has_long))
   }
 }
 
@@ -208,10 +257,10 @@ fn random_step(edit rng: random.Rng, pick: u8) -> Step {
 test "a region follows the rules through a long session" {
   set_time_limit(120s)
   var rng = random.new(each(1, 2, 3)), checked = Checked { region: Region.new() }, pick: u8 = 0
-  moves_on_every = each(1, 40)
+  (moves_on_every, has_long) = (each(1, 40), each(false, true))
   for n in 0..600 {
     if n % moves_on_every == 0 { pick = u8(rng.below(256)) }
-    checked.take_step(random_step(edit rng, pick))
+    checked.take_step(random_step(edit rng, pick, has_long))
   }
 
   expect checked.region.count > 100
