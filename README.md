@@ -29,7 +29,7 @@ fn main() {
 | `sweep(write)`, `to_bytes()` | Stream the fragments out in order, or join them. |
 | `copy_into(edit buffer)` | Replaces a buffer's contents with the document. It's the quickest way to output a large one, since it uses all cores. |
 | `count`, `size`, `capacity()` | The number of fragments, their total size, and the region's size. |
-| `bytes_moved`, `last_window` | How much respacing has copied, and where it last happened. |
+| `bytes_moved`, `bytes_copied`, `last_window` | How much respacing has moved, how much it has copied to do that, and where it last happened. |
 
 Given a removed fragment's handle, an edit fails with `NoSuchFragment`, and a lookup finds nothing. Use a handle only with the region that it came from, since in another it may find some other fragment.
 

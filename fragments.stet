@@ -46,6 +46,10 @@ pub type Region {
   // How many bytes of fragments respacing has moved so far.
   pub readonly bytes_moved: Size = 0,
 
+  // How many bytes it has copied to do that. A small window is laid out in scratch space, and then
+  // copied back with its gaps.
+  pub readonly bytes_copied: Size = 0,
+
   // The window that was respaced most recently.
   pub readonly last_window: Span? = none,
 }
@@ -232,7 +236,9 @@ simd fn Region.respace(edit self, left: Cursor, needed: Size, credit: u32) -> u3
   span = crowded.span(@directory)
   var unspent = credit
   extra = density.buy_extra_room(edit unspent, crowded.load, span.size)
-  @bytes_moved += crowded.respace(edit @directory, edit @bytes, edit @draft, extra)
+  work = crowded.respace(edit @directory, edit @bytes, edit @draft, extra)
+  @bytes_moved += work.moved
+  @bytes_copied += work.copied
   @last_window = span
   unspent
 }

@@ -22,7 +22,7 @@ fn main() -> u8 {
     return 2
   }
 
-  print_row("pattern", ["copies/byte", "ns/edit", "fragments", "sweep MB/s"])
+  print_row("pattern", ["moves/byte", "copies/byte", "ns/edit", "fragments", "sweep MB/s"])
   for pattern in Pattern.all {
     var session = Session.new()
     started = Clock.monotonic()
@@ -32,6 +32,7 @@ fn main() -> u8 {
     swept = Clock.monotonic()
 
     print_row(pattern.name, [
+      session.moves_per_byte().to_fixed(1),
       session.copies_per_byte().to_fixed(1),
       ((edited - started).float_seconds() * 1e9 / F64(edits)).to_fixed(0),
       session.region.count.with_commas(),

@@ -18,6 +18,7 @@ pub type Pattern =
   | beside_giant  // Single bytes at both ends of a fragment as big as the rest of the document.
   | empties       // Single bytes, in the midst of ever more empty fragments.
   | queue         // Added at the end, and removed from the start.
+  | roomy         // Like bisecting, with only a few fragments at a time, in a nearly empty region.
 
 const filler = List.filled(256 << 10, u8('x'))
 
@@ -31,7 +32,9 @@ pub type Session {
 
 pub fn Session.new() -> Session { Session { region: Region.new(), rng: random.new(1) } }
 
-pub fn Session.copies_per_byte(self) -> F64 { F64(@region.bytes_moved) / F64(@bytes_added) }
+pub fn Session.moves_per_byte(self) -> F64 { F64(@region.bytes_moved) / F64(@bytes_added) }
+
+pub fn Session.copies_per_byte(self) -> F64 { F64(@region.bytes_copied) / F64(@bytes_added) }
 
 // Builds a small document, and then makes about `edits` edits to it.
 pub fn Session.run(edit self, pattern: Pattern, edits: Size) {
@@ -74,6 +77,14 @@ pub fn Session.run(edit self, pattern: Pattern, edits: Size) {
       for _ in 0..edits / 2 {
         _ = @add(:last)
         @region.remove(@region.first() else panic("a fragment has just been added"))
+      }
+    }
+    :roomy => {
+      self = Session { region: Region.new(500_000), rng: @rng }
+      cursor = @add(:first)
+      for _ in 0..edits / 2 {
+        cursor = @add(if @rng.below(2) == 0 { :before(cursor) } else { :after(cursor) })
+        if @handles.size > 8 { @region.remove(@handles.remove(0)) }
       }
     }
   }

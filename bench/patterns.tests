@@ -4,7 +4,8 @@ test "no pattern copies more than a packed memory array should" {
   var session = Session.new()
   session.run(each(Pattern.all), 5000)
   levels = F64(session.region.capacity().bit_width())
-  expect session.copies_per_byte() <= levels * levels / 6.0
+  expect session.moves_per_byte() <= levels * levels / 6.0
+  expect session.copies_per_byte() <= levels * levels / 4.0
 }
 
 test "everyday patterns copy only a few bytes for each one added" {
@@ -17,5 +18,5 @@ test "everyday patterns copy only a few bytes for each one added" {
     ),
     5000,
   )
-  expect session.copies_per_byte() <= 8.0
+  expect session.moves_per_byte() <= 8.0 and session.copies_per_byte() <= 16.0
 }

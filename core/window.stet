@@ -82,15 +82,19 @@ pub inline fn Window.span(self, directory: Directory) -> Span {
   directory.between(@left_wall, @right_wall)
 }
 
-// Spreads out the window's fragments, with `extra` bytes set aside for the crowded spot, and
-// returns how many bytes it moved. `draft` is scratch space.
+// The bytes of the fragments that got a new offset, and all the bytes that were copied to get them
+// there.
+pub data Work { moved: Size, copied: Size }
+
+// Spreads out the window's fragments, with `extra` bytes set aside for the crowded spot. `draft` is
+// scratch space.
 pub inline fn Window.respace(
   self,
   edit directory: Directory,
   edit bytes: [u8],
   edit draft: List<u8>,
   extra: Size,
-) -> Size {
+) -> Work {
   spec inside = @span(old directory)
 
   claim every i in 0..bytes.size {
@@ -99,13 +103,14 @@ pub inline fn Window.respace(
 
   span = @span(directory)
   if not @suits_draft(span, bytes.size) {
-    return @spread_over(edit directory, edit bytes[span.offset..span.end()], span.offset, extra)
+    moved = @spread_over(edit directory, edit bytes[span.offset..span.end()], span.offset, extra)
+    return Work { moved, copied: moved }
   }
 
   draft.grow_to(span.size + block_size, 0)
   moved = @draw_up(edit directory, bytes, edit draft, span, extra)
   bytes[span.offset..span.end()].copy_from(draft[..span.size])
-  moved
+  Work { moved, copied: @load.before + @load.after + span.size }
 }
 
 // A draft is copied back with its gaps, so a window can't have one if it's mostly gaps, or copying

@@ -46,11 +46,13 @@ fn respaced(picture: Str, letter: u8, needed: Size, extra: Size = 0) -> (Text, S
   // A window is only drafted if there's a block to spare after it, so this tries both ways.
   var padded = copy drawn, draft = List<u8>()
   padded.bytes.grow_by(block_size, '#')
-  moved = window.respace(edit drawn.directory, edit drawn.bytes, edit draft, extra)
-  expect draft.is_empty()
-  expect window.respace(edit padded.directory, edit padded.bytes, edit draft, extra) == moved
+  in_place = window.respace(edit drawn.directory, edit drawn.bytes, edit draft, extra)
+  expect draft.is_empty() and in_place.copied == in_place.moved
+  drafted = window.respace(edit padded.directory, edit padded.bytes, edit draft, extra)
+  expect drafted.moved == in_place.moved
+  expect drafted.copied == window.load.total() - needed + draft.size - block_size
   expect not draft.is_empty() and padded.picture() == drawn.picture()
-  (drawn.picture(), moved)
+  (drawn.picture(), in_place.moved)
 }
 
 test "fragments move left and right without overwriting each other" {
@@ -65,6 +67,12 @@ test "extra room packs the other fragments closer" {
 
 test "a fragment that's already in its place isn't copied" {
   expect respaced(".aa....bbcc......dd.", 'b', 2) == (".aa..bb......cc..dd.", 4)
+}
+
+test "a window that's mostly gaps isn't copied through a draft" {
+  var drawn = Drawn.new("aabb{".".repeat(each(500, 100_000))}{"x".repeat(200)}"), draft = List<u8>()
+  work = drawn.window_after('a', 2).respace(edit drawn.directory, edit drawn.bytes, edit draft, 0)
+  expect work == Work { moved: 4, copied: 4 } and draft.is_empty()
 }
 
 test "long neighbors stay put if the short ones can make room" {

@@ -7,9 +7,10 @@ import ../bench/patterns { Pattern, Session }
 
 const edits = 300_000
 
-// The most bytes that a pattern may copy for each one that it adds.
-table copying_limit(pattern: Pattern) -> F64 {
-  :append or :prepend or :typing or :same_spot or :grow_one or :queue          => 4.0
+// The most bytes that a pattern may move for each one that it adds. With what goes through a draft,
+// it may copy twice as many.
+table moving_limit(pattern: Pattern) -> F64 {
+  :append or :prepend or :typing or :same_spot or :grow_one or :queue or :roomy => 4.0
   :scattered or :many_cursors or :mixed_edits or :mixed_sizes or :beside_giant => 12.0
   :bisecting or :wandering or :empties                                         => 120.0
 }
@@ -24,7 +25,11 @@ fn check_copying() {
   for pattern in Pattern.all {
     var session = Session.new()
     session.run(pattern, edits)
-    if session.copies_per_byte() > copying_limit(pattern) {
+    if session.moves_per_byte() > moving_limit(pattern) {
+      fail CheckFailed { reason: "{pattern.name} moved {session.moves_per_byte()} per byte" }
+    }
+
+    if session.copies_per_byte() > 2.0 * moving_limit(pattern) {
       fail CheckFailed { reason: "{pattern.name} copied {session.copies_per_byte()} per byte" }
     }
   }
