@@ -26,6 +26,12 @@ pub data Page {
 }
 
 pub inline fn Page.find(self, slot: u32, generation: u32) -> Index? {
+  claim if result is some(row) { @slots[row] == slot and @generations[row] == generation }
+  claim every row in 0..page_size {
+    is_first = @slots[row] == slot and every earlier in 0..row { @slots[earlier] != slot }
+    if is_first and @generations[row] == generation { result is not none }
+  }
+
   matches = masks.bitmask_x32(index => @slots[index] == slot)
   if matches == 0 { return none }
   index = matches.trailing_zeros()
@@ -65,6 +71,10 @@ pub fn Page.set(edit self, index: Index, entry: Entry) {
 
 // The last row has to be unused.
 pub inline fn Page.insert(edit self, index: Index, entry: Entry) {
+  claim every k in 0..page_size {
+    @get(k) == if k == index { entry } else { (old self).get(if k < index { k } else { k - 1 }) }
+  }
+
   shift_in(edit @spans, index, entry.span)
   shift_in(edit @slots, index, entry.slot)
   shift_in(edit @generations, index, entry.generation)
@@ -72,6 +82,9 @@ pub inline fn Page.insert(edit self, index: Index, entry: Entry) {
 }
 
 pub inline fn Page.remove(edit self, index: Index) {
+  claim every k in 0..page_size - 1 { @get(k) == (old self).get(if k < index { k } else { k + 1 }) }
+  claim @slots[page_size - 1] == 0
+
   shift_out(edit @spans, index, 0)
   shift_out(edit @slots, index, 0)
   shift_out(edit @generations, index, 0)
@@ -79,6 +92,10 @@ pub inline fn Page.remove(edit self, index: Index) {
 }
 
 inline fn shift_in<T: Plain>(edit column: [T; page_size], index: Index, added: T) {
+  claim every k in 0..index { identical(column[k], (old column)[k]) }
+  claim identical(column[index], added)
+  claim every k in index + 1..page_size { identical(column[k], (old column)[k - 1]) }
+
   var before = [added; page_size], shifted = [added; page_size]
   for k in 0..page_size { before[k] = column[k] }
   for k in 0..page_size { shifted[k] = before[(k + page_size - 1) % page_size] }
@@ -88,6 +105,10 @@ inline fn shift_in<T: Plain>(edit column: [T; page_size], index: Index, added: T
 }
 
 inline fn shift_out<T: Plain>(edit column: [T; page_size], index: Index, unused: T) {
+  claim every k in 0..index { identical(column[k], (old column)[k]) }
+  claim every k in index..page_size - 1 { identical(column[k], (old column)[k + 1]) }
+  claim identical(column[page_size - 1], unused)
+
   var before = [unused; page_size], shifted = [unused; page_size]
   for k in 0..page_size { before[k] = column[k] }
   for k in 0..page_size {
