@@ -107,8 +107,8 @@ pub simd fn Region.insert(edit self, place: Place, contents: [u8]) -> Handle fai
   left = @left_of(place)
 
   // The new fragment takes over its neighbors' credit, so that credit follows a run of insertions.
-  left_credit = replace(edit @directory.credit(left), 0)
-  right_credit = replace(edit @directory.credit(@directory.next(left)), 0)
+  left_credit = @directory.replace_credit(left, 0)
+  right_credit = @directory.replace_credit(@directory.next(left), 0)
   credit = density.earn(left_credit, Int(right_credit) + contents.size)
   unspent = @make_room(left, contents.size, credit)
 
@@ -245,7 +245,7 @@ simd fn Region.respace(edit self, left: Cursor, needed: Size, credit: u32) -> u3
 
 inline fn Region.make_room_to_grow(edit self, at: Cursor, growth: Size, needed: Size) {
   unspent = @make_room(at, needed, density.earn(@directory.credit(at), growth))
-  @directory.credit(at) = unspent
+  _ = @directory.replace_credit(at, unspent)
 }
 
 fn Region.grow(edit self, capacity: Size) {

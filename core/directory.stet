@@ -4,7 +4,10 @@
 // the cache, and adding one shifts only its own page. A handle leads to a page, which is searched.
 // That way, moving a fragment changes its entry and nothing else.
 
+import ./layout { inserted, with_offset }
 import ./page { Entry, Index, Page, cache_line, page_size }
+
+part directory_model
 
 // A page with no more entries than this is merged with a neighbor, if there's room to spare.
 const thin_page = page_size / 4
@@ -14,6 +17,7 @@ const last_generation: u32 = 0xffff_ffff
 
 // Refers to a fragment, wherever it has moved to. Use it only with the region that it came from.
 pub type Handle { slot: u32, generation: u32 }
+  claim @slot >= marker_count
 
 pub Handle is Equal
 
@@ -58,15 +62,22 @@ pub type Directory {
 
   // For each vacant slot, the handle that it will give out next.
   spare_handles: List<Handle> = [],
+
+  model: ProofOnly<Model>,
 }
 
 const marker_count = 2
 
 pub fn Directory.new(capacity: Size) -> Directory {
+  claim result.is_valid()
+  claim result.spans() == [Span { offset: 0, size: 0 }, Span { offset: capacity, size: 0 }]
+
+  spec marker = Listing { slot: 0, generation: 0, span: Span { offset: 0, size: 0 } }
   var directory = Directory {
     pages: [Page {}],
     links: [Link { count: marker_count, previous: 0, next: 0 }],
     slot_pages: List.filled(marker_count, u32(0)),
+    model: proof_only(Model { list: [marker, Listing { ..marker, slot: 1 }], starts: [0] }),
   }
 
   directory.pages[0].slots[1] = 1
@@ -74,33 +85,68 @@ pub fn Directory.new(capacity: Size) -> Directory {
   directory
 }
 
-pub fn Directory.start_marker(self) -> Cursor { Cursor { page: 0, index: 0 } }
+pub fn Directory.start_marker(self) -> Cursor {
+  proved require @is_valid()
+  claim @position(result) == 0
 
-pub inline fn Directory.end_marker(self) -> Cursor { @last_of(@links[0].previous) }
+  Cursor { page: 0, index: 0 }
+}
+
+pub inline fn Directory.end_marker(self) -> Cursor {
+  proved require @is_valid()
+  claim @position(result) == @spans().size - 1
+
+  @last_of(@links[0].previous)
+}
 
 inline fn Directory.last_of(self, id: u32) -> Cursor {
   Cursor { page: id, index: @links[id].count - 1 }
 }
 
-pub fn Directory.capacity(self) -> Size { @offset(@end_marker()) }
+pub fn Directory.capacity(self) -> Size {
+  proved require @is_valid()
+  claim result == @spans()[@spans().size - 1].offset
 
-pub fn Directory.set_capacity(edit self, capacity: Size) { @set_offset(@end_marker(), capacity) }
+  @offset(@end_marker())
+}
+
+pub fn Directory.set_capacity(edit self, capacity: Size) {
+  proved require @is_valid()
+  claim @keeps_pages(old self)
+  claim @spans() == with_offset((old self).spans(), (old self).spans().size - 1, capacity)
+
+  @set_offset(@end_marker(), capacity)
+}
 
 fn Directory.is_marker(self, at: Cursor) -> Bool { @slot(at) < marker_count }
 
 fn Directory.slot(self, at: Cursor) -> u32 { @pages[at.page].slots[at.index] }
 
 pub fn Directory.offset(self, at: Cursor) -> Size {
+  proved require @holds(at)
+  claim result == @spans()[@position(at)].offset
+
   Int(@pages[at.page].spans[at.index] >> size_bits)
 }
 
-pub inline fn Directory.size(self, at: Cursor) -> Size { @span(at).size }
+pub inline fn Directory.size(self, at: Cursor) -> Size {
+  proved require @holds(at)
+  claim result == @spans()[@position(at)].size
+
+  @span(at).size
+}
 
 pub inline fn Directory.span(self, at: Cursor) -> Span {
+  proved require @holds(at)
+  claim result == @spans()[@position(at)]
+
   @unpack(@pages[at.page].spans[at.index], at)
 }
 
 inline fn Directory.unpack(self, packed: u64, at: Cursor) -> Span {
+  proved require @holds(at) and packed == @pages[at.page].spans[at.index]
+  claim result == @spans()[@position(at)]
+
   size = Int(packed & long_size)
   Span {
     offset: Int(packed >> size_bits),
@@ -109,16 +155,30 @@ inline fn Directory.unpack(self, packed: u64, at: Cursor) -> Span {
 }
 
 pub fn Directory.set_offset(edit self, at: Cursor, offset: Size) {
+  proved require @holds(at)
+  claim @keeps_pages(old self)
+  claim @spans() == with_offset((old self).spans(), (old self).position(at), offset)
+
   edit packed = @pages[at.page].spans[at.index]
   packed = (u64(offset) << size_bits) | (packed & long_size)
+
+  spec k = @position(at)
+  @model = proof_only(@model.with_span(k, Span { offset, size: @list()[k].span.size }))
 }
 
 pub inline fn Directory.set_span(edit self, at: Cursor, span: Span) {
+  proved require @holds(at)
+  claim @keeps_pages(old self)
+  claim @spans() == (old self).spans().with_item_at((old self).position(at), span)
+
   packed = @pack(span, @slot(at))
   @pages[at.page].spans[at.index] = packed
+  @model = proof_only(@model.with_span(@position(at), span))
 }
 
 inline fn Directory.pack(edit self, span: Span, slot: u32) -> u64 {
+  claim result == packed_span(span)
+
   if span.size >= long_size {
     @long_sizes.grow_to(Int(slot) + 1, 0)
     @long_sizes[slot] = span.size
@@ -127,15 +187,30 @@ inline fn Directory.pack(edit self, span: Span, slot: u32) -> u64 {
   (u64(span.offset) << size_bits) | u64(min(span.size, long_size))
 }
 
-pub fn Directory.credit(self, at: Cursor) -> edit u32 { @pages[at.page].credits[at.index] }
+pub fn Directory.credit(self, at: Cursor) -> u32 { @pages[at.page].credits[at.index] }
+
+// Returns the credit that the entry had.
+pub inline fn Directory.replace_credit(edit self, at: Cursor, credit: u32) -> u32 {
+  proved require @holds(at)
+  claim @keeps_pages(old self) and @spans() == (old self).spans()
+
+  replace(edit @pages[at.page].credits[at.index], credit)
+}
 
 // The bytes from the end of one entry to the start of a later one.
 pub inline fn Directory.between(self, left: Cursor, right: Cursor) -> Span {
+  proved require @holds(left) and @holds(right)
+  claim result.offset == @spans()[@position(left)].end()
+  claim result.offset + result.size == @spans()[@position(right)].offset
+
   offset = @span(left).end()
   Span { offset, size: @offset(right) - offset }
 }
 
 pub inline fn Directory.next(self, at: Cursor) -> Cursor {
+  proved require @holds(at) and @position(at) < @spans().size - 1
+  claim @position(result) == @position(at) + 1
+
   link = @links[at.page]
   if at.index + 1 < link.count { return Cursor { page: at.page, index: at.index + 1 } }
   @prefetch_spans(@links[link.next].next)
@@ -143,6 +218,9 @@ pub inline fn Directory.next(self, at: Cursor) -> Cursor {
 }
 
 pub inline fn Directory.previous(self, at: Cursor) -> Cursor {
+  proved require @holds(at) and @position(at) > 0
+  claim @position(result) == @position(at) - 1
+
   if at.index > 0 { return Cursor { page: at.page, index: at.index - 1 } }
   id = @links[at.page].previous
   @prefetch_spans(@links[id].previous)
@@ -156,6 +234,12 @@ inline fn Directory.prefetch_spans(self, id: u32) {
 }
 
 pub inline fn Directory.find(self, handle: Handle) -> Cursor? {
+  proved require @is_valid()
+  claim if result is some(at) { 0 < @position(at) < @spans().size - 1 }
+  claim every k, listed in @handles() {
+    (listed == handle) == (result is some(at) and @position(at) == k)
+  }
+
   if @pages[@focused_page].find(handle.slot, handle.generation) is some(index) {
     return Cursor { page: @focused_page, index }
   }
@@ -167,10 +251,18 @@ pub inline fn Directory.find(self, handle: Handle) -> Cursor? {
 }
 
 // Makes the entries near this one quicker to find.
-pub fn Directory.focus(edit self, at: Cursor) { @focused_page = at.page }
+pub fn Directory.focus(edit self, at: Cursor) {
+  proved require @holds(at)
+  claim @keeps_pages(old self) and @spans() == (old self).spans()
+
+  @focused_page = at.page
+}
 
 // Returns none for a marker.
 pub inline fn Directory.handle(self, at: Cursor) -> Handle? {
+  proved require @holds(at)
+  claim result == @handles()[@position(at)]
+
   if @is_marker(at) { return none }
   Handle { slot: @slot(at), generation: @pages[at.page].generations[at.index] }
 }
@@ -257,18 +349,45 @@ pub inline fn Directory.insert_after(
   span: Span,
   credit: u32 = 0,
 ) -> Handle {
+  spec k = (old self).position(left) + 1
+  proved require @holds(left) and @position(left) < @spans().size - 1
+
+  claim @is_valid()
+  claim @spans() == inserted((old self).spans(), k, span)
+  claim @handles() == inserted((old self).handles(), k, some(result))
+  claim (old self).may_issue(result) and not @may_issue(result)
+  claim every other: Handle {
+    if @may_issue(other) { (old self).may_issue(other) }
+  }
+
   at = if @links[left.page].count == page_size { @relieve_page(left) } else { left }
   (id, index) = (at.page, at.index + 1)
+  proof pages_are_apart(self, -1, id)
   handle = @claim_slot(id)
+  prove every listing in @list() { listing.slot != handle.slot }
   packed = @pack(span, handle.slot)
   entry = Entry { span: packed, slot: handle.slot, generation: handle.generation, credit }
   @pages[id].insert(index, entry)
   @links[id].count += 1
   @focused_page = id
+
+  spec added = Listing { slot: handle.slot, generation: handle.generation, span }
+  @model = proof_only(@model.with_list(id, inserted(@list(), k, added)))
+  prove is_ring(@links, @model.starts) and are_vacant(@vacant_pages, @model.starts)
+  prove are_tiled(@links, @model.starts, @list().size, -1)
+  prove have_rows(@pages, @links, @model.starts, @list(), @slot_pages)
+  prove lead_to_pages(@slot_pages, @links, @model.starts, @list())
+  prove have_long_sizes(@long_sizes, @list())
+  prove have_own_slots(@list(), @slot_pages.size)
+  prove are_spare(@spare_handles, @list(), @slot_pages.size)
   handle
 }
 
 fn Directory.claim_slot(edit self, id: u32) -> Handle {
+  proved require @is_valid() and id < @links.size
+  claim @is_valid() and result.slot < @slot_pages.size and @slot_pages[result.slot] == id
+  claim every spare in @spare_handles { spare.slot != result.slot }
+
   if @spare_handles.pop() is some(spare) {
     @slot_pages[spare.slot] = id
     return spare
@@ -282,13 +401,23 @@ fn Directory.claim_slot(edit self, id: u32) -> Handle {
 // Makes room in a full page, and returns where the given entry is afterward. Sharing with a
 // neighbor keeps pages fuller than splitting does.
 simd fn Directory.relieve_page(edit self, at: Cursor) -> Cursor {
+  proved require @holds(at) and @links[at.page].count == page_size
+  claim @keeps_entries(old self)
+  claim @position(result) == (old self).position(at) and @links[result.page].count < page_size
+
   (previous, next) = (@links[at.page].previous, @links[at.page].next)
   var id = at.page, index: Int = at.index
   if next != 0 and @spare_rows(next) >= thin_page {
-    for _ in 0..@spare_rows(next) / 2 { @move_entry(@last_of(id), Cursor { page: next, index: 0 }) }
+    for _moved in 0..@spare_rows(next) / 2 {
+      invariant @has_passed(old self, id, next, _moved)
+
+      @move_entry(@last_of(id), Cursor { page: next, index: 0 })
+    }
   } else if id != 0 and @spare_rows(previous) >= thin_page {
     (id, index) = (previous, index + @links[previous].count)
-    for _ in 0..@spare_rows(previous) / 2 {
+    for _moved in 0..@spare_rows(previous) / 2 {
+      invariant @has_passed(old self, previous, at.page, -_moved)
+
       end = Cursor { page: previous, index: @links[previous].count }
       @move_entry(Cursor { page: at.page, index: 0 }, end)
     }
@@ -302,32 +431,74 @@ simd fn Directory.relieve_page(edit self, at: Cursor) -> Cursor {
 }
 
 inline fn Directory.move_entry(edit self, from: Cursor, to: Cursor) {
+  proved require @holds(from) and @is_in_ring(to.page)
+  proved require @links[from.page].count > 1 and @links[to.page].count < page_size
+  proved require if to.index == 0 {
+    to.page != 0 and @links[from.page].next == to.page and from.index == @links[from.page].count - 1
+  } else {
+    from.page != 0
+      and @links[to.page].next == from.page
+      and from.index == 0
+      and to.index == @links[to.page].count
+  }
+
+  claim if to.index == 0 {
+    @has_passed(old self, from.page, to.page, 1)
+  } else {
+    @has_passed(old self, to.page, from.page, -1)
+  }
+
+  spec k = @position(from)
+  prove from.page != to.page and @pages[from.page].slots[from.index] == @list()[k].slot
+
   entry = @pages[from.page].get(from.index)
   @pages[from.page].remove(from.index)
   @links[from.page].count -= 1
   @pages[to.page].insert(to.index, entry)
   @links[to.page].count += 1
   @slot_pages[entry.slot] = to.page
+  @model = proof_only(
+    if to.index == 0 { @model.with_start(to.page, k) } else { @model.with_start(from.page, k + 1) }
+  )
 }
 
 fn Directory.spare_rows(self, id: u32) -> Int { page_size - Int(@links[id].count) }
 
 // Moves the second half of a full page to a new page, which follows it.
 fn Directory.split(edit self, id: u32) {
+  proved require @is_valid() and @is_in_ring(id) and @links[id].count == page_size
+  claim @keeps_entries(old self)
+    and @is_in_ring(id)
+    and @model.starts[id] == (old @model).starts[id]
+  claim @links[id].next != 0 and @links[id].count == @links[@links[id].next].count == page_size / 2
+
   next = @links[id].next
   added = @vacant_pages.pop() else u32(@pages.size)
   if added == @pages.size {
     @pages.push(Page {})
     @links.push(Link { count: 0, previous: 0, next: 0 })
+    @model = proof_only(Model { ..@model, starts: @model.starts + [-1] })
   }
 
   @link(id, added)
   @link(added, next)
   @transfer(id, page_size / 2, added)
+  @model = proof_only(@model.with_start(added, @model.starts[id] + page_size / 2))
 }
 
 // Removes an entry, which can't be a marker.
 pub inline fn Directory.remove(edit self, at: Cursor) {
+  spec k = (old self).position(at)
+  proved require @is_valid() and 0 < @position(at) < @spans().size - 1
+
+  claim @is_valid()
+  claim @spans() == (old self).spans().without(k) and @handles() == (old self).handles().without(k)
+  claim every other: Handle {
+    if @may_issue(other) { (old self).may_issue(other) }
+  }
+
+  proof pages_are_apart(self, -1, at.page)
+
   entry = @pages[at.page].get(at.index)
   @pages[at.page].remove(at.index)
   @links[at.page].count -= 1
@@ -336,10 +507,14 @@ pub inline fn Directory.remove(edit self, at: Cursor) {
     @spare_handles.push(Handle { slot: entry.slot, generation: entry.generation + 1 })
   }
 
+  @model = proof_only(@model.with_list(at.page, @list().without(k)))
   if @links[at.page].count <= thin_page { @merge_thin_page(at.page) }
 }
 
 fn Directory.merge_thin_page(edit self, id: u32) {
+  proved require @is_valid_but_for(id) and @is_in_ring(id)
+  claim @keeps_entries(old self)
+
   previous = @links[id].previous
   if @should_absorb_next(previous) {
     @absorb_next(previous)
@@ -356,10 +531,16 @@ fn Directory.should_absorb_next(self, id: u32) -> Bool {
 }
 
 fn Directory.absorb_next(edit self, id: u32) {
+  proved require id < @links.size and @is_in_ring(id)
+  proved require @is_valid_but_for(@links[id].next) and @links[id].next != 0
+  proved require @links[id].count + @links[@links[id].next].count <= page_size
+  claim @keeps_entries(old self)
+
   next = @links[id].next
   @transfer(next, 0, id)
   @link(id, @links[next].next)
   @vacant_pages.push(next)
+  @model = proof_only(@model.with_start(next, -1))
 }
 
 fn Directory.link(edit self, left: u32, right: u32) {
@@ -369,7 +550,23 @@ fn Directory.link(edit self, left: u32, right: u32) {
 
 // Moves a page's entries, from `first` on, to the end of another page.
 fn Directory.transfer(edit self, source: u32, first: u32, target: u32) {
+  proved require max(source, target) < @pages.size == @links.size and source != target
+  proved require first <= @links[source].count <= page_size
+  proved require @links[target].count + @links[source].count - first <= page_size
+
+  spec from = (old @links)[source]
+  spec to = (old @links)[target]
+  claim @has_copied(old self, source, first, from.count, target)
+  claim @links
+    == (old @links)
+      .with_item_at(target, Link { ..to, count: to.count + from.count - first })
+      .with_item_at(source, Link { ..from, count: first })
+
   for index in first..@links[source].count {
+    invariant @has_copied(old self, source, first, index, target)
+    invariant @links
+      == (old @links).with_item_at(target, Link { ..to, count: to.count + index - first })
+
     entry = @pages[source].get(index)
     @pages[source].slots[index] = 0
     @pages[target].set(@links[target].count, entry)

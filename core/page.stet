@@ -72,7 +72,12 @@ pub fn Page.set(edit self, index: Index, entry: Entry) {
 // The last row has to be unused.
 pub inline fn Page.insert(edit self, index: Index, entry: Entry) {
   claim every k in 0..page_size {
-    @get(k) == if k == index { entry } else { (old self).get(if k < index { k } else { k - 1 }) }
+    @get(k)
+      == if k == index {
+        entry
+      } else {
+        (old self).get(if k < index { k } else { k - 1 })
+      }
   }
 
   shift_in(edit @spans, index, entry.span)
@@ -82,7 +87,10 @@ pub inline fn Page.insert(edit self, index: Index, entry: Entry) {
 }
 
 pub inline fn Page.remove(edit self, index: Index) {
-  claim every k in 0..page_size - 1 { @get(k) == (old self).get(if k < index { k } else { k + 1 }) }
+  claim every k in 0..page_size - 1 {
+    @get(k) == (old self).get(if k < index { k } else { k + 1 })
+  }
+
   claim @slots[page_size - 1] == 0
 
   shift_out(edit @spans, index, 0)

@@ -1,0 +1,314 @@
+// What a Directory stands for, which is a plain list of entries, and what ties its pages to that
+// list. None of this is compiled.
+
+part of directory
+
+// An entry, as proofs see it.
+spec data Listing { slot: u32, generation: u32, span: Span }
+
+spec fn Listing.handle(self) -> Handle? {
+  if @slot < marker_count { none } else { Handle { slot: @slot, generation: @generation } }
+}
+
+// `list` has the entries in order, with the markers. `starts` has the position there of each page's
+// first entry, or -1 for a vacant page.
+spec data Model { list: List<Listing>, starts: List<Int> }
+
+spec fn Directory.list(self) -> [Listing] { @model.list }
+
+// Each entry's span and handle, by position. The markers are first and last, and have no handles.
+pub spec fn Directory.spans(self) -> [Span] { spans_of(@list()) }
+
+pub spec fn Directory.handles(self) -> [Handle?] { handles_of(@list()) }
+
+spec fn spans_of(list: [Listing]) -> [Span] {
+  opaque
+
+  claim result.size == list.size and every k, span in result { span == list[k].span }
+
+  list.map(listing => listing.span)
+}
+
+spec fn handles_of(list: [Listing]) -> [Handle?] {
+  opaque
+
+  claim result.size == list.size and every k, handle in result { handle == list[k].handle() }
+
+  list.map(listing => listing.handle())
+}
+
+// Where a cursor's entry is in the list, or -1 if there's no such entry.
+pub spec fn Directory.position(self, at: Cursor) -> Int {
+  is_used = at.page < @links.size and at.index < @links[at.page].count
+  if is_used and at.page < @model.starts.size { @model.starts[at.page] + at.index } else { -1 }
+}
+
+pub spec fn Directory.holds(self, at: Cursor) -> Bool {
+  @is_valid() and 0 <= @position(at) < @list().size
+}
+
+pub spec fn Directory.is_valid(self) -> Bool { @is_valid_but_for(-1) }
+
+// Partway through an edit, one page in the ring may be empty.
+spec fn Directory.is_valid_but_for(self, emptied: Int) -> Bool {
+  (list, starts) = (@model.list, @model.starts)
+  @pages.size == @links.size == starts.size
+    and @focused_page < @pages.size
+    and list.size >= marker_count
+    and is_ring(@links, starts)
+    and are_tiled(@links, starts, list.size, emptied)
+    and are_vacant(@vacant_pages, starts)
+    and have_rows(@pages, @links, starts, list, @slot_pages)
+    and lead_to_pages(@slot_pages, @links, starts, list)
+    and have_long_sizes(@long_sizes, list)
+    and have_own_slots(list, @slot_pages.size)
+    and are_spare(@spare_handles, list, @slot_pages.size)
+}
+
+// The pages that are in use are linked to each other, both ways.
+spec fn is_ring(links: [Link], starts: [Int]) -> Bool {
+  opaque
+
+  require starts.size == links.size
+
+  every id, link in links {
+    link.next < links.size
+      and link.previous < links.size
+      and if starts[id] >= 0 {
+        starts[link.next] >= 0
+          and links[link.next].previous == id
+          and starts[link.previous] >= 0
+          and links[link.previous].next == id
+      }
+  }
+}
+
+// From page 0 on, each page takes up the list where the one before it left off.
+spec fn are_tiled(links: [Link], starts: [Int], total: Int, emptied: Int) -> Bool {
+  opaque
+
+  require 0 < starts.size == links.size
+
+  starts[0] == 0 and links[0].count > 0 and every id, link in links {
+    end = starts[id] + link.count
+    link.count <= page_size
+      and link.next < links.size
+      and if starts[id] < 0 {
+        link.count == 0
+      } else {
+        (link.count > 0 or (id == emptied and link.next != id))
+          and (starts[id] > 0 or id == 0)
+          and end <= total
+          and end == if link.next == 0 { total } else { starts[link.next] }
+      }
+  }
+}
+
+spec fn are_vacant(ids: [u32], starts: [Int]) -> Bool {
+  opaque
+
+  every n, id in ids {
+    id < starts.size and starts[id] < 0 and every m in 0..n { ids[m] != id }
+  }
+}
+
+spec fn packed_span(span: Span) -> Int { (span.offset << size_bits) + min(span.size, long_size) }
+
+// Each page has its part of the list, and nothing else.
+spec fn have_rows(
+  pages: [Page],
+  links: [Link],
+  starts: [Int],
+  list: [Listing],
+  slot_pages: [u32],
+) -> Bool {
+  opaque
+
+  require pages.size == links.size == starts.size
+
+  every id in 0..pages.size {
+    every index in 0..page_size {
+      (slot, k) = (pages[id].slots[index], starts[id] + index)
+      if index >= links[id].count {
+        slot == 0
+      } else {
+        0 <= k < list.size
+          and slot == list[k].slot
+          and pages[id].generations[index] == list[k].generation
+          and pages[id].spans[index] == packed_span(list[k].span)
+          and slot < slot_pages.size
+          and slot_pages[slot] == id
+      }
+    }
+  }
+}
+
+// Each entry's slot leads to the page that has it.
+spec fn lead_to_pages(slot_pages: [u32], links: [Link], starts: [Int], list: [Listing]) -> Bool {
+  opaque
+
+  require links.size == starts.size
+
+  (every id in slot_pages { id < links.size }) and every k, listing in list {
+    listing.slot < slot_pages.size
+      and starts[slot_pages[listing.slot]] <= k
+      and k < starts[slot_pages[listing.slot]] + links[slot_pages[listing.slot]].count
+  }
+}
+
+spec fn have_long_sizes(long_sizes: [Size], list: [Listing]) -> Bool {
+  opaque
+
+  every listing in list {
+    if listing.span.size >= long_size {
+      listing.slot < long_sizes.size and long_sizes[listing.slot] == listing.span.size
+    }
+  }
+}
+
+// No two entries share a slot, and the markers are the first and the last.
+spec fn have_own_slots(list: [Listing], slot_count: Int) -> Bool {
+  opaque
+
+  slot_count >= marker_count and every k, listing in list {
+    listing.slot < slot_count
+      and (listing.slot >= marker_count) == (0 < k < list.size - 1)
+      and every j in 0..k { list[j].slot != listing.slot }
+  }
+}
+
+spec fn are_spare(handles: [Handle], list: [Listing], slot_count: Int) -> Bool {
+  opaque
+
+  every n, handle in handles {
+    handle.slot < slot_count
+      and (every listing in list { listing.slot != handle.slot })
+      and every m in 0..n { handles[m].slot != handle.slot }
+  }
+}
+
+// The handle has yet to be given out. Once this is false, it stays so.
+pub spec fn Directory.may_issue(self, handle: Handle) -> Bool {
+  handle.slot >= @slot_pages.size
+    or (any spare in @spare_handles {
+      spare.slot == handle.slot and spare.generation <= handle.generation
+    })
+    or any listing in @list() {
+      listing.slot == handle.slot and listing.generation < handle.generation
+    }
+}
+
+// It's valid, and differs from the other only in spans and credits, so cursors are still good.
+pub spec fn Directory.keeps_pages(self, other: Directory) -> Bool {
+  @is_valid()
+    and @handles() == other.handles()
+    and @links == other.links
+    and @model.starts == other.model.starts
+    and @slot_pages == other.slot_pages
+    and @spare_handles == other.spare_handles
+}
+
+// It's valid, and has the same entries and spare handles, though maybe on other pages.
+spec fn Directory.keeps_entries(self, other: Directory) -> Bool {
+  @is_valid()
+    and @list() == other.list()
+    and @slot_pages.size == other.slot_pages.size
+    and @spare_handles == other.spare_handles
+}
+
+spec fn Directory.is_in_ring(self, id: Int) -> Bool {
+  0 <= id < @model.starts.size and @model.starts[id] >= 0
+}
+
+spec fn Model.with_start(self, id: Int, start: Int) -> Model {
+  require 0 <= id < @starts.size
+
+  Model { ..self, starts: @starts.with_item_at(id, start) }
+}
+
+// The model once page `id` has gained or lost entries, which makes the list `list`.
+spec fn Model.with_list(self, id: Int, list: [Listing]) -> Model {
+  require 0 <= id < @starts.size
+
+  growth = list.size - @list.size
+  Model {
+    list,
+    starts: @starts.map(start => if start > @starts[id] { start + growth } else { start }),
+  }
+}
+
+// No other page has any of this one's positions, since their slots lead here.
+proof fn pages_are_apart(directory: Directory, emptied: Int, id: Int) {
+  require directory.is_valid_but_for(emptied), directory.is_in_ring(id)
+
+  spec links = directory.links
+  spec starts = directory.model.starts
+
+  claim every other, link in links {
+    if other != id and link.count > 0 and links[id].count > 0 {
+      starts[other] + link.count <= starts[id] or starts[id] + links[id].count <= starts[other]
+    }
+  } by {
+    shared = max(starts[id], starts[other])
+    prove directory.pages[id].slots[shared - starts[id]] == directory.list()[shared].slot
+    prove directory.pages[other].slots[shared - starts[other]] == directory.list()[shared].slot
+  }
+}
+
+spec fn Model.with_span(self, k: Int, span: Span) -> Model {
+  require 0 <= k < @list.size
+
+  Model { ..self, list: @list.with_item_at(k, Listing { ..@list[k], span }) }
+}
+
+// Page `left` has passed `count` entries on to `right`, which follows it, or has taken some back if
+// that's negative.
+spec fn Directory.has_passed(self, other: Directory, left: u32, right: u32, count: Int) -> Bool {
+  @keeps_entries(other)
+    and max(left, right) < min(@links.size, min(other.links.size, other.model.starts.size))
+    and @links[left].next == right
+    and @model.starts[left] == other.model.starts[left]
+    and @links[left].count == other.links[left].count - count
+    and @links[right].count == other.links[right].count + count
+}
+
+// Rows `first..end` of one page have gone to the end of another, and their slots lead there. It
+// says nothing of the links.
+spec fn Directory.has_copied(
+  self,
+  other: Directory,
+  source: u32,
+  first: Int,
+  end: Int,
+  target: u32,
+) -> Bool {
+  require max(source, target) < other.pages.size == other.links.size, 0 <= first <= end <= page_size
+
+  (from, to, count) = (other.pages[source], other.pages[target], other.links[target].count)
+  @pages.size == other.pages.size
+    and @slot_pages.size == other.slot_pages.size
+    and (every id in 0..@pages.size {
+      id == source or id == target or @pages[id] == other.pages[id]
+    })
+    and @pages[source].spans == from.spans
+    and @pages[source].generations == from.generations
+    and (every row in 0..page_size {
+      @pages[source].slots[row] == if first <= row < end { 0 } else { from.slots[row] }
+    })
+    and (every row in 0..page_size {
+      @pages[target].get(row)
+        == if count <= row < count + end - first {
+          from.get(row - count + first)
+        } else {
+          to.get(row)
+        }
+    })
+    and every slot, id in @slot_pages {
+      id
+        == if any row in first..end { from.slots[row] == slot } {
+          target
+        } else {
+          other.slot_pages[slot]
+        }
+    }
+}
