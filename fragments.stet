@@ -231,6 +231,9 @@ inline fn Region.make_room(edit self, left: Cursor, needed: Size, credit: u32) -
 }
 
 simd fn Region.respace(edit self, left: Cursor, needed: Size, credit: u32) -> u32 {
+  proved require @directory.is_valid()
+    and 0 <= @directory.position(left) < @directory.spans().size - 1
+
   crowded = Window.around(@directory, @bytes, left, needed)
   if not crowded.is_sparse_enough(@directory) { @grow(density.capacity_for(crowded.load.total())) }
   span = crowded.span(@directory)

@@ -14,12 +14,22 @@ pub fn weight(size: Size) -> Size {
 pub fn is_sparse_enough(load: Size, width: Size, capacity: Size) -> Bool {
   require 1 <= load, width <= capacity
 
+  claim result == meets_threshold(load, width, capacity)
   claim if result { load < width }
   claim if 2 * load <= width { result }
 
   levels = capacity.bit_width()
   level = min(load.bit_width(), levels)
   (load < width) & ((width - load) * 2 * levels >= width * level)
+}
+
+// The density, load / width, is less than 1, and at most 1 - level / (2 * levels).
+pub spec fn meets_threshold(load: Int, width: Int, capacity: Size) -> Bool {
+  opaque
+
+  levels = capacity.bit_width()
+  0 < load < width <= capacity
+    and load * 2 * levels <= width * (2 * levels - min(load.bit_width(), levels))
 }
 
 // The capacity that a region grows to when even the window of all its fragments is too dense.

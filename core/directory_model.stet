@@ -312,3 +312,11 @@ spec fn Directory.has_copied(
         }
     }
 }
+
+pub proof fn Directory.cursors_are_unique(self, one: Cursor, other: Cursor) {
+  require @holds(one), @holds(other)
+
+  claim (one == other) == (@position(one) == @position(other))
+
+  pages_are_apart(self, -1, one.page)
+}

@@ -3,6 +3,7 @@
 // A layout is a list of spans in document order. The first and the last are markers of no size, at
 // the two ends of the region, and the rest are fragments.
 
+import ./density { meets_threshold }
 import ./directory { Span }
 
 pub spec fn inserted<T: Exact>(items: [T], k: Int, item: T) -> [T] {
@@ -15,4 +16,123 @@ pub spec fn with_offset(spans: [Span], k: Int, offset: Size) -> [Span] {
   require 0 <= k < spans.size
 
   spans.with_item_at(k, Span { offset, size: spans[k].size })
+}
+
+pub spec fn end_of(span: Span) -> Int { span.offset + span.size }
+
+// Each span ends before any later one begins.
+pub spec fn is_ordered(spans: [Span]) -> Bool {
+  opaque
+
+  every k, span in spans {
+    every j in 0..k { end_of(spans[j]) <= span.offset }
+  }
+}
+
+// The number of bytes from the end of one span to the start of a later one.
+pub spec fn distance(spans: [Span], left: Int, right: Int) -> Int {
+  require 0 <= left < right < spans.size
+
+  spans[right].offset - end_of(spans[left])
+}
+
+// The total weight of the spans in `first..end`.
+pub spec fn weight_of(spans: [Span], first: Int, end: Int) -> Int {
+  weight_before(spans, end) - weight_before(spans, first)
+}
+
+pub spec fn weight_before(spans: [Span], end: Int) -> Int {
+  opaque
+
+  if 0 < end <= spans.size {
+    weight_before(spans, end - 1) + max(spans[end - 1].size, 1)
+  } else {
+    0
+  }
+}
+
+pub proof fn weight_of_one(spans: [Span], k: Int) {
+  require 0 <= k < spans.size
+
+  claim weight_of(spans, k, k + 1) == max(spans[k].size, 1)
+}
+
+pub proof fn weight_is_at_least_count(spans: [Span], first: Int, end: Int) {
+  require 0 <= first <= end <= spans.size
+  decreases end
+
+  about weight_before(spans, first), weight_before(spans, end)
+
+  claim weight_of(spans, first, end) >= end - first
+
+  if first < end {
+    weight_is_at_least_count(spans, first, end - 1)
+    weight_of_one(spans, end - 1)
+  }
+}
+
+// A spot where `needed` more bytes have to go, after the span at position `left`.
+pub spec data Spot { spans: List<Span>, left: Int, needed: Int }
+
+// The window between these two walls takes in all that it can on each side of the spot, up to a
+// weight of `reach`.
+pub spec fn Spot.has_window(self, reach: Int, left_wall: Int, right_wall: Int) -> Bool {
+  middle = @left + 1
+  0 <= left_wall < middle <= right_wall < @spans.size
+    and weight_of(@spans, left_wall + 1, middle) <= reach
+    and weight_of(@spans, middle, right_wall) <= reach
+    and (left_wall == 0 or weight_of(@spans, left_wall, middle) > reach)
+    and (right_wall == @spans.size - 1 or weight_of(@spans, middle, right_wall + 1) > reach)
+}
+
+pub spec fn Spot.load(self, left_wall: Int, right_wall: Int) -> Int {
+  weight_of(@spans, left_wall + 1, right_wall) + @needed
+}
+
+pub spec fn Spot.is_sparse(self, left_wall: Int, right_wall: Int) -> Bool {
+  0 <= left_wall < right_wall < @spans.size
+    and meets_threshold(
+      @load(left_wall, right_wall),
+      distance(@spans, left_wall, right_wall),
+      @spans[@spans.size - 1].offset,
+    )
+}
+
+// The windows' reaches are the powers of two from 16 on. All of those below 2^level are too dense.
+pub spec fn Spot.is_dense_below(self, level: Int) -> Bool {
+  opaque
+
+  every lower in 4..level {
+    every left_wall in 0..@spans.size {
+      every right_wall in 0..@spans.size {
+        if @has_window(reach_at(lower), left_wall, right_wall) {
+          not @is_sparse(left_wall, right_wall)
+        }
+      }
+    }
+  }
+}
+
+pub spec fn reach_at(level: Int) -> Int {
+  require level >= 0
+
+  1 << level
+}
+
+// The window is the smallest that's sparse enough, or there's none and it has all the fragments.
+pub spec fn Spot.calls_for(self, left_wall: Int, right_wall: Int) -> Bool {
+  opaque
+
+  (@is_sparse(left_wall, right_wall) or (left_wall == 0 and right_wall == @spans.size - 1))
+    and any level in 4..64 {
+      @has_window(reach_at(level), left_wall, right_wall) and @is_dense_below(level)
+    }
+}
+
+// If a window is too dense, so is each level up to `wider` that has the same one.
+pub proof fn stays_dense(spot: Spot, level: Int, wider: Int, left_wall: Int, right_wall: Int) {
+  require level >= 4, spot.is_dense_below(level), not spot.is_sparse(left_wall, right_wall)
+  require every same in level..wider { spot.has_window(reach_at(same), left_wall, right_wall) }
+
+  claim spot.is_dense_below(wider)
 }

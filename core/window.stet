@@ -6,6 +6,7 @@
 import ./copying { block_size }
 import ./density { Load, NarrowSpread, Spread, weight }
 import ./directory { Cursor, Directory, Span }
+import ./layout { Spot, distance, end_of, is_ordered, reach_at, weight_of, weight_of_one }
 import ./page { cache_line }
 
 // How much weight the smallest window may take in on each side. It doubles for each wider one.
@@ -19,6 +20,15 @@ pub data Window {
   load: Load,
 }
 
+// The window is around the spot, and its load is what it has on each side of it.
+pub spec fn Window.is_around(self, directory: Directory, spot: Int) -> Bool {
+  (left, right) = (directory.position(@left_wall), directory.position(@right_wall))
+  directory.is_valid()
+    and 0 <= left <= spot < right < directory.spans().size
+    and @load.before == weight_of(directory.spans(), left + 1, spot + 1)
+    and @load.after == weight_of(directory.spans(), spot + 1, right)
+}
+
 // Returns the smallest window that's sparse enough to take `needed` more bytes after `left`. If
 // there's none, it returns the window of all the fragments, and the region has to grow. It starts
 // fetching the window's fragments from `bytes`, since they're about to be moved.
@@ -28,21 +38,41 @@ pub inline fn Window.around(
   left: Cursor,
   needed: Size,
 ) -> Window {
+  spec spot = Spot { spans: directory.spans(), left: directory.position(left), needed }
+  proved require directory.is_valid() and 0 <= spot.left < spot.spans.size - 1
+
+  claim result.is_around(directory, spot.left) and result.load.needed == needed
+  claim spot.calls_for(directory.position(result.left_wall), directory.position(result.right_wall))
+
   capacity = directory.capacity()
   (start, end) = (directory.start_marker(), directory.end_marker())
   var before = Side.new(directory, left, start, 0)
   var after = Side.new(directory, directory.next(left), end, 0)
   var reach = first_reach
+  spec var level = 4
   loop {
+    invariant 4 <= level < 64 and reach == reach_at(level) and spot.is_dense_below(level)
+    invariant before.is_left_of(directory, spot.left, reach)
+      and after.is_right_of(directory, spot.left, reach)
+
+    prove reach < out_of_reach
     while before.with_wall <= reach {
+      invariant before.is_left_of(directory, spot.left, reach)
+
       before.prefetch_wall(bytes)
       before = Side.new(directory, directory.previous(before.wall), start, before.with_wall)
     }
 
     while after.with_wall <= reach {
+      invariant after.is_right_of(directory, spot.left, reach)
+
       after.prefetch_wall(bytes)
       after = Side.new(directory, directory.next(after.wall), end, after.with_wall)
     }
+
+    spec left_wall = directory.position(before.wall)
+    spec right_wall = directory.position(after.wall)
+    prove spot.has_window(reach_at(level), left_wall, right_wall)
 
     load = Load { before: before.weight, needed, after: after.weight }
     width = after.wall_span.offset - before.wall_span.end()
@@ -53,6 +83,12 @@ pub inline fn Window.around(
 
     // Any reach short of this would give the same window again.
     reach = 1 << (lighter - 1).bit_width()
+
+    spec wider = (lighter - 1).bit_width()
+    prove level < wider
+      and every lower in level..wider { reach_at(level) <= reach_at(lower) < lighter }
+    proof layout.stays_dense(spot, level, wider, left_wall, right_wall)
+    spec level = wider
   }
 }
 
@@ -62,7 +98,44 @@ data Side { weight: Size, wall: Cursor, wall_span: Span, with_wall: Int }
 
 const out_of_reach = Int.max_value()
 
+spec fn Side.is_left_of(self, directory: Directory, spot: Int, reach: Int) -> Bool {
+  (spans, wall) = (directory.spans(), directory.position(@wall))
+  0 <= wall <= spot < spans.size
+    and @wall_span == spans[wall]
+    and @weight == weight_of(spans, wall + 1, spot + 1) <= reach
+    and if wall == 0 {
+      @with_wall == out_of_reach
+    } else {
+      @with_wall == weight_of(spans, wall, spot + 1) < out_of_reach
+    }
+}
+
+spec fn Side.is_right_of(self, directory: Directory, spot: Int, reach: Int) -> Bool {
+  (spans, wall) = (directory.spans(), directory.position(@wall))
+  0 <= spot < wall < spans.size
+    and @wall_span == spans[wall]
+    and @weight == weight_of(spans, spot + 1, wall) <= reach
+    and if wall == spans.size - 1 {
+      @with_wall == out_of_reach
+    } else {
+      @with_wall == weight_of(spans, spot + 1, wall + 1) < out_of_reach
+    }
+}
+
 inline fn Side.new(directory: Directory, wall: Cursor, marker: Cursor, inside: Size) -> Side {
+  spec k = directory.position(wall)
+  proved require directory.holds(wall) and directory.holds(marker)
+
+  claim result.weight == inside and result.wall == wall and result.wall_span == directory.spans()[k]
+  claim if k == directory.position(marker) {
+    result.with_wall == out_of_reach
+  } else {
+    result.with_wall == inside + weight_of(directory.spans(), k, k + 1) < out_of_reach
+  }
+
+  proof weight_of_one(directory.spans(), k)
+  proof directory.cursors_are_unique(wall, marker)
+
   wall_span = directory.span(wall)
   with_wall = if wall == marker { out_of_reach } else { inside + weight(wall_span.size) }
   Side { weight: inside, wall, wall_span, with_wall }
@@ -74,11 +147,15 @@ inline fn Side.prefetch_wall(self, bytes: [u8]) {
 }
 
 pub inline fn Window.is_sparse_enough(self, directory: Directory) -> Bool {
+  proved require directory.holds(@left_wall) and directory.holds(@right_wall)
+
   density.is_sparse_enough(@load.total(), @span(directory).size, directory.capacity())
 }
 
 // The bytes between the walls.
 pub inline fn Window.span(self, directory: Directory) -> Span {
+  proved require directory.holds(@left_wall) and directory.holds(@right_wall)
+
   directory.between(@left_wall, @right_wall)
 }
 
