@@ -71,20 +71,47 @@ const rate_bits = 32
 // A plan for sharing out a window's free bytes. Each fragment gets a share in proportion to its
 // weight, half on each side. So do the bytes that are needed at the crowded spot, which also gets
 // any extra room that has been set aside.
-pub type Spread {
-  load: Load,
-  extra: Size,
-  rate: i128,  // Free bytes for each byte of load.
+pub spec data Plan { load: Load, extra: Int, width: Int }
+
+pub spec fn Plan.fits(self) -> Bool {
+  @load.needed >= 1 and @extra >= 0 and @total() + @extra <= @width
 }
+
+spec fn Plan.total(self) -> Int { @load.before + @load.needed + @load.after }
+
+// Free bytes for each byte of load.
+spec fn Plan.rate(self) -> Int {
+  opaque
+
+  if @fits() { ((@width - @extra - @total()) << rate_bits) / @total() } else { 0 }
+}
+
+// A fragment's offset in the window, given the weight of the fragments that come before it.
+pub spec fn Plan.offset(self, preceding: Int, size: Int) -> Int {
+  opaque
+
+  is_past_spot = preceding >= @load.before
+  filled = preceding + if is_past_spot { @load.needed } else { 0 }
+  share = ((2 * filled + max(size, 1)) * @rate()) >> (rate_bits + 1)
+  filled + share + if is_past_spot { @extra } else { 0 }
+}
+
+// Works out a plan's offsets, for a window of any width.
+pub type Spread { load: Load, extra: Size, rate: i128, pub readonly plan: ProofOnly<Plan> }
+  claim @load == @plan.load and @extra == @plan.extra and @rate == @plan.rate()
 
 pub inline fn Spread.new(load: Load, extra: Size, width: Size) -> Spread {
   require 1 <= load.needed, load.total() + extra <= width
 
-  Spread { load, extra, rate: (i128(width - extra - load.total()) << rate_bits) / load.total() }
+  claim result.plan == Plan { load, extra, width }
+
+  rate = (i128(width - extra - load.total()) << rate_bits) / load.total()
+  Spread { load, extra, rate, plan: proof_only(Plan { load, extra, width }) }
 }
 
-// Returns a fragment's offset in the window, given the weight of the fragments that come before it.
 pub inline fn Spread.offset(self, preceding: Size, size: Size) -> Size {
+  claim result == @plan.offset(preceding, size)
+
   (filled, extra) = if preceding < @load.before {
     (preceding, 0)
   } else {
@@ -95,40 +122,24 @@ pub inline fn Spread.offset(self, preceding: Size, size: Size) -> Size {
 }
 
 // Each fragment ends before the next begins, and at the crowded spot the needed bytes fit between.
-pub proof fn neighbors_stay_apart(
-  load: Load,
-  extra: Size,
-  width: Size,
-  preceding: Size,
-  size: Size,
-  next: Size,
-) {
-  require 1 <= load.needed, load.total() + extra <= width
-  require preceding + weight(size) + weight(next) <= load.before + load.after
+pub proof fn neighbors_stay_apart(plan: Plan, preceding: Size, size: Size, next: Size) {
+  require plan.fits()
 
-  spec spread = Spread.new(load, extra, width)
   spec through = preceding + weight(size)
-  spec gap = if through == load.before { load.needed } else { 0 }
+  spec gap = if through == plan.load.before { plan.load.needed } else { 0 }
 
-  claim spread.offset(preceding, size) + size + gap <= spread.offset(through, next)
+  claim plan.offset(preceding, size) + size + gap <= plan.offset(through, next)
 }
 
 // Each fragment lies inside the window, and the needed bytes fit if the spot is at either edge.
-pub proof fn fragments_stay_inside(
-  load: Load,
-  extra: Size,
-  width: Size,
-  preceding: Size,
-  size: Size,
-) {
-  require 1 <= load.needed, load.total() + extra <= width
-  require preceding + weight(size) <= load.before + load.after
+pub proof fn fragments_stay_inside(plan: Plan, preceding: Size, size: Size) {
+  require plan.fits(), preceding + weight(size) <= plan.load.before + plan.load.after
 
-  spec offset = Spread.new(load, extra, width).offset(preceding, size)
-  spec gap = if preceding + weight(size) == load.before { load.needed } else { 0 }
+  spec offset = plan.offset(preceding, size)
+  spec gap = if preceding + weight(size) == plan.load.before { plan.load.needed } else { 0 }
 
-  claim offset + size + gap <= width
-  claim if preceding == load.before { offset >= load.needed }
+  claim 0 <= offset and offset + size + gap <= plan.width
+  claim if preceding == plan.load.before { offset >= plan.load.needed }
 }
 
 // The widest window that a NarrowSpread is for. It and a draft of it fit in a core's own cache.
@@ -139,23 +150,42 @@ type NarrowSize = Int where 0 <= it <= widest_narrow
 // Gives the same offsets as a Spread, in 64-bit arithmetic. Each byte of preceding weight adds
 // `step` to an offset, and passing the crowded spot adds `jump`. Those have one more fractional bit
 // than the rate.
-pub type NarrowSpread { before: Size, rate: Int, step: Int, jump: Int }
+pub type NarrowSpread {
+  before: Size,
+  rate: Int,
+  step: Int,
+  jump: Int,
+  pub readonly plan: ProofOnly<Plan>,
+}
+  claim @before == @plan.load.before and @rate == @plan.rate()
+  claim @step == (2 << rate_bits) + 2 * @rate
+  claim @jump == @plan.load.needed * @step + (@plan.extra << (rate_bits + 1))
 
 pub inline fn NarrowSpread.new(load: Load, extra: NarrowSize, width: NarrowSize) -> NarrowSpread {
   require 1 <= load.needed, load.total() + extra <= width
 
+  claim result.plan == Plan { load, extra, width }
+
   rate = ((width - extra - load.total()) << rate_bits) / load.total()
   step = (2 << rate_bits) + 2 * rate
   jump = load.needed * step + (extra << (rate_bits + 1))
-  NarrowSpread { before: load.before, rate, step, jump }
+  NarrowSpread {
+    before: load.before,
+    rate,
+    step,
+    jump,
+    plan: proof_only(Plan { load, extra, width }),
+  }
 }
 
 pub inline fn NarrowSpread.offset(self, preceding: Int, size: Size) -> Int {
+  claim result == @plan.offset(preceding, size)
+
   jump = if preceding < @before { 0 } else { @jump }
   (preceding * @step + weight(size) * @rate + jump) >> (rate_bits + 1)
 }
 
-// So the two proofs about a Spread hold for a NarrowSpread too.
+// A window gets the same layout, whichever way it's respaced.
 pub proof fn narrow_spread_agrees(
   load: Load,
   extra: NarrowSize,

@@ -268,13 +268,34 @@ pub inline fn Directory.handle(self, at: Cursor) -> Handle? {
 }
 
 // Gives each entry between two others, in order, the offset that `place` returns for its span.
-pub inline fn Directory.move_each(edit self, left: Cursor, right: Cursor, place: fn(Span) -> Int) {
+pub inline fn Directory.move_each(
+  edit self,
+  left: Cursor,
+  right: Cursor,
+  edit done: ProofOnly<List<Span>>,
+  place: fn(Span) -> Int,
+) {
+  spec before = (old self).spans()
+  spec stop = (old self).position(right)
+  proved require @holds(left) and @holds(right) and @position(left) < stop
+  proved require done == before[..@position(left) + 1]
+
   var id = left.page, first = left.index + 1
   loop {
+    invariant @keeps_pages(old self) and @is_in_ring(id) and 0 <= first <= @links[id].count
+    invariant done.size == @model.starts[id] + first <= stop
+    invariant @spans() == done + before[done.size..]
+
+    proof pages_are_apart(self, -1, id)
     end = if id == right.page { right.index } else { Int(@links[id].count) }
+    prove first <= end and @model.starts[id] + end <= stop
     for index in first..end {
+      invariant @keeps_pages(old self) and done.size == @model.starts[id] + index
+      invariant @spans() == done + before[done.size..]
+
       at = Cursor { page: id, index }
       @set_offset(at, place(@span(at)))
+      done = proof_only(done + [@spans()[done.size]])
     }
 
     if id == right.page { return }

@@ -36,6 +36,13 @@ pub spec fn distance(spans: [Span], left: Int, right: Int) -> Int {
   spans[right].offset - end_of(spans[left])
 }
 
+pub spec fn between(spans: [Span], left: Int, right: Int) -> Span {
+  require 0 <= left < right < spans.size
+
+  offset = min(end_of(spans[left]), spans[right].offset)
+  Span { offset, size: spans[right].offset - offset }
+}
+
 // The total weight of the spans in `first..end`.
 pub spec fn weight_of(spans: [Span], first: Int, end: Int) -> Int {
   weight_before(spans, end) - weight_before(spans, first)
@@ -135,4 +142,60 @@ pub proof fn stays_dense(spot: Spot, level: Int, wider: Int, left_wall: Int, rig
   require every same in level..wider { spot.has_window(reach_at(same), left_wall, right_wall) }
 
   claim spot.is_dense_below(wider)
+}
+
+// The spans are in order, from a marker at 0 to one at the end of the region.
+pub spec fn is_layout(spans: [Span], capacity: Int) -> Bool {
+  spans.size >= 2
+    and is_ordered(spans)
+    and end_of(spans[0]) == 0
+    and spans[spans.size - 1].offset == capacity
+    and spans[spans.size - 1].size == 0
+}
+
+pub spec fn bytes_at(bytes: [u8], span: Span) -> [u8] {
+  if end_of(span) <= bytes.size { bytes[span.offset..end_of(span)] } else { [] }
+}
+
+// The bytes of each span.
+pub spec fn contents_of(spans: [Span], bytes: [u8]) -> [List<u8>] {
+  opaque
+
+  claim result.size == spans.size
+    and every k, contents in result { contents == bytes_at(bytes, spans[k]) }
+
+  spans.map(span => bytes_at(bytes, span))
+}
+
+// No byte outside the span has changed, though the region may have grown.
+pub spec fn differ_only_in(span: Span, before: [u8], after: [u8]) -> Bool {
+  after.size >= before.size
+    and every i in 0..before.size { span.offset <= i < end_of(span) or after[i] == before[i] }
+}
+
+// Only the spans between the walls have moved, and none has changed its size.
+pub spec fn moves_only_between(
+  left_wall: Int,
+  right_wall: Int,
+  before: [Span],
+  after: [Span],
+) -> Bool {
+  after.size == before.size and every k, span in after {
+    span.size == before[k].size and (left_wall < k < right_wall or span == before[k])
+  }
+}
+
+// A fragment can be rewritten anywhere between its neighbors, and no other is harmed.
+pub proof fn write_keeps_others(spans: [Span], k: Int, span: Span, before: [u8], after: [u8]) {
+  require is_layout(spans, before.size), 0 < k < spans.size - 1
+  require end_of(spans[k - 1]) <= span.offset, end_of(span) <= spans[k + 1].offset
+  require after.size == before.size, differ_only_in(span, before, after)
+
+  spec changed = spans.with_item_at(k, span)
+
+  claim is_layout(changed, after.size)
+  claim contents_of(changed, after)
+    == contents_of(spans, before).with_item_at(k, bytes_at(after, span))
+
+  prove every j, other in spans { j == k or bytes_at(after, other) == bytes_at(before, other) }
 }

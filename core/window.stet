@@ -4,10 +4,15 @@
 // array. A long fragment would straddle aligned ones, and could be moved for a few bytes' sake.
 
 import ./copying { block_size }
-import ./density { Load, NarrowSpread, Spread, weight }
+import ./density { Load, NarrowSpread, Plan, Spread, weight }
 import ./directory { Cursor, Directory, Span }
-import ./layout { Spot, distance, end_of, is_ordered, reach_at, weight_of, weight_of_one }
+import ./layout {
+  Spot, bytes_at, contents_of, differ_only_in, distance, end_of, is_layout, is_ordered,
+  moves_only_between, reach_at, weight_of, weight_of_one,
+}
 import ./page { cache_line }
+
+part window_model
 
 // How much weight the smallest window may take in on each side. It doubles for each wider one.
 const first_reach = 16
@@ -172,21 +177,50 @@ pub inline fn Window.respace(
   edit draft: List<u8>,
   extra: Size,
 ) -> Work {
-  spec inside = @span(old directory)
+  spec before = (old directory).spans()
+  spec left = (old directory).position(@left_wall)
+  spec right = (old directory).position(@right_wall)
+  proved require directory.is_valid()
+    and is_layout(before, bytes.size)
+    and 0 <= left < right < before.size
+  proved require @load.before + @load.after == weight_of(before, left + 1, right)
+  proved require Plan { load: @load, extra, width: distance(before, left, right) }.fits()
 
-  claim every i in 0..bytes.size {
-    if not inside.offset <= i < inside.end() { bytes[i] == (old bytes)[i] }
+  claim directory.keeps_pages(old directory) and is_layout(directory.spans(), bytes.size)
+  claim contents_of(directory.spans(), bytes) == contents_of(before, old bytes)
+  claim moves_only_between(left, right, before, directory.spans())
+  claim differ_only_in(layout.between(before, left, right), old bytes, bytes)
+  claim every spot in left..right {
+    if @is_around(old directory, spot) {
+      distance(directory.spans(), spot, spot + 1) >= @load.needed
+    }
   }
 
+  // Copying is in proportion to the window's load, however wide its gaps are.
+  claim result.moved <= result.copied <= 5 * (@load.before + @load.needed + @load.after) + 384
+
   span = @span(directory)
+  spec respacing = @respacing(directory, extra, span.size)
+  prove every k in left..right {
+    end_of(respacing.goal(k)) + respacing.room_before(k + 1) <= respacing.goal(k + 1).offset
+  } by {
+    respacing.leaves_room(k)
+  }
+
   if not @suits_draft(span, bytes.size) {
-    moved = @spread_over(edit directory, edit bytes[span.offset..span.end()], span.offset, extra)
+    moved = @spread_over(edit directory, edit bytes, span, extra)
     return Work { moved, copied: moved }
   }
 
   draft.grow_to(span.size + block_size, 0)
   moved = @draw_up(edit directory, bytes, edit draft, span, extra)
   bytes[span.offset..span.end()].copy_from(draft[..span.size])
+  prove every k, moved_span in directory.spans() {
+    bytes_at(bytes, moved_span) == bytes_at(old bytes, before[k])
+  } by {
+    cases left < k < right
+  }
+
   Work { moved, copied: @load.before + @load.after + span.size }
 }
 
@@ -207,10 +241,28 @@ simd fn Window.draw_up(
   window: Span,
   extra: Size,
 ) -> Size {
+  spec respacing = @respacing(old directory, extra, window.size)
+  spec before = respacing.spans
+  proved require directory.is_valid() and respacing.is_sound() and is_layout(before, bytes.size)
+  proved require window == layout.between(before, respacing.left, respacing.right)
+
+  claim directory.keeps_pages(old directory) and respacing.gives(directory.spans())
+  claim result <= @load.before + @load.after
+  claim respacing.is_drafted(respacing.right, bytes, draft)
+
   spread = NarrowSpread.new(@load, extra, window.size)
   var preceding = 0, moved = 0
-  directory.move_each(@left_wall, @right_wall, span => {
+  var done: ProofOnly<List<Span>> = proof_only(before[..respacing.left + 1])
+  directory.move_each(@left_wall, @right_wall, edit done, span => {
+    invariant respacing.left < done.size <= respacing.right
+    invariant moved <= preceding == respacing.preceding(done.size)
+    invariant every k, placed in done { placed == respacing.goal(k) }
+    invariant respacing.is_drafted(done.size, bytes, draft)
+
+    proof weight_of_one(before, done.size)
+    prove span == before[done.size]
     position = spread.offset(preceding, span.size)
+    prove window.offset + position == respacing.goal(done.size).offset
     copying.spill(edit draft, position, bytes, span.offset, span.size)
     preceding += weight(span.size)
     target = window.offset + position
@@ -221,34 +273,64 @@ simd fn Window.draw_up(
   moved
 }
 
-// `room` is the window's bytes, which begin at `start` in the region.
-//
 // Fragments that go left are moved first to last, and then those that go right last to first. So
 // each is copied at most once, and never onto one that has yet to move.
 simd fn Window.spread_over(
   self,
   edit directory: Directory,
-  edit room: [u8],
-  start: Size,
+  edit bytes: [u8],
+  window: Span,
   extra: Size,
 ) -> Size {
-  spread = Spread.new(@load, extra, room.size)
+  spec respacing = @respacing(old directory, extra, window.size)
+  spec before = respacing.spans
+  proved require directory.is_valid() and respacing.is_sound() and is_layout(before, bytes.size)
+  proved require window == layout.between(before, respacing.left, respacing.right)
+
+  claim directory.keeps_pages(old directory) and respacing.gives(directory.spans())
+  claim result <= @load.before + @load.after
+  claim contents_of(directory.spans(), bytes) == contents_of(before, old bytes)
+  claim differ_only_in(window, old bytes, bytes)
+
+  spread = Spread.new(@load, extra, window.size)
   var at = @left_wall, preceding = 0, moved = 0
   while preceding < @load.before + @load.after {
+    spec k = directory.position(at) + 1
+
+    invariant directory.keeps_pages(old directory) and respacing.left < k <= respacing.right
+    invariant preceding == respacing.preceding(k)
+    invariant respacing.has_reached(k, respacing.right, directory.spans())
+    invariant contents_of(directory.spans(), bytes) == contents_of(before, old bytes)
+    invariant differ_only_in(window, old bytes, bytes)
+    invariant moved == respacing.going_left(k)
+
+    proof weight_of_one(before, k)
+    proof respacing.stays_ordered(k, respacing.right, directory.spans())
     at = directory.next(at)
-    var span = directory.span(at)
-    target = start + spread.offset(preceding, span.size)
-    if target < span.offset { moved += move(edit room, start, edit span, target) }
-    directory.set_offset(at, span.offset)
+    span = directory.span(at)
+    target = window.offset + spread.offset(preceding, span.size)
+    prove k < respacing.right and target == respacing.goal(k).offset
+    if target < span.offset { moved += move(edit directory, edit bytes, at, target) }
     preceding += weight(span.size)
   }
 
   while preceding > 0 {
-    var span = directory.span(at)
+    spec k = directory.position(at)
+
+    invariant directory.keeps_pages(old directory) and respacing.left <= k < respacing.right
+    invariant preceding == respacing.preceding(k + 1)
+    invariant respacing.has_reached(respacing.right, k + 1, directory.spans())
+    invariant contents_of(directory.spans(), bytes) == contents_of(before, old bytes)
+    invariant differ_only_in(window, old bytes, bytes)
+    invariant moved <= respacing.going_left(k + 1) + weight_of(before, k + 1, respacing.right)
+
+    proof weight_of_one(before, k)
+    proof respacing.stays_ordered(respacing.right, k + 1, directory.spans())
+    span = directory.span(at)
     preceding -= weight(span.size)
-    target = start + spread.offset(preceding, span.size)
-    if target > span.offset { moved += move(edit room, start, edit span, target) }
-    directory.set_offset(at, span.offset)
+    target = window.offset + spread.offset(preceding, span.size)
+    prove k > respacing.left and target == respacing.goal(k).offset
+    if target > span.offset { moved += move(edit directory, edit bytes, at, target) }
     at = directory.previous(at)
   }
 
@@ -256,12 +338,20 @@ simd fn Window.spread_over(
 }
 
 // Returns how many bytes it moved.
-fn move(edit room: [u8], start: Size, edit span: Span, target: Size) -> Size {
-  claim room[target - start..target - start + span.size]
-    == (old room)[old span.offset - start..old span.offset - start + span.size]
-  claim span == Span { offset: target, size: old span.size }
+inline fn move(edit directory: Directory, edit bytes: [u8], at: Cursor, target: Size) -> Size {
+  spec before = (old directory).spans()
+  spec k = (old directory).position(at)
+  proved require directory.is_valid() and is_layout(before, bytes.size) and 0 < k < before.size - 1
+  proved require end_of(before[k - 1]) <= target <= before[k + 1].offset - before[k].size
 
-  room.copy_items(span.offset - start, target - start, span.size)
-  span.offset = target
+  claim directory.keeps_pages(old directory)
+    and directory.spans() == layout.with_offset(before, k, target)
+  claim contents_of(directory.spans(), bytes) == contents_of(before, old bytes)
+  claim differ_only_in(directory.spans()[k], old bytes, bytes) and result == before[k].size
+
+  span = directory.span(at)
+  bytes.copy_items(span.offset, target, span.size)
+  directory.set_offset(at, target)
+  proof layout.write_keeps_others(before, k, directory.spans()[k], old bytes, bytes)
   span.size
 }
