@@ -11,6 +11,7 @@ import ./core/copying
 import ./core/density
 import ./core/directory { Cursor, Directory, Stretch }
 import ./core/joining
+import ./core/layout { Spot, bytes_at, contents_of, differ_only_in, end_of, inserted, is_layout }
 import ./core/page { cache_line }
 import ./core/window { Window }
 
@@ -53,19 +54,42 @@ pub type Region {
   // The window that was respaced most recently.
   pub readonly last_window: Span? = none,
 }
+  claim @directory.is_valid()
+
+  // The fragments lie inside the region, in document order, and never overlap.
+  claim is_layout(@directory.spans(), @bytes.size)
+  claim @count == @directory.spans().size - 2
+  claim @size == contents_of(@directory.spans(), @bytes).sum(contents => contents.size)
+
+  // A removed fragment's handle never finds anything again.
+  claim every method except [get] {
+    every handle: Handle {
+      if (old self).has_retired(handle) { @has_retired(handle) }
+    }
+  }
 
 // The region grows as it needs to. It won't need to until it's about half full.
 pub fn Region.new(capacity: Size = 0) -> Region {
+  claim result.count == 0 and result.capacity() == capacity
+
   Region { bytes: List.filled(capacity, u8(0)), directory: Directory.new(capacity) }
 }
 
 // The size of the region, with the gaps.
 pub fn Region.capacity(self) -> Size { @bytes.size }
 
-pub fn Region.has(self, handle: Handle) -> Bool { @directory.find(handle) is not none }
+pub fn Region.has(self, handle: Handle) -> Bool {
+  claim result == @handles().has(handle)
+
+  @directory.find(handle) is not none
+}
 
 // Returns where a fragment is now. The next edit may move it.
-pub fn Region.span(self, handle: Handle) -> Span? { @directory.span(try @directory.find(handle)) }
+pub fn Region.span(self, handle: Handle) -> Span? {
+  claim result == if @handles().has(handle) { some(@spans()[@position(handle)]) } else { none }
+
+  @directory.span(try @directory.find(handle))
+}
 
 // Returns a fragment's own bytes and not a copy, so "if edit region.get(handle) is some(bytes)" can
 // change them in place.
@@ -76,23 +100,34 @@ pub fn Region.get(self, handle: Handle) -> edit [u8]? {
 
 // These four walk the document. They return none past either end, or for a removed fragment.
 pub fn Region.first(self) -> Handle? {
+  claim result == @handles()[1]
+
   @directory.handle(@directory.next(@directory.start_marker()))
 }
 
 pub fn Region.last(self) -> Handle? {
+  claim result == @handles()[@count]
+
   @directory.handle(@directory.previous(@directory.end_marker()))
 }
 
 pub fn Region.next(self, handle: Handle) -> Handle? {
+  claim result == if @handles().has(handle) { @handles()[@position(handle) + 1] } else { none }
+
   @directory.handle(@directory.next(try @directory.find(handle)))
 }
 
 pub fn Region.previous(self, handle: Handle) -> Handle? {
+  claim result == if @handles().has(handle) { @handles()[@position(handle) - 1] } else { none }
+
   @directory.handle(@directory.previous(try @directory.find(handle)))
 }
 
 // Adds a fragment, and returns a handle that this region has never returned before.
 pub simd fn Region.insert(edit self, place: Place, contents: [u8]) -> Handle fails NoSuchFragment {
+  spec k = (old self).position_for(place)
+  spec spot = Spot { spans: (old self).spans(), left: k - 1, needed: contents.size }
+
   claim fails == match place {
     :first | :last => false
     :before(neighbor) | :after(neighbor) => not (old self).has(neighbor)
@@ -100,8 +135,20 @@ pub simd fn Region.insert(edit self, place: Place, contents: [u8]) -> Handle fai
 
   claim if fails { identical(self, old self) }
   claim if succeeds {
-    gap = (old self).gap_after((old self).left_of(place))
-    if contents.size <= gap.size { differ_only_in(gap, old @bytes, @bytes) }
+    @handles() == inserted((old self).handles(), k, some(result))
+  }
+
+  claim if succeeds { @contents() == inserted((old self).contents(), k, contents) }
+  claim if succeeds {
+    not (old self).handles().has(result) and not (old self).has_retired(result)
+  }
+
+  claim if succeeds {
+    if contents.size <= spot.gap().size {
+      @spans().without(k) == spot.spans and @has_only_written(spot.gap(), old self)
+    } else {
+      @has_respaced(spot, @spans().without(k), old self)
+    }
   }
 
   left = @left_of(place)
@@ -112,9 +159,16 @@ pub simd fn Region.insert(edit self, place: Place, contents: [u8]) -> Handle fai
   credit = density.earn(left_credit, Int(right_credit) + contents.size)
   unspent = @make_room(left, contents.size, credit)
 
+  spec roomy = self
+  proof if contents.size > spot.gap().size and @last_window is some(chosen) {
+    spot.window_has_gaps(chosen, @spans())
+  }
+
   span = placed(@gap_after(left), contents.size, keep_left: left_credit >= right_credit)
   handle = @directory.insert_after(left, span, unspent)
   copying.write(edit @bytes[span.offset..span.end()], contents)
+  proof layout.insert_keeps_others(roomy.spans(), k, span, roomy.bytes, @bytes)
+  prove @directory.spans().without(k) == roomy.spans()
   @count += 1
   @size += contents.size
   handle
@@ -122,61 +176,115 @@ pub simd fn Region.insert(edit self, place: Place, contents: [u8]) -> Handle fai
 
 // Cuts a fragment short, or adds zeros to its end. Nothing moves if the gap after it is big enough.
 pub simd fn Region.resize(edit self, handle: Handle, size: Size) fails NoSuchFragment {
+  spec k = (old self).position(handle)
+  spec was = (old self).spans()[k]
+  spec spot = Spot { spans: (old self).spans(), left: k, needed: size - was.size }
+
   claim fails == not (old self).has(handle)
   claim if fails { identical(self, old self) }
-  claim if (old @directory).find(handle) is some(found) {
-    gap = (old self).gap_after(found)
-    if size <= (old @directory).span(found).size + gap.size {
-      differ_only_in(gap, old @bytes, @bytes)
+  claim @handles() == (old self).handles()
+  claim if succeeds {
+    @contents() == (old self).contents().with_item_at(k, resized((old self).contents()[k], size))
+  }
+
+  claim if succeeds {
+    if spot.needed <= spot.gap().size {
+      @spans() == spot.spans.with_item_at(k, Span { ..was, size })
+        and @has_only_written(spot.gap(), old self)
+    } else {
+      @has_respaced(spot, @spans(), old self)
     }
   }
 
   at = @locate(handle)
   @directory.focus(at)
   growth = size - @directory.size(at)
+  spec var roomy = self
   if growth > 0 {
     @make_room_to_grow(at, growth, needed: growth)
+    spec roomy = self
+    proof if growth > spot.gap().size and @last_window is some(chosen) {
+      spot.window_has_gaps(chosen, @spans())
+      spot.may_be_filled(chosen, @spans(), Span { ..@spans()[k], size })
+    }
+
     end = @directory.span(at).end()
     @bytes[end..end + growth].fill(0)
   }
 
   @directory.set_span(at, Span { offset: @directory.offset(at), size })
+  proof layout.write_keeps_others(roomy.spans(), k, @directory.spans()[k], roomy.bytes, @bytes)
+  prove bytes_at(@bytes, @directory.spans()[k]) == resized(roomy.contents()[k], size)
   @size += growth
 }
 
 // Gives a fragment new contents, of any size. No other fragment moves if they fit between its
 // neighbors, and it keeps its own offset if they fit from there.
 pub simd fn Region.replace(edit self, handle: Handle, contents: [u8]) fails NoSuchFragment {
+  spec k = (old self).position(handle)
+  spec before = (old self).spans()
+
   claim fails == not (old self).has(handle)
   claim if fails { identical(self, old self) }
+  claim @handles() == (old self).handles()
+  claim if succeeds {
+    @contents() == (old self).contents().with_item_at(k, contents)
+  }
+
+  claim if succeeds and before[k].offset + contents.size <= before[k + 1].offset {
+    @spans()[k].offset == before[k].offset
+  }
+
+  claim if succeeds {
+    room = layout.between(before, k - 1, k + 1)
+    emptied = before.with_item_at(k, Span { ..room, size: 0 })
+    if contents.size <= room.size {
+      @spans().without(k) == before.without(k) and @has_only_written(room, old self)
+    } else {
+      @has_respaced(Spot { spans: emptied, left: k, needed: contents.size }, @spans(), old self)
+    }
+  }
 
   at = @locate(handle)
   @directory.focus(at)
   previous = @directory.previous(at)
   growth = contents.size - @directory.size(at)
-  var span = Span { offset: @directory.offset(at), size: contents.size }
+  var offset = @directory.offset(at)
   if growth > @gap_after(at).size {
     // The old contents aren't worth moving. Emptying the fragment also joins its two gaps.
-    @directory.set_span(at, Span { offset: @directory.span(previous).end(), size: 0 })
+    @rewrite(at, @directory.span(previous).end(), [])
+    spec spot = Spot { spans: @spans(), left: k, needed: contents.size }
     @make_room_to_grow(at, growth, needed: contents.size)
-    span = placed(@directory.between(previous, @directory.next(at)), contents.size, keep_left: true)
+    gap = @directory.between(previous, @directory.next(at))
+    offset = placed(gap, contents.size, keep_left: true).offset
+    proof if contents.size > spot.gap().size and @last_window is some(chosen) {
+      spot.window_has_gaps(chosen, @spans())
+      spot.may_be_filled(chosen, @spans(), Span { offset, size: contents.size })
+    }
   }
 
-  @directory.set_span(at, span)
-  copying.write(edit @bytes[span.offset..span.end()], contents)
-  @size += growth
+  @rewrite(at, offset, contents)
 }
 
 // Removes a fragment. Its bytes join the gaps on either side, and nothing moves.
 pub simd fn Region.remove(edit self, handle: Handle) fails NoSuchFragment {
+  spec k = (old self).position(handle)
+
   claim fails == not (old self).has(handle)
   claim if fails { identical(self, old self) }
-  claim @bytes == old @bytes
+  claim if succeeds {
+    @handles() == (old self).handles().without(k) and @has_retired(handle)
+  }
+
+  claim if succeeds { @contents() == (old self).contents().without(k) }
+  claim if succeeds { @spans() == (old self).spans().without(k) }
+  claim @bytes == old @bytes and @last_window == old @last_window
 
   at = @locate(handle)
   @count -= 1
   @size -= @directory.size(at)
   @directory.remove(at)
+  prove contents_of(@directory.spans(), @bytes) == (old self).contents().without(k)
 }
 
 // Calls `write` with each fragment in document order, which is also the order of their addresses.
@@ -202,6 +310,11 @@ pub fn Region.copy_into(self, edit buffer: List<u8>) {
 
 // Finds a fragment for an edit, and starts fetching the bytes around it.
 inline fn Region.locate(self, handle: Handle) -> Cursor {
+  claim fails == not @handles().has(handle)
+  claim if succeeds {
+    1 <= @position(handle) <= @count and @directory.position(result) == @position(handle)
+  }
+
   at = @directory.find(handle) else fail NoSuchFragment {}
   offset = @directory.offset(at)
   for line in -2..4 { @bytes.prefetch(offset + line * cache_line) }
@@ -219,20 +332,45 @@ inline fn Region.left_of(self, place: Place) -> Cursor {
 }
 
 inline fn Region.gap_after(self, left: Cursor) -> Span {
+  proved require 0 <= @directory.position(left) <= @count
+
   @directory.between(left, @directory.next(left))
+}
+
+// Gives a fragment new contents, at an offset where they fit between its neighbors.
+inline fn Region.rewrite(edit self, at: Cursor, offset: Size, contents: [u8]) {
+  spec k = (old @directory).position(at)
+  spec before = (old self).spans()
+  proved require 1 <= k <= @count
+  proved require end_of(before[k - 1]) <= offset <= before[k + 1].offset - contents.size
+
+  claim @directory.keeps_pages(old @directory)
+  claim @spans() == before.with_item_at(k, Span { offset, size: contents.size })
+  claim @contents() == (old self).contents().with_item_at(k, contents)
+  claim @has_only_written(@spans()[k], old self)
+
+  span = Span { offset, size: contents.size }
+  @size += contents.size - @directory.size(at)
+  @directory.set_span(at, span)
+  copying.write(edit @bytes[offset..span.end()], contents)
+  proof layout.write_keeps_others(before, k, span, old @bytes, @bytes)
 }
 
 // Sees that the gap after `left` has at least `needed` bytes, and returns what's left of the
 // credit. Nothing else moves a fragment's neighbors.
 inline fn Region.make_room(edit self, left: Cursor, needed: Size, credit: u32) -> u32 {
-  claim if (old self).gap_after(left).size >= needed { identical(self, old self) }
+  spec spot = Spot { spans: (old self).spans(), left: (old @directory).position(left), needed }
+  proved require 0 <= spot.left <= @count
+  claim @has_made_room(spot, old self)
 
   if @gap_after(left).size >= needed { credit } else { @respace(left, needed, credit) }
 }
 
 simd fn Region.respace(edit self, left: Cursor, needed: Size, credit: u32) -> u32 {
-  proved require @directory.is_valid()
-    and 0 <= @directory.position(left) < @directory.spans().size - 1
+  spec spot = Spot { spans: (old self).spans(), left: (old @directory).position(left), needed }
+  proved require 0 <= spot.left <= @count and needed > 0
+
+  claim @has_room_at(spot, old self) and @has_respaced(spot, @spans(), old self)
 
   crowded = Window.around(@directory, @bytes, left, needed)
   if not crowded.is_sparse_enough(@directory) { @grow(density.capacity_for(crowded.load.total())) }
@@ -243,18 +381,37 @@ simd fn Region.respace(edit self, left: Cursor, needed: Size, credit: u32) -> u3
   @bytes_moved += work.moved
   @bytes_copied += work.copied
   @last_window = span
+  prove spot.is_respaced_between(
+    @directory.position(crowded.left_wall),
+    @directory.position(crowded.right_wall),
+    span,
+    @directory.spans(),
+  )
   unspent
 }
 
 inline fn Region.make_room_to_grow(edit self, at: Cursor, growth: Size, needed: Size) {
+  spec spot = Spot { spans: (old self).spans(), left: (old @directory).position(at), needed }
+  proved require 0 <= spot.left <= @count
+  claim @has_made_room(spot, old self)
+
   unspent = @make_room(at, needed, density.earn(@directory.credit(at), growth))
   _ = @directory.replace_credit(at, unspent)
 }
 
 fn Region.grow(edit self, capacity: Size) {
+  proved require capacity >= @bytes.size
+  claim @directory.keeps_pages(old @directory) and @contents() == (old self).contents()
+  claim @spans() == layout.with_offset((old self).spans(), old @count + 1, capacity)
+  claim every end in 0..=@spans().size {
+    layout.weight_before(@spans(), end) == layout.weight_before((old self).spans(), end)
+  }
+
   @bytes.reserve_exact(capacity - @bytes.size)
   @bytes.grow_to(capacity, 0)
   @directory.set_capacity(capacity)
+  proof layout.weights_go_by_sizes((old self).spans(), @directory.spans())
+  prove contents_of(@directory.spans(), @bytes) == (old self).contents()
 }
 
 // Puts a fragment near one end of a gap, leaving most of a wide one for whatever comes next. It
@@ -269,8 +426,75 @@ fn placed(gap: Span, size: Size, keep_left: Bool) -> Span {
   Span { offset: gap.offset + if keep_left { margin } else { spare - margin }, size }
 }
 
-spec fn differ_only_in(gap: Span, before: [u8], after: [u8]) -> Bool {
-  after.size == before.size and every i in 0..after.size {
-    gap.offset <= i < gap.offset + gap.size or after[i] == before[i]
+// The claims above are written in terms of these definitions, which are never compiled.
+
+// Each fragment's handle, span and bytes, in document order. Fragments have the positions from 1 to
+// `count`, between two empty markers for the ends of the region.
+pub spec fn Region.handles(self) -> [Handle?] { @directory.handles() }
+
+pub spec fn Region.spans(self) -> [Span] { @directory.spans() }
+
+pub spec fn Region.contents(self) -> [List<u8>] { contents_of(@spans(), @bytes) }
+
+// This is 0 if the region doesn't have the fragment.
+pub spec fn Region.position(self, handle: Handle) -> Int {
+  @handles().find_where(listed => listed == handle) else 0
+}
+
+// The position that a fragment gets if it's inserted at `place`.
+pub spec fn Region.position_for(self, place: Place) -> Int {
+  match place {
+    :first => 1
+    :last => @count + 1
+    :before(neighbor) => @position(neighbor)
+    :after(neighbor) => @position(neighbor) + 1
+  }
+}
+
+// The handle finds nothing, and won't be given out.
+pub spec fn Region.has_retired(self, handle: Handle) -> Bool {
+  not @handles().has(handle) and not @directory.may_issue(handle)
+}
+
+// Since `before`, nothing has been respaced, and no byte outside the gap has changed.
+spec fn Region.has_only_written(self, gap: Span, before: Region) -> Bool {
+  @bytes.size == before.bytes.size
+    and differ_only_in(gap, before.bytes, @bytes)
+    and @last_window == before.last_window
+    and @bytes_moved == before.bytes_moved
+    and @bytes_copied == before.bytes_copied
+}
+
+// Since `before`, the spot's fragments have got the offsets in `spans`. `last_window` is the
+// smallest window that was sparse enough, and no offset or byte outside it has changed.
+spec fn Region.has_respaced(self, spot: Spot, spans: [Span], before: Region) -> Bool {
+  @last_window is some(chosen)
+    and spot.is_respaced(chosen, spans)
+    and differ_only_in(chosen, before.bytes, @bytes)
+}
+
+// The spot has the room that it needs, and each fragment has the handle and the bytes that it had.
+spec fn Region.has_room_at(self, spot: Spot, before: Region) -> Bool {
+  @directory.keeps_pages(before.directory)
+    and @contents() == before.contents()
+    and layout.have_same_sizes(spot.spans, @spans())
+    and 0 <= spot.left < @spans().size - 1
+    and layout.distance(@spans(), spot.left, spot.left + 1) >= spot.needed
+}
+
+spec fn Region.has_made_room(self, spot: Spot, before: Region) -> Bool {
+  @has_room_at(spot, before)
+    and if spot.needed <= spot.gap().size {
+      @spans() == spot.spans and @has_only_written(Span { offset: 0, size: 0 }, before)
+    } else {
+      @has_respaced(spot, @spans(), before)
+    }
+}
+
+spec fn resized(contents: [u8], size: Size) -> [u8] {
+  if size <= contents.size {
+    contents[..size]
+  } else {
+    contents + repeated_byte(0, size - contents.size)
   }
 }

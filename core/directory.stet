@@ -514,6 +514,7 @@ pub inline fn Directory.remove(edit self, at: Cursor) {
 
   claim @is_valid()
   claim @spans() == (old self).spans().without(k) and @handles() == (old self).handles().without(k)
+  claim if (old self).handles()[k] is some(removed) { not @may_issue(removed) }
   claim every other: Handle {
     if @may_issue(other) { (old self).may_issue(other) }
   }

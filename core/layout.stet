@@ -199,3 +199,103 @@ pub proof fn write_keeps_others(spans: [Span], k: Int, span: Span, before: [u8],
 
   prove every j, other in spans { j == k or bytes_at(after, other) == bytes_at(before, other) }
 }
+
+pub spec fn Spot.gap(self) -> Span {
+  require 0 <= @left < @spans.size - 1
+
+  between(@spans, @left, @left + 1)
+}
+
+// `window` is the one that the spot calls for, and in `spans`, everything outside it has the offset
+// that it had. Only if no window is sparse enough has the region grown, to three times its load.
+pub spec fn Spot.is_respaced(self, window: Span, spans: [Span]) -> Bool {
+  opaque
+
+  any right_wall in 0..@spans.size {
+    any left_wall in 0..right_wall { @is_respaced_between(left_wall, right_wall, window, spans) }
+  }
+}
+
+pub spec fn Spot.is_respaced_between(
+  self,
+  left_wall: Int,
+  right_wall: Int,
+  window: Span,
+  spans: [Span],
+) -> Bool {
+  require 0 <= left_wall < right_wall < @spans.size
+
+  @calls_for(left_wall, right_wall)
+    and spans.size == @spans.size
+    and if @is_sparse(left_wall, right_wall) {
+      window == between(@spans, left_wall, right_wall) and every k, span in spans {
+        left_wall < k < right_wall or span.offset == @spans[k].offset
+      }
+    } else {
+      window.offset == 0
+        and window.size == spans[right_wall].offset == 3 * @load(left_wall, right_wall)
+    }
+}
+
+// A fragment can be written anywhere in a gap, and no other is harmed.
+pub proof fn insert_keeps_others(spans: [Span], k: Int, span: Span, before: [u8], after: [u8]) {
+  require is_layout(spans, before.size), 0 < k < spans.size
+  require end_of(spans[k - 1]) <= span.offset, end_of(span) <= spans[k].offset
+  require after.size == before.size, differ_only_in(span, before, after)
+
+  spec changed = inserted(spans, k, span)
+
+  claim is_layout(changed, after.size)
+  claim contents_of(changed, after)
+    == inserted(contents_of(spans, before), k, bytes_at(after, span))
+
+  prove every other in spans { bytes_at(after, other) == bytes_at(before, other) }
+}
+
+pub proof fn weights_go_by_sizes(before: [Span], after: [Span]) {
+  require have_same_sizes(before, after)
+
+  claim every end in 0..=after.size { weight_before(after, end) == weight_before(before, end) }
+}
+
+// An empty fragment at the spot is too light to be a wall.
+proof fn Spot.takes_in_empty(self, left_wall: Int, right_wall: Int) {
+  require @calls_for(left_wall, right_wall)
+
+  about @calls_for(left_wall, right_wall)
+
+  claim 0 <= left_wall <= @left < right_wall < @spans.size
+  claim if @left > 0 and @spans[@left].size == 0 { left_wall < @left }
+
+  weight_of_one(@spans, @left)
+}
+
+// The window has the gap at the spot, and if the fragment there is empty, its other gap too.
+pub proof fn Spot.window_has_gaps(self, window: Span, spans: [Span]) {
+  require @is_respaced(window, spans), is_ordered(spans), have_same_sizes(@spans, spans)
+
+  claim 0 <= @left < spans.size - 1
+  claim window.offset <= end_of(spans[@left]) and spans[@left + 1].offset <= end_of(window)
+  claim if @left > 0 and @spans[@left].size == 0 { window.offset <= end_of(spans[@left - 1]) }
+}
+
+// It's still a respacing of that window if the fragment at the spot then grows, or is put somewhere
+// else after being emptied.
+pub proof fn Spot.may_be_filled(self, window: Span, spans: [Span], filled: Span) {
+  require @is_respaced(window, spans), 0 < @left < min(spans.size, @spans.size)
+  require filled.offset == spans[@left].offset or @spans[@left].size == 0
+
+  claim @is_respaced(window, spans.with_item_at(@left, filled))
+
+  prove every right_wall in 0..@spans.size {
+    every left_wall in 0..right_wall {
+      if @is_respaced_between(left_wall, right_wall, window, spans) {
+        @is_respaced_between(left_wall, right_wall, window, spans.with_item_at(@left, filled))
+      }
+    }
+  }
+}
+
+pub spec fn have_same_sizes(before: [Span], after: [Span]) -> Bool {
+  after.size == before.size and every k, span in after { span.size == before[k].size }
+}
