@@ -9,7 +9,7 @@ pub module
 
 import ./core/copying
 import ./core/density
-import ./core/directory { Cursor, Directory, Stretch }
+import ./core/directory { Cursor, Directory, Stretch, prefetch_past }
 import ./core/joining
 import ./core/layout { Spot, bytes_at, contents_of, differ_only_in, end_of, inserted, is_layout }
 import ./core/page { cache_line }
@@ -290,11 +290,31 @@ pub simd fn Region.remove(edit self, handle: Handle) fails NoSuchFragment {
 // Calls `write` with each fragment in document order, which is also the order of their addresses.
 // It stops at the first call that fails.
 pub fn Region.sweep<E>(self, write: fn([u8]) fails E) fails E {
-  @directory.sweep(Stretch.whole(), @bytes, span => write(@bytes[span.offset..span.end()]))
+  claim before emit(fragment, _) {
+    emit.calls.size < @count and fragment == @contents()[emit.calls.size + 1]
+  } except [write]
+
+  claim if succeeds { emit.calls.size == @count } except [write]
+
+  var sweep = @directory.sweep(Stretch.whole())
+  while @directory.advance(edit sweep) is some(span) {
+    invariant @directory.is_sweeping(Stretch.whole(), sweep)
+    invariant @directory.progress(sweep) == emit.calls.size + 1
+    decreases @count + 1 - @directory.progress(sweep)
+
+    prefetch_past(span, @bytes)
+    emit(@bytes[span.offset..span.end()], write)
+  }
 }
+
+// A claim can't name the calls of a closure, so a sweep makes them through this.
+inline fn emit<E>(fragment: [u8], write: fn([u8]) fails E) fails E { write(fragment) }
 
 // Returns the whole document, without the gaps.
 pub fn Region.to_bytes(self) -> List<u8> {
+  claim result == @document()
+
+  prove @document().size == @size
   var document = List.filled(@size, u8(0))
   joining.join(@directory, Stretch.whole(), @bytes, edit document)
   document
@@ -303,6 +323,9 @@ pub fn Region.to_bytes(self) -> List<u8> {
 // Replaces a buffer's contents with the whole document. A large one is copied on all cores, since
 // one core can use only a part of the memory's bandwidth.
 pub fn Region.copy_into(self, edit buffer: List<u8>) {
+  claim buffer == @document()
+
+  prove @document().size == @size
   buffer.truncate(@size)
   buffer.grow_to(@size, 0)
   joining.join_in_parallel(@directory, joining.pages_per_stretch, @bytes, edit buffer)
@@ -435,6 +458,15 @@ pub spec fn Region.handles(self) -> [Handle?] { @directory.handles() }
 pub spec fn Region.spans(self) -> [Span] { @directory.spans() }
 
 pub spec fn Region.contents(self) -> [List<u8>] { contents_of(@spans(), @bytes) }
+
+// All the fragments' bytes, in document order.
+pub spec fn Region.document(self) -> [u8] {
+  claim result.size == @size
+
+  proof layout.joined_size(@spans(), @bytes, 1, @count + 1)
+
+  layout.joined(@contents(), 1, @count + 1)
+}
 
 // This is 0 if the region doesn't have the fragment.
 pub spec fn Region.position(self, handle: Handle) -> Int {

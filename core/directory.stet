@@ -4,7 +4,7 @@
 // the cache, and adding one shifts only its own page. A handle leads to a page, which is searched.
 // That way, moving a fragment changes its entry and nothing else.
 
-import ./layout { inserted, with_offset }
+import ./layout { inserted, size_of, with_offset }
 import ./page { Entry, Index, Page, cache_line, page_size }
 
 part directory_model
@@ -267,12 +267,15 @@ pub inline fn Directory.handle(self, at: Cursor) -> Handle? {
   Handle { slot: @slot(at), generation: @pages[at.page].generations[at.index] }
 }
 
+// The spans that a walk has finished with, by which a closure's proof knows how far it has got.
+pub type Visited = ProofOnly<List<Span>>
+
 // Gives each entry between two others, in order, the offset that `place` returns for its span.
 pub inline fn Directory.move_each(
   edit self,
   left: Cursor,
   right: Cursor,
-  edit done: ProofOnly<List<Span>>,
+  edit done: Visited,
   place: fn(Span) -> Int,
 ) {
   spec before = (old self).spans()
@@ -312,54 +315,126 @@ pub fn Directory.page_count(self) -> Int { @pages.size - @vacant_pages.size }
 
 // Divides the ring into stretches of `page_count` pages. The last may have fewer.
 pub fn Directory.stretches(self, page_count: Size) -> List<Stretch> {
-  var stretches = List<Stretch>(), id: u32 = 0
-  for passed in 0..@page_count() by page_count {
-    first = id
-    for _ in passed..min(passed + page_count, @page_count()) { id = @links[id].next }
-    stretches.push(Stretch { first, end: id })
-  }
+  proved require @is_valid()
+  claim @has_chain(result) and result.last() is some(last) and @end(last) == @spans().size - 1
 
-  stretches
+  var stretches = List<Stretch>(), first: u32 = 0, id: u32 = 0, length = 0
+  loop {
+    invariant @is_in_ring(first) and @is_in_ring(id) and @model.starts[first] <= @model.starts[id]
+    invariant @has_chain(stretches)
+    invariant if stretches.last() is some(last) {
+      last.end == first and first != 0
+    } else {
+      first == 0
+    }
+
+    decreases @list().size - @model.starts[id]
+
+    id = @links[id].next
+    length += 1
+    if id == 0 or length == page_count {
+      stretches.push(Stretch { first, end: id })
+      (first, length) = (id, 0)
+    }
+
+    if id == 0 { return stretches }
+  }
 }
 
 pub fn Directory.total_size(self, stretch: Stretch) -> Int {
-  var total = 0
-  @each_span(stretch, span => { total += span.size })
-  total
+  proved require @has_stretch(stretch)
+  claim result == size_of(@spans(), @start(stretch), @end(stretch))
+
+  // With so little to do for each entry, going a page at a time is quicker than `advance`.
+  var total = 0, sweep = @sweep(stretch)
+  loop {
+    invariant @is_sweeping(stretch, sweep)
+    invariant total == size_of(@spans(), @start(stretch), @progress(sweep))
+    decreases @list().size - @model.starts[sweep.page]
+
+    for index in sweep.index..sweep.end {
+      invariant total == size_of(@spans(), @start(stretch), @model.starts[sweep.page] + index)
+
+      total += @size(Cursor { page: sweep.page, index })
+    }
+
+    sweep = @turn_page(sweep) else return total
+  }
 }
 
 // How far ahead of a sweep the region's bytes and the directory's pages are fetched into the cache.
 const bytes_ahead = 4096
 const pages_ahead = 6
 
-// Calls `visit` with each fragment's span, in order, having fetched its part of `bytes`.
-pub inline fn Directory.sweep<E>(self, stretch: Stretch, bytes: [u8], visit: fn(Span) fails E)
-    fails E {
-  @each_span(stretch, span => {
-    for line in 0..3 {
-      bytes.prefetch(span.offset + bytes_ahead + line * cache_line)
-    }
+// A pass over a stretch. It has rows `index..end` of its page left, and has fetched up to `ahead`.
+pub type Sweep { stretch: Stretch, page: u32, index: Int, end: Int, ahead: u32 }
 
-    visit(span)
-  })
+pub inline fn Directory.sweep(self, stretch: Stretch) -> Sweep {
+  proved require @has_stretch(stretch)
+  claim @is_sweeping(stretch, result) and @progress(result) == @start(stretch)
+
+  var ahead = stretch.first
+  for _ in 0..=pages_ahead { ahead = @links[ahead].next }
+  @enter_page(stretch, stretch.first, ahead)
 }
 
-inline fn Directory.each_span<E>(self, stretch: Stretch, visit: fn(Span) fails E) fails E {
-  var id = stretch.first, ahead = id
-  for _ in 0..pages_ahead { ahead = @links[ahead].next }
-  loop {
-    ahead = @links[ahead].next
-    @prefetch_spans(ahead)
+inline fn Directory.enter_page(self, stretch: Stretch, id: u32, ahead: u32) -> Sweep {
+  @prefetch_spans(ahead)
 
-    // The range leaves out the markers.
-    link = @links[id]
-    spans = @pages[id].spans
-    for index in Int(id == 0)..link.count - Int(link.next == 0) {
-      visit(@unpack(spans[index], Cursor { page: id, index }))
-    }
+  // The rows leave out the markers.
+  link = @links[id]
+  Sweep { stretch, page: id, index: Int(id == 0), end: link.count - Int(link.next == 0), ahead }
+}
 
-    id = link.next
-    if id == stretch.end { return }
+// Returns none after the stretch's last page.
+inline fn Directory.turn_page(self, sweep: Sweep) -> Sweep? {
+  proved require @is_sweeping(sweep.stretch, sweep)
+
+  spec start = @model.starts[sweep.page]
+
+  claim if result is some(turned) {
+    @is_sweeping(sweep.stretch, turned)
+      and @progress(turned) == start + sweep.end
+      and @model.starts[turned.page] > start
+  } else {
+    @end(sweep.stretch) == start + sweep.end
+  }
+
+  proof pages_are_apart(self, -1, sweep.page)
+  next = @links[sweep.page].next
+  if next == sweep.stretch.end { return none }
+  @enter_page(sweep.stretch, next, @links[sweep.ahead].next)
+}
+
+// Returns the span of the stretch's next fragment, if it has any left.
+pub inline fn Directory.advance(self, edit sweep: Sweep) -> Span? {
+  spec stretch = old sweep.stretch
+  spec k = @progress(old sweep)
+  proved require @is_sweeping(stretch, sweep)
+
+  claim @is_sweeping(stretch, sweep)
+  claim if k < @end(stretch) {
+    result == @spans()[k] and @progress(sweep) == k + 1
+  } else {
+    result is none and @progress(sweep) == k
+  }
+
+  while sweep.index >= sweep.end {
+    invariant @is_sweeping(stretch, sweep) and @progress(sweep) == k
+    decreases @list().size - @model.starts[sweep.page]
+
+    sweep = try @turn_page(sweep)
+  }
+
+  proof pages_are_apart(self, -1, sweep.page)
+  sweep.index += 1
+  @span(Cursor { page: sweep.page, index: sweep.index - 1 })
+}
+
+// Starts fetching the bytes that a sweep will reach soon after this span's.
+pub inline fn prefetch_past(span: Span, bytes: [u8]) {
+  for line in 0..3 {
+    bytes.prefetch(span.offset + bytes_ahead + line * cache_line)
   }
 }
 

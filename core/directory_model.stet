@@ -320,3 +320,49 @@ pub proof fn Directory.cursors_are_unique(self, one: Cursor, other: Cursor) {
 
   pages_are_apart(self, -1, one.page)
 }
+
+// A stretch has the fragments at the positions from its `start` up to its `end`.
+pub spec fn Directory.start(self, stretch: Stretch) -> Int {
+  if stretch.first == 0 { 1 } else { @position(Cursor { page: stretch.first, index: 0 }) }
+}
+
+pub spec fn Directory.end(self, stretch: Stretch) -> Int {
+  if stretch.end == 0 {
+    @spans().size - 1
+  } else {
+    @position(Cursor { page: stretch.end, index: 0 })
+  }
+}
+
+pub spec fn Directory.has_stretch(self, stretch: Stretch) -> Bool {
+  @is_valid()
+    and @is_in_ring(stretch.first)
+    and @is_in_ring(stretch.end)
+    and (stretch.end == 0 or @model.starts[stretch.first] < @model.starts[stretch.end])
+    and 1 <= @start(stretch) <= @end(stretch) < @spans().size
+}
+
+// Each stretch begins where the one before it ends, and the first at the first fragment.
+pub spec fn Directory.has_chain(self, stretches: [Stretch]) -> Bool {
+  every n, stretch in stretches {
+    @has_stretch(stretch) and @start(stretch) == if n == 0 { 1 } else { @end(stretches[n - 1]) }
+  }
+}
+
+// The position of the next fragment that a sweep will return.
+pub spec fn Directory.progress(self, sweep: Sweep) -> Int {
+  @position(Cursor { page: sweep.page, index: 0 }) + sweep.index
+}
+
+pub spec fn Directory.is_sweeping(self, stretch: Stretch, sweep: Sweep) -> Bool {
+  @has_stretch(stretch)
+    and sweep.stretch == stretch
+    and @is_in_ring(sweep.page)
+    and sweep.ahead < @links.size
+    and (stretch.end == 0 or @model.starts[sweep.page] < @model.starts[stretch.end])
+    and 0
+      <= sweep.index
+      <= sweep.end
+      == @links[sweep.page].count - Int(@links[sweep.page].next == 0)
+    and @start(stretch) <= @progress(sweep) <= @end(stretch)
+}

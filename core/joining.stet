@@ -2,7 +2,8 @@
 
 import parallel
 import ./copying { block_size }
-import ./directory { Directory, Stretch }
+import ./directory { Directory, Stretch, prefetch_past }
+import ./layout { contents_of, is_layout, joined }
 import ./page { cache_line }
 
 // A stretch of this many pages is long enough to be worth handing to another core.
@@ -13,8 +14,22 @@ const fetch_distance = 2048
 
 // `output` has to be exactly as big as the stretch's fragments.
 pub simd fn join(directory: Directory, stretch: Stretch, bytes: [u8], edit output: [u8]) {
-  var filled: Size = 0
-  directory.sweep(stretch, bytes, span => {
+  spec contents = contents_of(directory.spans(), bytes)
+  spec start = directory.start(stretch)
+  proved require directory.has_stretch(stretch) and is_layout(directory.spans(), bytes.size)
+  proved require output.size == joined(contents, start, directory.end(stretch)).size
+
+  claim output == joined(contents, start, directory.end(stretch))
+
+  var filled: Size = 0, sweep = directory.sweep(stretch)
+  while directory.advance(edit sweep) is some(span) {
+    invariant directory.is_sweeping(stretch, sweep)
+    invariant filled <= output.size
+      and output[..filled] == joined(contents, start, directory.progress(sweep))
+    decreases directory.end(stretch) - directory.progress(sweep)
+
+    prove contents[directory.progress(sweep) - 1] == bytes[span.offset..span.offset + span.size]
+    prefetch_past(span, bytes)
     output.prefetch(filled + fetch_distance)
     output.prefetch(filled + fetch_distance + cache_line)
     if filled + block_size <= output.size and span.offset + block_size <= bytes.size {
@@ -24,11 +39,17 @@ pub simd fn join(directory: Directory, stretch: Stretch, bytes: [u8], edit outpu
     }
 
     filled += span.size
-  })
+  }
 }
 
 // Joins the whole document, as stretches of `page_count` pages that are swept side by side.
 pub fn join_in_parallel(directory: Directory, page_count: Size, bytes: [u8], edit output: [u8]) {
+  spec contents = contents_of(directory.spans(), bytes)
+  proved require directory.is_valid() and is_layout(directory.spans(), bytes.size)
+  proved require output.size == joined(contents, 1, contents.size - 1).size
+
+  claim output == joined(contents, 1, contents.size - 1)
+
   if directory.page_count() <= page_count {
     return join(directory, Stretch.whole(), bytes, edit output)
   }
@@ -36,13 +57,33 @@ pub fn join_in_parallel(directory: Directory, page_count: Size, bytes: [u8], edi
   stretches = directory.stretches(page_count)
   var bounds: List<Int> = [0]
   for n, size in parallel.map(stretches, stretch => directory.total_size(stretch)) {
+    invariant bounds.size == n + 1 and bounds[0] == 0
+    invariant every m in 0..n {
+      bounds[m + 1] == joined(contents, 1, directory.end(stretches[m])).size
+    }
+
+    spec (start, end) = (directory.start(stretches[n]), directory.end(stretches[n]))
+    proof layout.joined_in_two(contents, 1, start, end)
+    proof layout.joined_size(directory.spans(), bytes, start, end)
     bounds.push(bounds[n] + size)
   }
 
+  prove every n, stretch in stretches {
+    through = joined(contents, 1, directory.end(stretch))
+    before = joined(contents, 1, directory.start(stretch))
+    bounds[n] == before.size
+      and bounds[n + 1] == through.size <= output.size
+      and through == before + joined(contents, directory.start(stretch), directory.end(stretch))
+  } by {
+    layout.joined_in_two(contents, 1, directory.start(stretch), directory.end(stretch))
+    layout.joined_in_two(contents, 1, directory.end(stretch), contents.size - 1)
+  }
+
   // allow(slow-guard): there's only one bound to check for each stretch.
-  parallel.parts(
-    edit output,
-    bounds,
-    (n, edit part) => join(directory, stretches[n], bytes, edit part),
-  )
+  parallel.parts(edit output, bounds, (n, edit part) => {
+    invariant 0 <= n <= stretches.size
+    invariant n == 0 or output[..bounds[n]] == joined(contents, 1, directory.end(stretches[n - 1]))
+
+    join(directory, stretches[n], bytes, edit part)
+  })
 }

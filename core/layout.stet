@@ -43,6 +43,12 @@ pub spec fn between(spans: [Span], left: Int, right: Int) -> Span {
   Span { offset, size: spans[right].offset - offset }
 }
 
+pub spec fn size_of(spans: [Span], first: Int, end: Int) -> Int {
+  require 0 <= first <= end <= spans.size
+
+  spans[first..end].sum(span => span.size)
+}
+
 // The total weight of the spans in `first..end`.
 pub spec fn weight_of(spans: [Span], first: Int, end: Int) -> Int {
   weight_before(spans, end) - weight_before(spans, first)
@@ -298,4 +304,31 @@ pub proof fn Spot.may_be_filled(self, window: Span, spans: [Span], filled: Span)
 
 pub spec fn have_same_sizes(before: [Span], after: [Span]) -> Bool {
   after.size == before.size and every k, span in after { span.size == before[k].size }
+}
+
+// The contents at the positions in `first..end`, one after another.
+pub spec fn joined(contents: [List<u8>], first: Int, end: Int) -> [u8] {
+  decreases max(end, 0)
+
+  if 0 <= first < end <= contents.size {
+    joined(contents, first, end - 1) + contents[end - 1]
+  } else {
+    []
+  }
+}
+
+pub proof fn joined_in_two(contents: [List<u8>], first: Int, middle: Int, end: Int) {
+  require 0 <= first <= middle <= end <= contents.size
+
+  claim joined(contents, first, end)
+    == joined(contents, first, middle) + joined(contents, middle, end)
+}
+
+pub proof fn joined_size(spans: [Span], bytes: [u8], first: Int, end: Int) {
+  require is_layout(spans, bytes.size), 0 <= first <= end <= spans.size
+  decreases end
+
+  claim joined(contents_of(spans, bytes), first, end).size == size_of(spans, first, end)
+
+  if first < end { joined_size(spans, bytes, first, end - 1) }
 }

@@ -5,7 +5,7 @@
 
 import ./copying { block_size }
 import ./density { Load, NarrowSpread, Plan, Spread, weight }
-import ./directory { Cursor, Directory, Span }
+import ./directory { Cursor, Directory, Span, Visited }
 import ./layout {
   Spot, bytes_at, contents_of, differ_only_in, distance, end_of, is_layout, is_ordered,
   moves_only_between, reach_at, weight_of, weight_of_one,
@@ -252,7 +252,7 @@ simd fn Window.draw_up(
 
   spread = NarrowSpread.new(@load, extra, window.size)
   var preceding = 0, moved = 0
-  var done: ProofOnly<List<Span>> = proof_only(before[..respacing.left + 1])
+  var done: Visited = proof_only(before[..respacing.left + 1])
   directory.move_each(@left_wall, @right_wall, edit done, span => {
     invariant respacing.left < done.size <= respacing.right
     invariant moved <= preceding == respacing.preceding(done.size)
