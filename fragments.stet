@@ -95,6 +95,10 @@ pub fn Region.span(self, handle: Handle) -> Span? {
 // change them in place.
 pub fn Region.get(self, handle: Handle) -> edit [u8]? {
   span = try @span(handle)
+
+  // proved.stet shows that this can't happen. But a caller's own check sees this function, without
+  // the claims, and would report the range as unproved.
+  if span.end() > @bytes.size { panic("a fragment lies outside its region") }
   @bytes[span.offset..span.end()]
 }
 

@@ -315,13 +315,13 @@ pub fn Directory.page_count(self) -> Int { @pages.size - @vacant_pages.size }
 
 // Divides the ring into stretches of `page_count` pages. The last may have fewer.
 pub fn Directory.stretches(self, page_count: Size) -> List<Stretch> {
-  proved require @is_valid()
+  proved require @is_valid() and page_count > 0
   claim @has_chain(result) and result.last() is some(last) and @end(last) == @spans().size - 1
 
   var stretches = List<Stretch>(), first: u32 = 0, id: u32 = 0, length = 0
   loop {
     invariant @is_in_ring(first) and @is_in_ring(id) and @model.starts[first] <= @model.starts[id]
-    invariant @has_chain(stretches)
+    invariant @has_chain(stretches) and 0 <= length < page_count
     invariant if stretches.last() is some(last) {
       last.end == first and first != 0
     } else {
@@ -342,7 +342,7 @@ pub fn Directory.stretches(self, page_count: Size) -> List<Stretch> {
 }
 
 pub fn Directory.total_size(self, stretch: Stretch) -> Int {
-  proved require @has_stretch(stretch)
+  proved require @has_stretch(stretch) and layout.is_ordered(@spans())
   claim result == size_of(@spans(), @start(stretch), @end(stretch))
 
   // With so little to do for each entry, going a page at a time is quicker than `advance`.
@@ -355,6 +355,7 @@ pub fn Directory.total_size(self, stretch: Stretch) -> Int {
     for index in sweep.index..sweep.end {
       invariant total == size_of(@spans(), @start(stretch), @model.starts[sweep.page] + index)
 
+      proof layout.sizes_fit(@spans(), @start(stretch), @model.starts[sweep.page] + index + 1)
       total += @size(Cursor { page: sweep.page, index })
     }
 

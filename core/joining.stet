@@ -29,6 +29,8 @@ pub simd fn join(directory: Directory, stretch: Stretch, bytes: [u8], edit outpu
     decreases directory.end(stretch) - directory.progress(sweep)
 
     prove contents[directory.progress(sweep) - 1] == bytes[span.offset..span.offset + span.size]
+    proof layout.joined_in_two(contents, start, directory.progress(sweep), directory.end(stretch))
+    prove filled + span.size <= output.size
     prefetch_past(span, bytes)
     output.prefetch(filled + fetch_distance)
     output.prefetch(filled + fetch_distance + cache_line)
@@ -45,7 +47,9 @@ pub simd fn join(directory: Directory, stretch: Stretch, bytes: [u8], edit outpu
 // Joins the whole document, as stretches of `page_count` pages that are swept side by side.
 pub fn join_in_parallel(directory: Directory, page_count: Size, bytes: [u8], edit output: [u8]) {
   spec contents = contents_of(directory.spans(), bytes)
-  proved require directory.is_valid() and is_layout(directory.spans(), bytes.size)
+  proved require page_count > 0
+    and directory.is_valid()
+    and is_layout(directory.spans(), bytes.size)
   proved require output.size == joined(contents, 1, contents.size - 1).size
 
   claim output == joined(contents, 1, contents.size - 1)
@@ -64,6 +68,7 @@ pub fn join_in_parallel(directory: Directory, page_count: Size, bytes: [u8], edi
 
     spec (start, end) = (directory.start(stretches[n]), directory.end(stretches[n]))
     proof layout.joined_in_two(contents, 1, start, end)
+    proof layout.joined_in_two(contents, 1, end, contents.size - 1)
     proof layout.joined_size(directory.spans(), bytes, start, end)
     bounds.push(bounds[n] + size)
   }

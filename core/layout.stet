@@ -332,3 +332,13 @@ pub proof fn joined_size(spans: [Span], bytes: [u8], first: Int, end: Int) {
 
   if first < end { joined_size(spans, bytes, first, end - 1) }
 }
+
+// A run of spans is no bigger than the part of the region up to its end.
+pub proof fn sizes_fit(spans: [Span], first: Int, end: Int) {
+  require is_ordered(spans), 0 <= first < end <= spans.size
+  decreases end
+
+  claim size_of(spans, first, end) <= end_of(spans[end - 1])
+
+  if first < end - 1 { sizes_fit(spans, first, end - 1) }
+}

@@ -1,0 +1,41 @@
+// Claims that can't stand on the functions themselves. This file is only here for its proofs, and
+// the package's users can't import it.
+
+import ./fragments { Handle, Region }
+
+pub fn look_up(region: Region, handle: Handle) -> [u8]? {
+  claim never panics
+  claim (result is not none) == region.handles().has(handle)
+  claim if result is some(contents) { contents == region.contents()[region.position(handle)] }
+
+  region.get(handle)
+}
+
+// Whatever is written through `get` changes that fragment alone.
+pub fn overwrite(edit region: Region, handle: Handle, contents: [u8]) {
+  spec before = old region
+
+  claim region.handles() == before.handles() and region.spans() == before.spans()
+  claim if before.handles().has(handle) {
+    region.contents() == before.contents().with_item_at(before.position(handle), contents)
+  }
+
+  if edit region.get(handle) is some(bytes) { bytes.copy_from(contents) }
+}
+
+pub fn walk(region: Region, handle: Handle) {
+  claim never panics
+  claim terminates
+
+  _ = (region.has(handle), region.span(handle))
+  _ = (region.first(), region.last(), region.next(handle), region.previous(handle))
+}
+
+pub fn output(region: Region, edit buffer: List<u8>) {
+  claim never panics
+  claim terminates
+
+  region.sweep(_ => {})
+  buffer = region.to_bytes()
+  region.copy_into(edit buffer)
+}
