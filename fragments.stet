@@ -12,6 +12,7 @@ import ./core/density
 import ./core/directory { Cursor, Directory, Stretch, prefetch_past }
 import ./core/joining
 import ./core/layout { Spot, bytes_at, contents_of, differ_only_in, end_of, inserted, is_layout }
+import ./core/limits
 import ./core/page { cache_line }
 import ./core/window { Window }
 
@@ -54,7 +55,7 @@ pub type Region {
   // The window that was respaced most recently.
   pub readonly last_window: Span? = none,
 }
-  claim @directory.is_valid()
+  claim @directory.is_valid() and @bytes.size <= limits.max_capacity
 
   // The fragments lie inside the region, in document order, and never overlap.
   claim is_layout(@directory.spans(), @bytes.size)
@@ -72,7 +73,10 @@ pub type Region {
 pub fn Region.new(capacity: Size = 0) -> Region {
   claim result.count == 0 and result.capacity() == capacity
 
-  Region { bytes: List.filled(capacity, u8(0)), directory: Directory.new(capacity) }
+  Region {
+    bytes: List.filled(capacity, u8(0)),
+    directory: Directory.new(limits.capacity(capacity)),
+  }
 }
 
 // The size of the region, with the gaps.
@@ -132,6 +136,8 @@ pub simd fn Region.insert(edit self, place: Place, contents: [u8]) -> Handle fai
   spec k = (old self).position_for(place)
   spec spot = Spot { spans: (old self).spans(), left: k - 1, needed: contents.size }
 
+  claim never panics except [limits.exceeded]
+  claim terminates
   claim fails == match place {
     :first | :last => false
     :before(neighbor) | :after(neighbor) => not (old self).has(neighbor)
@@ -173,6 +179,7 @@ pub simd fn Region.insert(edit self, place: Place, contents: [u8]) -> Handle fai
   copying.write(edit @bytes[span.offset..span.end()], contents)
   proof layout.insert_keeps_others(roomy.spans(), k, span, roomy.bytes, @bytes)
   prove @directory.spans().without(k) == roomy.spans()
+  proof layout.contents_fit(@directory.spans(), @bytes)
   @count += 1
   @size += contents.size
   handle
@@ -184,6 +191,8 @@ pub simd fn Region.resize(edit self, handle: Handle, size: Size) fails NoSuchFra
   spec was = (old self).spans()[k]
   spec spot = Spot { spans: (old self).spans(), left: k, needed: size - was.size }
 
+  claim never panics except [limits.exceeded]
+  claim terminates
   claim fails == not (old self).has(handle)
   claim if fails { identical(self, old self) }
   claim @handles() == (old self).handles()
@@ -219,6 +228,7 @@ pub simd fn Region.resize(edit self, handle: Handle, size: Size) fails NoSuchFra
   @directory.set_span(at, Span { offset: @directory.offset(at), size })
   proof layout.write_keeps_others(roomy.spans(), k, @directory.spans()[k], roomy.bytes, @bytes)
   prove bytes_at(@bytes, @directory.spans()[k]) == resized(roomy.contents()[k], size)
+  proof layout.contents_fit(@directory.spans(), @bytes)
   @size += growth
 }
 
@@ -228,6 +238,8 @@ pub simd fn Region.replace(edit self, handle: Handle, contents: [u8]) fails NoSu
   spec k = (old self).position(handle)
   spec before = (old self).spans()
 
+  claim never panics except [limits.exceeded]
+  claim terminates
   claim fails == not (old self).has(handle)
   claim if fails { identical(self, old self) }
   claim @handles() == (old self).handles()
@@ -274,6 +286,8 @@ pub simd fn Region.replace(edit self, handle: Handle, contents: [u8]) fails NoSu
 pub simd fn Region.remove(edit self, handle: Handle) fails NoSuchFragment {
   spec k = (old self).position(handle)
 
+  claim never panics
+  claim terminates
   claim fails == not (old self).has(handle)
   claim if fails { identical(self, old self) }
   claim if succeeds {
@@ -371,16 +385,19 @@ inline fn Region.rewrite(edit self, at: Cursor, offset: Size, contents: [u8]) {
   proved require 1 <= k <= @count
   proved require end_of(before[k - 1]) <= offset <= before[k + 1].offset - contents.size
 
+  claim never panics
   claim @directory.keeps_pages(old @directory)
   claim @spans() == before.with_item_at(k, Span { offset, size: contents.size })
   claim @contents() == (old self).contents().with_item_at(k, contents)
   claim @has_only_written(@spans()[k], old self)
 
   span = Span { offset, size: contents.size }
-  @size += contents.size - @directory.size(at)
+  growth = contents.size - @directory.size(at)
   @directory.set_span(at, span)
   copying.write(edit @bytes[offset..span.end()], contents)
   proof layout.write_keeps_others(before, k, span, old @bytes, @bytes)
+  proof layout.contents_fit(@directory.spans(), @bytes)
+  @size += growth
 }
 
 // Sees that the gap after `left` has at least `needed` bytes, and returns what's left of the
@@ -388,6 +405,8 @@ inline fn Region.rewrite(edit self, at: Cursor, offset: Size, contents: [u8]) {
 inline fn Region.make_room(edit self, left: Cursor, needed: Size, credit: u32) -> u32 {
   spec spot = Spot { spans: (old self).spans(), left: (old @directory).position(left), needed }
   proved require 0 <= spot.left <= @count
+  claim never panics except [limits.exceeded]
+  claim terminates
   claim @has_made_room(spot, old self)
 
   if @gap_after(left).size >= needed { credit } else { @respace(left, needed, credit) }
@@ -397,16 +416,21 @@ simd fn Region.respace(edit self, left: Cursor, needed: Size, credit: u32) -> u3
   spec spot = Spot { spans: (old self).spans(), left: (old @directory).position(left), needed }
   proved require 0 <= spot.left <= @count and needed > 0
 
+  claim never panics except [limits.exceeded]
+  claim terminates
   claim @has_room_at(spot, old self) and @has_respaced(spot, @spans(), old self)
 
-  crowded = Window.around(@directory, @bytes, left, needed)
-  if not crowded.is_sparse_enough(@directory) { @grow(density.capacity_for(crowded.load.total())) }
+  crowded = Window.around(@directory, @bytes, left, limits.capacity(needed))
+  if not crowded.is_sparse_enough(@directory) {
+    @grow(limits.capacity(density.capacity_for(crowded.load.total())))
+  }
+
   span = crowded.span(@directory)
   var unspent = credit
   extra = density.buy_extra_room(edit unspent, crowded.load, span.size)
   work = crowded.respace(edit @directory, edit @bytes, edit @draft, extra)
-  @bytes_moved += work.moved
-  @bytes_copied += work.copied
+  limits.add(edit @bytes_moved, work.moved)
+  limits.add(edit @bytes_copied, work.copied)
   @last_window = span
   prove spot.is_respaced_between(
     @directory.position(crowded.left_wall),
@@ -420,6 +444,8 @@ simd fn Region.respace(edit self, left: Cursor, needed: Size, credit: u32) -> u3
 inline fn Region.make_room_to_grow(edit self, at: Cursor, growth: Size, needed: Size) {
   spec spot = Spot { spans: (old self).spans(), left: (old @directory).position(at), needed }
   proved require 0 <= spot.left <= @count
+  claim never panics except [limits.exceeded]
+  claim terminates
   claim @has_made_room(spot, old self)
 
   unspent = @make_room(at, needed, density.earn(@directory.credit(at), growth))
@@ -427,7 +453,8 @@ inline fn Region.make_room_to_grow(edit self, at: Cursor, growth: Size, needed: 
 }
 
 fn Region.grow(edit self, capacity: Size) {
-  proved require capacity >= @bytes.size
+  proved require @bytes.size <= capacity <= limits.max_capacity
+  claim never panics
   claim @directory.keeps_pages(old @directory) and @contents() == (old self).contents()
   claim @spans() == layout.with_offset((old self).spans(), old @count + 1, capacity)
   claim every end in 0..=@spans().size {
@@ -445,6 +472,7 @@ fn Region.grow(edit self, capacity: Size) {
 // stops a little short of its neighbor, so that a run of insertions has gaps of its own.
 fn placed(gap: Span, size: Size, keep_left: Bool) -> Span {
   require size <= gap.size
+  proved require end_of(gap) <= limits.max_capacity
 
   claim gap.offset <= result.offset and result.end() <= gap.end() and result.size == size
 

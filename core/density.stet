@@ -83,6 +83,8 @@ spec fn Plan.total(self) -> Int { @load.before + @load.needed + @load.after }
 spec fn Plan.rate(self) -> Int {
   opaque
 
+  claim result >= 0
+
   if @fits() { ((@width - @extra - @total()) << rate_bits) / @total() } else { 0 }
 }
 
@@ -98,6 +100,7 @@ pub spec fn Plan.offset(self, preceding: Int, size: Int) -> Int {
 
 // Works out a plan's offsets, for a window of any width.
 pub type Spread { load: Load, extra: Size, rate: i128, pub readonly plan: ProofOnly<Plan> }
+  claim @plan.width <= 1 << 56
   claim @load == @plan.load and @extra == @plan.extra and @rate == @plan.rate()
 
 pub inline fn Spread.new(load: Load, extra: Size, width: Size) -> Spread {
@@ -110,8 +113,13 @@ pub inline fn Spread.new(load: Load, extra: Size, width: Size) -> Spread {
 }
 
 pub inline fn Spread.offset(self, preceding: Size, size: Size) -> Size {
+  proved require @plan.fits()
+    and 0 <= preceding <= @plan.load.before + @plan.load.after - weight(size)
+  claim never panics
   claim result == @plan.offset(preceding, size)
 
+  proof fragments_stay_inside(@plan, preceding, size)
+  proof unfold @plan.offset(preceding, size)
   (filled, extra) = if preceding < @load.before {
     (preceding, 0)
   } else {
@@ -157,6 +165,7 @@ pub type NarrowSpread {
   jump: Int,
   pub readonly plan: ProofOnly<Plan>,
 }
+  claim @plan.fits() and @plan.width <= widest_narrow
   claim @before == @plan.load.before and @rate == @plan.rate()
   claim @step == (2 << rate_bits) + 2 * @rate
   claim @jump == @plan.load.needed * @step + (@plan.extra << (rate_bits + 1))
@@ -182,6 +191,9 @@ pub inline fn NarrowSpread.offset(self, preceding: Int, size: Size) -> Int {
   claim result == @plan.offset(preceding, size)
 
   jump = if preceding < @before { 0 } else { @jump }
+  prove (preceding * @step + max(size, 1) * @rate + jump) >> (rate_bits + 1)
+    == @plan.offset(preceding, size)
+  prove max(size, 1) * @rate >= 0 and jump >= 0 and (preceding < 0 or preceding * @step >= 0)
   (preceding * @step + weight(size) * @rate + jump) >> (rate_bits + 1)
 }
 

@@ -5,6 +5,7 @@
 // That way, moving a fragment changes its entry and nothing else.
 
 import ./layout { inserted, size_of, with_offset }
+import ./limits
 import ./page { Entry, Index, Page, cache_line, page_size }
 
 part directory_model
@@ -26,8 +27,7 @@ pub data Span { offset: Size, size: Size }
 
 pub fn Span.end(self) -> Int { @offset + @size }
 
-// An entry packs its span into one word, with the size in the low 16 bits. That leaves the offset
-// 48, which is as many as an address has.
+// An entry packs its span into one word, with the size in the low 16 bits.
 const size_bits = 16
 
 // In an entry, this stands for any size that's at least as big.
@@ -69,6 +69,8 @@ pub type Directory {
 const marker_count = 2
 
 pub fn Directory.new(capacity: Size) -> Directory {
+  proved require capacity <= limits.max_capacity
+
   claim result.is_valid()
   claim result.spans() == [Span { offset: 0, size: 0 }, Span { offset: capacity, size: 0 }]
 
@@ -112,6 +114,7 @@ pub fn Directory.capacity(self) -> Size {
 
 pub fn Directory.set_capacity(edit self, capacity: Size) {
   proved require @is_valid()
+  proved require capacity <= limits.max_capacity
   claim @keeps_pages(old self)
   claim @spans() == with_offset((old self).spans(), (old self).spans().size - 1, capacity)
 
@@ -156,6 +159,8 @@ inline fn Directory.unpack(self, packed: u64, at: Cursor) -> Span {
 
 pub fn Directory.set_offset(edit self, at: Cursor, offset: Size) {
   proved require @holds(at)
+  proved require offset <= limits.max_capacity
+  claim never panics
   claim @keeps_pages(old self)
   claim @spans() == with_offset((old self).spans(), (old self).position(at), offset)
 
@@ -168,6 +173,8 @@ pub fn Directory.set_offset(edit self, at: Cursor, offset: Size) {
 
 pub inline fn Directory.set_span(edit self, at: Cursor, span: Span) {
   proved require @holds(at)
+  proved require span.offset <= limits.max_capacity
+  claim never panics
   claim @keeps_pages(old self)
   claim @spans() == (old self).spans().with_item_at((old self).position(at), span)
 
@@ -200,6 +207,8 @@ pub inline fn Directory.replace_credit(edit self, at: Cursor, credit: u32) -> u3
 // The bytes from the end of one entry to the start of a later one.
 pub inline fn Directory.between(self, left: Cursor, right: Cursor) -> Span {
   proved require @holds(left) and @holds(right)
+  proved require @position(left) < @position(right) and layout.is_ordered(@spans())
+  claim never panics
   claim result.offset == @spans()[@position(left)].end()
   claim result.offset + result.size == @spans()[@position(right)].offset
 
@@ -288,6 +297,7 @@ pub inline fn Directory.move_each(
     invariant @keeps_pages(old self) and @is_in_ring(id) and 0 <= first <= @links[id].count
     invariant done.size == @model.starts[id] + first <= stop
     invariant @spans() == done + before[done.size..]
+    decreases @list().size - @model.starts[id]
 
     proof pages_are_apart(self, -1, id)
     end = if id == right.page { right.index } else { Int(@links[id].count) }
@@ -448,7 +458,9 @@ pub inline fn Directory.insert_after(
 ) -> Handle {
   spec k = (old self).position(left) + 1
   proved require @holds(left) and @position(left) < @spans().size - 1
+  proved require span.offset <= limits.max_capacity
 
+  claim never panics except [limits.exceeded]
   claim @is_valid()
   claim @spans() == inserted((old self).spans(), k, span)
   claim @handles() == inserted((old self).handles(), k, some(result))
@@ -482,6 +494,8 @@ pub inline fn Directory.insert_after(
 
 fn Directory.claim_slot(edit self, id: u32) -> Handle {
   proved require @is_valid() and id < @links.size
+  claim never panics except [limits.exceeded]
+  claim @list().size + @spare_handles.size < @slot_pages.size
   claim @is_valid() and result.slot < @slot_pages.size and @slot_pages[result.slot] == id
   claim every spare in @spare_handles { spare.slot != result.slot }
 
@@ -490,7 +504,7 @@ fn Directory.claim_slot(edit self, id: u32) -> Handle {
     return spare
   }
 
-  slot = u32.of(@slot_pages.size) else panic("a region has used all 2^32 of its handle slots")
+  slot = limits.next_id(@slot_pages.size)
   @slot_pages.push(id)
   Handle { slot, generation: 0 }
 }
@@ -499,6 +513,7 @@ fn Directory.claim_slot(edit self, id: u32) -> Handle {
 // neighbor keeps pages fuller than splitting does.
 simd fn Directory.relieve_page(edit self, at: Cursor) -> Cursor {
   proved require @holds(at) and @links[at.page].count == page_size
+  claim never panics except [limits.exceeded]
   claim @keeps_entries(old self)
   claim @position(result) == (old self).position(at) and @links[result.page].count < page_size
 
@@ -539,6 +554,7 @@ inline fn Directory.move_entry(edit self, from: Cursor, to: Cursor) {
       and to.index == @links[to.page].count
   }
 
+  claim never panics
   claim if to.index == 0 {
     @has_passed(old self, from.page, to.page, 1)
   } else {
@@ -564,13 +580,14 @@ fn Directory.spare_rows(self, id: u32) -> Int { page_size - Int(@links[id].count
 // Moves the second half of a full page to a new page, which follows it.
 fn Directory.split(edit self, id: u32) {
   proved require @is_valid() and @is_in_ring(id) and @links[id].count == page_size
+  claim never panics except [limits.exceeded]
   claim @keeps_entries(old self)
     and @is_in_ring(id)
     and @model.starts[id] == (old @model).starts[id]
   claim @links[id].next != 0 and @links[id].count == @links[@links[id].next].count == page_size / 2
 
   next = @links[id].next
-  added = @vacant_pages.pop() else u32(@pages.size)
+  added = @vacant_pages.pop() else limits.next_id(@pages.size)
   if added == @pages.size {
     @pages.push(Page {})
     @links.push(Link { count: 0, previous: 0, next: 0 })
@@ -588,6 +605,7 @@ pub inline fn Directory.remove(edit self, at: Cursor) {
   spec k = (old self).position(at)
   proved require @is_valid() and 0 < @position(at) < @spans().size - 1
 
+  claim never panics
   claim @is_valid()
   claim @spans() == (old self).spans().without(k) and @handles() == (old self).handles().without(k)
   claim if (old self).handles()[k] is some(removed) { not @may_issue(removed) }
@@ -611,6 +629,7 @@ pub inline fn Directory.remove(edit self, at: Cursor) {
 
 fn Directory.merge_thin_page(edit self, id: u32) {
   proved require @is_valid_but_for(id) and @is_in_ring(id)
+  claim never panics
   claim @keeps_entries(old self)
 
   previous = @links[id].previous
@@ -632,6 +651,7 @@ fn Directory.absorb_next(edit self, id: u32) {
   proved require id < @links.size and @is_in_ring(id)
   proved require @is_valid_but_for(@links[id].next) and @links[id].next != 0
   proved require @links[id].count + @links[@links[id].next].count <= page_size
+  claim never panics
   claim @keeps_entries(old self)
 
   next = @links[id].next
@@ -654,6 +674,11 @@ fn Directory.transfer(edit self, source: u32, first: u32, target: u32) {
 
   spec from = (old @links)[source]
   spec to = (old @links)[target]
+  proved require every row in first..@links[source].count {
+    @pages[source].slots[row] < @slot_pages.size
+  }
+
+  claim never panics
   claim @has_copied(old self, source, first, from.count, target)
   claim @links
     == (old @links)

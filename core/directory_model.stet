@@ -55,6 +55,7 @@ spec fn Directory.is_valid_but_for(self, emptied: Int) -> Bool {
   @pages.size == @links.size == starts.size
     and @focused_page < @pages.size
     and list.size >= marker_count
+    and list.size + @spare_handles.size <= @slot_pages.size <= 1 << 32
     and is_ring(@links, starts)
     and are_tiled(@links, starts, list.size, emptied)
     and are_vacant(@vacant_pages, starts)

@@ -342,3 +342,23 @@ pub proof fn sizes_fit(spans: [Span], first: Int, end: Int) {
 
   if first < end - 1 { sizes_fit(spans, first, end - 1) }
 }
+
+pub proof fn contents_fit(spans: [Span], bytes: [u8]) {
+  require is_layout(spans, bytes.size)
+
+  claim contents_of(spans, bytes).sum(contents => contents.size) <= bytes.size
+
+  sizes_fit(spans, 0, spans.size)
+}
+
+pub proof fn weights_fit(spans: [Span], end: Int) {
+  require is_ordered(spans), 0 <= end <= spans.size
+  decreases end
+
+  claim 0 <= weight_before(spans, end) <= if end == 0 { 0 } else { end_of(spans[end - 1]) + end }
+
+  if end > 0 {
+    weights_fit(spans, end - 1)
+    weight_of_one(spans, end - 1)
+  }
+}

@@ -10,6 +10,7 @@ import ./layout {
   Spot, bytes_at, contents_of, differ_only_in, distance, end_of, is_layout, is_ordered,
   moves_only_between, reach_at, weight_of, weight_of_one,
 }
+import ./limits
 import ./page { cache_line }
 
 part window_model
@@ -23,6 +24,15 @@ pub data Window {
   left_wall: Cursor,
   right_wall: Cursor,
   load: Load,
+}
+
+pub spec fn Window.is_in(self, directory: Directory) -> Bool {
+  directory.is_valid()
+    and is_ordered(directory.spans())
+    and 0
+      <= directory.position(@left_wall)
+      < directory.position(@right_wall)
+      < directory.spans().size
 }
 
 // The window is around the spot, and its load is what it has on each side of it.
@@ -45,9 +55,17 @@ pub inline fn Window.around(
 ) -> Window {
   spec spot = Spot { spans: directory.spans(), left: directory.position(left), needed }
   proved require directory.is_valid() and 0 <= spot.left < spot.spans.size - 1
+  proved require 1 <= needed <= limits.max_capacity
+  proved require is_layout(spot.spans, bytes.size) and bytes.size <= limits.max_capacity
 
+  claim never panics
+  claim terminates
   claim result.is_around(directory, spot.left) and result.load.needed == needed
   claim spot.calls_for(directory.position(result.left_wall), directory.position(result.right_wall))
+
+  prove every k in 0..=spot.spans.size { 0 <= layout.weight_before(spot.spans, k) <= 1 << 49 } by {
+    layout.weights_fit(spot.spans, k)
+  }
 
   capacity = directory.capacity()
   (start, end) = (directory.start_marker(), directory.end_marker())
@@ -152,14 +170,14 @@ inline fn Side.prefetch_wall(self, bytes: [u8]) {
 }
 
 pub inline fn Window.is_sparse_enough(self, directory: Directory) -> Bool {
-  proved require directory.holds(@left_wall) and directory.holds(@right_wall)
+  proved require @is_in(directory) and 1 <= @load.needed and @load.total() <= 1 << 56
 
   density.is_sparse_enough(@load.total(), @span(directory).size, directory.capacity())
 }
 
 // The bytes between the walls.
 pub inline fn Window.span(self, directory: Directory) -> Span {
-  proved require directory.holds(@left_wall) and directory.holds(@right_wall)
+  proved require @is_in(directory)
 
   directory.between(@left_wall, @right_wall)
 }
@@ -185,7 +203,10 @@ pub inline fn Window.respace(
     and 0 <= left < right < before.size
   proved require @load.before + @load.after == weight_of(before, left + 1, right)
   proved require Plan { load: @load, extra, width: distance(before, left, right) }.fits()
+  proved require bytes.size <= limits.max_capacity
 
+  claim never panics
+  claim terminates
   claim directory.keeps_pages(old directory) and is_layout(directory.spans(), bytes.size)
   claim contents_of(directory.spans(), bytes) == contents_of(before, old bytes)
   claim moves_only_between(left, right, before, directory.spans())
@@ -245,7 +266,11 @@ simd fn Window.draw_up(
   spec before = respacing.spans
   proved require directory.is_valid() and respacing.is_sound() and is_layout(before, bytes.size)
   proved require window == layout.between(before, respacing.left, respacing.right)
+  proved require window.size <= min(density.widest_narrow, draft.size - block_size)
+  proved require end_of(window) + block_size <= bytes.size <= limits.max_capacity
 
+  claim never panics
+  claim terminates
   claim directory.keeps_pages(old directory) and respacing.gives(directory.spans())
   claim result <= @load.before + @load.after
   claim respacing.is_drafted(respacing.right, bytes, draft)
@@ -261,8 +286,12 @@ simd fn Window.draw_up(
 
     proof weight_of_one(before, done.size)
     prove span == before[done.size]
+    prove window.offset + spread.plan.offset(preceding, span.size)
+      == respacing.goal(done.size).offset
+    prove preceding >= 0
+      and 0 <= spread.plan.offset(preceding, span.size) <= window.size - span.size
+    prove end_of(span) <= end_of(window)
     position = spread.offset(preceding, span.size)
-    prove window.offset + position == respacing.goal(done.size).offset
     copying.spill(edit draft, position, bytes, span.offset, span.size)
     preceding += weight(span.size)
     target = window.offset + position
@@ -286,7 +315,10 @@ simd fn Window.spread_over(
   spec before = respacing.spans
   proved require directory.is_valid() and respacing.is_sound() and is_layout(before, bytes.size)
   proved require window == layout.between(before, respacing.left, respacing.right)
+  proved require bytes.size <= limits.max_capacity
 
+  claim never panics
+  claim terminates
   claim directory.keeps_pages(old directory) and respacing.gives(directory.spans())
   claim result <= @load.before + @load.after
   claim contents_of(directory.spans(), bytes) == contents_of(before, old bytes)
@@ -343,7 +375,9 @@ inline fn move(edit directory: Directory, edit bytes: [u8], at: Cursor, target: 
   spec k = (old directory).position(at)
   proved require directory.is_valid() and is_layout(before, bytes.size) and 0 < k < before.size - 1
   proved require end_of(before[k - 1]) <= target <= before[k + 1].offset - before[k].size
+  proved require bytes.size <= limits.max_capacity
 
+  claim never panics
   claim directory.keeps_pages(old directory)
     and directory.spans() == layout.with_offset(before, k, target)
   claim contents_of(directory.spans(), bytes) == contents_of(before, old bytes)

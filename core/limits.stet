@@ -1,0 +1,20 @@
+// The limits of a region's numbers. Passing one is the only way for an edit to panic.
+
+// An entry has 48 bits for an offset, which is as many as an address has.
+pub const max_capacity = (1 << 48) - 1
+
+pub fn exceeded(what: Str) -> never { panic("a region can't have that many {what}") }
+
+pub inline fn capacity(bytes: Int) -> Size {
+  require bytes >= 0
+
+  if bytes <= max_capacity { bytes } else { exceeded("bytes") }
+}
+
+// The number for a new slot or page, given how many there are.
+pub inline fn next_id(count: Size) -> u32 { u32.of(count) else exceeded("fragments") }
+
+// Adds to a count of bytes that have been copied.
+pub inline fn add(edit total: Size, bytes: Size) {
+  total = Size.of(total + bytes) else exceeded("bytes copied")
+}
