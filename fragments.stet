@@ -8,10 +8,11 @@
 pub module
 
 import ./core/copying
+import ./core/crowding { Spot }
 import ./core/density
 import ./core/directory { Cursor, Directory, Stretch, prefetch_past }
 import ./core/joining
-import ./core/layout { Spot, bytes_at, contents_of, differ_only_in, end_of, inserted, is_layout }
+import ./core/layout { bytes_at, contents_of, differ_only_in, end_of, inserted, is_layout }
 import ./core/limits
 import ./core/page { cache_line }
 import ./core/window { Window }

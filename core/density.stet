@@ -3,7 +3,7 @@
 // What a fragment adds to a window's load. An empty one counts as a byte, or any number of them
 // could gather in a window that seemed cheap to respace.
 pub fn weight(size: Size) -> Size {
-  claim result >= size and result >= 1
+  claim result == if size == 0 { 1 } else { size }
 
   max(size, 1)
 }

@@ -14,6 +14,29 @@ spec fn Listing.handle(self) -> Handle? {
 // first entry, or -1 for a vacant page.
 spec data Model { list: List<Listing>, starts: List<Int> }
 
+spec fn Model.with_span(self, k: Int, span: Span) -> Model {
+  require 0 <= k < @list.size
+
+  Model { ..self, list: @list.with_item_at(k, Listing { ..@list[k], span }) }
+}
+
+spec fn Model.with_start(self, id: Int, start: Int) -> Model {
+  require 0 <= id < @starts.size
+
+  Model { ..self, starts: @starts.with_item_at(id, start) }
+}
+
+// The model once page `id` has gained or lost entries, which makes the list `list`.
+spec fn Model.with_list(self, id: Int, list: [Listing]) -> Model {
+  require 0 <= id < @starts.size
+
+  growth = list.size - @list.size
+  Model {
+    list,
+    starts: @starts.map(start => if start > @starts[id] { start + growth } else { start }),
+  }
+}
+
 spec fn Directory.list(self) -> [Listing] { @model.list }
 
 // Each entry's span and handle, by position. The markers are first and last, and have no handles.
@@ -45,6 +68,21 @@ pub spec fn Directory.position(self, at: Cursor) -> Int {
 
 pub spec fn Directory.holds(self, at: Cursor) -> Bool {
   @is_valid() and 0 <= @position(at) < @list().size
+}
+
+spec fn Directory.is_in_ring(self, id: Int) -> Bool {
+  0 <= id < @model.starts.size and @model.starts[id] >= 0
+}
+
+// The handle has yet to be given out. Once this is false, it stays so.
+pub spec fn Directory.may_issue(self, handle: Handle) -> Bool {
+  handle.slot >= @slot_pages.size
+    or (any spare in @spare_handles {
+      spare.slot == handle.slot and spare.generation <= handle.generation
+    })
+    or any listing in @list() {
+      listing.slot == handle.slot and listing.generation < handle.generation
+    }
 }
 
 pub spec fn Directory.is_valid(self) -> Bool { @is_valid_but_for(-1) }
@@ -188,17 +226,6 @@ spec fn are_spare(handles: [Handle], list: [Listing], slot_count: Int) -> Bool {
   }
 }
 
-// The handle has yet to be given out. Once this is false, it stays so.
-pub spec fn Directory.may_issue(self, handle: Handle) -> Bool {
-  handle.slot >= @slot_pages.size
-    or (any spare in @spare_handles {
-      spare.slot == handle.slot and spare.generation <= handle.generation
-    })
-    or any listing in @list() {
-      listing.slot == handle.slot and listing.generation < handle.generation
-    }
-}
-
 // It's valid, and differs from the other only in spans and credits, so cursors are still good.
 pub spec fn Directory.keeps_pages(self, other: Directory) -> Bool {
   @is_valid()
@@ -215,51 +242,6 @@ spec fn Directory.keeps_entries(self, other: Directory) -> Bool {
     and @list() == other.list()
     and @slot_pages.size == other.slot_pages.size
     and @spare_handles == other.spare_handles
-}
-
-spec fn Directory.is_in_ring(self, id: Int) -> Bool {
-  0 <= id < @model.starts.size and @model.starts[id] >= 0
-}
-
-spec fn Model.with_start(self, id: Int, start: Int) -> Model {
-  require 0 <= id < @starts.size
-
-  Model { ..self, starts: @starts.with_item_at(id, start) }
-}
-
-// The model once page `id` has gained or lost entries, which makes the list `list`.
-spec fn Model.with_list(self, id: Int, list: [Listing]) -> Model {
-  require 0 <= id < @starts.size
-
-  growth = list.size - @list.size
-  Model {
-    list,
-    starts: @starts.map(start => if start > @starts[id] { start + growth } else { start }),
-  }
-}
-
-// No other page has any of this one's positions, since their slots lead here.
-proof fn pages_are_apart(directory: Directory, emptied: Int, id: Int) {
-  require directory.is_valid_but_for(emptied), directory.is_in_ring(id)
-
-  spec links = directory.links
-  spec starts = directory.model.starts
-
-  claim every other, link in links {
-    if other != id and link.count > 0 and links[id].count > 0 {
-      starts[other] + link.count <= starts[id] or starts[id] + links[id].count <= starts[other]
-    }
-  } by {
-    shared = max(starts[id], starts[other])
-    prove directory.pages[id].slots[shared - starts[id]] == directory.list()[shared].slot
-    prove directory.pages[other].slots[shared - starts[other]] == directory.list()[shared].slot
-  }
-}
-
-spec fn Model.with_span(self, k: Int, span: Span) -> Model {
-  require 0 <= k < @list.size
-
-  Model { ..self, list: @list.with_item_at(k, Listing { ..@list[k], span }) }
 }
 
 // Page `left` has passed `count` entries on to `right`, which follows it, or has taken some back if
@@ -297,29 +279,13 @@ spec fn Directory.has_copied(
       @pages[source].slots[row] == if first <= row < end { 0 } else { from.slots[row] }
     })
     and (every row in 0..page_size {
-      @pages[target].get(row)
-        == if count <= row < count + end - first {
-          from.get(row - count + first)
-        } else {
-          to.get(row)
-        }
+      is_copy = count <= row < count + end - first
+      @pages[target].get(row) == if is_copy { from.get(row - count + first) } else { to.get(row) }
     })
     and every slot, id in @slot_pages {
-      id
-        == if any row in first..end { from.slots[row] == slot } {
-          target
-        } else {
-          other.slot_pages[slot]
-        }
+      has_gone = any row in first..end { from.slots[row] == slot }
+      id == if has_gone { target } else { other.slot_pages[slot] }
     }
-}
-
-pub proof fn Directory.cursors_are_unique(self, one: Cursor, other: Cursor) {
-  require @holds(one), @holds(other)
-
-  claim (one == other) == (@position(one) == @position(other))
-
-  pages_are_apart(self, -1, one.page)
 }
 
 // A stretch has the fragments at the positions from its `start` up to its `end`.
@@ -361,9 +327,33 @@ pub spec fn Directory.is_sweeping(self, stretch: Stretch, sweep: Sweep) -> Bool 
     and @is_in_ring(sweep.page)
     and sweep.ahead < @links.size
     and (stretch.end == 0 or @model.starts[sweep.page] < @model.starts[stretch.end])
-    and 0
-      <= sweep.index
-      <= sweep.end
-      == @links[sweep.page].count - Int(@links[sweep.page].next == 0)
+    and 0 <= sweep.index <= sweep.end
+    and sweep.end == @links[sweep.page].count - Int(@links[sweep.page].next == 0)
     and @start(stretch) <= @progress(sweep) <= @end(stretch)
+}
+
+// No other page has any of this one's positions, since their slots lead here.
+proof fn pages_are_apart(directory: Directory, emptied: Int, id: Int) {
+  require directory.is_valid_but_for(emptied), directory.is_in_ring(id)
+
+  spec links = directory.links
+  spec starts = directory.model.starts
+
+  claim every other, link in links {
+    if other != id and link.count > 0 and links[id].count > 0 {
+      starts[other] + link.count <= starts[id] or starts[id] + links[id].count <= starts[other]
+    }
+  } by {
+    shared = max(starts[id], starts[other])
+    prove directory.pages[id].slots[shared - starts[id]] == directory.list()[shared].slot
+    prove directory.pages[other].slots[shared - starts[other]] == directory.list()[shared].slot
+  }
+}
+
+pub proof fn Directory.cursors_are_unique(self, one: Cursor, other: Cursor) {
+  require @holds(one), @holds(other)
+
+  claim (one == other) == (@position(one) == @position(other))
+
+  pages_are_apart(self, -1, one.page)
 }

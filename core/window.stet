@@ -4,11 +4,12 @@
 // array. A long fragment would straddle aligned ones, and could be moved for a few bytes' sake.
 
 import ./copying { block_size }
+import ./crowding { Spot, reach_at }
 import ./density { Load, NarrowSpread, Plan, Spread, weight }
 import ./directory { Cursor, Directory, Span, Visited }
 import ./layout {
-  Spot, bytes_at, contents_of, differ_only_in, distance, end_of, is_layout, is_ordered,
-  moves_only_between, reach_at, weight_of, weight_of_one,
+  bytes_at, contents_of, differ_only_in, distance, end_of, is_layout, is_ordered,
+  moves_only_between, weight_of, weight_of_one,
 }
 import ./limits
 import ./page { cache_line }
@@ -24,24 +25,6 @@ pub data Window {
   left_wall: Cursor,
   right_wall: Cursor,
   load: Load,
-}
-
-pub spec fn Window.is_in(self, directory: Directory) -> Bool {
-  directory.is_valid()
-    and is_ordered(directory.spans())
-    and 0
-      <= directory.position(@left_wall)
-      < directory.position(@right_wall)
-      < directory.spans().size
-}
-
-// The window is around the spot, and its load is what it has on each side of it.
-pub spec fn Window.is_around(self, directory: Directory, spot: Int) -> Bool {
-  (left, right) = (directory.position(@left_wall), directory.position(@right_wall))
-  directory.is_valid()
-    and 0 <= left <= spot < right < directory.spans().size
-    and @load.before == weight_of(directory.spans(), left + 1, spot + 1)
-    and @load.after == weight_of(directory.spans(), spot + 1, right)
 }
 
 // Returns the smallest window that's sparse enough to take `needed` more bytes after `left`. If
@@ -110,7 +93,7 @@ pub inline fn Window.around(
     spec wider = (lighter - 1).bit_width()
     prove level < wider
       and every lower in level..wider { reach_at(level) <= reach_at(lower) < lighter }
-    proof layout.stays_dense(spot, level, wider, left_wall, right_wall)
+    proof spot.stays_dense(level, wider, left_wall, right_wall)
     spec level = wider
   }
 }
@@ -120,30 +103,6 @@ pub inline fn Window.around(
 data Side { weight: Size, wall: Cursor, wall_span: Span, with_wall: Int }
 
 const out_of_reach = Int.max_value()
-
-spec fn Side.is_left_of(self, directory: Directory, spot: Int, reach: Int) -> Bool {
-  (spans, wall) = (directory.spans(), directory.position(@wall))
-  0 <= wall <= spot < spans.size
-    and @wall_span == spans[wall]
-    and @weight == weight_of(spans, wall + 1, spot + 1) <= reach
-    and if wall == 0 {
-      @with_wall == out_of_reach
-    } else {
-      @with_wall == weight_of(spans, wall, spot + 1) < out_of_reach
-    }
-}
-
-spec fn Side.is_right_of(self, directory: Directory, spot: Int, reach: Int) -> Bool {
-  (spans, wall) = (directory.spans(), directory.position(@wall))
-  0 <= spot < wall < spans.size
-    and @wall_span == spans[wall]
-    and @weight == weight_of(spans, spot + 1, wall) <= reach
-    and if wall == spans.size - 1 {
-      @with_wall == out_of_reach
-    } else {
-      @with_wall == weight_of(spans, spot + 1, wall + 1) < out_of_reach
-    }
-}
 
 inline fn Side.new(directory: Directory, wall: Cursor, marker: Cursor, inside: Size) -> Side {
   spec k = directory.position(wall)

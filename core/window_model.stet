@@ -1,7 +1,50 @@
-// Where respacing a window puts each fragment, and why that's a sound layout. None of this is
-// compiled.
+// What a window stands for, where respacing it puts each fragment, and why that's a sound layout.
+// None of this is compiled.
 
 part of window
+
+pub spec fn Window.is_in(self, directory: Directory) -> Bool {
+  directory.is_valid()
+    and is_ordered(directory.spans())
+    and 0
+      <= directory.position(@left_wall)
+      < directory.position(@right_wall)
+      < directory.spans().size
+}
+
+// The window is around the spot, and its load is what it has on each side of it.
+pub spec fn Window.is_around(self, directory: Directory, spot: Int) -> Bool {
+  (left, right) = (directory.position(@left_wall), directory.position(@right_wall))
+  directory.is_valid()
+    and 0 <= left <= spot < right < directory.spans().size
+    and @load.before == weight_of(directory.spans(), left + 1, spot + 1)
+    and @load.after == weight_of(directory.spans(), spot + 1, right)
+}
+
+// A side's weights are right for its wall, and it hasn't gone beyond the reach.
+spec fn Side.is_left_of(self, directory: Directory, spot: Int, reach: Int) -> Bool {
+  (spans, wall) = (directory.spans(), directory.position(@wall))
+  0 <= wall <= spot < spans.size
+    and @wall_span == spans[wall]
+    and @weight == weight_of(spans, wall + 1, spot + 1) <= reach
+    and if wall == 0 {
+      @with_wall == out_of_reach
+    } else {
+      @with_wall == weight_of(spans, wall, spot + 1) < out_of_reach
+    }
+}
+
+spec fn Side.is_right_of(self, directory: Directory, spot: Int, reach: Int) -> Bool {
+  (spans, wall) = (directory.spans(), directory.position(@wall))
+  0 <= spot < wall < spans.size
+    and @wall_span == spans[wall]
+    and @weight == weight_of(spans, spot + 1, wall) <= reach
+    and if wall == spans.size - 1 {
+      @with_wall == out_of_reach
+    } else {
+      @with_wall == weight_of(spans, spot + 1, wall + 1) < out_of_reach
+    }
+}
 
 // A plan for the spans between two positions in a layout.
 spec data Respacing { spans: List<Span>, left: Int, right: Int, plan: Plan }
