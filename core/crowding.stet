@@ -116,8 +116,6 @@ proof fn Spot.takes_in_empty(self, left_wall: Int, right_wall: Int) {
 
   claim 0 <= left_wall <= @left < right_wall < @spans.size
   claim if @left > 0 and @spans[@left].size == 0 { left_wall < @left }
-
-  weight_of_one(@spans, @left)
 }
 
 // The window has the gap at the spot, and if the fragment there is empty, its other gap too.
@@ -136,12 +134,4 @@ pub proof fn Spot.may_be_filled(self, window: Span, spans: [Span], filled: Span)
   require filled.offset == spans[@left].offset or @spans[@left].size == 0
 
   claim @is_respaced(window, spans.with_item_at(@left, filled))
-
-  prove every right_wall in 0..@spans.size {
-    every left_wall in 0..right_wall {
-      if @is_respaced_between(left_wall, right_wall, window, spans) {
-        @is_respaced_between(left_wall, right_wall, window, spans.with_item_at(@left, filled))
-      }
-    }
-  }
 }

@@ -119,7 +119,6 @@ pub inline fn Spread.offset(self, preceding: Size, size: Size) -> Size {
   claim result == @plan.offset(preceding, size)
 
   proof fragments_stay_inside(@plan, preceding, size)
-  proof unfold @plan.offset(preceding, size)
   (filled, extra) = if preceding < @load.before {
     (preceding, 0)
   } else {

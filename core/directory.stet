@@ -331,6 +331,8 @@ pub fn Directory.stretches(self, page_count: Size) -> List<Stretch> {
   var stretches = List<Stretch>(), first: u32 = 0, id: u32 = 0, length = 0
   loop {
     invariant @is_in_ring(first) and @is_in_ring(id) and @model.starts[first] <= @model.starts[id]
+
+    // The stretches so far cover the ring up to `first`.
     invariant @has_chain(stretches) and 0 <= length < page_count
     invariant if stretches.last() is some(last) {
       last.end == first and first != 0
@@ -486,9 +488,7 @@ pub inline fn Directory.insert_after(
   prove are_tiled(@links, @model.starts, @list().size, -1)
   prove have_rows(@pages, @links, @model.starts, @list(), @slot_pages)
   prove lead_to_pages(@slot_pages, @links, @model.starts, @list())
-  prove have_long_sizes(@long_sizes, @list())
   prove have_own_slots(@list(), @slot_pages.size)
-  prove are_spare(@spare_handles, @list(), @slot_pages.size)
   handle
 }
 
@@ -686,7 +686,10 @@ fn Directory.transfer(edit self, source: u32, first: u32, target: u32) {
       .with_item_at(source, Link { ..from, count: first })
 
   for index in first..@links[source].count {
+    // The rows before `index` have gone.
     invariant @has_copied(old self, source, first, index, target)
+
+    // The source's count is only corrected at the end.
     invariant @links
       == (old @links).with_item_at(target, Link { ..to, count: to.count + index - first })
 

@@ -346,14 +346,8 @@ proof fn pages_are_apart(directory: Directory, emptied: Int, id: Int) {
   } by {
     shared = max(starts[id], starts[other])
     prove directory.pages[id].slots[shared - starts[id]] == directory.list()[shared].slot
+
+    // If they overlapped, the same slot would be on both.
     prove directory.pages[other].slots[shared - starts[other]] == directory.list()[shared].slot
   }
-}
-
-pub proof fn Directory.cursors_are_unique(self, one: Cursor, other: Cursor) {
-  require @holds(one), @holds(other)
-
-  claim (one == other) == (@position(one) == @position(other))
-
-  pages_are_apart(self, -1, one.page)
 }

@@ -28,9 +28,7 @@ pub simd fn join(directory: Directory, stretch: Stretch, bytes: [u8], edit outpu
       and output[..filled] == joined(contents, start, directory.progress(sweep))
     decreases directory.end(stretch) - directory.progress(sweep)
 
-    prove contents[directory.progress(sweep) - 1] == bytes[span.offset..span.offset + span.size]
     proof layout.joined_in_two(contents, start, directory.progress(sweep), directory.end(stretch))
-    prove filled + span.size <= output.size
     prefetch_past(span, bytes)
     output.prefetch(filled + fetch_distance)
     output.prefetch(filled + fetch_distance + cache_line)

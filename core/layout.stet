@@ -130,8 +130,6 @@ pub proof fn write_keeps_others(spans: [Span], k: Int, span: Span, before: [u8],
   claim is_layout(changed, after.size)
   claim contents_of(changed, after)
     == contents_of(spans, before).with_item_at(k, bytes_at(after, span))
-
-  prove every j, other in spans { j == k or bytes_at(after, other) == bytes_at(before, other) }
 }
 
 // A fragment can be written anywhere in a gap, and no other is harmed.
@@ -145,8 +143,6 @@ pub proof fn insert_keeps_others(spans: [Span], k: Int, span: Span, before: [u8]
   claim is_layout(changed, after.size)
   claim contents_of(changed, after)
     == inserted(contents_of(spans, before), k, bytes_at(after, span))
-
-  prove every other in spans { bytes_at(after, other) == bytes_at(before, other) }
 }
 
 pub proof fn joined_in_two(contents: [List<u8>], first: Int, middle: Int, end: Int) {
@@ -197,10 +193,7 @@ pub proof fn weight_is_at_least_count(spans: [Span], first: Int, end: Int) {
 
   claim weight_of(spans, first, end) >= end - first
 
-  if first < end {
-    weight_is_at_least_count(spans, first, end - 1)
-    weight_of_one(spans, end - 1)
-  }
+  if first < end { weight_is_at_least_count(spans, first, end - 1) }
 }
 
 pub proof fn weights_go_by_sizes(before: [Span], after: [Span]) {
@@ -215,8 +208,5 @@ pub proof fn weights_fit(spans: [Span], end: Int) {
 
   claim 0 <= weight_before(spans, end) <= if end == 0 { 0 } else { end_of(spans[end - 1]) + end }
 
-  if end > 0 {
-    weights_fit(spans, end - 1)
-    weight_of_one(spans, end - 1)
-  }
+  if end > 0 { weights_fit(spans, end - 1) }
 }

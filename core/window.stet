@@ -115,9 +115,6 @@ inline fn Side.new(directory: Directory, wall: Cursor, marker: Cursor, inside: S
     result.with_wall == inside + weight_of(directory.spans(), k, k + 1) < out_of_reach
   }
 
-  proof weight_of_one(directory.spans(), k)
-  proof directory.cursors_are_unique(wall, marker)
-
   wall_span = directory.span(wall)
   with_wall = if wall == marker { out_of_reach } else { inside + weight(wall_span.size) }
   Side { weight: inside, wall, wall_span, with_wall }
@@ -292,7 +289,6 @@ simd fn Window.spread_over(
     invariant preceding == respacing.preceding(k)
     invariant respacing.has_reached(k, respacing.right, directory.spans())
     invariant contents_of(directory.spans(), bytes) == contents_of(before, old bytes)
-    invariant differ_only_in(window, old bytes, bytes)
     invariant moved == respacing.going_left(k)
 
     proof weight_of_one(before, k)
@@ -312,7 +308,6 @@ simd fn Window.spread_over(
     invariant preceding == respacing.preceding(k + 1)
     invariant respacing.has_reached(respacing.right, k + 1, directory.spans())
     invariant contents_of(directory.spans(), bytes) == contents_of(before, old bytes)
-    invariant differ_only_in(window, old bytes, bytes)
     invariant moved <= respacing.going_left(k + 1) + weight_of(before, k + 1, respacing.right)
 
     proof weight_of_one(before, k)
@@ -345,6 +340,5 @@ inline fn move(edit directory: Directory, edit bytes: [u8], at: Cursor, target: 
   span = directory.span(at)
   bytes.copy_items(span.offset, target, span.size)
   directory.set_offset(at, target)
-  proof layout.write_keeps_others(before, k, directory.spans()[k], old bytes, bytes)
   span.size
 }

@@ -104,7 +104,6 @@ proof fn Respacing.target_is_inside(self, k: Int) {
   claim end_of(@spans[@left]) + @room_before(k) <= @target(k)
   claim @target(k) + @spans[k].size + @room_before(k + 1) <= @spans[@right].offset
 
-  weight_of_one(@spans, k)
   density.fragments_stay_inside(@plan, @preceding(k), @spans[k].size)
 }
 
@@ -118,9 +117,9 @@ proof fn Respacing.leaves_room(self, k: Int) {
 
   claim end_of(@goal(k)) + @room_before(k + 1) <= @goal(k + 1).offset
 
-  weight_of_one(@spans, k)
   if @left < k { @target_is_inside(k) }
-  if k + 1 < @right { @target_is_inside(k + 1) }
+
+  // Away from the walls, the room comes from the formula.
   if @left < k {
     density.neighbors_stay_apart(@plan, @preceding(k), @spans[k].size, @spans[k + 1].size)
   }
@@ -134,6 +133,7 @@ proof fn Respacing.keeps_order(self, j: Int, k: Int) {
 
   claim end_of(@goal(j)) <= @goal(k).offset
 
+  // Neighbors stay apart, and the rest follows by induction.
   if @left < k <= @right { @leaves_room(k - 1) }
   if j < k - 1 { @keeps_order(j, k - 1) }
 }
