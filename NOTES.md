@@ -4,7 +4,7 @@
 - **Which gap adjoins a fragment that grows?** The one after it, since that's where the new bytes go. Using the gap before it would mean moving the fragment, which is respacing, and so has to meet the density thresholds. Otherwise a long fragment could be copied again for every byte that it gains.
 - **Is the region's size fixed?** SPEC.md doesn't say. It grows, as a packed memory array does, when even the window of all the fragments is too dense. Refusing would add a limit, and filling it to the brim would make copying costly.
 - **Which windows count, for "the smallest"?** Runs of whole fragments, centered on the crowded spot and doubling in reach. The aligned windows of a textbook packed memory array would cut through long fragments.
-- **How low is "low" copying?** It's taken to mean a packed memory array's cost: bytes moved for each byte added grow at most with the square of the logarithm of the region's size, and not with the size.
+- **How low is "low" copying?** It's taken to mean a packed memory array's cost: bytes copied for each byte added grow at most with the square of the logarithm of the region's size, and not with the size.
 - **Does all output have to be "one forward sweep"?** `sweep` and `to_bytes` are. `copy_into` is an extra for callers who only want the finished buffer. It cuts a large document into stretches, and sweeps those side by side on several threads.
 
 ## Rules that must always hold
@@ -21,6 +21,7 @@
 - Shrinking a fragment, or removing one, moves nothing.
 - `replace` keeps a fragment's offset if the new contents fit from there. Otherwise it may use the gaps on both sides, and only if those are too small does another fragment move.
 - The region never shrinks. Freed bytes are reused but not wiped, and no call shows them.
-- `bytes_moved` counts the bytes of the fragments that respacing gives a new offset. It leaves out any copy that the system makes when the region grows, and the copying of a small window through scratch space, gaps included.
-- Asking for more memory than there is panics, as it does for a List. So does needing more than about 2^32 fragments at once.
+- `bytes_moved` counts the bytes of the fragments that respacing gives a new offset.
+- `bytes_copied` counts the same for a window that's respaced in place. For one that goes through scratch space, it counts all its fragments on the way there, with an empty one as a byte, and the whole window on the way back. It leaves out the rounding of a short fragment's copy up to 96 bytes, and any copy that the system makes when the region grows.
+- Asking for more memory than there is panics, as it does for a List. So does needing more than about 2^32 fragments at once, or copying more than 2^56 bytes in a region's life.
 - A region holds bytes, so `resize` can cut a UTF-8 character in two.

@@ -41,15 +41,15 @@ If the gap at the spot is big enough, nothing moves. Otherwise it tries windows 
 Respacing shares a window's free bytes in proportion to the fragments' sizes, except that a spot where much has been added lately gets extra room. That makes appending and typing cheap.
 
 ## Speed
-These are from a million edits with fragments of about 32 bytes, on one shared machine with four cores, whose times drift by a third or more. To run them and nine other patterns, use `stet build bench/main.stet -o tmp/bench && tmp/bench`.
+These are from a million edits with fragments of about 32 bytes, on one shared machine with four cores, whose times drift by a third or more. To run them and ten other patterns, use `stet build bench/main.stet -o tmp/bench && tmp/bench`.
 
-| Edits | Bytes moved for each byte added | Time for each edit |
-|-|-:|-:|
-| Appending | 1.9 | 0.2 µs |
-| Typing in the middle | 1.5 | 0.2 µs |
-| Inserting anywhere | 4.8 | 0.9 µs |
-| Inserting, resizing, replacing and removing anywhere | 4.1 | 0.5 µs |
-| Inserting near a wandering cursor (the worst pattern found) | 108 | 4.0 µs |
+| Edits | Bytes moved for each byte added | Bytes copied | Time for each edit |
+|-|-:|-:|-:|
+| Appending | 1.9 | 2.3 | 0.2 µs |
+| Typing in the middle | 1.5 | 2.0 | 0.2 µs |
+| Inserting anywhere | 4.8 | 10.6 | 0.9 µs |
+| Inserting, resizing, replacing and removing anywhere | 4.1 | 10.8 | 0.5 µs |
+| Inserting near a wandering cursor (the worst pattern found) | 108 | 193 | 4.0 µs |
 
 Those are averages, and a single edit may respace the whole region. Joining a million such fragments into one document takes about 15 ms.
 
@@ -63,14 +63,24 @@ bench/long_run is a renderer's long run: 5 million edits in bursts, on a page th
 The region is 105 MB of that, and the caller's own buffer and handles about 55 MB. The directory takes about 30 bytes for each fragment.
 
 ## What's proved
-- When the gap at an insertion is big enough, or the gap after a resized fragment, no byte outside that gap changes. Finding the gap is only tested.
-- Respacing changes no byte outside the window that was chosen, and removing a fragment changes no byte at all.
-- The formula for respacing keeps fragments in order, apart and inside the window, and leaves the room that was asked for. The quicker formula that most windows use gives the same offsets. Writing or copying one fragment keeps its bytes. That the loops apply those to the right fragments, in a safe order, is only tested.
-- An edit is refused exactly when `has` is false for its handle, and a refused edit changes nothing.
+These hold for any region and any edits. The claims are on the public calls in fragments.stet, and in proved.stet.
 
-The proofs cover calls that return. Most indexes and sums are checked at run time.
+- **Order.** Fragments lie inside the region, in document order, and never overlap. `insert` puts a fragment at the place that you name, and no edit changes the order of the others.
+- **Contents.** A fragment is one run of bytes, and they're the ones that you wrote, cut short or followed by zeros if you resized it. No edit changes another fragment's bytes, and nor does writing through `get`.
+- **Handles.** A handle finds its fragment until you remove it. After that it finds nothing, and is never given out again. `has`, `span`, `get`, `first`, `last`, `next`, `previous`, `count` and `size` all agree with the document.
+- **Nothing moves if the gap is big enough.** That's the gap at an insertion, the one after a resized fragment, or all the room between a replaced fragment's neighbors. Every other fragment then keeps its offset, and no byte outside that room changes. The edited fragment keeps its own offset too, if it fits from there. Removing a fragment changes no other offset, and no byte.
+- **Otherwise, the smallest window is respaced.** `last_window` is then the first of the windows described above that's sparse enough, and no offset or byte outside it changes. The region grows only if there's no such window.
+- **Output.** `sweep` passes on each fragment once, in order, and has passed on all of them if it succeeds. `to_bytes` and `copy_into` give exactly the fragments' bytes, in order.
+- **Refusals.** An edit is refused exactly when `has` is false for its handle, and a refused edit changes nothing.
+- **Every call ends.** Lookups and output never panic, apart from what your own closure does. An edit panics only at the tests in core/limits.stet, for 2^48 bytes, 2^32 slots or pages, and more than 2^56 bytes copied.
+- **One respacing** adds at most five times its load, plus 384, to the bytes that it reports as copied, however wide its gaps are. The load is the window's fragments, with an empty one as a byte, and the bytes that were needed. This claim is on `Window.respace`.
+
+The proofs don't cover running out of memory, or a handle from another region. They take std's word that a parallel loop gives a plain loop's result. Many indexes and sums are still checked at run time, and `stet add` counts those as unproved, since it doesn't try the claims. The `panic` in `get` is proved to be unreachable.
 
 ## What's only tested
-tests/model.tests compares a region with a plain list after every edit. It checks the order, the contents, the handles, that no offset changes without need or outside the window, and that the window is the smallest that would do. Low copying is measured on the benchmark's 14 patterns, in bench/patterns.tests and test/large.stet, and isn't proved for all.
+- **That average copying is low.** It's measured on the benchmark's 15 patterns, in bench/patterns.tests and test/large.stet, which limit both `bytes_moved` and `bytes_copied`.
+- **That those two counts are true.** tests/model.tests checks `bytes_moved` against the offsets, and core/window.tests checks the bytes copied against the draft.
+- **How a gap or a window's free bytes are shared out,** which only affects speed. tests/plain.stet is a plain version of the whole allocator, and tests/twins.tests and test/same_as_plain.stet check that the tuned one gives the same offsets, windows and counts. test/long_run.stet checks that the long run ends as it did before the tuning.
+- That a sweep stops at the first failure, that the limits are no lower than stated, and that the directory reuses its memory.
 
-tests/plain.stet is a plain version of the whole allocator. tests/twins.tests and test/same_as_plain.stet check that the tuned one gives the same offsets, windows and counts, and that `sweep`, `to_bytes` and `copy_into` all give its document. test/long_run.stet checks that the long run ends as it did before the tuning.
+tests/model.tests also checks the proved rules on running code, against a plain list, with fragments of up to a megabyte.

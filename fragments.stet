@@ -72,6 +72,7 @@ pub type Region {
 
 // The region grows as it needs to. It won't need to until it's about half full.
 pub fn Region.new(capacity: Size = 0) -> Region {
+  claim terminates
   claim result.count == 0 and result.capacity() == capacity
 
   Region {

@@ -27,7 +27,7 @@ pub fn walk(region: Region, handle: Handle) {
   claim never panics
   claim terminates
 
-  _ = (region.has(handle), region.span(handle))
+  _ = (region.capacity(), region.has(handle), region.span(handle))
   _ = (region.first(), region.last(), region.next(handle), region.previous(handle))
 }
 
