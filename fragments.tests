@@ -99,3 +99,14 @@ test "copying into a buffer replaces whatever it held" {
   region.copy_into(edit buffer)
   expect buffer == text.bytes
 }
+
+// A busy region can copy 2^56 bytes in about two months.
+test "a region that has copied more than any Size can count still takes edits" {
+  var region = Region.new()
+  _ = region.insert(:first, "world")
+  region.bytes_moved = 1 << 56
+  region.bytes_copied = 1 << 56
+  _ = region.insert(:first, "Hello there, ")
+  expect region.text() == "Hello there, world"
+  expect region.bytes_moved == region.bytes_copied == (1 << 56) + 5
+}
