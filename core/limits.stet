@@ -16,5 +16,8 @@ pub inline fn next_id(count: Size) -> u32 { u32.of(count) else exceeded("fragmen
 
 // Adds to a count of bytes that have been copied.
 pub inline fn add(edit total: Size, bytes: Size) {
+  claim before exceeded(_) { old total + bytes >= 1 << 63 }
+  claim total == old total + bytes
+
   total = Size.of(total + bytes) else exceeded("bytes copied")
 }
