@@ -23,5 +23,5 @@
 - The region never shrinks. Freed bytes are reused but not wiped, and no call shows them.
 - `bytes_moved` counts the bytes of the fragments that respacing gives a new offset.
 - `bytes_copied` counts the same for a window that's respaced in place. For one that goes through scratch space, it counts all its fragments on the way there, with an empty one as a byte, and the whole window on the way back. It leaves out the rounding of a short fragment's copy up to 96 bytes, and any copy that the system makes when the region grows.
-- Asking for more memory than there is panics, as it does for a List. So does needing more than about 2^32 fragments at once, or copying more than 2^56 bytes in a region's life.
+- Asking for more memory than there is panics, as it does for a List. So does needing more than about 2^32 fragments at once, or copying 2^63 bytes in a region's life.
 - A region holds bytes, so `resize` can cut a UTF-8 character in two.

@@ -72,7 +72,7 @@ These hold for any region and any edits. The claims are on the public calls in f
 - **Otherwise, the smallest window is respaced.** `last_window` is then the first of the windows described above that's sparse enough, and no offset or byte outside it changes. The region grows only if there's no such window.
 - **Output.** `sweep` passes on each fragment once, in order, and has passed on all of them if it succeeds. `to_bytes` and `copy_into` give exactly the fragments' bytes, in order.
 - **Refusals.** An edit is refused exactly when `has` is false for its handle, and a refused edit changes nothing.
-- **Every call ends.** Lookups and output never panic, apart from what your own closure does. An edit panics only at the tests in core/limits.stet, for 2^48 bytes, 2^32 slots or pages, and more than 2^56 bytes copied.
+- **Every call ends.** Lookups and output never panic, apart from what your own closure does. An edit panics only at the tests in core/limits.stet, for 2^48 bytes, 2^32 slots or pages, and 2^63 bytes copied.
 - **One respacing** adds at most five times its load, plus 384, to the bytes that it reports as copied, however wide its gaps are. The load is the window's fragments, with an empty one as a byte, and the bytes that were needed. This claim is on `Window.respace`.
 
 The proofs don't cover running out of memory, or a handle from another region. They take std's word that a parallel loop gives a plain loop's result. Many indexes and sums are still checked at run time, and `stet add` counts those as unproved, since it doesn't try the claims. The `panic` in `get` is proved to be unreachable.

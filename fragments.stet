@@ -47,11 +47,11 @@ pub type Region {
   pub readonly size: Size = 0,
 
   // How many bytes of fragments respacing has moved so far.
-  pub readonly bytes_moved: Size = 0,
+  pub readonly bytes_moved: Int = 0,
 
   // How many bytes it has copied to do that. A small window is laid out in scratch space, and then
   // copied back with its gaps.
-  pub readonly bytes_copied: Size = 0,
+  pub readonly bytes_copied: Int = 0,
 
   // The window that was respaced most recently.
   pub readonly last_window: Span? = none,

@@ -14,10 +14,11 @@ pub inline fn capacity(bytes: Int) -> Size {
 // The number for a new slot or page, given how many there are.
 pub inline fn next_id(count: Size) -> u32 { u32.of(count) else exceeded("fragments") }
 
-// Adds to a count of bytes that have been copied.
-pub inline fn add(edit total: Size, bytes: Size) {
+// Adds to a count of bytes that have been copied. A busy region would fill a Size in months, and an
+// Int lasts it decades.
+pub inline fn add(edit total: Int, bytes: Size) {
   claim before exceeded(_) { old total + bytes >= 1 << 63 }
   claim total == old total + bytes
 
-  total = Size.of(total + bytes) else exceeded("bytes copied")
+  total = total.checked_add(bytes) else exceeded("bytes copied")
 }
