@@ -1,3 +1,7 @@
+import runtime
+import sim
+import tasks
+
 fn Region.text(self) -> Text { @to_bytes().utf8_lossy() }
 
 test "fragments come out in document order" {
@@ -109,4 +113,17 @@ test "a region that has copied more than any Size can count still takes edits" {
   _ = region.insert(:first, "Hello there, ")
   expect region.text() == "Hello there, world"
   expect region.bytes_moved == region.bytes_copied == (1 << 56) + 5
+}
+
+// This is the message as a release prints it, which is without any values filled in.
+test "a fragment that no region could hold panics, and says which limit it passed" {
+  sim.allow_panics(1)
+  size = each(1 << 47, 1 << 48, 1 << 56)
+  expect tasks.isolated(() => {
+    var region = Region.new()
+    word = region.insert(:first, "word")
+    region.resize(word, size)
+  }) fails tasks.StopReport { reason: :panic, .. }
+
+  expect runtime.last_stop()?.message == "a region can't have 2^48 bytes"
 }
