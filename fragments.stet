@@ -138,7 +138,11 @@ pub simd fn Region.insert(edit self, place: Place, contents: [u8]) -> Handle fai
   spec k = (old self).position_for(place)
   spec spot = Spot { spans: (old self).spans(), left: k - 1, needed: contents.size }
 
-  claim never panics except [limits.exceeded]
+  claim never panics except [
+    limits.too_many_bytes,
+    limits.too_many_fragments,
+    limits.too_much_copying,
+  ]
   claim terminates
   claim fails == match place {
     :first | :last => false
@@ -193,7 +197,7 @@ pub simd fn Region.resize(edit self, handle: Handle, size: Size) fails NoSuchFra
   spec was = (old self).spans()[k]
   spec spot = Spot { spans: (old self).spans(), left: k, needed: size - was.size }
 
-  claim never panics except [limits.exceeded]
+  claim never panics except [limits.too_many_bytes, limits.too_much_copying]
   claim terminates
   claim fails == not (old self).has(handle)
   claim if fails { identical(self, old self) }
@@ -240,7 +244,7 @@ pub simd fn Region.replace(edit self, handle: Handle, contents: [u8]) fails NoSu
   spec k = (old self).position(handle)
   spec before = (old self).spans()
 
-  claim never panics except [limits.exceeded]
+  claim never panics except [limits.too_many_bytes, limits.too_much_copying]
   claim terminates
   claim fails == not (old self).has(handle)
   claim if fails { identical(self, old self) }
@@ -407,7 +411,7 @@ inline fn Region.rewrite(edit self, at: Cursor, offset: Size, contents: [u8]) {
 inline fn Region.make_room(edit self, left: Cursor, needed: Size, credit: u32) -> u32 {
   spec spot = Spot { spans: (old self).spans(), left: (old @directory).position(left), needed }
   proved require 0 <= spot.left <= @count
-  claim never panics except [limits.exceeded]
+  claim never panics except [limits.too_many_bytes, limits.too_much_copying]
   claim terminates
   claim @has_made_room(spot, old self)
 
@@ -418,7 +422,7 @@ simd fn Region.respace(edit self, left: Cursor, needed: Size, credit: u32) -> u3
   spec spot = Spot { spans: (old self).spans(), left: (old @directory).position(left), needed }
   proved require 0 <= spot.left <= @count and needed > 0
 
-  claim never panics except [limits.exceeded]
+  claim never panics except [limits.too_many_bytes, limits.too_much_copying]
   claim terminates
   claim @has_room_at(spot, old self) and @has_respaced(spot, @spans(), old self)
 
@@ -446,7 +450,7 @@ simd fn Region.respace(edit self, left: Cursor, needed: Size, credit: u32) -> u3
 inline fn Region.make_room_to_grow(edit self, at: Cursor, growth: Size, needed: Size) {
   spec spot = Spot { spans: (old self).spans(), left: (old @directory).position(at), needed }
   proved require 0 <= spot.left <= @count
-  claim never panics except [limits.exceeded]
+  claim never panics except [limits.too_many_bytes, limits.too_much_copying]
   claim terminates
   claim @has_made_room(spot, old self)
 

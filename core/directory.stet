@@ -462,7 +462,7 @@ pub inline fn Directory.insert_after(
   proved require @holds(left) and @position(left) < @spans().size - 1
   proved require span.offset <= limits.max_capacity
 
-  claim never panics except [limits.exceeded]
+  claim never panics except [limits.too_many_fragments]
   claim @is_valid()
   claim @spans() == inserted((old self).spans(), k, span)
   claim @handles() == inserted((old self).handles(), k, some(result))
@@ -494,7 +494,7 @@ pub inline fn Directory.insert_after(
 
 fn Directory.claim_slot(edit self, id: u32) -> Handle {
   proved require @is_valid() and id < @links.size
-  claim never panics except [limits.exceeded]
+  claim never panics except [limits.too_many_fragments]
   claim @list().size + @spare_handles.size < @slot_pages.size
   claim @is_valid() and result.slot < @slot_pages.size and @slot_pages[result.slot] == id
   claim every spare in @spare_handles { spare.slot != result.slot }
@@ -513,7 +513,7 @@ fn Directory.claim_slot(edit self, id: u32) -> Handle {
 // neighbor keeps pages fuller than splitting does.
 simd fn Directory.relieve_page(edit self, at: Cursor) -> Cursor {
   proved require @holds(at) and @links[at.page].count == page_size
-  claim never panics except [limits.exceeded]
+  claim never panics except [limits.too_many_fragments]
   claim @keeps_entries(old self)
   claim @position(result) == (old self).position(at) and @links[result.page].count < page_size
 
@@ -580,7 +580,7 @@ fn Directory.spare_rows(self, id: u32) -> Int { page_size - Int(@links[id].count
 // Moves the second half of a full page to a new page, which follows it.
 fn Directory.split(edit self, id: u32) {
   proved require @is_valid() and @is_in_ring(id) and @links[id].count == page_size
-  claim never panics except [limits.exceeded]
+  claim never panics except [limits.too_many_fragments]
   claim @keeps_entries(old self)
     and @is_in_ring(id)
     and @model.starts[id] == (old @model).starts[id]
