@@ -143,6 +143,8 @@ pub simd fn Region.insert(edit self, place: Place, contents: [u8]) -> Handle fai
     limits.too_many_fragments,
     limits.too_much_copying,
   ]
+  claim before limits.too_many_bytes() { (old self).nears_byte_limit(contents.size) }
+  claim before limits.too_much_copying() { (old self).nears_copying_limit() }
   claim terminates
   claim fails == match place {
     :first | :last => false
@@ -198,6 +200,8 @@ pub simd fn Region.resize(edit self, handle: Handle, size: Size) fails NoSuchFra
   spec spot = Spot { spans: (old self).spans(), left: k, needed: size - was.size }
 
   claim never panics except [limits.too_many_bytes, limits.too_much_copying]
+  claim before limits.too_many_bytes() { (old self).nears_byte_limit(size) }
+  claim before limits.too_much_copying() { (old self).nears_copying_limit() }
   claim terminates
   claim fails == not (old self).has(handle)
   claim if fails { identical(self, old self) }
@@ -233,7 +237,7 @@ pub simd fn Region.resize(edit self, handle: Handle, size: Size) fails NoSuchFra
 
   @directory.set_span(at, Span { offset: @directory.offset(at), size })
   proof layout.write_keeps_others(roomy.spans(), k, @directory.spans()[k], roomy.bytes, @bytes)
-  prove bytes_at(@bytes, @directory.spans()[k]) == resized(roomy.contents()[k], size)
+  proof zeros_resize(roomy.spans()[k], size, roomy.bytes, @bytes)
   proof layout.contents_fit(@directory.spans(), @bytes)
   @size += growth
 }
@@ -245,6 +249,8 @@ pub simd fn Region.replace(edit self, handle: Handle, contents: [u8]) fails NoSu
   spec before = (old self).spans()
 
   claim never panics except [limits.too_many_bytes, limits.too_much_copying]
+  claim before limits.too_many_bytes() { (old self).nears_byte_limit(contents.size) }
+  claim before limits.too_much_copying() { (old self).nears_copying_limit() }
   claim terminates
   claim fails == not (old self).has(handle)
   claim if fails { identical(self, old self) }
@@ -423,11 +429,14 @@ simd fn Region.respace(edit self, left: Cursor, needed: Size, credit: u32) -> u3
   proved require 0 <= spot.left <= @count and needed > 0
 
   claim never panics except [limits.too_many_bytes, limits.too_much_copying]
+  claim before limits.too_many_bytes() { (old self).nears_byte_limit(needed) }
+  claim before limits.too_much_copying() { (old self).nears_copying_limit() }
   claim terminates
   claim @has_room_at(spot, old self) and @has_respaced(spot, @spans(), old self)
 
   crowded = Window.around(@directory, @bytes, left, limits.capacity(needed))
   if not crowded.is_sparse_enough(@directory) {
+    proof layout.weight_is_near_size(@spans(), 1, @count + 1)
     @grow(limits.capacity(density.capacity_for(crowded.load.total())))
   }
 
@@ -526,6 +535,13 @@ pub spec fn Region.has_retired(self, handle: Handle) -> Bool {
   not @handles().has(handle) and not @directory.may_issue(handle)
 }
 
+// With this much added, the region might have to grow to 2^48 bytes.
+pub spec fn Region.nears_byte_limit(self, added: Int) -> Bool {
+  3 * (@size + @count + added) >= 1 << 48
+}
+
+pub spec fn Region.nears_copying_limit(self) -> Bool { max(@bytes_moved, @bytes_copied) >= 1 << 62 }
+
 // Since `before`, nothing has been respaced, and no byte outside the gap has changed.
 spec fn Region.has_only_written(self, gap: Span, before: Region) -> Bool {
   @bytes.size == before.bytes.size
@@ -567,4 +583,14 @@ spec fn resized(contents: [u8], size: Size) -> [u8] {
   } else {
     contents + repeated_byte(0, size - contents.size)
   }
+}
+
+// A fragment is resized if any bytes that it gains are zeroed, and no others change.
+proof fn zeros_resize(span: Span, size: Size, before: [u8], after: [u8]) {
+  require after.size == before.size, span.offset + max(span.size, size) <= before.size
+  require every i in span.offset..span.offset + size {
+    after[i] == if i < end_of(span) { before[i] } else { 0 }
+  }
+
+  claim bytes_at(after, Span { ..span, size }) == resized(bytes_at(before, span), size)
 }

@@ -196,6 +196,15 @@ pub proof fn weight_is_at_least_count(spans: [Span], first: Int, end: Int) {
   if first < end { weight_is_at_least_count(spans, first, end - 1) }
 }
 
+pub proof fn weight_is_near_size(spans: [Span], first: Int, end: Int) {
+  require 0 <= first <= end <= spans.size
+  decreases end
+
+  claim weight_of(spans, first, end) <= size_of(spans, first, end) + end - first
+
+  if first < end { weight_is_near_size(spans, first, end - 1) }
+}
+
 pub proof fn weights_go_by_sizes(before: [Span], after: [Span]) {
   require have_same_sizes(before, after)
 

@@ -13,11 +13,17 @@ fn too_much_copying() -> never { panic("a region can't copy 2^63 bytes in its li
 pub inline fn capacity(bytes: Int) -> Size {
   require bytes >= 0
 
+  claim before too_many_bytes() { bytes >= 1 << 48 }
+
   if bytes <= max_capacity { bytes } else { too_many_bytes() }
 }
 
 // The number for a new slot or page, given how many there are.
-pub inline fn next_id(count: Size) -> u32 { u32.of(count) else too_many_fragments() }
+pub inline fn next_id(count: Size) -> u32 {
+  claim before too_many_fragments() { count >= 1 << 32 }
+
+  u32.of(count) else too_many_fragments()
+}
 
 // Adds to a count of bytes that have been copied. A busy region would fill a Size in months, and an
 // Int lasts it decades.
