@@ -70,7 +70,7 @@ These hold for any region and any edits. The claims are on the public calls in f
 - **Handles.** A handle finds its fragment until you remove it. After that it finds nothing, and is never given out again. `has`, `span`, `get`, `first`, `last`, `next`, `previous`, `count` and `size` all agree with the document.
 - **Nothing moves if the gap is big enough.** That's the gap at an insertion, the one after a resized fragment, or all the room between a replaced fragment's neighbors. Every other fragment then keeps its offset, and no byte outside that room changes. The edited fragment keeps its own offset too, if it fits from there. Removing a fragment changes no other offset, and no byte.
 - **Otherwise, the smallest window is respaced.** `last_window` is then the first of the windows described above that's sparse enough, and no offset or byte outside it changes. The region grows only if there's no such window.
-- **Output.** `sweep` passes on each fragment once, in order, and has passed on all of them if it succeeds. `to_bytes` and `copy_into` give exactly the fragments' bytes, in order.
+- **Output.** `sweep` passes on each fragment once, in order, and has passed on all of them if it succeeds. It fails if your closure does, and passes on nothing after that. `to_bytes` and `copy_into` give exactly the fragments' bytes, in order.
 - **Refusals.** An edit is refused exactly when `has` is false for its handle, and a refused edit changes nothing.
 - **Every call ends.** Lookups and output never panic, apart from what your own closure does. An edit panics only at a limit in core/limits.stet. It can't reach those before the fragments come to a third of 2^48 bytes (with a byte more for each one, and the size that you asked for), or 2^62 bytes have been copied, or `insert` asks for a slot or a page whose number is 2^32.
 - **One respacing** adds at most five times its load, plus 384, to the bytes that it reports as copied, however wide its gaps are. The load is the window's fragments, with an empty one as a byte, and the bytes that were needed. This claim is on `Window.respace`.
@@ -81,6 +81,7 @@ The proofs don't cover running out of memory, or a handle from another region. T
 - **That average copying is low.** It's measured on the benchmark's 15 patterns, in bench/patterns.tests and test/large.stet, which limit both `bytes_moved` and `bytes_copied`.
 - **That those two counts are true.** tests/model.tests checks `bytes_moved` against the offsets, and core/window.tests checks the bytes copied against the draft.
 - **How a gap or a window's free bytes are shared out,** which only affects speed. tests/plain.stet is a plain version of the whole allocator, and tests/twins.tests and test/same_as_plain.stet check that the tuned one gives the same offsets, windows and counts. test/long_run.stet checks that the long run ends as it did before the tuning.
-- That a sweep stops at the first failure, what the limits' panics say, and that the directory numbers its slots and pages in turn and reuses them.
+- **That `sweep` only calls your closure through `emit`,** which is the helper whose calls the claims count.
+- What the limits' panics say, and that the directory numbers its slots and pages in turn and reuses them.
 
 tests/model.tests also checks the proved rules on running code, against a plain list, with fragments of up to a megabyte.

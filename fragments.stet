@@ -325,6 +325,8 @@ pub fn Region.sweep<E>(self, write: fn([u8]) fails E) fails E {
   } except [write]
 
   claim if succeeds { emit.calls.size == @count } except [write]
+  claim before emit(_, _) { not emit failed _ } except [write]
+  claim fails == (emit failed _) except [write]
 
   var sweep = @directory.sweep(Stretch.whole())
   while @directory.advance(edit sweep) is some(span) {
@@ -337,8 +339,9 @@ pub fn Region.sweep<E>(self, write: fn([u8]) fails E) fails E {
   }
 }
 
-// A claim can't name the calls of a closure, so a sweep makes them through this.
-inline fn emit<E>(fragment: [u8], write: fn([u8]) fails E) fails E { write(fragment) }
+// A claim can't name the calls of a closure, so a sweep makes them through this. proved.stet shows
+// that it's just one call.
+internal inline fn emit<E>(fragment: [u8], write: fn([u8]) fails E) fails E { write(fragment) }
 
 // Returns the whole document, without the gaps.
 pub fn Region.to_bytes(self) -> List<u8> {

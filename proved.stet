@@ -1,7 +1,7 @@
 // Claims that can't stand on the functions themselves. This file is only here for its proofs, and
 // the package's users can't import it.
 
-import ./fragments { Handle, Region }
+import ./fragments { Handle, Region, emit }
 
 pub fn look_up(region: Region, handle: Handle) -> [u8]? {
   claim never panics
@@ -38,4 +38,26 @@ pub fn output(region: Region, edit buffer: List<u8>) {
   region.sweep(_ => {})
   buffer = region.to_bytes()
   region.copy_into(edit buffer)
+}
+
+pub data WriteFailed { code: Int }
+
+// A sweep's claims count its calls of `emit`. Each of those calls the closure once, with the same
+// bytes, and fails just as the closure does.
+pub fn pass_on(
+  fragment: [u8],
+  failure: WriteFailed?,
+  edit received: List<List<u8>>,
+) -> WriteFailed? {
+  claim received == old received + [fragment]
+  claim result == failure
+
+  emit(fragment, bytes => {
+    received.push(bytes)
+    if failure is some(reason) { fail reason }
+  }) catch reason {
+    return reason
+  }
+
+  none
 }
