@@ -309,6 +309,7 @@ pub simd fn Region.remove(edit self, handle: Handle) fails NoSuchFragment {
   claim if succeeds { @contents() == (old self).contents().without(k) }
   claim if succeeds { @spans() == (old self).spans().without(k) }
   claim @bytes == old @bytes and @last_window == old @last_window
+  claim @bytes_moved == old @bytes_moved and @bytes_copied == old @bytes_copied
 
   at = @locate(handle)
   @count -= 1

@@ -5,6 +5,7 @@ import ./fragments { Handle, Region, emit }
 
 pub fn look_up(region: Region, handle: Handle) -> [u8]? {
   claim never panics
+  claim terminates
   claim (result is not none) == region.handles().has(handle)
   claim if result is some(contents) { contents == region.contents()[region.position(handle)] }
 
