@@ -79,7 +79,7 @@ The proofs don't cover running out of memory, or a handle from another region. T
 
 ## What's only tested
 - **That average copying is low.** It's measured on the benchmark's 15 patterns, in bench/patterns.tests and test/large.stet, which limit both `bytes_moved` and `bytes_copied`.
-- **That those two counts are true.** tests/model.tests checks `bytes_moved` against the offsets, and core/window.tests checks the bytes copied against the draft.
+- **That those two counts are true.** tests/model.tests checks `bytes_moved` against the offsets, core/window.tests checks the bytes copied against the draft, and both totals are compared with the plain version's, below.
 - **How a gap or a window's free bytes are shared out,** which only affects speed. tests/plain.stet is a plain version of the whole allocator, and tests/twins.tests and test/same_as_plain.stet check that the tuned one gives the same offsets, windows and counts. test/long_run.stet checks that the long run ends as it did before the tuning.
 - **That `sweep` only calls your closure through `emit`,** which is the helper whose calls the claims count.
 - What the limits' panics say, and that the directory numbers its slots and pages in turn and reuses them.

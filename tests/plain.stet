@@ -10,6 +10,7 @@ pub const end_marker = 1
 pub type PlainRegion {
   pub readonly fragments: List<Fragment>,
   pub readonly bytes_moved: Int = 0,
+  pub readonly bytes_copied: Int = 0,
   pub readonly last_window: (Int, Int)? = none,
 }
 
@@ -127,18 +128,23 @@ fn PlainRegion.respace(edit self, window: Window, extra: Int) {
   start = @fragments[window.left_wall].end()
   width = @distance(window.left_wall, window.right_wall)
   rate = (i128(width - extra - window.load()) << 32) / window.load()
-  var id = @fragments[window.left_wall].next, preceding = 0
+  var id = @fragments[window.left_wall].next, preceding = 0, moved = 0
   while id != window.right_wall {
     edit fragment = @fragments[id]
     is_past_spot = preceding >= window.before
     filled = preceding + if is_past_spot { window.needed } else { 0 }
     share = Int((i128(2 * filled + fragment.weight()) * rate) >> 33)
     offset = start + filled + share + if is_past_spot { extra } else { 0 }
-    if offset != fragment.offset { @bytes_moved += fragment.contents.size }
+    if offset != fragment.offset { moved += fragment.contents.size }
     fragment.offset = offset
     preceding += fragment.weight()
     id = fragment.next
   }
 
+  // A narrow window that isn't mostly gaps goes through a draft, unless it's at the region's end.
+  is_drafted =
+    width <= min(4 * (window.load() + 96), 512 << 10) and start + width + 96 <= @capacity()
+  @bytes_moved += moved
+  @bytes_copied += if is_drafted { preceding + width } else { moved }
   @last_window = (start, width)
 }

@@ -49,6 +49,7 @@ pub fn Twins.burst(edit self, edits: Size) {
     @walk(@rng.between(-3, 3))
     if @handles[@cursor] is some(handle) { @edit_at(handle) } else { @append(1) }
     check(@region.bytes_moved == @plain.bytes_moved, "the bytes moved")
+    check(@region.bytes_copied == @plain.bytes_copied, "the bytes copied")
     check(@region.capacity() == @plain.capacity(), "capacity")
     window = @region.last_window.map(span => (Int(span.offset), Int(span.size)))
     check(window == @plain.last_window, "the last window")
