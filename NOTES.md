@@ -4,7 +4,7 @@
 - **Which gap adjoins a fragment that grows?** The one after it, since that's where the new bytes go. Using the gap before it would mean moving the fragment, which is respacing, and so has to meet the density thresholds. Otherwise a long fragment could be copied again for every byte that it gains.
 - **Is the region's size fixed?** SPEC.md doesn't say. It grows, as a packed memory array does, when even the window of all the fragments is too dense. Refusing would add a limit, and filling it to the brim would make copying costly.
 - **Which windows count, for "the smallest"?** Runs of whole fragments, centered on the crowded spot and doubling in reach. The aligned windows of a textbook packed memory array would cut through long fragments.
-- **How low is "low" copying?** It's taken to mean a packed memory array's cost: bytes copied for each byte added grow at most with the square of the logarithm of the region's size, and not with the size.
+- **How low is "low" copying?** It's taken to mean a packed memory array's cost: bytes copied for each byte added grow at most with the square of the logarithm of the region's size, and not with the size. An empty fragment counts as a byte added. That allows a few hundred bytes for each one in the worst patterns, as README.md shows.
 - **Does all output have to be "one forward sweep"?** `sweep` and `to_bytes` are. `copy_into` is an extra for callers who only want the finished buffer. It cuts a large document into stretches, and sweeps those side by side on several threads.
 
 ## Rules that must always hold

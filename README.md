@@ -41,7 +41,7 @@ If the gap at the spot is big enough, nothing moves. Otherwise it tries windows 
 Respacing shares a window's free bytes in proportion to the fragments' sizes, except that a spot where much has been added lately gets extra room. That makes appending and typing cheap.
 
 ## Speed
-These are from a million edits with fragments of about 32 bytes, on one shared machine with four cores, whose times drift by a third or more. To run them and ten other patterns, use `stet build bench/main.stet -o tmp/bench && tmp/bench`.
+These are from a million edits with fragments of about 32 bytes, on one shared machine with four cores, whose times drift by a third or more. To run them and eleven other patterns, use `stet build bench/main.stet -o tmp/bench && tmp/bench`.
 
 | Edits | Bytes moved for each byte added | Bytes copied | Time for each edit |
 |-|-:|-:|-:|
@@ -49,7 +49,8 @@ These are from a million edits with fragments of about 32 bytes, on one shared m
 | Typing in the middle | 1.5 | 2.0 | 0.2 µs |
 | Inserting anywhere | 4.8 | 10.6 | 0.9 µs |
 | Inserting, resizing, replacing and removing anywhere | 4.1 | 10.8 | 0.5 µs |
-| Inserting near a wandering cursor (the worst pattern found) | 108 | 193 | 4.0 µs |
+| Inserting near a wandering cursor | 108 | 193 | 4.0 µs |
+| The same with single bytes (the worst pattern found) | 153 | 360 | 1.8 µs |
 
 Those are averages, and a single edit may respace the whole region. Joining a million such fragments into one document takes about 15 ms.
 
@@ -78,7 +79,7 @@ These hold for any region and any edits. The claims are on the public calls in f
 The proofs don't cover running out of memory, or a handle from another region. They take std's word that a parallel loop gives a plain loop's result. Many indexes and sums are still checked at run time, and `stet add` counts those as unproved, since it doesn't try the claims. The `panic` in `get` is proved to be unreachable.
 
 ## What's only tested
-- **That average copying is low.** It's measured on the benchmark's 15 patterns, in bench/patterns.tests and test/large.stet, which limit both `bytes_moved` and `bytes_copied`.
+- **That average copying is low.** It's measured on the benchmark's 17 patterns, in bench/patterns.tests and test/large.stet, which limit both `bytes_moved` and `bytes_copied`.
 - **That those two counts are true.** tests/model.tests checks `bytes_moved` against the offsets, core/window.tests checks the bytes copied against the draft, and both totals are compared with the plain version's, below.
 - **How a gap or a window's free bytes are shared out,** which only affects speed. tests/plain.stet is a plain version of the whole allocator, and tests/twins.tests and test/same_as_plain.stet check that the tuned one gives the same offsets, windows and counts. test/long_run.stet checks that the long run ends as it did before the tuning.
 - **That `sweep` only calls your closure through `emit`,** which is the helper whose calls the claims count.

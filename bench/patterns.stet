@@ -19,6 +19,8 @@ pub type Pattern =
   | empties       // Single bytes, in the midst of ever more empty fragments.
   | queue         // Added at the end, and removed from the start.
   | roomy         // Like bisecting, with only a few fragments at a time, in a nearly empty region.
+  | keystrokes    // Like wandering, with single bytes.
+  | placeholders  // A crowd of empty fragments gets one byte in its midst, and is then removed.
 
 const filler = List.filled(256 << 10, u8('x'))
 
@@ -28,13 +30,21 @@ pub type Session {
   pub readonly bytes_added: Size = 0,
   handles: List<Handle> = [],
   rng: random.Rng,
+
+  // What the averages leave out.
+  moved_earlier: Int = 0,
+  copied_earlier: Int = 0,
 }
 
 pub fn Session.new() -> Session { Session { region: Region.new(), rng: random.new(1) } }
 
-pub fn Session.moves_per_byte(self) -> F64 { F64(@region.bytes_moved) / F64(@bytes_added) }
+pub fn Session.moves_per_byte(self) -> F64 {
+  F64(@region.bytes_moved - @moved_earlier) / F64(@bytes_added)
+}
 
-pub fn Session.copies_per_byte(self) -> F64 { F64(@region.bytes_copied) / F64(@bytes_added) }
+pub fn Session.copies_per_byte(self) -> F64 {
+  F64(@region.bytes_copied - @copied_earlier) / F64(@bytes_added)
+}
 
 // Builds a small document, and then makes about `edits` edits to it.
 pub fn Session.run(edit self, pattern: Pattern, edits: Size) {
@@ -87,6 +97,13 @@ pub fn Session.run(edit self, pattern: Pattern, edits: Size) {
         if @handles.size > 8 { @region.remove(@handles.remove(0)) }
       }
     }
+    :keystrokes => {
+      // The document has more bytes than these edits add, so building it would hide their cost.
+      (@bytes_added, @moved_earlier, @copied_earlier) =
+        (0, @region.bytes_moved, @region.bytes_copied)
+      for _ in 0..edits { cursor = @add_sized(:after(@near(cursor)), 1) }
+    }
+    :placeholders => for _ in 0..10 { @crowd_with_empties(edits / 20) }
   }
 }
 
@@ -120,6 +137,16 @@ fn Session.add_sized(edit self, place: Place, size: Size) -> Handle {
 fn Session.resize(edit self, handle: Handle, size: Size) {
   @bytes_added += max(size - @size_of(handle), 0)
   @region.resize(handle, size)
+}
+
+// Each empty fragment counts as a byte added, as it does toward density.
+fn Session.crowd_with_empties(edit self, count: Size) {
+  kept = @handles.size
+  var cursor = @any_handle()
+  for _ in 0..=count { cursor = @add_sized(:after(cursor), 0) }
+  @bytes_added += count + 1
+  _ = @add_sized(:after(@handles[kept + count / 2]), 1)
+  for handle in @handles.split_off(kept) { @region.remove(handle) }
 }
 
 fn Session.edit_anywhere(edit self) {

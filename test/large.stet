@@ -12,7 +12,9 @@ const edits = 300_000
 table moving_limit(pattern: Pattern) -> F64 {
   :append or :prepend or :typing or :same_spot or :grow_one or :queue or :roomy => 4.0
   :scattered or :many_cursors or :mixed_edits or :mixed_sizes or :beside_giant => 12.0
-  :bisecting or :wandering or :empties                                         => 120.0
+  :bisecting or :wandering or :empties => 120.0
+  :placeholders                        => 12.0
+  :keystrokes                          => 180.0
 }
 
 data CheckFailed { reason: Text }
