@@ -2,10 +2,12 @@
 
 ## Open questions
 - **Which gap adjoins a fragment that grows?** The one after it, since that's where the new bytes go. Using the gap before it would mean moving the fragment, which is respacing, and so has to meet the density thresholds. Otherwise a long fragment could be copied again for every byte that it gains.
+- **Should an empty fragment end a gap?** It does, since it has an offset like any other. It's put right against a neighbor, so one byte added between the two causes a respacing, even in a region that's otherwise free. The alternative is to slide empty fragments along the gap, which copies nothing, but changes their offsets without a window.
+- **Should a handle from another region be refused?** It isn't. Every region numbers its handles in the same way, so one from another page usually edits or removes the wrong fragment, with no error. Refusing it would take an id in every handle, from the caller or from a port, and a copied region would still share its id.
 - **Is the region's size fixed?** SPEC.md doesn't say. It grows, as a packed memory array does, when even the window of all the fragments is too dense. Refusing would add a limit, and filling it to the brim would make copying costly.
 - **Which windows count, for "the smallest"?** Runs of whole fragments, centered on the crowded spot and doubling in reach. The aligned windows of a textbook packed memory array would cut through long fragments.
 - **How low is "low" copying?** It's taken to mean a packed memory array's cost: bytes copied for each byte added grow at most with the square of the logarithm of the region's size, and not with the size. An empty fragment counts as a byte added. That allows a few hundred bytes for each one in the worst patterns, as README.md shows.
-- **Does all output have to be "one forward sweep"?** `sweep` and `to_bytes` are. `copy_into` is an extra for callers who only want the finished buffer. It cuts a large document into stretches, and sweeps those side by side on several threads.
+- **Does all output have to be "one forward sweep"?** `sweep` and `to_bytes` are. `copy_into` is an extra for callers who only want the finished buffer. It cuts a document of many fragments into stretches, and sweeps those side by side on several threads.
 
 ## Rules that must always hold
 1. Fragments lie in the region, and come out of it, in the order that I put them in, and never overlap.

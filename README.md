@@ -1,7 +1,7 @@
 # fragments
 An allocator that keeps fragments of any length in one region of bytes, in the order that you choose, with gaps between them. You can insert, resize and remove fragments anywhere, by handles that survive every move, and then stream the document out in one forward sweep.
 
-Add it with `stet add DIR local/fragments`, where DIR is this folder.
+Add it with `stet add DIR local/fragments`, where DIR is this folder. Your first `stet prove` after that takes about a minute, since it proves some of this package's claims again.
 
 ```stet
 import local/fragments { Region }
@@ -27,7 +27,7 @@ fn main() {
 | `has(handle)`, `span(handle)` | Say whether a fragment is still there, and where. |
 | `first()`, `last()`, `next(handle)`, `previous(handle)` | Walk the document by handle. |
 | `sweep(write)`, `to_bytes()` | Stream the fragments out in order, or join them. |
-| `copy_into(edit buffer)` | Replaces a buffer's contents with the document. It's the quickest way to output a large one, since it uses all cores. |
+| `copy_into(edit buffer)` | Replaces a buffer's contents with the document. It's the quickest way to output a large one, since it uses all cores once there are tens of thousands of fragments. |
 | `count`, `size`, `capacity()` | The number of fragments, their total size, and the region's size. |
 | `bytes_moved`, `bytes_copied`, `last_window` | How much respacing has moved, how much it has copied to do that, and where it last happened. |
 
@@ -76,7 +76,7 @@ These hold for any region and any edits. The claims are on the public calls in f
 - **Every call ends.** Lookups and output never panic, apart from what your own closure does. An edit panics only at a limit in core/limits.stet. It can't reach those before the fragments come to a third of 2^48 bytes (with a byte more for each one, and the size that you asked for), or 2^62 bytes have been copied, or `insert` asks for a slot or a page whose number is 2^32.
 - **One respacing** adds at most five times its load, plus 384, to the bytes that it reports as copied, however wide its gaps are. The load is the window's fragments, with an empty one as a byte, and the bytes that were needed. This claim is on `Window.respace`.
 
-The proofs don't cover running out of memory, or a handle from another region. They take std's word that a parallel loop gives a plain loop's result. Many indexes and sums are still checked at run time, and `stet add` counts those as unproved, since it doesn't try the claims. The `panic` in `get` is proved to be unreachable.
+The proofs don't cover running out of memory. They do hold for a handle from another region, but allow it to find one of this region's fragments. They take std's word that a parallel loop gives a plain loop's result. Many indexes and sums are still checked at run time, and `stet add` counts those as unproved, since it doesn't try the claims. The `panic` in `get` is proved to be unreachable.
 
 ## What's only tested
 - **That average copying is low.** It's measured on the benchmark's 17 patterns, in bench/patterns.tests and test/large.stet, which limit both `bytes_moved` and `bytes_copied`.
