@@ -345,9 +345,11 @@ proof fn pages_are_apart(directory: Directory, emptied: Int, id: Int) {
     }
   } by {
     shared = max(starts[id], starts[other])
+
+    // If they overlapped, this page would have the slot at that position.
     prove directory.pages[id].slots[shared - starts[id]] == directory.list()[shared].slot
 
-    // If they overlapped, the same slot would be on both.
+    // And the other page would have it too.
     prove directory.pages[other].slots[shared - starts[other]] == directory.list()[shared].slot
   }
 }

@@ -288,6 +288,8 @@ simd fn Window.spread_over(
     invariant directory.keeps_pages(old directory) and respacing.left < k <= respacing.right
     invariant preceding == respacing.preceding(k)
     invariant respacing.has_reached(k, respacing.right, directory.spans())
+
+    // Each fragment has its own bytes, whether or not it has moved yet.
     invariant contents_of(directory.spans(), bytes) == contents_of(before, old bytes)
     invariant moved == respacing.going_left(k)
 
