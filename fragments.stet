@@ -354,8 +354,8 @@ pub fn Region.to_bytes(self) -> List<u8> {
   document
 }
 
-// Replaces a buffer's contents with the whole document. One of many fragments is copied on all
-// cores, since one core can use only a part of the memory's bandwidth.
+// Replaces a buffer's contents with the whole document. If it has many fragments, it's copied on
+// all cores, since one core can use only a part of the memory's bandwidth.
 pub fn Region.copy_into(self, edit buffer: List<u8>) {
   claim buffer == @document()
 
