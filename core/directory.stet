@@ -22,6 +22,10 @@ pub type Handle { slot: u32, generation: u32 }
 
 pub Handle is Equal
 
+// A slot that no entry has, and the generation that it will give out next.
+type Spare { slot: u32, generation: u32 }
+  claim @slot >= marker_count
+
 // The bytes that a fragment occupies.
 pub data Span { offset: Size, size: Size }
 
@@ -59,9 +63,7 @@ pub type Directory {
   focused_page: u32 = 0,
 
   vacant_pages: List<u32> = [],
-
-  // For each vacant slot, the handle that it will give out next.
-  spare_handles: List<Handle> = [],
+  spares: List<Spare> = [],
 
   model: ProofOnly<Model>,
 }
@@ -495,13 +497,13 @@ pub inline fn Directory.insert_after(
 fn Directory.claim_slot(edit self, id: u32) -> Handle {
   proved require @is_valid() and id < @links.size
   claim never panics except [limits.too_many_fragments]
-  claim @list().size + @spare_handles.size < @slot_pages.size
+  claim @list().size + @spares.size < @slot_pages.size
   claim @is_valid() and result.slot < @slot_pages.size and @slot_pages[result.slot] == id
-  claim every spare in @spare_handles { spare.slot != result.slot }
+  claim every spare in @spares { spare.slot != result.slot }
 
-  if @spare_handles.pop() is some(spare) {
+  if @spares.pop() is some(spare) {
     @slot_pages[spare.slot] = id
-    return spare
+    return Handle { slot: spare.slot, generation: spare.generation }
   }
 
   slot = limits.next_id(@slot_pages.size)
@@ -620,7 +622,7 @@ pub inline fn Directory.remove(edit self, at: Cursor) {
   @links[at.page].count -= 1
   @focused_page = at.page
   if entry.generation < last_generation {
-    @spare_handles.push(Handle { slot: entry.slot, generation: entry.generation + 1 })
+    @spares.push(Spare { slot: entry.slot, generation: entry.generation + 1 })
   }
 
   @model = proof_only(@model.with_list(at.page, @list().without(k)))

@@ -1,3 +1,4 @@
+import bytes { memory_size }
 import random
 
 // The tests tell entries apart by their offsets, which mean nothing to a Directory.
@@ -114,11 +115,18 @@ test "a steady turnover needs no more memory" {
   expect directory.slot_pages.size == marker_count + 101 and directory.pages.size <= 8
 }
 
+test "a vacant slot takes eight bytes" {
+  var directory = Directory.new(0), model = List<Listed>()
+  for label in 0..1000 { directory.add(edit model, 0, label) }
+  for _ in 0..1000 { _ = directory.drop(edit model, 0) }
+  expect try memory_size(directory.spares) == try memory_size(List.filled(1000, u64(0)))
+}
+
 test "a slot is retired before its generation can wrap around" {
   var directory = Directory.new(0), model = List<Listed>()
   directory.add(edit model, 0, 0)
   first = directory.drop(edit model, 0)
-  directory.spare_handles[0].generation = last_generation
+  directory.spares[0].generation = last_generation
   directory.add(edit model, 0, 1)
   expect directory.drop(edit model, 0).slot == first.slot
   directory.add(edit model, 0, 2)

@@ -77,7 +77,7 @@ spec fn Directory.is_in_ring(self, id: Int) -> Bool {
 // The handle has yet to be given out. Once this is false, it stays so.
 pub spec fn Directory.may_issue(self, handle: Handle) -> Bool {
   handle.slot >= @slot_pages.size
-    or (any spare in @spare_handles {
+    or (any spare in @spares {
       spare.slot == handle.slot and spare.generation <= handle.generation
     })
     or any listing in @list() {
@@ -93,7 +93,7 @@ spec fn Directory.is_valid_but_for(self, emptied: Int) -> Bool {
   @pages.size == @links.size == starts.size
     and @focused_page < @pages.size
     and list.size >= marker_count
-    and list.size + @spare_handles.size <= @slot_pages.size <= 1 << 32
+    and list.size + @spares.size <= @slot_pages.size <= 1 << 32
     and is_ring(@links, starts)
     and are_tiled(@links, starts, list.size, emptied)
     and are_vacant(@vacant_pages, starts)
@@ -101,7 +101,7 @@ spec fn Directory.is_valid_but_for(self, emptied: Int) -> Bool {
     and lead_to_pages(@slot_pages, @links, starts, list)
     and have_long_sizes(@long_sizes, list)
     and have_own_slots(list, @slot_pages.size)
-    and are_spare(@spare_handles, list, @slot_pages.size)
+    and are_spare(@spares, list, @slot_pages.size)
 }
 
 // The pages that are in use are linked to each other, both ways.
@@ -216,13 +216,13 @@ spec fn have_own_slots(list: [Listing], slot_count: Int) -> Bool {
   }
 }
 
-spec fn are_spare(handles: [Handle], list: [Listing], slot_count: Int) -> Bool {
+spec fn are_spare(spares: [Spare], list: [Listing], slot_count: Int) -> Bool {
   opaque
 
-  every n, handle in handles {
-    handle.slot < slot_count
-      and (every listing in list { listing.slot != handle.slot })
-      and every m in 0..n { handles[m].slot != handle.slot }
+  every n, spare in spares {
+    spare.slot < slot_count
+      and (every listing in list { listing.slot != spare.slot })
+      and every m in 0..n { spares[m].slot != spare.slot }
   }
 }
 
@@ -233,15 +233,15 @@ pub spec fn Directory.keeps_pages(self, other: Directory) -> Bool {
     and @links == other.links
     and @model.starts == other.model.starts
     and @slot_pages == other.slot_pages
-    and @spare_handles == other.spare_handles
+    and @spares == other.spares
 }
 
-// It's valid, and has the same entries and spare handles, though maybe on other pages.
+// It's valid, and has the same entries and spare slots, though maybe on other pages.
 spec fn Directory.keeps_entries(self, other: Directory) -> Bool {
   @is_valid()
     and @list() == other.list()
     and @slot_pages.size == other.slot_pages.size
-    and @spare_handles == other.spare_handles
+    and @spares == other.spares
 }
 
 // Page `left` has passed `count` entries on to `right`, which follows it, or has taken some back if
