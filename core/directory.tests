@@ -2,12 +2,12 @@ import bytes { memory_size }
 import random
 
 // The tests tell entries apart by their offsets, which mean nothing to a Directory.
-data Listed { handle: Handle, label: Size }
+data Listed { handle: Handle, offset: Size }
 
-fn Directory.add(edit self, edit model: List<Listed>, position: Size, label: Size) {
+fn Directory.add(edit self, edit model: List<Listed>, position: Size, offset: Size) {
   left = if position == 0 { @start_marker() } else { @cursor_of(model[position - 1]) }
-  handle = @insert_after(left, Span { offset: label, size: 0 })
-  model.insert(position, Listed { handle, label })
+  handle = @insert_after(left, Span { offset, size: 0 })
+  model.insert(position, Listed { handle, offset })
 }
 
 fn Directory.cursor_of(self, listed: Listed) -> Cursor {
@@ -20,7 +20,7 @@ fn expect_same(directory: Directory, model: [Listed]) {
     next = directory.next(at)
     expect directory.previous(next) == at
     expect directory.find(listed.handle) == next and directory.handle(next) == listed.handle
-    expect directory.span(next).offset == listed.label
+    expect directory.span(next).offset == listed.offset
     at = next
   }
 
@@ -38,7 +38,7 @@ test "a new directory has only the markers, at the ends of the region" {
 
 test "a full page takes an entry at any position" {
   var directory = Directory.new(0), model = List<Listed>()
-  for label in 0..page_size - marker_count { directory.add(edit model, label, label) }
+  for offset in 0..page_size - marker_count { directory.add(edit model, offset, offset) }
   directory.add(edit model, each(0..=page_size - marker_count), 99)
   expect directory.pages.size == 2
   expect_same(directory, model)
@@ -47,8 +47,8 @@ test "a full page takes an entry at any position" {
 test "a full page shares its entries with a neighbor, instead of splitting" {
   var directory = Directory.new(0), model = List<Listed>()
   fills_first_page = each(false, true)
-  for label in 0..page_size * 3 / 2 - marker_count {
-    directory.add(edit model, if fills_first_page { 0 } else { label }, label)
+  for offset in 0..page_size * 3 / 2 - marker_count {
+    directory.add(edit model, if fills_first_page { 0 } else { offset }, offset)
   }
 
   expect directory.links.any(link => link.count == page_size)
@@ -59,7 +59,7 @@ test "a full page shares its entries with a neighbor, instead of splitting" {
 
 test "entries keep their order over many pages" (seed: u8) {
   var rng = random.new(seed), directory = Directory.new(0), model = List<Listed>()
-  for label in 0..300 { directory.add(edit model, rng.below(model.size + 1), label) }
+  for offset in 0..300 { directory.add(edit model, rng.below(model.size + 1), offset) }
   expect_same(directory, model)
 }
 
@@ -87,7 +87,7 @@ test "entries keep their order as pages empty and fill again" (seed: u8, removal
   var rng = random.new(seed), directory = Directory.new(0), model = List<Listed>()
   var removed = List<Handle>()
   for _ in 0..2 {
-    for label in 0..150 { directory.add(edit model, rng.below(model.size + 1), label) }
+    for offset in 0..150 { directory.add(edit model, rng.below(model.size + 1), offset) }
     expect removed.all(handle => directory.find(handle) is none)
     while not model.is_empty() {
       position = match removal {
@@ -106,8 +106,8 @@ test "entries keep their order as pages empty and fill again" (seed: u8, removal
 
 test "a steady turnover needs no more memory" {
   var directory = Directory.new(0), model = List<Listed>()
-  for label in 0..3000 {
-    directory.add(edit model, model.size, label)
+  for offset in 0..3000 {
+    directory.add(edit model, model.size, offset)
     if model.size > 100 { _ = directory.drop(edit model, 0) }
   }
 
@@ -117,7 +117,7 @@ test "a steady turnover needs no more memory" {
 
 test "a vacant slot takes eight bytes" {
   var directory = Directory.new(0), model = List<Listed>()
-  for label in 0..1000 { directory.add(edit model, 0, label) }
+  for offset in 0..1000 { directory.add(edit model, 0, offset) }
   for _ in 0..1000 { _ = directory.drop(edit model, 0) }
   expect try memory_size(directory.spares) == try memory_size(List.filled(1000, u64(0)))
 }
