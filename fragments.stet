@@ -17,7 +17,8 @@ import ./core/limits
 import ./core/page { cache_line }
 import ./core/window { Window }
 
-// Refers to a fragment, wherever it has moved to. Use it only with the region that it came from.
+// Refers to a fragment, wherever it has moved to. A region with another label refuses it, but one
+// with the same label can't tell it from its own.
 pub type Handle = directory.Handle
 
 // A run of bytes in the region, from `offset` to `end()`.
@@ -26,7 +27,7 @@ pub type Span = directory.Span
 // Where a new fragment goes in the document.
 pub type Place = first | last | before(Handle) | after(Handle)
 
-// The handle's fragment has been removed.
+// The handle's fragment has been removed, or the handle belongs to another label.
 pub data NoSuchFragment {}
 
 NoSuchFragment is Shown {
@@ -71,18 +72,23 @@ pub type Region {
   }
 
 // The region grows as it needs to. It won't need to until it's about half full.
-pub fn Region.new(capacity: Size = 0) -> Region {
+//
+// Give each region its own label, such as a page's number, and it refuses the others' handles.
+pub fn Region.new(capacity: Size = 0, label: u32 = 0) -> Region {
   claim terminates
-  claim result.count == 0 and result.capacity() == capacity
+  claim result.count == 0 and result.capacity() == capacity and result.label() == label
 
   Region {
     bytes: List.filled(capacity, u8(0)),
-    directory: Directory.new(limits.capacity(capacity)),
+    directory: Directory.new(limits.capacity(capacity), label),
   }
 }
 
 // The size of the region, with the gaps.
 pub fn Region.capacity(self) -> Size { @bytes.size }
+
+// The label that the region was made with. A copy has the same one.
+pub fn Region.label(self) -> u32 { @directory.label }
 
 pub fn Region.has(self, handle: Handle) -> Bool {
   claim result == @handles().has(handle)
@@ -108,7 +114,7 @@ pub fn Region.get(self, handle: Handle) -> edit [u8]? {
   @bytes[span.offset..span.end()]
 }
 
-// These four walk the document. They return none past either end, or for a removed fragment.
+// These four walk the document. They return none past either end, or if `has` is false.
 pub fn Region.first(self) -> Handle? {
   claim result == @handles()[1]
 

@@ -16,13 +16,15 @@ const thin_page = page_size / 4
 // A slot that gets this far is retired, since starting again at 0 would revive its old handles.
 const last_generation: u32 = 0xffff_ffff
 
-// Refers to a fragment, wherever it has moved to. Use it only with the region that it came from.
-pub type Handle { slot: u32, generation: u32 }
+// Refers to a fragment, wherever it has moved to. Every directory numbers its slots and generations
+// in the same way, so only the label tells whose it is.
+pub type Handle { slot: u32, generation: u32, label: u32 }
   claim @slot >= marker_count
 
 pub Handle is Equal
 
-// A slot that no entry has, and the generation that it will give out next.
+// A slot that no entry has, and the generation that it will give out next. It isn't kept as a
+// Handle, since the label would take memory in every one.
 type Spare { slot: u32, generation: u32 }
   claim @slot >= marker_count
 
@@ -48,6 +50,7 @@ type Link { count: u32, previous: u32, next: u32 }
 // The first and last entries are markers of no size, for the two ends of the region, so every
 // fragment has a neighbor on each side. They have the first two slots, and no handles.
 pub type Directory {
+  pub readonly label: u32,
   pages: List<Page>,
   links: List<Link>,
 
@@ -70,14 +73,15 @@ pub type Directory {
 
 const marker_count = 2
 
-pub fn Directory.new(capacity: Size) -> Directory {
+pub fn Directory.new(capacity: Size, label: u32 = 0) -> Directory {
   proved require capacity <= limits.max_capacity
 
-  claim result.is_valid()
+  claim result.is_valid() and result.label == label
   claim result.spans() == [Span { offset: 0, size: 0 }, Span { offset: capacity, size: 0 }]
 
   spec marker = Listing { slot: 0, generation: 0, span: Span { offset: 0, size: 0 } }
   var directory = Directory {
+    label,
     pages: [Page {}],
     links: [Link { count: marker_count, previous: 0, next: 0 }],
     slot_pages: List.filled(marker_count, u32(0)),
@@ -251,6 +255,7 @@ pub inline fn Directory.find(self, handle: Handle) -> Cursor? {
     (listed == handle) == (result is some(at) and @position(at) == k)
   }
 
+  if handle.label != @label { return none }
   if @pages[@focused_page].find(handle.slot, handle.generation) is some(index) {
     return Cursor { page: @focused_page, index }
   }
@@ -275,7 +280,7 @@ pub inline fn Directory.handle(self, at: Cursor) -> Handle? {
   claim result == @handles()[@position(at)]
 
   if @is_marker(at) { return none }
-  Handle { slot: @slot(at), generation: @pages[at.page].generations[at.index] }
+  Handle { slot: @slot(at), generation: @pages[at.page].generations[at.index], label: @label }
 }
 
 // The spans that a walk has finished with, by which a closure's proof knows how far it has got.
@@ -503,12 +508,12 @@ fn Directory.claim_slot(edit self, id: u32) -> Handle {
 
   if @spares.pop() is some(spare) {
     @slot_pages[spare.slot] = id
-    return Handle { slot: spare.slot, generation: spare.generation }
+    return Handle { slot: spare.slot, generation: spare.generation, label: @label }
   }
 
   slot = limits.next_id(@slot_pages.size)
   @slot_pages.push(id)
-  Handle { slot, generation: 0 }
+  Handle { slot, generation: 0, label: @label }
 }
 
 // Makes room in a full page, and returns where the given entry is afterward. Sharing with a

@@ -6,8 +6,8 @@ part of directory
 // An entry, as proofs see it.
 spec data Listing { slot: u32, generation: u32, span: Span }
 
-spec fn Listing.handle(self) -> Handle? {
-  if @slot < marker_count { none } else { Handle { slot: @slot, generation: @generation } }
+spec fn Listing.handle(self, label: u32) -> Handle? {
+  if @slot < marker_count { none } else { Handle { slot: @slot, generation: @generation, label } }
 }
 
 // `list` has the entries in order, with the markers. `starts` has the position there of each page's
@@ -42,7 +42,7 @@ spec fn Directory.list(self) -> [Listing] { @model.list }
 // Each entry's span and handle, by position. The markers are first and last, and have no handles.
 pub spec fn Directory.spans(self) -> [Span] { spans_of(@list()) }
 
-pub spec fn Directory.handles(self) -> [Handle?] { handles_of(@list()) }
+pub spec fn Directory.handles(self) -> [Handle?] { handles_of(@list(), @label) }
 
 spec fn spans_of(list: [Listing]) -> [Span] {
   opaque
@@ -52,12 +52,12 @@ spec fn spans_of(list: [Listing]) -> [Span] {
   list.map(listing => listing.span)
 }
 
-spec fn handles_of(list: [Listing]) -> [Handle?] {
+spec fn handles_of(list: [Listing], label: u32) -> [Handle?] {
   opaque
 
-  claim result.size == list.size and every k, handle in result { handle == list[k].handle() }
+  claim result.size == list.size and every k, handle in result { handle == list[k].handle(label) }
 
-  list.map(listing => listing.handle())
+  list.map(listing => listing.handle(label))
 }
 
 // Where a cursor's entry is in the list, or -1 if there's no such entry.
@@ -76,6 +76,7 @@ spec fn Directory.is_in_ring(self, id: Int) -> Bool {
 
 // The handle has yet to be given out. Once this is false, it stays so.
 pub spec fn Directory.may_issue(self, handle: Handle) -> Bool {
+  if handle.label != @label { return false }
   handle.slot >= @slot_pages.size
     or (any spare in @spares {
       spare.slot == handle.slot and spare.generation <= handle.generation
@@ -229,6 +230,7 @@ spec fn are_spare(spares: [Spare], list: [Listing], slot_count: Int) -> Bool {
 // It's valid, and differs from the other only in spans and credits, so cursors are still good.
 pub spec fn Directory.keeps_pages(self, other: Directory) -> Bool {
   @is_valid()
+    and @label == other.label
     and @handles() == other.handles()
     and @links == other.links
     and @model.starts == other.model.starts
@@ -239,6 +241,7 @@ pub spec fn Directory.keeps_pages(self, other: Directory) -> Bool {
 // It's valid, and has the same entries and spare slots, though maybe on other pages.
 spec fn Directory.keeps_entries(self, other: Directory) -> Bool {
   @is_valid()
+    and @label == other.label
     and @list() == other.list()
     and @slot_pages.size == other.slot_pages.size
     and @spares == other.spares
