@@ -124,8 +124,12 @@ fn Checked.verify_handles(edit self) {
     expect @region.previous(fragment.handle) == @document.get(position - 1)?.handle
   }
 
+  @verify_refusals(@removed)
+}
+
+fn Checked.verify_refusals(edit self, handles: [Handle]) {
   expected = @expect_no_moves()
-  for handle in @removed {
+  for handle in handles {
     expect not @region.has(handle) and @region.get(handle) is none and @region.span(handle) is none
     expect @region.next(handle) is none and @region.previous(handle) is none
     expect @region.insert(:after(handle), "x") fails NoSuchFragment {}
@@ -237,6 +241,36 @@ test "a region follows the rules through any edits" (capacity: Length, steps: Li
   checked.verify_handles()
 }
 
+fn Checked.every_handle(self) -> List<Handle> {
+  @document.map(fragment => fragment.handle) + @removed
+}
+
+fn expect_told_apart(edit ours: Checked, edit theirs: Checked) {
+  ours.verify_refusals(theirs.every_handle())
+  theirs.verify_refusals(ours.every_handle())
+  ours.verify_handles()
+  theirs.verify_handles()
+}
+
+type Bit = Int where 0 <= it < 32
+type FewSteps = List<Step> where it.size <= 32
+
+// The labels differ in one bit. After the shared steps, so do the two regions' handles.
+test "regions refuse each other's handles after any edits" (
+  label: u32,
+  bit: Bit,
+  shared_steps: FewSteps,
+  own_steps: FewSteps,
+) {
+  other_label = label ^ (u32(1) << bit)
+  var ours = Checked { region: Region.new(label: label) }
+  var theirs = Checked { region: Region.new(label: other_label) }
+  for step in shared_steps + own_steps { ours.take_step(step) }
+  for step in shared_steps { theirs.take_step(step) }
+  expect_told_apart(edit ours, edit theirs)
+  expect ours.region.label() == label and theirs.region.label() == other_label
+}
+
 // Mostly short, sometimes empty, and now and then long enough to wall a window in.
 fn random_length(edit rng: random.Rng, has_long: Bool) -> Length {
   if has_long and rng.below(20) == 0 { return :long(rng.between(8, 20), rng.between(-2, 2)) }
@@ -267,4 +301,17 @@ test "a region follows the rules through a long session" {
   checked.verify_handles()
   while checked.region.count > 0 { checked.take_step(:remove(u8(rng.below(256)))) }
   checked.verify_handles()
+}
+
+test "regions refuse each other's handles on every page of their directories" {
+  var ours = Checked { region: Region.new() }, theirs = Checked { region: Region.new(label: 1) }
+  var rng = random.new(1)
+  for _ in 0..400 {
+    step = random_step(edit rng, u8(rng.below(256)), has_long: false)
+    ours.take_step(step)
+    theirs.take_step(step)
+  }
+
+  expect ours.region.count > 100
+  expect_told_apart(edit ours, edit theirs)
 }
