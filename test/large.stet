@@ -1,5 +1,5 @@
-// Checks, at a size that the other tests can't reach, that copying stays low and that no fragment
-// is lost, damaged or put out of order.
+// Checks, at a size that the other tests can't reach, that copying stays low, that no fragment is
+// lost, damaged or put out of order, and that labels keep regions apart.
 
 import fragments { Handle, Region }
 import random
@@ -63,7 +63,24 @@ fn check_contents() {
   if region.to_bytes() != expected.bytes { fail CheckFailed { reason: "the output is wrong" } }
 }
 
+// The two regions' handles differ only in their labels.
+fn check_labels() {
+  var ours = Region.new(label: 4_294_967_295), theirs = Region.new()
+  for number in 0..edits {
+    _ = ours.insert(:last, contents_of(number))
+    _ = theirs.insert(:last, contents_of(number))
+  }
+
+  while theirs.first() is some(foreign) {
+    own = ours.first() else fail CheckFailed { reason: "a labeled fragment was lost" }
+    if ours.has(foreign) or theirs.has(own) { fail CheckFailed { reason: "a label was ignored" } }
+    ours.remove(own)
+    theirs.remove(foreign)
+  }
+}
+
 fn main() {
   check_copying()
   check_contents()
+  check_labels()
 }

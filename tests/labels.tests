@@ -2,6 +2,7 @@
 
 import bytes { memory_size }
 import fragments { Handle, NoSuchFragment, Region }
+import random
 
 fn Region.text(self) -> Text { @to_bytes().utf8_lossy() }
 
@@ -22,9 +23,13 @@ fn expect_refusal(edit region: Region, handle: Handle) {
   expect region.insert(:after(handle), "x") fails NoSuchFragment {}
 
   expect region.text() == before.text() and region.label() == before.label()
-  expect region.count == before.count and region.size == before.size
-  expect region.capacity() == before.capacity() and region.last_window == before.last_window
-  expect region.bytes_moved == before.bytes_moved and region.bytes_copied == before.bytes_copied
+  expect_same_counts(region, before)
+}
+
+fn expect_same_counts(region: Region, other: Region) {
+  expect region.count == other.count and region.size == other.size
+  expect region.capacity() == other.capacity() and region.last_window == other.last_window
+  expect region.bytes_moved == other.bytes_moved and region.bytes_copied == other.bytes_copied
 }
 
 test "one page's handle can't overwrite another page" {
@@ -87,6 +92,43 @@ test "a copy keeps the label, and takes the handles from before it" {
   revised.replace(word, "final")
   expect revised.label() == 7 and revised.text() == "final" and original.text() == "draft"
   expect original.get(word) == "draft".bytes
+}
+
+// Two of these make the same edits, whatever their labels.
+type Editor { region: Region, handles: List<Handle> = [], rng: random.Rng = random.new(1) }
+
+fn Editor.edit_anywhere(edit self) {
+  contents = List.filled(@rng.below(60), u8(@rng.below(256)))
+  if @handles.is_empty() {
+    @handles.push(@region.insert(:last, contents))
+    return
+  }
+
+  pick = @rng.below(@handles.size)
+  match @rng.below(20) {
+    0..=2 => @handles.push(@region.insert(:before(@handles[pick]), contents))
+    3..=6 => @handles.push(@region.insert(:after(@handles[pick]), contents))
+    7..=9 => @region.resize(@handles[pick], contents.size)
+    10..=13 => @region.replace(@handles[pick], contents)
+    else => @region.remove(@handles.swap_remove(pick))
+  }
+}
+
+test "a label affects no offset, window or count" {
+  set_time_limit(120s)
+  var plain = Editor { region: Region.new() }
+  var labeled = Editor { region: Region.new(label: 4_294_967_295) }
+  for _ in 0..10_000 {
+    plain.edit_anywhere()
+    labeled.edit_anywhere()
+    expect_same_counts(plain.region, labeled.region)
+    for n, handle in plain.handles {
+      expect try plain.region.span(handle) == try labeled.region.span(labeled.handles[n])
+    }
+  }
+
+  expect plain.region.count > 100 and plain.region.bytes_moved > 0
+  expect plain.region.to_bytes() == labeled.region.to_bytes()
 }
 
 test "a capacity still comes first, with or without a label" {

@@ -29,8 +29,10 @@ pub type Twins {
   rng: random.Rng,
 }
 
-pub fn Twins.new(capacity: Size, sizes: Sizes, seed: Int) -> Twins {
-  Twins { region: Region(capacity), plain: PlainRegion(capacity), sizes, rng: random.new(seed) }
+// The plain version has no label, since a label mustn't affect anything that's compared.
+pub fn Twins.new(capacity: Size, sizes: Sizes, seed: Int, label: u32 = 0) -> Twins {
+  region = Region(capacity, label)
+  Twins { region, plain: PlainRegion(capacity), sizes, rng: random.new(seed) }
 }
 
 pub fn Twins.append(edit self, count: Size) {
