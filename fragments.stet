@@ -64,6 +64,8 @@ pub type Region {
   claim @count == @directory.spans().size - 2
   claim @size == contents_of(@directory.spans(), @bytes).sum(contents => contents.size)
 
+  claim every method except [get] { @label() == (old self).label() }
+
   // A removed fragment's handle never finds anything again.
   claim every method except [get] {
     every handle: Handle {

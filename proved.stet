@@ -1,7 +1,7 @@
 // Claims that can't stand on the functions themselves. This file is only here for its proofs, and
 // the package's users can't import it.
 
-import ./fragments { Handle, Region, emit }
+import ./fragments { Handle, Place, Region, emit }
 
 pub fn look_up(region: Region, handle: Handle) -> [u8]? {
   claim never panics
@@ -16,6 +16,7 @@ pub fn look_up(region: Region, handle: Handle) -> [u8]? {
 pub fn overwrite(edit region: Region, handle: Handle, contents: [u8]) {
   spec before = old region
 
+  claim region.label() == before.label()
   claim region.handles() == before.handles() and region.spans() == before.spans()
   claim if before.handles().has(handle) {
     region.contents() == before.contents().with_item_at(before.position(handle), contents)
@@ -30,6 +31,46 @@ pub fn walk(region: Region, handle: Handle) {
 
   _ = (region.capacity(), region.has(handle), region.span(handle))
   _ = (region.first(), region.last(), region.next(handle), region.previous(handle))
+}
+
+// Every handle that a region gives out belongs to its label.
+pub fn give_out(edit region: Region, place: Place, contents: [u8], from: Handle) -> [Handle?; 5] {
+  claim if succeeds {
+    every given in result {
+      if given is some(handle) { handle.belongs_to((old region).label()) }
+    }
+  }
+
+  (first, last) = (region.first(), region.last())
+  (next, previous) = (region.next(from), region.previous(from))
+  [first, last, next, previous, region.insert(place, contents)]
+}
+
+// A handle of another label finds nothing, every edit refuses it, and the region stays as it was.
+pub fn is_refused(edit region: Region, handle: Handle, size: Size, contents: [u8]) -> Bool {
+  proved require not handle.belongs_to(region.label())
+
+  claim result and identical(region, old region)
+
+  var refusals = 0
+  _ = region.insert(:before(handle), contents) catch _ { refusals += 1 }
+  _ = region.insert(:after(handle), contents) catch _ { refusals += 1 }
+  region.resize(handle, size) catch _ { refusals += 1 }
+  region.replace(handle, contents) catch _ { refusals += 1 }
+  region.remove(handle) catch _ { refusals += 1 }
+  refusals == 5
+    and not region.has(handle)
+    and region.span(handle) is none
+    and region.get(handle) is none
+    and region.next(handle) is none
+    and region.previous(handle) is none
+}
+
+// Whatever two regions of different labels have been through, no handle works in both.
+pub proof fn share_no_handle(ours: Region, theirs: Region, own: Handle, foreign: Handle) {
+  require ours.label() != theirs.label(), ours.has(own), theirs.has(foreign)
+
+  claim own != foreign and not ours.has(foreign)
 }
 
 pub fn output(region: Region, edit buffer: List<u8>) {

@@ -473,6 +473,7 @@ pub inline fn Directory.insert_after(
   claim @is_valid()
   claim @spans() == inserted((old self).spans(), k, span)
   claim @handles() == inserted((old self).handles(), k, some(result))
+  claim not (old self).handles().has(result)
   claim (old self).may_issue(result) and not @may_issue(result)
   claim every other: Handle {
     if @may_issue(other) { (old self).may_issue(other) }

@@ -10,6 +10,8 @@ spec fn Listing.handle(self, label: u32) -> Handle? {
   if @slot < marker_count { none } else { Handle { slot: @slot, generation: @generation, label } }
 }
 
+pub spec fn Handle.belongs_to(self, label: u32) -> Bool { @label == label }
+
 // `list` has the entries in order, with the markers. `starts` has the position there of each page's
 // first entry, or -1 for a vacant page.
 spec data Model { list: List<Listing>, starts: List<Int> }
