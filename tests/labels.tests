@@ -50,6 +50,11 @@ test "an edit by another page's handle is refused, and changes nothing" {
   expect bob.count == 1 and bob.size == 10 and bob.span(body) == span
 }
 
+test "another page's handle is refused before a size can reach a limit" {
+  var bob = page_of(2, ["Bob's page"]).0
+  expect bob.resize(page_of(1, ["Ann's title"]).1[0], 1 << 56) fails NoSuchFragment {}
+}
+
 test "the handles from a walk belong to the region's label" {
   (ann, letters) = page_of(1, ["a", "b", "c"])
   var bob = page_of(2, ["x", "y", "z"]).0
