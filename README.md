@@ -18,7 +18,8 @@ fn main() {
 
 | Call | What it does |
 |-|-|
-| `Region.new(capacity = 0)` | Makes an empty region, which grows as it needs to. |
+| `Region.new(capacity = 0, label = 0)` | Makes an empty region, which grows as it needs to. |
+| `label()` | The label that the region was made with. |
 | `insert(place, contents)` | Adds a fragment at `:first`, `:last`, `:before(handle)` or `:after(handle)`, and returns its handle. |
 | `resize(handle, size)` | Cuts a fragment short, or adds zeros to its end. |
 | `replace(handle, contents)` | Gives a fragment new contents, of any size. |
@@ -31,9 +32,26 @@ fn main() {
 | `count`, `size`, `capacity()` | The number of fragments, their total size, and the region's size. |
 | `bytes_moved`, `bytes_copied`, `last_window` | How much respacing has moved, how much it has copied to do that, and where it last happened. |
 
-Given a removed fragment's handle, an edit fails with `NoSuchFragment`, and a lookup finds nothing. Use a handle only with the region that it came from, since in another it may find some other fragment.
+Given a removed fragment's handle, an edit fails with `NoSuchFragment`, and a lookup finds nothing. The same goes for a handle from a region with another label.
 
 demo/main.stet draws the region as a page is edited. To see it, run `stet build demo/main.stet -o tmp/demo && tmp/demo`.
+
+## Keeping several pages
+Give each region its own label, such as its page's number, and it refuses the others' handles. A label is a `u32`, from 0 to 4,294,967,295, and never changes.
+
+```stet
+import local/fragments { Region }
+
+fn main() {
+  var ann = Region.new(label: 1), bob = Region.new(label: 2)
+  title = ann.insert(:last, "Ann's title")
+  _ = bob.insert(:last, "Bob's page\n")
+  bob.replace(title, "Ann's secret") catch _ { Log.line("that handle isn't Bob's") }
+  Stdout.write(bob.to_bytes())  // Bob's page
+}
+```
+
+**Regions with the same label aren't told apart,** so a handle from one may find, change or remove some other fragment in the other, with no error. That includes all the regions that were given no label, since theirs is 0. It also includes a region and its copy, which keeps the label. The handles from before the copy work in both, but use a later one only with the region that gave it out.
 
 ## How it makes room
 If the gap at the spot is big enough, nothing moves. Otherwise it tries windows around the spot that take in up to 16 bytes of fragments on each side, then 32, and so on, and respaces the first that's sparse enough. A small window may be nearly full, and the largest only about half. A long fragment stays out of the windows until they're as big as it is. If even the whole region is too dense, it grows to three times its contents.
@@ -58,10 +76,10 @@ bench/long_run is a renderer's long run: 5 million edits in bursts, on a page th
 
 | Output by | Editing | Output | Total | Peak memory |
 |-|-:|-:|-:|-:|
-| `sweep` | 1.6 s | 2.1 s | 3.7 s | 185 MB |
-| `copy_into` | 1.6 s | 0.6 s | 2.2 s | 185 MB |
+| `sweep` | 1.6 s | 2.1 s | 3.7 s | 191 MB |
+| `copy_into` | 1.6 s | 0.6 s | 2.2 s | 192 MB |
 
-The region is 105 MB of that, and the caller's own buffer and handles about 55 MB. The directory takes about 30 bytes for each fragment.
+The region is 105 MB of that, and the caller's own buffer and handles about 60 MB. The directory takes about 30 bytes for each fragment, and a handle takes 12.
 
 ## What's proved
 These hold for any region and any edits. The claims are on the public calls in fragments.stet, and in proved.stet.
@@ -69,6 +87,7 @@ These hold for any region and any edits. The claims are on the public calls in f
 - **Order.** Fragments lie inside the region, in document order, and never overlap. `insert` puts a fragment at the place that you name, and no edit changes the order of the others.
 - **Contents.** A fragment is one run of bytes, and they're the ones that you wrote, cut short or followed by zeros if you resized it. No edit changes another fragment's bytes, and nor does writing through `get`.
 - **Handles.** A handle finds its fragment until you remove it. After that it finds nothing, and is never given out again. `has`, `span`, `get`, `first`, `last`, `next`, `previous`, `count` and `size` all agree with the document.
+- **Labels.** A region keeps the label that you gave it, and every handle that it gives out belongs to that label. Given a handle of another label, every lookup finds nothing, and every edit is refused and changes nothing. Two regions with different labels never have a handle in common.
 - **Nothing moves if the gap is big enough.** That's the gap at an insertion, the one after a resized fragment, or all the room between a replaced fragment's neighbors. Every other fragment then keeps its offset, and no byte outside that room changes. The edited fragment keeps its own offset too, if it fits from there. Removing a fragment changes no other offset, and no byte.
 - **Otherwise, the smallest window is respaced.** `last_window` is then the first of the windows described above that's sparse enough, and no offset or byte outside it changes. The region grows only if there's no such window.
 - **Output.** `sweep` passes on each fragment once, in order, and has passed on all of them if it succeeds. It fails if your closure does, and passes on nothing after that. `to_bytes` and `copy_into` give exactly the fragments' bytes, in order.
@@ -76,12 +95,13 @@ These hold for any region and any edits. The claims are on the public calls in f
 - **Every call ends.** Lookups and output never panic, apart from what your own closure does. An edit panics only at a limit in core/limits.stet. It can't reach those before the fragments come to a third of 2^48 bytes (with a byte more for each one, and the size that you asked for), or 2^62 bytes have been copied, or `insert` asks for a slot or a page whose number is 2^32.
 - **One respacing** adds at most five times its load, plus 384, to the bytes that it reports as copied, however wide its gaps are. The load is the window's fragments, with an empty one as a byte, and the bytes that were needed. This claim is on `Window.respace`.
 
-The proofs don't cover running out of memory. They do hold for a handle from another region, but allow it to find one of this region's fragments. They take std's word that a parallel loop gives a plain loop's result. Many indexes and sums are still checked at run time, and `stet add` counts those as unproved, since it doesn't try the claims. The `panic` in `get` is proved to be unreachable.
+The proofs don't cover running out of memory. They do hold for a handle from another region with the same label, but allow it to find one of this region's fragments. They take std's word that a parallel loop gives a plain loop's result. Many indexes and sums are still checked at run time, and `stet add` counts those as unproved, since it doesn't try the claims. The `panic` in `get` is proved to be unreachable.
 
 ## What's only tested
 - **That average copying is low.** It's measured on the benchmark's 17 patterns, in bench/patterns.tests and test/large.stet, which limit both `bytes_moved` and `bytes_copied`.
 - **That those two counts are true.** tests/model.tests checks `bytes_moved` against the offsets, core/window.tests checks the bytes copied against the draft, and both totals are compared with the plain version's, below.
 - **How a gap or a window's free bytes are shared out,** which only affects speed. tests/plain.stet is a plain version of the whole allocator, and tests/twins.tests and test/same_as_plain.stet check that the tuned one gives the same offsets, windows and counts. test/long_run.stet checks that the long run ends as it did before the tuning.
+- **That a label affects no offset, window or count,** and that a copy keeps its label and takes the earlier handles. tests/labels.tests checks those, and the size of a handle.
 - **That `sweep` only calls your closure through `emit`,** which is the helper whose calls the claims count.
 - What the limits' panics say, and that the directory numbers its slots and pages in turn and reuses them.
 
