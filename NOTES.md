@@ -4,14 +4,16 @@
 There are none.
 
 ## Rules that must always hold
-1. Fragments lie in the region, and come out of it, in the order that I put them in, and never overlap.
+1. Fragments lie in the region, and come out of it, in the order that I put or moved them in, and never overlap, after any mix of calls.
 2. A fragment is one run of bytes, and they're the ones that I wrote, however often it has moved.
 3. A handle finds my fragment in its own region until I remove it, whatever the label, and finds nothing there after that.
 4. If the adjoining gap is big enough, nothing moves.
 5. Respacing uses the smallest window that's sparse enough, and touches nothing outside it.
-6. Average copying stays low, wherever I make my edits.
-7. A call that's refused changes nothing.
+6. Average copying stays low, wherever I make my edits. A moved section counts as bytes added, and the rule covers my edits inside it afterward.
+7. A call that's refused changes nothing, and passes nothing to my writer.
 8. A handle never finds, changes or removes anything in a region with another label, whatever either region has been through.
+9. A move changes the document only by where the section stands. No fragment is lost, doubled or altered, and every handle finds the fragment that it found before.
+10. A call on a section touches no other fragment, except to shift those in the one window that it respaces.
 
 ## Other rules
 - A region's label is a whole number from 0 to 4,294,967,295, and is 0 if none is given. It never changes, and a copy keeps it, so the handles from before the copy work in both.
@@ -22,10 +24,18 @@ There are none.
 - An empty fragment ends a gap, as any other does. So a byte added between it and a neighbor that it touches causes a respacing, even in a region that's otherwise free.
 - Shrinking a fragment, or removing one, moves nothing.
 - `replace` keeps a fragment's offset if the new contents fit from there. Otherwise it may use the gaps on both sides, and only if those are too small does another fragment move.
+- A section is its first and last fragments and all that lie between them at the time of the call, empty ones included.
+- A call on a section gives the first refusal that applies: an end or the place's neighbor is removed or foreign, then the section is backward, then a move's place is between two of the section's own fragments. Inserting an empty list checks its place, and changes nothing.
+- Moving a section to where it already is succeeds and changes nothing. A backward section is refused even then.
+- Removing a section moves nothing, and its handles never find anything again.
+- A move or an insertion of several makes room once. Nothing is respaced if the gap at the place holds their bytes, for which an empty fragment needs none. Otherwise the window has to be sparse enough for all of them, with an empty one as a byte, and the room that a moved section leaves counts as free.
+- Fragments that arrive together are spread out as far as their gap allows, so they don't keep the spacing that they had, and needn't get the offsets that inserting them one by one would give.
+- Carrying a section adds nothing to `bytes_moved` or `bytes_copied`.
+- A successful call on a section takes time by the section and any window, and not by the page or the distance. It may borrow memory in proportion to the section until it returns. Refusing a backward section may take a walk over the empty fragments that share its offset.
 - The region grows as it needs to, and no edit shrinks it. Freed bytes are reused but not wiped, and no call shows them.
 - Windows are runs of whole fragments, centered on the crowded spot and doubling in reach.
 - Low copying means a packed memory array's cost: the bytes copied for each byte added grow at most with the square of the logarithm of the region's size. An empty fragment counts as a byte added. The worst figures in README.md are acceptable.
-- `sweep` and `to_bytes` are each one forward pass. `copy_into` may use several threads, and all three give the same bytes.
+- `sweep` and `to_bytes` are each one forward pass, and so is streaming a section. `copy_into` may use several threads, and gives the same bytes as the first two.
 - `bytes_moved` counts the bytes of the fragments that respacing gives a new offset.
 - `bytes_copied` counts the same for a window that's respaced in place. For one that goes through scratch space, it counts all its fragments on the way there, with an empty one as a byte, and the whole window on the way back. It leaves out the rounding of a short fragment's copy up to 96 bytes, and any copy that the system makes when the region grows.
 - Asking for more memory than there is panics, as it does for a List. So does needing more than about 2^32 fragments at once, or copying 2^63 bytes in a region's life.
