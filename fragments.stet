@@ -17,6 +17,8 @@ import ./core/limits
 import ./core/page { cache_line }
 import ./core/window { Window }
 
+part sections
+
 // Refers to a fragment, wherever it has moved to. A region with another label refuses it, but one
 // with the same label can't tell it from its own.
 pub type Handle = directory.Handle

@@ -242,6 +242,18 @@ pub inline fn Directory.previous(self, at: Cursor) -> Cursor {
   @last_of(id)
 }
 
+// Says whether `last` is `first` or comes after it. Offsets settle that, unless the two have the
+// same one, and then only empty fragments can lie between them.
+pub fn Directory.is_in_order(self, first: Cursor, last: Cursor) -> Bool {
+  var at = first
+  while at != last and @offset(at) == @offset(last) {
+    if at == @end_marker() { return false }
+    at = @next(at)
+  }
+
+  at == last or @offset(at) < @offset(last)
+}
+
 // Neighboring pages are far apart in memory, so the processor can't guess which a walk needs next.
 inline fn Directory.prefetch_spans(self, id: u32) {
   @links.prefetch(id)

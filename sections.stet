@@ -1,0 +1,61 @@
+// The calls that work on a whole section of the document at once.
+
+part of fragments
+
+// Two fragments, and all that lie between them at the time of a call. They may be the same one.
+pub data Section { first: Handle, last: Handle }
+
+// The number of fragments in a section, and their total size, without the gaps.
+pub data Extent { count: Size, size: Size }
+
+// The section's last fragment comes before its first.
+pub data BackwardSection {}
+
+BackwardSection is Shown {
+  fn text(self) -> Text { "the section's last fragment comes before its first" }
+}
+
+pub fn Region.measure(self, section: Section) -> Extent fails NoSuchFragment | BackwardSection {
+  bounds = @bounds_of(section)
+  var at = bounds.left, count = 0, size = 0
+  while at != bounds.last {
+    at = @directory.next(at)
+    count += 1
+    size += @directory.size(at)
+  }
+
+  Extent { count, size }
+}
+
+// Calls `write` with each of a section's fragments in order, and stops at the first call that
+// fails. If the section is refused, it's never called.
+pub fn Region.sweep_section<E>(self, section: Section, write: fn([u8]) fails E)
+    fails E | NoSuchFragment | BackwardSection {
+  bounds = @bounds_of(section)
+  var at = bounds.left
+  while at != bounds.last {
+    at = @directory.next(at)
+    span = @directory.span(at)
+    prefetch_past(span, @bytes)
+    emit(@bytes[span.offset..span.end()], write)
+  }
+}
+
+// Returns a section's bytes, without the gaps.
+pub fn Region.section_bytes(self, section: Section) -> List<u8>
+    fails NoSuchFragment | BackwardSection {
+  var joined = List<u8>()
+  joined.reserve(@measure(section).size)
+  @sweep_section(section, fragment => joined.extend(fragment))
+  joined
+}
+
+// A section has the entries after `left`, up to and including `last`.
+data Bounds { left: Cursor, last: Cursor }
+
+fn Region.bounds_of(self, section: Section) -> Bounds {
+  first = @directory.find(section.first) else fail NoSuchFragment {}
+  last = @directory.find(section.last) else fail NoSuchFragment {}
+  if not @directory.is_in_order(first, last) { fail BackwardSection {} }
+  Bounds { left: @directory.previous(first), last }
+}

@@ -1,0 +1,85 @@
+// Examples of the calls on sections. It sees only what a user of the package does.
+
+import fragments { BackwardSection, Extent, Handle, NoSuchFragment, Region, Section }
+
+fn Region.text(self) -> Text { @to_bytes().utf8_lossy() }
+
+fn page_of(words: [Str], capacity: Size = 0, label: u32 = 0) -> (Region, List<Handle>) {
+  var region = Region.new(capacity, label), handles = List<Handle>()
+  for word in words { handles.push(region.insert(:last, word)) }
+  (region, handles)
+}
+
+fn section(first: Handle, last: Handle) -> Section { Section { first, last } }
+
+fn Region.streamed(self, wanted: Section) -> List<Text> {
+  var written = List<Text>()
+  @sweep_section(wanted, fragment => written.push(fragment.utf8_lossy()))
+  written
+}
+
+data OutputClosed {}
+
+test "a section can be measured, joined and streamed" {
+  (page, handles) = page_of(["<ul>", "<li>", "one", "</li>", "</ul>"])
+  item = section(handles[1], handles[3])
+  expect page.measure(item) == Extent { count: 3, size: 12 }
+  expect page.section_bytes(item) == "<li>one</li>".bytes
+  expect page.streamed(item) == ["<li>", "one", "</li>"]
+  expect page.streamed(section(handles[2], handles[2])) == ["one"]
+  expect page.section_bytes(section(handles[0], handles[4])) == page.to_bytes()
+}
+
+test "streaming a section stops at the first write that fails" {
+  (page, handles) = page_of(["<ul>", "<li>", "one", "</li>", "</ul>"])
+  var passed = List<Text>()
+  expect page.sweep_section(section(handles[1], handles[3]), fragment => {
+    passed.push(fragment.utf8_lossy())
+    if fragment == "one".bytes { fail OutputClosed {} }
+  }) fails OutputClosed {}
+
+  expect passed == ["<li>", "one"]
+}
+
+test "empty fragments belong to a section, and have an order" {
+  (page, handles) = page_of(["x", "", "", "", "y"], each(0, 2, 100))
+  [_, p, q, r, _] = handles else panic("the page has five fragments")
+  expect page.measure(section(p, r)) == Extent { count: 3, size: 0 }
+  expect page.streamed(section(p, r)) == ["", "", ""]
+  expect page.measure(section(q, p)) fails BackwardSection {}
+}
+
+test "fragments that share an offset are in order, even at the ends of the region" {
+  (page, handles) = page_of(each(["", "", "", ""], ["", "", "a", ""]), each(0, 1))
+  (first, last) = (each(0..4), each(0..4))
+  if first <= last {
+    expect page.measure(section(handles[first], handles[last])).count == last - first + 1
+  } else {
+    expect page.measure(section(handles[first], handles[last])) fails BackwardSection {}
+  }
+}
+
+test "a backward section is refused" {
+  (page, handles) = page_of(["a", "b", "c", "d"])
+  backward = section(handles[3], handles[1])
+  var writes = 0
+  expect page.measure(backward) fails BackwardSection {}
+  expect page.section_bytes(backward) fails BackwardSection {}
+  expect page.sweep_section(backward, _ => writes += 1) fails BackwardSection {}
+  expect writes == 0
+}
+
+test "a section with a removed or foreign end is refused" {
+  var (page, handles) = page_of(["a", "b", "c", "d", "e"])
+  (_, foreign) = page_of(["a", "b", "c", "d", "e"], label: 1)
+  page.remove(handles[4])
+  lost = each(handles[4], foreign[0], foreign[3])
+  broken = each(section(lost, handles[1]), section(handles[1], lost), section(lost, lost))
+  var writes = 0
+  expect page.measure(broken) fails NoSuchFragment {}
+  expect page.section_bytes(broken) fails NoSuchFragment {}
+  expect page.sweep_section(broken, _ => writes += 1) fails NoSuchFragment {}
+  expect writes == 0
+}
+
+expect "{BackwardSection {}}" == "the section's last fragment comes before its first"
