@@ -50,6 +50,11 @@ pub fn Region.section_bytes(self, section: Section) -> List<u8>
   joined
 }
 
+// Removes a section's fragments. Their bytes join the gaps on either side, and nothing moves.
+pub fn Region.remove_section(edit self, section: Section) fails NoSuchFragment | BackwardSection {
+  for handle in @handles_in(@bounds_of(section)) { @remove(handle) }
+}
+
 // A section has the entries after `left`, up to and including `last`.
 data Bounds { left: Cursor, last: Cursor }
 
@@ -58,4 +63,14 @@ fn Region.bounds_of(self, section: Section) -> Bounds {
   last = @directory.find(section.last) else fail NoSuchFragment {}
   if not @directory.is_in_order(first, last) { fail BackwardSection {} }
   Bounds { left: @directory.previous(first), last }
+}
+
+fn Region.handles_in(self, bounds: Bounds) -> List<Handle> {
+  var at = bounds.left, handles = List<Handle>()
+  while at != bounds.last {
+    at = @directory.next(at)
+    handles.push(@directory.handle(at) else panic("a section has no markers"))
+  }
+
+  handles
 }

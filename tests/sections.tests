@@ -1,6 +1,6 @@
 // Examples of the calls on sections. It sees only what a user of the package does.
 
-import fragments { BackwardSection, Extent, Handle, NoSuchFragment, Region, Section }
+import fragments { BackwardSection, Extent, Handle, NoSuchFragment, Region, Section, Span }
 
 fn Region.text(self) -> Text { @to_bytes().utf8_lossy() }
 
@@ -16,6 +16,19 @@ fn Region.streamed(self, wanted: Section) -> List<Text> {
   var written = List<Text>()
   @sweep_section(wanted, fragment => written.push(fragment.utf8_lossy()))
   written
+}
+
+fn Region.spans_of(self, handles: [Handle]) -> List<Span?> { handles.map(handle => @span(handle)) }
+
+fn expect_no_respacing(page: Region, before: Region) {
+  expect page.capacity() == before.capacity() and page.last_window == before.last_window
+  expect page.bytes_moved == before.bytes_moved and page.bytes_copied == before.bytes_copied
+}
+
+fn expect_unchanged(page: Region, before: Region, handles: [Handle]) {
+  expect page.text() == before.text() and page.count == before.count and page.size == before.size
+  expect page.spans_of(handles) == before.spans_of(handles)
+  expect_no_respacing(page, before)
 }
 
 data OutputClosed {}
@@ -59,14 +72,28 @@ test "fragments that share an offset are in order, even at the ends of the regio
   }
 }
 
+test "removing a section moves nothing, and its handles find nothing" {
+  var (page, handles) = page_of(["a", "b", "c", "d", "e"])
+  [a, b, c, d, e] = handles else panic("the page has five fragments")
+  before = copy page
+  page.remove_section(section(b, d))
+  expect page.text() == "ae" and page.count == 2 and page.size == 2
+  expect page.spans_of([a, e]) == before.spans_of([a, e])
+  expect_no_respacing(page, before)
+  expect not page.has(each(b, c, d))
+}
+
 test "a backward section is refused" {
-  (page, handles) = page_of(["a", "b", "c", "d"])
-  backward = section(handles[3], handles[1])
+  var (page, handles) = page_of(["a", "b", "c", "d", "e"])
+  page.remove(handles[4])
+  (before, backward) = (copy page, section(handles[3], handles[1]))
   var writes = 0
   expect page.measure(backward) fails BackwardSection {}
   expect page.section_bytes(backward) fails BackwardSection {}
   expect page.sweep_section(backward, _ => writes += 1) fails BackwardSection {}
-  expect writes == 0
+  expect page.remove_section(backward) fails BackwardSection {}
+  expect writes == 0 and page.text() == "abcd"
+  expect_unchanged(page, before, handles)
 }
 
 test "a section with a removed or foreign end is refused" {
@@ -75,11 +102,14 @@ test "a section with a removed or foreign end is refused" {
   page.remove(handles[4])
   lost = each(handles[4], foreign[0], foreign[3])
   broken = each(section(lost, handles[1]), section(handles[1], lost), section(lost, lost))
+  before = copy page
   var writes = 0
   expect page.measure(broken) fails NoSuchFragment {}
   expect page.section_bytes(broken) fails NoSuchFragment {}
   expect page.sweep_section(broken, _ => writes += 1) fails NoSuchFragment {}
-  expect writes == 0
+  expect page.remove_section(broken) fails NoSuchFragment {}
+  expect writes == 0 and page.text() == "abcd"
+  expect_unchanged(page, before, handles)
 }
 
 expect "{BackwardSection {}}" == "the section's last fragment comes before its first"
