@@ -491,11 +491,37 @@ pub inline fn Directory.insert_after(
     if @may_issue(other) { (old self).may_issue(other) }
   }
 
+  handle = @issue()
+  _ = @put_after(left, handle, span, credit)
+  handle
+}
+
+// Returns a new handle. It's loose, which means that it finds nothing until it's given an entry.
+pub fn Directory.issue(edit self) -> Handle {
+  if @spares.pop() is some(spare) {
+    return Handle { slot: spare.slot, generation: spare.generation, label: @label }
+  }
+
+  slot = limits.next_id(@slot_pages.size)
+  @slot_pages.push(0)
+  Handle { slot, generation: 0, label: @label }
+}
+
+// Gives a loose handle an entry after `left`, which can't be the end marker, and returns its place.
+pub inline fn Directory.put_after(
+  edit self,
+  left: Cursor,
+  handle: Handle,
+  span: Span,
+  credit: u32,
+) -> Cursor {
+  spec k = (old self).position(left) + 1
+
   at = if @links[left.page].count == page_size { @relieve_page(left) } else { left }
   (id, index) = (at.page, at.index + 1)
   proof pages_are_apart(self, -1, id)
-  handle = @claim_slot(id)
   prove every listing in @list() { listing.slot != handle.slot }
+  @slot_pages[handle.slot] = id
   packed = @pack(span, handle.slot)
   entry = Entry { span: packed, slot: handle.slot, generation: handle.generation, credit }
   @pages[id].insert(index, entry)
@@ -509,24 +535,7 @@ pub inline fn Directory.insert_after(
   prove have_rows(@pages, @links, @model.starts, @list(), @slot_pages)
   prove lead_to_pages(@slot_pages, @links, @model.starts, @list())
   prove have_own_slots(@list(), @slot_pages.size)
-  handle
-}
-
-fn Directory.claim_slot(edit self, id: u32) -> Handle {
-  proved require @is_valid() and id < @links.size
-  claim never panics except [limits.too_many_fragments]
-  claim @list().size + @spares.size < @slot_pages.size
-  claim @is_valid() and result.slot < @slot_pages.size and @slot_pages[result.slot] == id
-  claim every spare in @spares { spare.slot != result.slot }
-
-  if @spares.pop() is some(spare) {
-    @slot_pages[spare.slot] = id
-    return Handle { slot: spare.slot, generation: spare.generation, label: @label }
-  }
-
-  slot = limits.next_id(@slot_pages.size)
-  @slot_pages.push(id)
-  Handle { slot, generation: 0, label: @label }
+  Cursor { page: id, index }
 }
 
 // Makes room in a full page, and returns where the given entry is afterward. Sharing with a
@@ -633,16 +642,22 @@ pub inline fn Directory.remove(edit self, at: Cursor) {
     if @may_issue(other) { (old self).may_issue(other) }
   }
 
-  proof pages_are_apart(self, -1, at.page)
-
   entry = @pages[at.page].get(at.index)
-  @pages[at.page].remove(at.index)
-  @links[at.page].count -= 1
-  @focused_page = at.page
+  @take_out(at)
   if entry.generation < last_generation {
     @spares.push(Spare { slot: entry.slot, generation: entry.generation + 1 })
   }
+}
 
+// Removes an entry, which can't be a marker, and leaves its handle loose, to be put back elsewhere.
+pub inline fn Directory.take_out(edit self, at: Cursor) {
+  spec k = (old self).position(at)
+
+  proof pages_are_apart(self, -1, at.page)
+
+  @pages[at.page].remove(at.index)
+  @links[at.page].count -= 1
+  @focused_page = at.page
   @model = proof_only(@model.with_list(at.page, @list().without(k)))
   if @links[at.page].count <= thin_page { @merge_thin_page(at.page) }
 }

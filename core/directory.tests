@@ -115,6 +115,27 @@ test "a steady turnover needs no more memory" {
   expect directory.slot_pages.size == marker_count + 101 and directory.pages.size <= 8
 }
 
+fn Directory.relocate(edit self, edit model: List<Listed>, from: Size, to: Size) {
+  listed = model.remove(from)
+  @take_out(@cursor_of(listed))
+  expect @find(listed.handle) is none
+  left = if to == 0 { @start_marker() } else { @cursor_of(model[to - 1]) }
+  at = @put_after(left, listed.handle, Span { offset: listed.offset, size: 0 }, 0)
+  expect at == @cursor_of(listed)
+  model.insert(to, listed)
+}
+
+test "an entry that's put back elsewhere keeps its handle, and needs no other slot" (seed: u8) {
+  var rng = random.new(seed), directory = Directory.new(0), model = List<Listed>()
+  for offset in 0..100 { directory.add(edit model, offset, offset) }
+  for _ in 0..200 {
+    directory.relocate(edit model, rng.below(30), 70 + rng.below(30))
+  }
+
+  expect_same(directory, model)
+  expect directory.slot_pages.size == marker_count + 100 and directory.spares.is_empty()
+}
+
 test "a vacant slot takes eight bytes" {
   var directory = Directory.new(0), model = List<Listed>()
   for offset in 0..1000 { directory.add(edit model, 0, offset) }
@@ -128,6 +149,7 @@ test "a slot is retired before its generation can wrap around" {
   first = directory.drop(edit model, 0)
   directory.spares[0].generation = last_generation
   directory.add(edit model, 0, 1)
+  directory.relocate(edit model, 0, 0)
   expect directory.drop(edit model, 0).slot == first.slot
   directory.add(edit model, 0, 2)
   expect model[0].handle.slot != first.slot and directory.find(first) is none
