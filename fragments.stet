@@ -7,6 +7,7 @@
 
 pub module
 
+import ./core/arrival { Berth, Cargo, Credits }
 import ./core/copying
 import ./core/crowding { Spot }
 import ./core/density

@@ -50,6 +50,18 @@ pub fn Region.section_bytes(self, section: Section) -> List<u8>
   joined
 }
 
+// Adds several fragments at one place, and returns their handles in order. It makes room once, for
+// all of them together.
+pub fn Region.insert_all(edit self, place: Place, fragments: [[u8]]) -> List<Handle>
+    fails NoSuchFragment {
+  left = @left_of(place)
+  var handles = List<Handle>()
+  if fragments.is_empty() { return handles }
+  for _ in fragments { handles.push(@directory.issue()) }
+  put_down(edit self, left, handles, fragments)
+  handles
+}
+
 // Removes a section's fragments. Their bytes join the gaps on either side, and nothing moves.
 pub fn Region.remove_section(edit self, section: Section) fails NoSuchFragment | BackwardSection {
   for handle in @handles_in(@bounds_of(section)) { @remove(handle) }
@@ -73,4 +85,22 @@ fn Region.handles_in(self, bounds: Bounds) -> List<Handle> {
   }
 
   handles
+}
+
+// Makes room after `left` for all the fragments at once, and puts them there under their handles,
+// which are loose.
+fn put_down(edit region: Region, left: Cursor, handles: [Handle], fragments: [[u8]]) {
+  cargo = Cargo.of(fragments)
+  left_credit = region.directory.replace_credit(left, 0)
+  right_credit = region.directory.replace_credit(region.directory.next(left), 0)
+  var credit = density.earn(left_credit, Int(right_credit) + cargo.size)
+  if region.gap_after(left).size < cargo.size {
+    credit = region.respace(left, cargo.weight, credit)
+  }
+
+  berth = Berth.new(cargo, region.gap_after(left), keep_left: left_credit >= right_credit)
+  credits = Credits.new(credit, left_credit, right_credit)
+  berth.fill(edit region.directory, edit region.bytes, left, handles, fragments, credits)
+  region.count += fragments.size
+  region.size += cargo.size
 }

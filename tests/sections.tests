@@ -83,6 +83,45 @@ test "removing a section moves nothing, and its handles find nothing" {
   expect not page.has(each(b, c, d))
 }
 
+test "several fragments can take a removed section's place, under new handles" {
+  var (page, handles) = page_of(["a", "b", "c", "d", "e"])
+  [a, b, c, d, _] = handles else panic("the page has five fragments")
+  page.remove_section(section(b, d))
+  added = page.insert_all(:after(a), ["1", "", "22"])
+  expect page.text() == "a122e" and page.count == 5 and page.size == 5
+  expect added.map(handle => page.get(handle)?.utf8_lossy() else "lost") == ["1", "", "22"]
+  expect page.next(a) == added[0] and page.next(added[0]) == added[1]
+  expect not page.has(b) and not page.has(c) and not page.has(d)
+
+  before = copy page
+  expect page.insert_all(:after(a), []).is_empty()
+  expect page.insert_all(:after(b), []) fails NoSuchFragment {}
+  expect page.insert_all(:before(b), ["x"]) fails NoSuchFragment {}
+  expect_unchanged(page, before, handles + added)
+}
+
+test "fragments that fill their gap exactly move nothing, however many are empty" {
+  var page = Region.new(4)
+  _ = page.insert_all(each(:first, :last), ["", "ab", "", "", "cd", ""])
+  expect page.text() == "abcd" and page.count == 6
+  expect page.capacity() == 4 and page.last_window is none
+}
+
+test "a region grows once for several fragments, and counts an empty one as a byte" {
+  var page = Region.new()
+  _ = page.insert_all(:first, ["ab", "", "cde", ""])
+  expect page.capacity() == 3 * 7 and page.bytes_copied == 0
+}
+
+test "fragments that arrive together each have room to grow" {
+  var page = Region.new(1000)
+  for handle in page.insert_all(:first, ["<td>", "cell", "</td>"]) {
+    page.resize(handle, (try page.span(handle)).size + 1)
+  }
+
+  expect page.last_window is none
+}
+
 test "a backward section is refused" {
   var (page, handles) = page_of(["a", "b", "c", "d", "e"])
   page.remove(handles[4])
