@@ -15,6 +15,13 @@ BackwardSection is Shown {
   fn text(self) -> Text { "the section's last fragment comes before its first" }
 }
 
+// The place of a move lies between two of the section's own fragments.
+pub data PlaceInsideSection {}
+
+PlaceInsideSection is Shown {
+  fn text(self) -> Text { "the place is inside the section that's being moved" }
+}
+
 pub fn Region.measure(self, section: Section) -> Extent fails NoSuchFragment | BackwardSection {
   bounds = @bounds_of(section)
   var at = bounds.left, count = 0, size = 0
@@ -60,6 +67,36 @@ pub fn Region.insert_all(edit self, place: Place, fragments: [[u8]]) -> List<Han
   for _ in fragments { handles.push(@directory.issue()) }
   put_down(edit self, left, handles, fragments)
   handles
+}
+
+// Moves a section to another place. Its fragments keep their order, bytes and handles. It makes
+// room as `insert_all` does, and the room that the section leaves counts as free.
+pub fn Region.move_section(edit self, section: Section, place: Place)
+    fails NoSuchFragment | BackwardSection | PlaceInsideSection {
+  left = @left_of(place)
+  bounds = @bounds_of(section)
+  if left == bounds.left or left == bounds.last { return }
+
+  // Offsets can't tell where an empty fragment is, short of walking all the way to it.
+  handles = @handles_in(bounds)
+  if @directory.handle(left) is some(neighbor) and handles.has(neighbor) {
+    fail PlaceInsideSection {}
+  }
+
+  // Respacing may overwrite the section's old room, so its bytes wait outside the region.
+  saved = @section_bytes(section)
+  var fragments = List<[u8]>(), end = 0
+  for handle in handles {
+    at = @locate(handle)
+    size = @directory.size(at)
+    fragments.push(saved[end..end + size])
+    end += size
+    @directory.take_out(at)
+    @count -= 1
+    @size -= size
+  }
+
+  put_down(edit self, @left_of(place), handles, fragments)
 }
 
 // Removes a section's fragments. Their bytes join the gaps on either side, and nothing moves.

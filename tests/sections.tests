@@ -1,6 +1,8 @@
 // Examples of the calls on sections. It sees only what a user of the package does.
 
-import fragments { BackwardSection, Extent, Handle, NoSuchFragment, Region, Section, Span }
+import fragments {
+  BackwardSection, Extent, Handle, NoSuchFragment, Place, PlaceInsideSection, Region, Section, Span,
+}
 
 fn Region.text(self) -> Text { @to_bytes().utf8_lossy() }
 
@@ -122,6 +124,77 @@ test "fragments that arrive together each have room to grow" {
   expect page.last_window is none
 }
 
+fn Region.walked_back(self) -> List<Handle> {
+  var handles = List<Handle>(), at = @last()
+  while at is some(handle) {
+    handles.push(handle)
+    at = @previous(handle)
+  }
+
+  handles
+}
+
+test "a moved section keeps its order, bytes and handles" {
+  letters: List<Str> = ["a", "b", "c", "d", "e"]
+  var (page, handles) = page_of(letters, each(0, 5, 1000))
+  [a, b, c, d, e] = handles else panic("the page has five fragments")
+  page.move_section(section(b, c), :after(e))
+  expect page.text() == "adebc"
+  page.move_section(section(d, b), :first)
+  expect page.text() == "debac" and page.count == 5 and page.size == 5
+  for n, handle in handles { expect page.get(handle) == letters[n].bytes }
+  expect page.walked_back() == [c, a, b, e, d]
+}
+
+test "moving a section to where it is, or into itself, changes nothing" {
+  var (page, handles) = page_of(["a", "b", "c", "d", "e"])
+  [a, b, c, d, e] = handles else panic("the page has five fragments")
+  before = copy page
+  own_places: List<Place> = [:before(b), :after(d), :after(a), :before(e)]
+  for place in own_places { page.move_section(section(b, d), place) }
+  page.move_section(section(a, e), :first)
+  page.move_section(section(a, e), :last)
+  inner_places: List<Place> = [:after(b), :before(c), :after(c), :before(d)]
+  for place in inner_places {
+    expect page.move_section(section(b, d), place) fails PlaceInsideSection {}
+  }
+
+  expect_unchanged(page, before, handles)
+}
+
+test "moving empty fragments respaces nothing" {
+  var (page, handles) = page_of(["x", "", "", "", "y"], each(0, 2, 100))
+  [x, p, q, r, y] = handles else panic("the page has five fragments")
+  before = copy page
+  expect page.move_section(section(p, r), :after(q)) fails PlaceInsideSection {}
+  page.move_section(section(p, q), :last)
+  expect page.walked_back().reversed() == [x, r, y, p, q] and page.text() == "xy"
+  expect page.spans_of([x, r, y]) == before.spans_of([x, r, y])
+  expect_no_respacing(page, before)
+}
+
+test "moving a section into a gap that holds it moves nothing else" {
+  var (page, handles) = page_of(["aa", "bb", "cc", "....", "z"], each(0, 11, 100))
+  [aa, bb, cc, hole, z] = handles else panic("the page has five fragments")
+  page.remove(hole)
+  before = copy page
+  page.move_section(section(aa, bb), :before(z))
+  expect page.text() == "ccaabbz" and page.spans_of([cc, z]) == before.spans_of([cc, z])
+  expect_no_respacing(page, before)
+}
+
+// With the section counted both where it was and where it's going, this region would have to grow.
+test "the room that a section leaves counts as free, and carrying it isn't counted" {
+  var page = Region.new(200)
+  row = page.insert_all(:first, ["r".repeat(40), "s".repeat(40)])
+  last = page.insert(:last, "z")
+  size = 200 - (try page.span(last)).offset - 70  // This leaves a gap of 70, and the row needs 80.
+  page.resize(last, size)
+  page.move_section(section(row[0], row[1]), :last)
+  expect page.capacity() == 200 and page.last_window == Span { offset: 0, size: 200 }
+  expect page.bytes_moved == size and page.bytes_copied == size
+}
+
 test "a backward section is refused" {
   var (page, handles) = page_of(["a", "b", "c", "d", "e"])
   page.remove(handles[4])
@@ -131,6 +204,11 @@ test "a backward section is refused" {
   expect page.section_bytes(backward) fails BackwardSection {}
   expect page.sweep_section(backward, _ => writes += 1) fails BackwardSection {}
   expect page.remove_section(backward) fails BackwardSection {}
+  for handle in handles[..4] {
+    expect page.move_section(backward, :after(handle)) fails BackwardSection {}
+  }
+
+  expect page.move_section(backward, :after(handles[4])) fails NoSuchFragment {}
   expect writes == 0 and page.text() == "abcd"
   expect_unchanged(page, before, handles)
 }
@@ -147,8 +225,11 @@ test "a section with a removed or foreign end is refused" {
   expect page.section_bytes(broken) fails NoSuchFragment {}
   expect page.sweep_section(broken, _ => writes += 1) fails NoSuchFragment {}
   expect page.remove_section(broken) fails NoSuchFragment {}
+  expect page.move_section(broken, :first) fails NoSuchFragment {}
+  expect page.move_section(section(handles[0], handles[1]), :before(lost)) fails NoSuchFragment {}
   expect writes == 0 and page.text() == "abcd"
   expect_unchanged(page, before, handles)
 }
 
 expect "{BackwardSection {}}" == "the section's last fragment comes before its first"
+expect "{PlaceInsideSection {}}" == "the place is inside the section that's being moved"
