@@ -1,7 +1,9 @@
 // Runs edits on a Region and on a plain list of fragments, and checks the rules in NOTES.md after
 // each one. It sees only what a user of the package does.
 
-import fragments { Handle, NoSuchFragment, Place, Region, Span }
+import fragments {
+  BackwardSection, Extent, Handle, NoSuchFragment, Place, PlaceInsideSection, Region, Section, Span,
+}
 import random
 
 // The span is where the fragment was after the previous edit.
@@ -51,15 +53,20 @@ fn load_of(run: [Fragment]) -> Int { run.sum(fragment => max(fragment.span.size,
 
 // Works out, the slow way, what it takes to fit `needed` bytes in the gap before `position`.
 fn Checked.expect_room(self, position: Int, needed: Int) -> Expected {
+  @expect_room_for(position, needed, weight: needed)
+}
+
+// Several fragments may weigh more than their size, since an empty one counts toward density.
+fn Checked.expect_room_for(self, position: Int, size: Int, weight: Int) -> Expected {
   unmoved = @expect_no_moves()
-  if @start_at(position) - @end_before(position) >= needed { return unmoved }
+  if @start_at(position) - @end_before(position) >= size { return unmoved }
 
   levels = unmoved.capacity.bit_width()
   var reach = 16, first = position, end = position
   loop {
     while first > 0 and load_of(@document[first - 1..position]) <= reach { first -= 1 }
     while end < @document.size and load_of(@document[position..end + 1]) <= reach { end += 1 }
-    load = load_of(@document[first..end]) + needed
+    load = load_of(@document[first..end]) + weight
     offset = @end_before(first)
     width = @start_at(end) - offset
 
@@ -80,15 +87,15 @@ fn is_inside(span: Span, window: Span) -> Bool {
   window.offset <= span.offset and span.end() <= window.end()
 }
 
-// Compares the region with the list, and then records where each fragment now is. `written` is a
-// fragment that the edit put in its place, and so didn't move.
-fn Checked.verify(edit self, expected: Expected, written: Handle?) {
+// Compares the region with the list, and then records where each fragment now is. `written` has the
+// fragments that the edit put in their places, and that respacing so didn't move.
+fn Checked.verify(edit self, expected: Expected, written: [Handle] = []) {
   var end = 0, moved = 0, output = List<u8>()
   for edit fragment in @document {
     span = @region.span(fragment.handle) else panic("a handle has lost its fragment")
     expect end <= span.offset and span.end() <= @region.capacity()
     expect @region.get(fragment.handle) == fragment.contents[..]
-    if fragment.handle != written and span.offset != fragment.span.offset {
+    if span.offset != fragment.span.offset and not written.has(fragment.handle) {
       expect expected.window is some(window)
         and is_inside(fragment.span, window)
         and is_inside(span, window)
@@ -137,25 +144,41 @@ fn Checked.verify_refusals(edit self, handles: [Handle]) {
     expect @region.resize(handle, 1) fails NoSuchFragment {}
     expect @region.replace(handle, "x") fails NoSuchFragment {}
     expect @region.remove(handle) fails NoSuchFragment {}
+    expect @region.insert_all(:after(handle), ["x"]) fails NoSuchFragment {}
+
+    own = @region.first() else handle
+    for section in [Section { first: own, last: handle }, Section { first: handle, last: own }] {
+      expect @region.measure(section) fails NoSuchFragment {}
+      expect @region.move_section(section, :last) fails NoSuchFragment {}
+      expect @region.remove_section(section) fails NoSuchFragment {}
+    }
+
+    expect @region.move_section(
+      Section { first: own, last: own },
+      :before(handle),
+    ) fails NoSuchFragment {}
   }
 
-  @verify(expected, none)
+  @verify(expected)
 }
 
 // There are two ways to name each position.
 type Anchor = left | right
 
-fn Checked.insert(edit self, position: Size, anchor: Anchor, size: Size) {
-  place: Place = match anchor {
+fn Checked.place_at(self, position: Size, anchor: Anchor) -> Place {
+  match anchor {
     :left => if position == 0 { :first } else { :after(@document[position - 1].handle) }
     :right => if position == @document.size { :last } else { :before(@document[position].handle) }
   }
+}
 
+fn Checked.insert(edit self, position: Size, anchor: Anchor, size: Size) {
+  place = @place_at(position, anchor)
   expected = @expect_room(position, size)
   contents = @fresh_contents(size)
   handle = @region.insert(place, contents)
   @document.insert(position, Fragment { handle, contents, span: Span { offset: 0, size } })
-  @verify(expected, handle)
+  @verify(expected, [handle])
 }
 
 fn Checked.resize(edit self, position: Size, size: Size) {
@@ -164,7 +187,7 @@ fn Checked.resize(edit self, position: Size, size: Size) {
   @region.resize(fragment.handle, size)
   fragment.contents.truncate(size)
   fragment.contents.grow_to(size, 0)
-  @verify(expected, none)
+  @verify(expected)
 }
 
 fn Checked.replace(edit self, position: Size, size: Size) {
@@ -178,7 +201,7 @@ fn Checked.replace(edit self, position: Size, size: Size) {
   contents = @fresh_contents(size)
   @region.replace(handle, contents)
   @document[position].contents = contents
-  @verify(expected, if fits_in_place { none } else { handle })
+  if fits_in_place { @verify(expected) } else { @verify(expected, [handle]) }
 }
 
 fn Checked.remove(edit self, position: Size) {
@@ -186,7 +209,7 @@ fn Checked.remove(edit self, position: Size) {
   handle = @document.remove(position).handle
   @region.remove(handle)
   @removed.push(handle)
-  @verify(expected, none)
+  @verify(expected)
 }
 
 fn Checked.overwrite(edit self, position: Size) {
@@ -194,7 +217,82 @@ fn Checked.overwrite(edit self, position: Size) {
   contents = @fresh_contents(@document[position].contents.size)
   if edit @region.get(@document[position].handle) is some(bytes) { bytes.copy_from(contents) }
   @document[position].contents = contents
-  @verify(expected, none)
+  @verify(expected)
+}
+
+fn size_of(run: [Fragment]) -> Int { run.sum(fragment => fragment.contents.size) }
+
+fn Checked.insert_all(edit self, position: Size, anchor: Anchor, sizes: [Size]) {
+  expected = @expect_room_for(position, sizes.sum(), weight: sizes.sum(size => max(size, 1)))
+  contents = sizes.map(size => @fresh_contents(size))
+  handles = @region.insert_all(@place_at(position, anchor), contents.map(bytes => bytes[..]))
+  expect handles.size == sizes.size
+  for n, handle in handles {
+    span = Span { offset: 0, size: sizes[n] }
+    @document.insert(position + n, Fragment { handle, contents: contents[n], span })
+  }
+
+  @verify(expected, handles)
+}
+
+// The section from one position to another, which may be backward.
+fn Checked.section(self, first: Size, last: Size) -> Section {
+  Section { first: @document[first].handle, last: @document[last].handle }
+}
+
+fn Checked.cut(edit self, first: Size, last: Size) -> List<Fragment> {
+  run = copy @document[first..=last]
+  @document.remove_range(first, last + 1)
+  run
+}
+
+fn Checked.move_section(edit self, first: Size, last: Size, position: Size, anchor: Anchor) {
+  (section, place) = (@section(first, last), @place_at(position, anchor))
+  unmoved = @expect_no_moves()
+  if last < first {
+    expect @region.move_section(section, place) fails BackwardSection {}
+  } else if first < position <= last {
+    expect @region.move_section(section, place) fails PlaceInsideSection {}
+  } else if position == first or position == last + 1 {
+    @region.move_section(section, place)
+  } else {
+    run = @cut(first, last)
+    target = if position < first { position } else { position - run.size }
+    expected = @expect_room_for(target, size_of(run), weight: load_of(run))
+    @region.move_section(section, place)
+    for n, fragment in run { @document.insert(target + n, fragment) }
+    return @verify(expected, run.map(fragment => fragment.handle))
+  }
+
+  @verify(unmoved)
+}
+
+fn Checked.remove_section(edit self, first: Size, last: Size) {
+  (section, expected) = (@section(first, last), @expect_no_moves())
+  if last < first {
+    expect @region.remove_section(section) fails BackwardSection {}
+  } else {
+    @region.remove_section(section)
+    for fragment in @cut(first, last) { @removed.push(fragment.handle) }
+  }
+
+  @verify(expected)
+}
+
+fn Checked.read_section(self, first: Size, last: Size) {
+  section = @section(first, last)
+  if last < first {
+    expect @region.measure(section) fails BackwardSection {}
+    return
+  }
+
+  run = @document[first..=last]
+  expect @region.measure(section) == Extent { count: run.size, size: size_of(run) }
+  expect @region.section_bytes(section) == run.flat_map(fragment => fragment.contents)
+
+  var written = List<List<u8>>()
+  @region.sweep_section(section, contents => written.push(contents))
+  expect written == run.map(fragment => fragment.contents)
 }
 
 // A long size is within two of a power of two, since that's where a size outgrows its entry in the
@@ -217,6 +315,12 @@ type Step =
   | replace(u8, Length)
   | overwrite(u8)
   | remove(u8)
+  | insert_all(u8, Anchor, FewLengths)
+  | move_section(u8, u8, u8, Anchor)
+  | remove_section(u8, u8)
+  | read_section(u8, u8)
+
+type FewLengths = List<Length> where it.size <= 4
 
 fn Checked.take_step(edit self, step: Step) {
   match step {
@@ -227,6 +331,24 @@ fn Checked.take_step(edit self, step: Step) {
     :replace(pick, length) => @replace(@position_of(pick) else return, length.size())
     :overwrite(pick) => @overwrite(@position_of(pick) else return)
     :remove(pick) => @remove(@position_of(pick) else return)
+    :insert_all(pick, anchor, lengths) => {
+      @insert_all(Int(pick) % (@document.size + 1), anchor, lengths.map(length => length.size()))
+    }
+    :move_section(first, last, pick, anchor) => {
+      position = Int(pick) % (@document.size + 1)
+      @move_section(
+        @position_of(first) else return,
+        @position_of(last) else return,
+        position,
+        anchor,
+      )
+    }
+    :remove_section(first, last) => {
+      @remove_section(@position_of(first) else return, @position_of(last) else return)
+    }
+    :read_section(first, last) => {
+      @read_section(@position_of(first) else return, @position_of(last) else return)
+    }
   }
 }
 
@@ -300,6 +422,40 @@ test "a region follows the rules through a long session" {
   expect checked.region.count > 100
   checked.verify_handles()
   while checked.region.count > 0 { checked.take_step(:remove(u8(rng.below(256)))) }
+  checked.verify_handles()
+}
+
+// Most sections are a few fragments, and some span several of the directory's pages.
+fn Checked.take_section_step(edit self, edit rng: random.Rng, has_long: Bool) {
+  count = @document.size
+  length = 1 + rng.below(if rng.below(12) == 0 { 80 } else { 5 })
+  (position, anchor) = (rng.below(count + 1), Anchor.all[rng.below(2)])
+  if count <= length or rng.below(if count < 150 { 3 } else { 12 }) == 0 {
+    sizes = List.filled_by(length, _ => random_length(edit rng, has_long).size())
+    return @insert_all(position, anchor, sizes)
+  }
+
+  start = rng.below(count - length + 1)
+  end = start + length - 1
+  (first, last) = if rng.below(10) == 0 { (end, start) } else { (start, end) }
+  @read_section(first, last)
+  match rng.below(6) {
+    0 => @remove_section(first, last)
+    1 | 2 => @move_section(first, last, (start + rng.between(-8, 8)).clamp(0, count), anchor)
+    else => @move_section(first, last, position, anchor)
+  }
+}
+
+test "a region follows the rules through a long session with sections" {
+  set_time_limit(120s)
+  var rng = random.new(each(1, 2, 3)), checked = Checked { region: Region.new() }
+  has_long = each(false, true)
+  for _ in 0..300 {
+    checked.take_section_step(edit rng, has_long)
+    checked.take_step(random_step(edit rng, u8(rng.below(256)), has_long))
+  }
+
+  expect checked.region.count > 100
   checked.verify_handles()
 }
 
