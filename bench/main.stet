@@ -13,7 +13,7 @@ fn edits_wanted() -> Size? {
 }
 
 fn print_row(name: Str, cells: [Text]) {
-  Console.print(name.pad_end(14) + cells.map(cell => cell.pad_start(14)).join(""))
+  Console.print(name.pad_end(16) + cells.map(cell => cell.pad_start(14)).join(""))
 }
 
 fn main() -> u8 {

@@ -1,6 +1,6 @@
 // Patterns of edits, both everyday and hostile, for measuring how much a region copies.
 
-import fragments { Handle, Place, Region }
+import fragments { Handle, Place, PlaceInsideSection, Region, Section }
 import random
 
 pub type Pattern =
@@ -21,6 +21,20 @@ pub type Pattern =
   | roomy         // Like bisecting, with only a few fragments at a time, in a nearly empty region.
   | keystrokes    // Like wandering, with single bytes.
   | placeholders  // A crowd of empty fragments gets one byte in its midst, and is then removed.
+
+  // A row is three fragments, and a chapter a thousand, or a tenth of a small document. In these,
+  // each fragment that's moved or inserted counts as an edit.
+  | rows_to_end      // The first row moves to the end.
+  | rows_to_start    // The last row moves to the start.
+  | rows_anywhere    // Any row moves after any fragment.
+  | rows_one_down    // Any row changes places with the next.
+  | rows_wandering   // Any row moves to within ten fragments of the previous one.
+  | rows_pasted      // New rows are inserted, each in one call, after any fragment.
+  | chapters         // Any chapter moves after any fragment.
+  | chapters_edited  // The same, and then one in ten of its fragments grows.
+
+const row_length = 3
+const chapter_length = 1000
 
 const filler = List.filled(256 << 10, u8('x'))
 
@@ -99,12 +113,29 @@ pub fn Session.run(edit self, pattern: Pattern, edits: Size) {
     }
     :keystrokes => {
       // The document has more bytes than these edits add, so building it would hide their cost.
-      (@bytes_added, @moved_earlier, @copied_earlier) =
-        (0, @region.bytes_moved, @region.bytes_copied)
+      @restart_averages()
       for _ in 0..edits { cursor = @add_sized(:after(@near(cursor)), 1) }
     }
     :placeholders => for _ in 0..10 { @crowd_with_empties(edits / 20) }
+    :rows_to_end | :rows_to_start | :rows_anywhere | :rows_one_down | :rows_wandering
+        | :rows_pasted => {
+      @restart_averages()
+      for _ in 0..edits / row_length { cursor = @edit_row(pattern, cursor) }
+    }
+    :chapters | :chapters_edited => {
+      @restart_averages()
+      length = min(chapter_length, @region.count.ceil_div(10))
+      for _ in 0..edits.ceil_div(length) {
+        chapter = @section_from(@any_handle(), length)
+        @move(chapter, :after(@any_handle()))
+        if pattern is :chapters_edited { @grow_some_of(chapter) }
+      }
+    }
   }
+}
+
+fn Session.restart_averages(edit self) {
+  (@bytes_added, @moved_earlier, @copied_earlier) = (0, @region.bytes_moved, @region.bytes_copied)
 }
 
 fn Session.word_size(edit self) -> Size { 1 + @rng.below(63) }
@@ -161,5 +192,60 @@ fn Session.edit_anywhere(edit self) {
     }
     2 if @handles.size > 1 => @region.remove(@handles.swap_remove(index))
     else => _ = @add(:before(handle))
+  }
+}
+
+// Returns the row's last fragment.
+fn Session.edit_row(edit self, pattern: Pattern, previous: Handle) -> Handle {
+  start = match pattern {
+    :rows_to_end => @region.first() else panic("the document is never empty")
+    :rows_to_start => @back_from(@region.last() else panic("the document is never empty"))
+    else => @any_handle()
+  }
+
+  if pattern is :rows_pasted {
+    fragments = List.filled_by(row_length, _ => filler[..@word_size()])
+    @handles.extend(@region.insert_all(:after(start), fragments))
+    @bytes_added += fragments.sum(fragment => fragment.size)
+    return @handles[@handles.size - 1]
+  }
+
+  row = @section_from(start, row_length)
+  @move(row, match pattern {
+    :rows_to_end => :last
+    :rows_to_start => :first
+    :rows_one_down => :after(@section_from(row.last, row_length + 1).last)
+    :rows_wandering => :after(@near(previous))
+    else => :after(@any_handle())
+  })
+
+  row.last
+}
+
+// The first fragment of the row that ends with this one.
+fn Session.back_from(self, last: Handle) -> Handle {
+  var first = last
+  for _ in 1..row_length { first = @region.previous(first) else break }
+  first
+}
+
+// It's shorter than that if the document ends first.
+fn Session.section_from(self, first: Handle, length: Size) -> Section {
+  var last = first
+  for _ in 1..length { last = @region.next(last) else break }
+  Section { first, last }
+}
+
+// A moved section counts as bytes added. A place that falls inside it is just skipped.
+fn Session.move(edit self, section: Section, place: Place) {
+  @region.move_section(section, place) catch PlaceInsideSection(_) { return }
+  @bytes_added += @region.measure(section).size
+}
+
+fn Session.grow_some_of(edit self, section: Section) {
+  var handle = section.first
+  while handle != section.last {
+    if @rng.below(10) == 0 { @resize(handle, @size_of(handle) + @word_size()) }
+    handle = @region.next(handle) else panic("a section's last fragment follows its others")
   }
 }

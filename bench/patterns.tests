@@ -24,3 +24,16 @@ test "everyday patterns copy only a few bytes for each one added" {
   )
   expect session.moves_per_byte() <= 8.0 and session.copies_per_byte() <= 16.0
 }
+
+test "everyday moves copy only a few bytes for each one moved, even with edits inside them" {
+  set_time_limit(120s)
+  var session = Session.new()
+  session.run(
+    each(
+      :rows_to_end, :rows_to_start, :rows_anywhere, :rows_one_down, :rows_pasted, :chapters,
+      :chapters_edited,
+    ),
+    5000,
+  )
+  expect session.moves_per_byte() <= 12.0 and session.copies_per_byte() <= 24.0
+}

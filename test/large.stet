@@ -14,6 +14,9 @@ table moving_limit(pattern: Pattern) -> F64 {
   :scattered or :many_cursors or :mixed_edits or :mixed_sizes or :beside_giant => 12.0
   :bisecting or :wandering or :empties => 120.0
   :placeholders                        => 12.0
+  :rows_to_end or :rows_to_start       => 4.0
+  :rows_anywhere or :rows_one_down or :rows_pasted or :chapters or :chapters_edited => 12.0
+  :rows_wandering                      => 120.0
   :keystrokes                          => 180.0
 }
 
