@@ -62,8 +62,9 @@ pub fn Region.section_bytes(self, section: Section) -> List<u8>
 pub fn Region.insert_all(edit self, place: Place, fragments: [[u8]]) -> List<Handle>
     fails NoSuchFragment {
   left = @left_of(place)
+  if fragments.is_empty() { return [] }
   var handles = List<Handle>()
-  if fragments.is_empty() { return handles }
+  handles.reserve(fragments.size)
   for _ in fragments { handles.push(@directory.issue()) }
   put_down(edit self, left, handles, fragments)
   handles
@@ -86,6 +87,7 @@ pub fn Region.move_section(edit self, section: Section, place: Place)
   // Respacing may overwrite the section's old room, so its bytes wait outside the region.
   saved = @section_bytes(section)
   var fragments = List<[u8]>(), end = 0
+  fragments.reserve(handles.size)
   for handle in handles {
     at = @locate(handle)
     size = @directory.size(at)
