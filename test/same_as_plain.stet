@@ -20,5 +20,12 @@ fn main() {
 
       twins.compare()
     }
+
+    for turn in 0..count / 4 {
+      twins.rearrange(if turn % 500 == 0 { count / 20 } else { 8 })
+      if turn % 4 == 0 { twins.burst(turn % 30) }
+    }
+
+    twins.compare()
   }
 }

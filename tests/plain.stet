@@ -69,10 +69,63 @@ pub fn PlainRegion.replace(edit self, id: Size, contents: [u8]) {
 }
 
 pub fn PlainRegion.remove(edit self, id: Size) {
+  @unlink(id)
+  @fragments[id].contents = []
+}
+
+fn PlainRegion.unlink(edit self, id: Size) {
   (left, right) = (@fragments[id].previous, @fragments[id].next)
   @fragments[left].next = right
   @fragments[right].previous = left
-  @fragments[id].contents = []
+}
+
+pub fn PlainRegion.insert_all_after(edit self, left: Size, all_contents: [[u8]]) {
+  var ids = List<Size>()
+  for contents in all_contents {
+    ids.push(@fragments.size)
+    @fragments.push(Fragment { offset: 0, contents, credit: 0, previous: left, next: left })
+  }
+
+  @link_after(left, ids)
+}
+
+// `ids` are a section's fragments, and `left` is outside it.
+pub fn PlainRegion.move_after(edit self, left: Size, ids: [Size]) {
+  if @fragments[left].next == ids[0] { return }
+  for id in ids { @unlink(id) }
+  @link_after(left, ids)
+}
+
+fn PlainRegion.link_after(edit self, left: Size, ids: [Size]) {
+  right = @fragments[left].next
+  size = ids.sum(id => @fragments[id].contents.size)
+  weight = ids.sum(id => @fragments[id].weight())
+  left_credit = replace(edit @fragments[left].credit, 0)
+  right_credit = replace(edit @fragments[right].credit, 0)
+  needed = if @distance(left, right) >= size { size } else { weight }
+  credit = @make_room(left, needed, left_credit + right_credit + size)
+
+  spare = @distance(left, right) - size
+  padding = min(spare, weight / 2)
+  start = @fragments[left].end() + if left_credit >= right_credit { 0 } else { spare - padding }
+  var previous = left, filled = 0, preceding = 0
+  for id in ids {
+    @fragments[previous].next = id
+    @fragments[right].previous = id
+    edit fragment = @fragments[id]
+    fragment.offset = start + filled + padding * (2 * preceding + fragment.weight()) / (2 * weight)
+    (fragment.credit, fragment.previous, fragment.next) = (0, previous, right)
+    filled += fragment.contents.size
+    preceding += fragment.weight()
+    previous = id
+  }
+
+  if left_credit == right_credit {
+    @fragments[ids[0]].credit = credit / 2
+    @fragments[previous].credit += credit - credit / 2
+  } else {
+    @fragments[if left_credit > right_credit { previous } else { ids[0] }].credit = credit
+  }
 }
 
 fn PlainRegion.distance(self, left: Size, right: Size) -> Int {

@@ -1,6 +1,6 @@
 // Makes the same bursts of edits to a Region and to the plain version, and fails if they differ.
 
-import fragments { Handle, Region }
+import fragments { Handle, Place, Region, Section }
 import random
 import ./plain { PlainRegion, end_marker, start_marker }
 
@@ -45,17 +45,61 @@ pub fn Twins.append(edit self, count: Size) {
 
 // Starts at any fragment, and makes each edit within three fragments of the last.
 pub fn Twins.burst(edit self, edits: Size) {
-  @cursor = @rng.below(@handles.size)
-  while @region.count > 0 and @handles[@cursor] is none { @cursor = @rng.below(@handles.size) }
+  @jump()
   for _ in 0..edits {
     @walk(@rng.between(-3, 3))
     if @handles[@cursor] is some(handle) { @edit_at(handle) } else { @append(1) }
-    check(@region.bytes_moved == @plain.bytes_moved, "the bytes moved")
-    check(@region.bytes_copied == @plain.bytes_copied, "the bytes copied")
-    check(@region.capacity() == @plain.capacity(), "capacity")
-    window = @region.last_window.map(span => (Int(span.offset), Int(span.size)))
-    check(window == @plain.last_window, "the last window")
+    @compare_counts()
   }
+}
+
+// Moves, inserts or removes a section of up to `longest` fragments. Half of the sections arrive
+// near the last edit.
+pub fn Twins.rearrange(edit self, longest: Size) {
+  if @handles[@cursor] is none or @rng.below(2) == 0 { @jump() }
+  @walk(@rng.between(-3, 3))
+  (left, length) = (@cursor, 1 + @rng.below(longest))
+  place: Place = :after(@handles[left] else return @append(1))
+
+  @jump()
+  var ids: List<Size> = [@cursor]
+  while ids.size < length and @plain.fragments[@cursor].next != end_marker {
+    @walk(1)
+    ids.push(@cursor)
+  }
+
+  handles = ids.filter_map(id => @handles[id])
+  section = Section { first: handles[0], last: handles[handles.size - 1] }
+  if ids.has(left) or @rng.below(5) == 0 {
+    contents = List.filled_by(length, _ => any_contents(edit @rng, @sizes))
+    for handle in @region.insert_all(place, contents) { @handles.push(handle) }
+    @plain.insert_all_after(left, contents)
+    @cursor = @handles.size - 1
+  } else if @rng.below(4) == 0 {
+    @region.remove_section(section)
+    for id in ids {
+      @plain.remove(id)
+      @handles[id] = none
+    }
+  } else {
+    @region.move_section(section, place)
+    @plain.move_after(left, ids)
+  }
+
+  @compare_counts()
+}
+
+fn Twins.jump(edit self) {
+  @cursor = @rng.below(@handles.size)
+  while @region.count > 0 and @handles[@cursor] is none { @cursor = @rng.below(@handles.size) }
+}
+
+fn Twins.compare_counts(self) {
+  check(@region.bytes_moved == @plain.bytes_moved, "the bytes moved")
+  check(@region.bytes_copied == @plain.bytes_copied, "the bytes copied")
+  check(@region.capacity() == @plain.capacity(), "capacity")
+  window = @region.last_window.map(span => (Int(span.offset), Int(span.size)))
+  check(window == @plain.last_window, "the last window")
 }
 
 fn Twins.walk(edit self, distance: Int) {

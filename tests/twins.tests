@@ -12,3 +12,21 @@ test "a region gives the plain version's answers" (
     twins.compare()
   }
 }
+
+test "a region gives the plain version's answers with sections too" (
+  capacity: u16,
+  sizes: Sizes,
+  seed: u32,
+) {
+  set_time_limit(120s)
+  var twins = Twins.new(capacity, sizes, seed)
+  twins.append(seed % 150)
+  for longest in [1, 3, 70] {
+    for edits in 0..8 {
+      twins.burst(edits)
+      for _ in 0..3 { twins.rearrange(longest) }
+    }
+
+    twins.compare()
+  }
+}
