@@ -7,13 +7,15 @@
 
 pub module
 
-import ./core/arrival { Berth, Cargo, Credits }
+import ./core/arrival { Berth, Cargo, Credits, listed, owned, total_size, total_weight }
 import ./core/copying
 import ./core/crowding { Spot }
 import ./core/density
-import ./core/directory { Cursor, Directory, Stretch, prefetch_past }
+import ./core/directory { Cursor, Directory, Stretch, lead_to, prefetch_past }
 import ./core/joining
-import ./core/layout { bytes_at, contents_of, differ_only_in, end_of, inserted, is_layout }
+import ./core/layout {
+  bytes_at, contents_of, cut, differ_only_in, end_of, inserted, is_layout, joined, spliced,
+}
 import ./core/limits
 import ./core/page { cache_line }
 import ./core/window { Window }

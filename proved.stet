@@ -1,7 +1,7 @@
 // Claims that can't stand on the functions themselves. This file is only here for its proofs, and
 // the package's users can't import it.
 
-import ./fragments { Handle, Place, Region, emit }
+import ./fragments { Handle, Place, Region, Section, emit }
 
 pub fn look_up(region: Region, handle: Handle) -> [u8]? {
   claim never panics
@@ -46,6 +46,48 @@ pub fn give_out(edit region: Region, place: Place, contents: [u8], from: Handle)
   [first, last, next, previous, region.insert(place, contents)]
 }
 
+pub fn give_out_all(edit region: Region, place: Place, fragments: [[u8]]) -> List<Handle> {
+  claim if succeeds {
+    every handle in result { handle.belongs_to((old region).label()) }
+  }
+
+  region.insert_all(place, fragments)
+}
+
+// Whatever is asked of a move, no fragment is lost, doubled or altered, and a handle finds what it
+// found before.
+pub fn move_harms_nothing(edit region: Region, section: Section, place: Place, handle: Handle) {
+  spec before = old region
+
+  claim region.count == before.count and region.size == before.size
+  claim region.handles().has(handle) == before.handles().has(handle)
+  claim if before.handles().has(handle) {
+    region.contents()[region.position(handle)] == before.contents()[before.position(handle)]
+  }
+
+  region.move_section(section, place) catch _ { return }
+
+  // This is where the handle has gone.
+  spec (start, end) = (before.start(section), before.end(section))
+  spec (k, was) = (before.position_for(place), before.position(handle))
+  spec now = if start <= was < end {
+    was + if k < start { k - start } else { max(k - end, 0) }
+  } else if k <= was < start {
+    was + end - start
+  } else if end <= was < k {
+    was - (end - start)
+  } else {
+    was
+  }
+
+  prove 1 <= start < end <= before.count + 1 and 1 <= k <= before.count + 1 and not start < k < end
+  prove if before.handles().has(handle) {
+    region.handles()[now] == handle and region.contents()[now] == before.contents()[was]
+  }
+
+  proof if before.handles().has(handle) { region.is_only_at(handle, now) }
+}
+
 // A handle of another label finds nothing, every edit refuses it, and the region stays as it was.
 pub fn is_refused(edit region: Region, handle: Handle, size: Size, contents: [u8]) -> Bool {
   proved require not handle.belongs_to(region.label())
@@ -66,6 +108,14 @@ pub fn is_refused(edit region: Region, handle: Handle, size: Size, contents: [u8
     and region.previous(handle) is none
 }
 
+// The calls on sections claim to refuse any handle that isn't listed, so they refuse another
+// label's.
+pub proof fn is_never_listed(region: Region, handle: Handle) {
+  require not handle.belongs_to(region.label())
+
+  claim not region.handles().has(handle)
+}
+
 // Whatever two regions of different labels have been through, no handle works in both.
 pub proof fn share_no_handle(ours: Region, theirs: Region, own: Handle, foreign: Handle) {
   require ours.label() != theirs.label(), ours.has(own), theirs.has(foreign)
@@ -80,6 +130,13 @@ pub fn output(region: Region, edit buffer: List<u8>) {
   region.sweep(_ => {})
   buffer = region.to_bytes()
   region.copy_into(edit buffer)
+}
+
+pub fn output_section(region: Region, section: Section) {
+  claim never panics
+  claim terminates
+
+  region.sweep_section(section, _ => {})
 }
 
 pub data WriteFailed { code: Int }

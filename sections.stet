@@ -23,14 +23,33 @@ PlaceInsideSection is Shown {
 }
 
 pub fn Region.measure(self, section: Section) -> Extent fails NoSuchFragment | BackwardSection {
+  spec start = @start(section)
+  spec end = @end(section)
+
+  claim never panics
+  claim terminates
+  claim (fails NoSuchFragment) == not @has_ends(section)
+  claim (fails BackwardSection) == @is_backward(section)
+  claim if succeeds {
+    result.count == end - start and result.size == joined(@contents(), start, end).size
+  }
+
   bounds = @bounds_of(section)
   var at = bounds.left, count = 0, size = 0
   while at != bounds.last {
+    invariant @directory.position(at) == start + count - 1 and 0 <= count <= end - start
+    invariant size == layout.size_of(@spans(), start, start + count)
+    decreases end - start - count
+
+    proof directory.cursors_are_unique(@directory, at, bounds.last)
+    proof layout.sizes_fit(@spans(), start, start + count + 1)
     at = @directory.next(at)
     count += 1
     size += @directory.size(at)
   }
 
+  proof layout.joined_size(@spans(), @bytes, start, end)
+  proof layout.sizes_fit(@spans(), start, end)
   Extent { count, size }
 }
 
@@ -38,9 +57,28 @@ pub fn Region.measure(self, section: Section) -> Extent fails NoSuchFragment | B
 // fails. If the section is refused, it's never called.
 pub fn Region.sweep_section<E>(self, section: Section, write: fn([u8]) fails E)
     fails E | NoSuchFragment | BackwardSection {
+  spec start = @start(section)
+  spec end = @end(section)
+
+  claim (fails NoSuchFragment) == not @has_ends(section)
+  claim (fails BackwardSection) == @is_backward(section)
+  claim before emit(fragment, _) {
+    @has_section(section)
+      and start + emit.calls.size < end
+      and fragment == @contents()[start + emit.calls.size]
+  } except [write]
+
+  claim if succeeds { emit.calls.size == end - start } except [write]
+  claim before emit(_, _) { not emit failed _ } except [write]
+  claim fails == (not @has_section(section) or emit failed _) except [write]
+
   bounds = @bounds_of(section)
   var at = bounds.left
   while at != bounds.last {
+    invariant @directory.position(at) == start + emit.calls.size - 1 < end
+    decreases end - @directory.position(at)
+
+    proof directory.cursors_are_unique(@directory, at, bounds.last)
     at = @directory.next(at)
     span = @directory.span(at)
     prefetch_past(span, @bytes)
@@ -51,21 +89,73 @@ pub fn Region.sweep_section<E>(self, section: Section, write: fn([u8]) fails E)
 // Returns a section's bytes, without the gaps.
 pub fn Region.section_bytes(self, section: Section) -> List<u8>
     fails NoSuchFragment | BackwardSection {
-  var joined = List<u8>()
-  joined.reserve(@measure(section).size)
-  @sweep_section(section, fragment => joined.extend(fragment))
-  joined
+  spec start = @start(section)
+  spec end = @end(section)
+
+  claim never panics
+  claim terminates
+  claim (fails NoSuchFragment) == not @has_ends(section)
+  claim (fails BackwardSection) == @is_backward(section)
+  claim if succeeds { result == joined(@contents(), start, end) }
+
+  bounds = @bounds_of(section)
+  var at = bounds.left, output = List<u8>()
+  output.reserve(@measure(section).size)
+  while at != bounds.last {
+    invariant start - 1 <= @directory.position(at) < end
+    invariant output == joined(@contents(), start, @directory.position(at) + 1)
+    decreases end - @directory.position(at)
+
+    proof directory.cursors_are_unique(@directory, at, bounds.last)
+    at = @directory.next(at)
+    span = @directory.span(at)
+    prefetch_past(span, @bytes)
+    output.extend(@bytes[span.offset..span.end()])
+  }
+
+  output
 }
 
 // Adds several fragments at one place, and returns their handles in order. It makes room once, for
 // all of them together.
 pub fn Region.insert_all(edit self, place: Place, fragments: [[u8]]) -> List<Handle>
     fails NoSuchFragment {
+  spec k = (old self).position_for(place)
+
+  claim never panics except [
+    limits.too_many_bytes,
+    limits.too_many_fragments,
+    limits.too_much_copying,
+  ]
+  claim before limits.too_many_bytes() {
+    (old self).nears_byte_limit(total_size(fragments) + fragments.size)
+  }
+
+  claim before limits.too_much_copying() { (old self).nears_copying_limit() }
+  claim terminates
+  claim fails == not (old self).has_place(place)
+  claim if fails or fragments.is_empty() { identical(self, old self) }
+  claim if succeeds {
+    result.size == fragments.size and @handles() == spliced((old self).handles(), k, listed(result))
+  }
+
+  claim if succeeds {
+    @contents() == spliced((old self).contents(), k, owned(fragments))
+  }
+
+  claim if succeeds {
+    every handle in result {
+      not (old self).handles().has(handle) and not (old self).has_retired(handle)
+    }
+  }
+
+  claim if succeeds {
+    @has_taken_in((old self).spans(), k, owned(fragments), old self)
+  }
+
   left = @left_of(place)
   if fragments.is_empty() { return [] }
-  var handles = List<Handle>()
-  handles.reserve(fragments.size)
-  for _ in fragments { handles.push(@directory.issue()) }
+  handles = @directory.issue_all(fragments.size)
   put_down(edit self, left, handles, fragments)
   handles
 }
@@ -74,8 +164,47 @@ pub fn Region.insert_all(edit self, place: Place, fragments: [[u8]]) -> List<Han
 // room as `insert_all` does, and the room that the section leaves counts as free.
 pub fn Region.move_section(edit self, section: Section, place: Place)
     fails NoSuchFragment | BackwardSection | PlaceInsideSection {
+  spec start = (old self).start(section)
+  spec end = (old self).end(section)
+  spec k = (old self).position_for(place)
+  spec is_found = (old self).has_ends(section) and (old self).has_place(place)
+
+  // Where the section starts afterward.
+  spec target = if k < start { k } else if k > end { k - (end - start) } else { start }
+
+  claim never panics except [
+    limits.too_many_bytes,
+    limits.too_many_fragments,
+    limits.too_much_copying,
+  ]
+  claim before limits.too_many_bytes() { (old self).nears_byte_limit(0) }
+  claim before limits.too_much_copying() { (old self).nears_copying_limit() }
+  claim terminates
+  claim (fails NoSuchFragment) == not is_found
+  claim (fails BackwardSection) == (is_found and (old self).is_backward(section))
+  claim (fails PlaceInsideSection) == (is_found and start < k < end)
+  claim if fails or target == start { identical(self, old self) }
+  claim if succeeds {
+    @handles() == moved((old self).handles(), start, end, target)
+  }
+
+  claim if succeeds {
+    @contents() == moved((old self).contents(), start, end, target)
+  }
+
+  claim if succeeds and target != start {
+    @has_taken_in(
+      cut((old self).spans(), start, end),
+      target,
+      (old self).contents()[start..end],
+      old self,
+    )
+  }
+
   left = @left_of(place)
   bounds = @bounds_of(section)
+  proof directory.cursors_are_unique(@directory, left, bounds.left)
+  proof directory.cursors_are_unique(@directory, left, bounds.last)
   if left == bounds.left or left == bounds.last { return }
 
   // Offsets can't tell where an empty fragment is, short of walking all the way to it.
@@ -85,31 +214,58 @@ pub fn Region.move_section(edit self, section: Section, place: Place)
   }
 
   // Respacing may overwrite the section's old room, so its bytes wait outside the region.
+  prove k < start or k > end
   saved = @section_bytes(section)
-  var fragments = List<[u8]>(), end = 0
-  fragments.reserve(handles.size)
-  for handle in handles {
-    at = @locate(handle)
-    size = @directory.size(at)
-    fragments.push(saved[end..end + size])
-    end += size
-    @directory.take_out(at)
-    @count -= 1
-    @size -= size
-  }
-
+  fragments = @lift(handles, saved)
+  prove @has_place(place) and @position_for(place) == target
   put_down(edit self, @left_of(place), handles, fragments)
 }
 
 // Removes a section's fragments. Their bytes join the gaps on either side, and nothing moves.
 pub fn Region.remove_section(edit self, section: Section) fails NoSuchFragment | BackwardSection {
-  for handle in @handles_in(@bounds_of(section)) { @remove(handle) }
+  spec start = (old self).start(section)
+  spec end = (old self).end(section)
+
+  claim never panics
+  claim terminates
+  claim (fails NoSuchFragment) == not (old self).has_ends(section)
+  claim (fails BackwardSection) == (old self).is_backward(section)
+  claim if fails { identical(self, old self) }
+  claim if succeeds { @has_cut(start, end, old self) }
+  claim if succeeds {
+    every k in start..end {
+      (old self).handles()[k] is some(removed) and @has_retired(removed)
+    }
+  }
+
+  handles = @handles_in(@bounds_of(section))
+  for _done, handle in handles {
+    invariant @has_cut(start, start + _done, old self) and @label() == (old self).label()
+    invariant every n in 0.._done { @has_retired(handles[n]) }
+    invariant every other: Handle {
+      if (old self).has_retired(other) { @has_retired(other) }
+    }
+
+    prove @handles()[start] == handle
+    proof @is_only_at(handle, start)
+    @remove(handle)
+  }
 }
 
 // A section has the entries after `left`, up to and including `last`.
 data Bounds { left: Cursor, last: Cursor }
 
 fn Region.bounds_of(self, section: Section) -> Bounds {
+  claim never panics
+  claim terminates
+  claim (fails NoSuchFragment) == not @has_ends(section)
+  claim (fails BackwardSection) == @is_backward(section)
+  claim if succeeds {
+    1 <= @start(section) < @end(section) <= @count + 1
+      and @directory.position(result.left) == @start(section) - 1
+      and @directory.position(result.last) == @end(section) - 1
+  }
+
   first = @directory.find(section.first) else fail NoSuchFragment {}
   last = @directory.find(section.last) else fail NoSuchFragment {}
   if not @directory.is_in_order(first, last) { fail BackwardSection {} }
@@ -117,8 +273,21 @@ fn Region.bounds_of(self, section: Section) -> Bounds {
 }
 
 fn Region.handles_in(self, bounds: Bounds) -> List<Handle> {
+  spec start = @directory.position(bounds.left) + 1
+  spec end = @directory.position(bounds.last) + 1
+  proved require 1 <= start < end <= @count + 1
+
+  claim never panics
+  claim terminates
+  claim listed(result) == @handles()[start..end]
+
   var at = bounds.left, handles = List<Handle>()
   while at != bounds.last {
+    invariant @directory.position(at) == start + handles.size - 1 < end
+    invariant every n, handle in handles { @handles()[start + n] == handle }
+    decreases end - @directory.position(at)
+
+    proof directory.cursors_are_unique(@directory, at, bounds.last)
     at = @directory.next(at)
     handles.push(@directory.handle(at) else panic("a section has no markers"))
   }
@@ -126,9 +295,88 @@ fn Region.handles_in(self, bounds: Bounds) -> List<Handle> {
   handles
 }
 
+// Takes a section's fragments out of the region, and leaves their handles loose. `saved` has their
+// bytes, joined, and it returns each one's part of that.
+fn Region.lift(edit self, handles: [Handle], saved: [u8]) -> List<[u8]> {
+  spec start = (old self).position(handles[0])
+  spec end = start + handles.size
+  spec contents = (old self).contents()
+  proved require handles.size > 0 and 1 <= start and end <= @count + 1
+  proved require listed(handles) == @handles()[start..end] and saved == joined(contents, start, end)
+
+  claim never panics
+  claim @has_cut(start, end, old self) and @directory.has_loose(handles)
+  claim owned(result) == contents[start..end]
+
+  var fragments = List<[u8]>(), filled = 0
+  fragments.reserve(handles.size)
+  for _done, handle in handles {
+    invariant @has_cut(start, start + _done, old self) and @label() == (old self).label()
+    invariant @directory.has_loose(handles[.._done])
+    invariant fragments.size == _done
+      and every n, fragment in fragments { fragment == contents[start + n] }
+    invariant filled == joined(contents, start, start + _done).size
+    invariant every other: Handle {
+      if (old self).has_retired(other) { @has_retired(other) }
+    }
+
+    prove @handles()[start] == handle
+    proof @is_only_at(handle, start)
+    proof layout.joined_in_two(contents, start, start + _done + 1, end)
+    size = @take_out(handle)
+    fragments.push(saved[filled..filled + size])
+    filled += size
+  }
+
+  fragments
+}
+
+// Returns the fragment's size.
+inline fn Region.take_out(edit self, handle: Handle) -> Size {
+  spec k = (old self).position(handle)
+  proved require @handles().has(handle)
+
+  claim never panics
+  claim @has_cut(k, k + 1, old self) and @directory.has_loosened(handle, old @directory)
+  claim result == (old self).contents()[k].size
+
+  at = @directory.find(handle) else panic("a section's handle has lost its fragment")
+  size = @directory.size(at)
+  @count -= 1
+  @size -= size
+  @directory.take_out(at)
+  prove contents_of(@directory.spans(), @bytes) == (old self).contents().without(k)
+  size
+}
+
 // Makes room after `left` for all the fragments at once, and puts them there under their handles,
 // which are loose.
 fn put_down(edit region: Region, left: Cursor, handles: [Handle], fragments: [[u8]]) {
+  spec k = (old region).directory.position(left) + 1
+  spec spot = Spot { spans: (old region).spans(), left: k - 1, needed: total_weight(fragments) }
+  proved require 1 <= k <= region.count + 1
+  proved require handles.size == fragments.size and region.directory.has_loose(handles)
+
+  claim never panics except [
+    limits.too_many_bytes,
+    limits.too_many_fragments,
+    limits.too_much_copying,
+  ]
+  claim before limits.too_many_bytes() {
+    (old region).nears_byte_limit(total_size(fragments) + fragments.size)
+  }
+
+  claim before limits.too_much_copying() { (old region).nears_copying_limit() }
+  claim terminates
+  claim region.label() == (old region).label()
+  claim region.handles() == spliced((old region).handles(), k, listed(handles))
+  claim region.contents() == spliced((old region).contents(), k, owned(fragments))
+  claim region.has_taken_in(spot.spans, k, owned(fragments), old region)
+  claim every other: Handle {
+    if (old region).has_retired(other) { region.has_retired(other) or lead_to(handles, other) }
+  }
+
+  prove total_weight(fragments) <= total_size(fragments) + fragments.size
   cargo = Cargo.of(fragments)
   left_credit = region.directory.replace_credit(left, 0)
   right_credit = region.directory.replace_credit(region.directory.next(left), 0)
@@ -137,9 +385,94 @@ fn put_down(edit region: Region, left: Cursor, handles: [Handle], fragments: [[u
     credit = region.respace(left, cargo.weight, credit)
   }
 
+  spec roomy = region
+  prove region.directory.has_loose(handles)
+  proof if cargo.size > spot.gap().size and region.last_window is some(chosen) {
+    spot.window_has_gaps(chosen, region.spans())
+  }
+
   berth = Berth.new(cargo, region.gap_after(left), keep_left: left_credit >= right_credit)
   credits = Credits.new(credit, left_credit, right_credit)
   berth.fill(edit region.directory, edit region.bytes, left, handles, fragments, credits)
+  prove cut(region.directory.spans(), k, k + fragments.size) == roomy.spans()
+  proof layout.contents_fit(region.directory.spans(), region.bytes)
   region.count += fragments.size
   region.size += cargo.size
+}
+
+// The claims above are written in terms of these definitions, which are never compiled.
+
+pub spec fn Region.has_place(self, place: Place) -> Bool {
+  match place {
+    :first | :last => true
+    :before(neighbor) | :after(neighbor) => @handles().has(neighbor)
+  }
+}
+
+pub spec fn Region.has_ends(self, section: Section) -> Bool {
+  @handles().has(section.first) and @handles().has(section.last)
+}
+
+pub spec fn Region.is_backward(self, section: Section) -> Bool {
+  @has_ends(section) and @position(section.last) < @position(section.first)
+}
+
+pub spec fn Region.has_section(self, section: Section) -> Bool {
+  @has_ends(section) and not @is_backward(section)
+}
+
+// A section has the fragments at the positions from its `start` up to its `end`.
+pub spec fn Region.start(self, section: Section) -> Int { @position(section.first) }
+
+pub spec fn Region.end(self, section: Section) -> Int { @position(section.last) + 1 }
+
+// Since `before`, the fragments at the positions in `start..end` have gone, and nothing else has
+// changed.
+spec fn Region.has_cut(self, start: Int, end: Int, before: Region) -> Bool {
+  1 <= start <= end <= before.count + 1
+    and @handles() == cut(before.handles(), start, end)
+    and @contents() == cut(before.contents(), start, end)
+    and @spans() == cut(before.spans(), start, end)
+    and @bytes == before.bytes
+    and @last_window == before.last_window
+    and @bytes_moved == before.bytes_moved
+    and @bytes_copied == before.bytes_copied
+}
+
+// The region that had only the spans in `others` now has these fragments at position `k`. If the
+// gap there held their bytes, nothing else has moved. Otherwise one window was respaced for all.
+spec fn Region.has_taken_in(
+  self,
+  others: [Span],
+  k: Int,
+  fragments: [List<u8>],
+  before: Region,
+) -> Bool {
+  spot = Spot {
+    spans: others,
+    left: k - 1,
+    needed: fragments.sum(fragment => max(fragment.size, 1)),
+  }
+
+  0 < k < others.size
+    and @spans().size == others.size + fragments.size
+    and if fragments.sum(fragment => fragment.size) <= spot.gap().size {
+      cut(@spans(), k, k + fragments.size) == others and @has_only_written(spot.gap(), before)
+    } else {
+      @has_respaced(spot, cut(@spans(), k, k + fragments.size), before)
+    }
+}
+
+// The items, with those in `start..end` taken out, and put back so that they start at `target`.
+spec fn moved<T: Exact>(items: [T], start: Int, end: Int, target: Int) -> [T] {
+  require 0 <= start <= end <= items.size, 0 <= target <= items.size - (end - start)
+
+  spliced(cut(items, start, end), target, items[start..end])
+}
+
+// No handle is listed twice.
+internal proof fn Region.is_only_at(self, handle: Handle, k: Int) {
+  require 0 <= k < @handles().size, @handles()[k] == handle
+
+  claim @handles().has(handle) and @position(handle) == k and 1 <= k <= @count
 }

@@ -245,12 +245,24 @@ pub inline fn Directory.previous(self, at: Cursor) -> Cursor {
 // Says whether `last` is `first` or comes after it. Offsets settle that, unless the two have the
 // same one, and then only empty fragments can lie between them.
 pub fn Directory.is_in_order(self, first: Cursor, last: Cursor) -> Bool {
+  proved require @holds(first) and @holds(last) and layout.is_ordered(@spans())
+  proved require @position(first) > 0
+  claim never panics
+  claim terminates
+  claim result == (@position(first) <= @position(last))
+
   var at = first
   while at != last and @offset(at) == @offset(last) {
-    if at == @end_marker() { return false }
+    invariant @holds(at) and @position(first) <= @position(at)
+    invariant (@position(first) <= @position(last)) == (@position(at) <= @position(last))
+    decreases @spans().size - @position(at)
+
+    proof cursors_are_unique(self, at, last)
+    if @is_marker(at) { return false }
     at = @next(at)
   }
 
+  proof cursors_are_unique(self, at, last)
   at == last or @offset(at) < @offset(last)
 }
 
@@ -497,7 +509,14 @@ pub inline fn Directory.insert_after(
 }
 
 // Returns a new handle. It's loose, which means that it finds nothing until it's given an entry.
-pub fn Directory.issue(edit self) -> Handle {
+fn Directory.issue(edit self) -> Handle {
+  proved require @is_valid()
+  claim never panics except [limits.too_many_fragments]
+  claim @keeps_cursors(old self) and @has_loosened(result, old self)
+  claim every other: Handle {
+    if @may_issue(other) or result.leads_to(other) { (old self).may_issue(other) }
+  }
+
   if @spares.pop() is some(spare) {
     return Handle { slot: spare.slot, generation: spare.generation, label: @label }
   }
@@ -505,6 +524,28 @@ pub fn Directory.issue(edit self) -> Handle {
   slot = limits.next_id(@slot_pages.size)
   @slot_pages.push(0)
   Handle { slot, generation: 0, label: @label }
+}
+
+pub fn Directory.issue_all(edit self, count: Size) -> List<Handle> {
+  proved require @is_valid()
+  claim never panics except [limits.too_many_fragments]
+  claim @keeps_cursors(old self) and result.size == count and @has_loose(result)
+  claim every other: Handle {
+    if @may_issue(other) or lead_to(result, other) { (old self).may_issue(other) }
+  }
+
+  var handles = List<Handle>()
+  handles.reserve(count)
+  for _done in 0..count {
+    invariant @keeps_cursors(old self) and handles.size == _done and @has_loose(handles)
+    invariant every other: Handle {
+      if @may_issue(other) or lead_to(handles, other) { (old self).may_issue(other) }
+    }
+
+    handles.push(@issue())
+  }
+
+  handles
 }
 
 // Gives a loose handle an entry after `left`, which can't be the end marker, and returns its place.
@@ -516,6 +557,24 @@ pub inline fn Directory.put_after(
   credit: u32,
 ) -> Cursor {
   spec k = (old self).position(left) + 1
+  proved require @holds(left) and @position(left) < @spans().size - 1
+  proved require span.offset <= limits.max_capacity
+  proved require @is_loose(handle) and @idle_slots() > 0
+
+  claim never panics except [limits.too_many_fragments]
+  claim @is_valid() and @label == old @label and @position(result) == k
+  claim @spans() == inserted((old self).spans(), k, span)
+  claim @handles() == inserted((old self).handles(), k, some(handle))
+  claim @idle_slots() == (old self).idle_slots() - 1
+  claim every other: Handle {
+    if (old self).is_loose(other) and not other.shares_slot(handle) { @is_loose(other) }
+  }
+
+  claim every other: Handle {
+    if @may_issue(other) {
+      (old self).may_issue(other) or (handle.leads_to(other) and other != handle)
+    }
+  }
 
   at = if @links[left.page].count == page_size { @relieve_page(left) } else { left }
   (id, index) = (at.page, at.index + 1)
@@ -652,6 +711,15 @@ pub inline fn Directory.remove(edit self, at: Cursor) {
 // Removes an entry, which can't be a marker, and leaves its handle loose, to be put back elsewhere.
 pub inline fn Directory.take_out(edit self, at: Cursor) {
   spec k = (old self).position(at)
+  proved require @is_valid() and 0 < @position(at) < @spans().size - 1
+
+  claim never panics
+  claim @is_valid() and @label == old @label
+  claim @spans() == (old self).spans().without(k) and @handles() == (old self).handles().without(k)
+  claim (old self).handles()[k] is some(taken) and @has_loosened(taken, old self)
+  claim every other: Handle {
+    if @may_issue(other) { (old self).may_issue(other) }
+  }
 
   proof pages_are_apart(self, -1, at.page)
 

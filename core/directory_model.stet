@@ -88,6 +88,51 @@ pub spec fn Directory.may_issue(self, handle: Handle) -> Bool {
     }
 }
 
+// The other is this handle, or one that its slot may give out later.
+pub spec fn Handle.leads_to(self, other: Handle) -> Bool {
+  @label == other.label and @slot == other.slot and @generation <= other.generation
+}
+
+pub spec fn lead_to(handles: [Handle], other: Handle) -> Bool {
+  any handle in handles { handle.leads_to(other) }
+}
+
+pub spec fn Handle.shares_slot(self, other: Handle) -> Bool { @slot == other.slot }
+
+// The handle's slot has no entry, and isn't spare.
+pub spec fn Directory.is_loose(self, handle: Handle) -> Bool {
+  handle.label == @label
+    and handle.slot < @slot_pages.size
+    and (every listing in @list() { listing.slot != handle.slot })
+    and every spare in @spares { spare.slot != handle.slot }
+}
+
+// The number of slots that are loose or retired.
+pub spec fn Directory.idle_slots(self) -> Int { @slot_pages.size - @list().size - @spares.size }
+
+// Each of the handles can be given an entry.
+pub spec fn Directory.has_loose(self, handles: [Handle]) -> Bool {
+  handles.size <= @idle_slots() and every n, handle in handles {
+    @is_loose(handle) and every m in 0..n { not handles[m].shares_slot(handle) }
+  }
+}
+
+// Since `before`, the handle has become loose, and those that were loose still are.
+pub spec fn Directory.has_loosened(self, handle: Handle, before: Directory) -> Bool {
+  @is_loose(handle) and @idle_slots() == before.idle_slots() + 1 and every other: Handle {
+    if before.is_loose(other) { @is_loose(other) and not other.shares_slot(handle) }
+  }
+}
+
+// Cursors that were good in the other still are, and lead to the same entries.
+pub spec fn Directory.keeps_cursors(self, other: Directory) -> Bool {
+  @is_valid()
+    and @label == other.label
+    and @list() == other.list()
+    and @links == other.links
+    and @model.starts == other.model.starts
+}
+
 pub spec fn Directory.is_valid(self) -> Bool { @is_valid_but_for(-1) }
 
 // Partway through an edit, one page in the ring may be empty.
@@ -357,4 +402,13 @@ proof fn pages_are_apart(directory: Directory, emptied: Int, id: Int) {
     // And the other page would have it too.
     prove directory.pages[other].slots[shared - starts[other]] == directory.list()[shared].slot
   }
+}
+
+// Two cursors that lead to the same position are the same.
+pub proof fn cursors_are_unique(directory: Directory, one: Cursor, other: Cursor) {
+  require directory.holds(one), directory.holds(other)
+
+  claim (one == other) == (directory.position(one) == directory.position(other))
+
+  pages_are_apart(directory, -1, one.page)
 }

@@ -113,6 +113,20 @@ pub spec fn inserted<T: Exact>(items: [T], k: Int, item: T) -> [T] {
   items[..k] + [item] + items[k..]
 }
 
+// The items, with a run of others put in at position `k`.
+pub spec fn spliced<T: Exact>(items: [T], k: Int, run: [T]) -> [T] {
+  require 0 <= k <= items.size
+
+  items[..k] + run + items[k..]
+}
+
+// The items, without those at the positions in `first..end`.
+pub spec fn cut<T: Exact>(items: [T], first: Int, end: Int) -> [T] {
+  require 0 <= first <= end <= items.size
+
+  items[..first] + items[end..]
+}
+
 pub spec fn with_offset(spans: [Span], k: Int, offset: Size) -> [Span] {
   require 0 <= k < spans.size
 
