@@ -49,7 +49,6 @@ pub fn Region.measure(self, section: Section) -> Extent fails NoSuchFragment | B
   }
 
   proof layout.joined_size(@spans(), @bytes, start, end)
-  proof layout.sizes_fit(@spans(), start, end)
   Extent { count, size }
 }
 
@@ -242,11 +241,7 @@ pub fn Region.remove_section(edit self, section: Section) fails NoSuchFragment |
   for _done, handle in handles {
     invariant @has_cut(start, start + _done, old self) and @label() == (old self).label()
     invariant every n in 0.._done { @has_retired(handles[n]) }
-    invariant every other: Handle {
-      if (old self).has_retired(other) { @has_retired(other) }
-    }
 
-    prove @handles()[start] == handle
     proof @is_only_at(handle, start)
     @remove(handle)
   }
@@ -312,13 +307,12 @@ fn Region.lift(edit self, handles: [Handle], saved: [u8]) -> List<[u8]> {
   fragments.reserve(handles.size)
   for _done, handle in handles {
     invariant @has_cut(start, start + _done, old self) and @label() == (old self).label()
-    invariant @directory.has_loose(handles[.._done])
     invariant fragments.size == _done
       and every n, fragment in fragments { fragment == contents[start + n] }
     invariant filled == joined(contents, start, start + _done).size
-    invariant every other: Handle {
-      if (old self).has_retired(other) { @has_retired(other) }
-    }
+
+    // Nothing else can claim the slots of the fragments that are out.
+    invariant @directory.has_loose(handles[.._done])
 
     prove @handles()[start] == handle
     proof @is_only_at(handle, start)

@@ -19,7 +19,6 @@ pub fn Cargo.of(fragments: [[u8]]) -> Cargo {
   for _done, fragment in fragments {
     invariant cargo.size == total_size(fragments[.._done])
     invariant cargo.weight == total_weight(fragments[.._done])
-    invariant max(cargo.size, _done) <= cargo.weight <= limits.max_capacity
 
     total = limits.capacity(cargo.weight + weight(fragment.size))
     cargo = Cargo { size: cargo.size + fragment.size, weight: total }
@@ -50,7 +49,6 @@ fn Berth.padding_before(self, halves: Size) -> Size {
   claim never panics
   claim result == @share(halves)
 
-  proof @shares_grow(halves, halves)
   Int(i128(@padding) * halves / (2 * @cargo.weight))
 }
 

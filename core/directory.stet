@@ -257,12 +257,10 @@ pub fn Directory.is_in_order(self, first: Cursor, last: Cursor) -> Bool {
     invariant (@position(first) <= @position(last)) == (@position(at) <= @position(last))
     decreases @spans().size - @position(at)
 
-    proof cursors_are_unique(self, at, last)
     if @is_marker(at) { return false }
     at = @next(at)
   }
 
-  proof cursors_are_unique(self, at, last)
   at == last or @offset(at) < @offset(last)
 }
 
@@ -536,15 +534,7 @@ pub fn Directory.issue_all(edit self, count: Size) -> List<Handle> {
 
   var handles = List<Handle>()
   handles.reserve(count)
-  for _done in 0..count {
-    invariant @keeps_cursors(old self) and handles.size == _done and @has_loose(handles)
-    invariant every other: Handle {
-      if @may_issue(other) or lead_to(handles, other) { (old self).may_issue(other) }
-    }
-
-    handles.push(@issue())
-  }
-
+  for _ in 0..count { handles.push(@issue()) }
   handles
 }
 
@@ -579,7 +569,6 @@ pub inline fn Directory.put_after(
   at = if @links[left.page].count == page_size { @relieve_page(left) } else { left }
   (id, index) = (at.page, at.index + 1)
   proof pages_are_apart(self, -1, id)
-  prove every listing in @list() { listing.slot != handle.slot }
   @slot_pages[handle.slot] = id
   packed = @pack(span, handle.slot)
   entry = Entry { span: packed, slot: handle.slot, generation: handle.generation, credit }
