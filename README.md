@@ -1,5 +1,5 @@
 # fragments
-An allocator that keeps fragments of any length in one region of bytes, in the order that you choose, with gaps between them. You can insert, resize and remove fragments anywhere, by handles that survive every move, and then stream the document out in one forward sweep.
+An allocator that keeps fragments of any length in one region of bytes, in the order that you choose, with gaps between them. You can insert, resize and remove fragments anywhere, and move whole sections, by handles that survive every move, and then stream the document out in one forward sweep.
 
 Add it with `stet add DIR local/fragments`, where DIR is this folder. Your first `stet prove` after that takes about a minute, since it proves some of this package's claims again.
 
@@ -36,6 +36,46 @@ Given a removed fragment's handle, an edit fails with `NoSuchFragment`, and a lo
 
 demo/main.stet draws the region as a page is edited. To see it, run `stet build demo/main.stet -o tmp/demo && tmp/demo`.
 
+## Working on a section
+A `Section` names its first and last fragments, which may be the same one. It has those two and all that lie between them at the time of a call, even empty ones. This reorders the rows of a table:
+
+```stet
+import local/fragments { Region, Section }
+
+fn add_row(edit page: Region, name: Str, score: Int) -> Section {
+  row = page.insert_all(:last, ["<tr>", "<td>{name}</td>", "<td>{score}</td>", "</tr>\n"])
+  Section { first: row[0], last: row[3] }
+}
+
+fn main() {
+  var page = Region.new()
+  ann = add_row(edit page, "Ann", 7)
+  bob = add_row(edit page, "Bob", 3)
+  cat = add_row(edit page, "Cat", 9)
+  page.move_section(cat, :before(ann.first))
+  page.move_section(ann, :after(bob.last))
+  page.sweep(fragment => Stdout.write(fragment))  // The rows of Cat, Bob and Ann.
+
+  // The handles still find their fragments, so `ann` is still Ann's row.
+  page.sweep_section(ann, fragment => Stdout.write(fragment))
+}
+```
+
+| Call | What it does |
+|-|-|
+| `move_section(section, place)` | Moves a section to any place where you can insert. Its fragments keep their order, bytes and handles. Moving it to where it already is changes nothing. |
+| `insert_all(place, fragments)` | Adds several fragments, and returns their handles in order. Pass a list of texts as `texts.map(text => text.bytes)`. |
+| `remove_section(section)` | Removes a section's fragments. |
+| `measure(section)` | Returns its `count` and `size`, as an `Extent`. |
+| `sweep_section(section, write)`, `section_bytes(section)` | Stream its fragments out in order, or join them. |
+
+A refused call changes nothing and writes nothing. It fails with the first of these that applies:
+1. `NoSuchFragment`, if either end, or the place's neighbor, has been removed or has another label.
+2. `BackwardSection`, if the section's last fragment comes before its first.
+3. `PlaceInsideSection`, if the place of a move lies between two of the section's own fragments.
+
+A successful call takes time by the section and any window that it respaces, and not by the size of the page or how far the section goes. While it runs, a move holds a copy of the section's bytes, and about 30 bytes for each of its fragments.
+
 ## Keeping several pages
 Give each region its own label, such as its page's number, and it refuses the others' handles. A label is a `u32`, from 0 to 4,294,967,295, and never changes.
 
@@ -58,8 +98,10 @@ If the gap at the spot is big enough, nothing moves. Otherwise it tries windows 
 
 Respacing shares a window's free bytes in proportion to the fragments' sizes, except that a spot where much has been added lately gets extra room. That makes appending and typing cheap.
 
+`move_section` and `insert_all` make room once, for all their fragments together, and the room that a moved section leaves counts as free. The fragments arrive with gaps between them, of up to half their size, so that later edits have room. Carrying a section isn't counted in `bytes_moved` or `bytes_copied`.
+
 ## Speed
-These are from a million edits with fragments of about 32 bytes, on one shared machine with four cores, whose times drift by a third or more. To run them and eleven other patterns, use `stet build bench/main.stet -o tmp/bench && tmp/bench`.
+These are from a million edits with fragments of about 32 bytes, on one shared machine with four cores, whose times drift by a third or more. To run them and the other patterns, use `stet build bench/main.stet -o tmp/bench && tmp/bench`.
 
 | Edits | Bytes moved for each byte added | Bytes copied | Time for each edit |
 |-|-:|-:|-:|
@@ -69,6 +111,19 @@ These are from a million edits with fragments of about 32 bytes, on one shared m
 | Inserting, resizing, replacing and removing anywhere | 4.1 | 10.8 | 0.5 µs |
 | Inserting near a wandering cursor | 108 | 193 | 4.0 µs |
 | The same with single bytes (the worst pattern found) | 153 | 360 | 1.8 µs |
+
+In the next table, a million fragments are moved within a page of 100,000. A moved section counts as bytes added, and an edit is one fragment's move, so a row of three takes three times as long.
+
+| Moves | Bytes moved for each byte added | Bytes copied | Time for each edit |
+|-|-:|-:|-:|
+| The first row to the end | 1.2 | 1.2 | 0.4 µs |
+| Any row past the next | 2.0 | 7.7 | 0.5 µs |
+| Any row to anywhere | 7.9 | 22.1 | 0.5 µs |
+| Any row to near a wandering cursor | 69 | 103 | 2.4 µs |
+| Chapters of 1,000 fragments to anywhere | 6.2 | 11.3 | 0.4 µs |
+| The same, and then growing one in ten of their fragments | 7.2 | 10.2 | 0.5 µs |
+
+On a page of a million fragments, moving the first row to the end takes about 0.8 µs, against 0.7 µs for removing and inserting its three fragments one by one. To time that, use `stet build bench/moves/main.stet -o tmp/moves && tmp/moves`.
 
 Those are averages, and a single edit may respace the whole region. Joining a million such fragments into one document takes about 15 ms.
 
@@ -82,27 +137,29 @@ bench/long_run is a renderer's long run: 5 million edits in bursts, on a page th
 The region is 105 MB of that, and the caller's own buffer and handles about 60 MB. The directory takes about 30 bytes for each fragment, and a handle takes 12.
 
 ## What's proved
-These hold for any region and any edits. The claims are on the public calls in fragments.stet, and in proved.stet.
+These hold for any region and any edits. The claims are on the public calls in fragments.stet and sections.stet, and in proved.stet.
 
-- **Order.** Fragments lie inside the region, in document order, and never overlap. `insert` puts a fragment at the place that you name, and no edit changes the order of the others.
+- **Order.** Fragments lie inside the region, in document order, and never overlap. `insert`, `insert_all` and `move_section` put their fragments in order at the place that you name, and no edit changes the order of the others.
 - **Contents.** A fragment is one run of bytes, and they're the ones that you wrote, cut short or followed by zeros if you resized it. No edit changes another fragment's bytes, and nor does writing through `get`.
 - **Handles.** A handle finds its fragment until you remove it. After that it finds nothing, and is never given out again. `has`, `span`, `get`, `first`, `last`, `next`, `previous`, `count` and `size` all agree with the document.
+- **Sections.** A move changes the document only by where the section stands, and every handle finds the bytes that it found before. A move to where the section is, or an insertion of no fragments, changes nothing at all. `remove_section` removes just the section's fragments, and changes no other offset, and no byte. `measure` and `section_bytes` give exactly the section's count, size and bytes.
 - **Labels.** A region keeps the label that you gave it, and every handle that it gives out belongs to that label. Given a handle of another label, every lookup finds nothing, and every edit is refused and changes nothing. Two regions with different labels never have a handle in common.
-- **Nothing moves if the gap is big enough.** That's the gap at an insertion, the one after a resized fragment, or all the room between a replaced fragment's neighbors. Every other fragment then keeps its offset, and no byte outside that room changes. The edited fragment keeps its own offset too, if it fits from there. Removing a fragment changes no other offset, and no byte.
-- **Otherwise, the smallest window is respaced.** `last_window` is then the first of the windows described above that's sparse enough, and no offset or byte outside it changes. The region grows only if there's no such window.
-- **Output.** `sweep` passes on each fragment once, in order, and has passed on all of them if it succeeds. It fails if your closure does, and passes on nothing after that. `to_bytes` and `copy_into` give exactly the fragments' bytes, in order.
-- **Refusals.** An edit is refused exactly when `has` is false for its handle, and a refused edit changes nothing.
-- **Every call ends.** Lookups and output never panic, apart from what your own closure does. An edit panics only at a limit in core/limits.stet. It can't reach those before the fragments come to a third of 2^48 bytes (with a byte more for each one, and the size that you asked for), or 2^62 bytes have been copied, or `insert` asks for a slot or a page whose number is 2^32.
+- **Nothing moves if the gap is big enough.** That's the gap at the place of an insertion or a move, the one after a resized fragment, or all the room between a replaced fragment's neighbors. Every other fragment then keeps its offset, and no byte outside that room changes. A resized or replaced fragment keeps its own offset too, if it fits from there. Removing a fragment changes no other offset, and no byte.
+- **Otherwise, the smallest window is respaced.** `last_window` is then the first of the windows described above that's sparse enough, and no offset or byte outside it changes, apart from the offsets of a moved section. For several fragments it's one window, which is sparse enough for them all, with a moved section's old room as free. The region grows only if there's no such window.
+- **Output.** `sweep` passes on each fragment once, in order, and has passed on all of them if it succeeds. It fails if your closure does, and passes on nothing after that. `sweep_section` does the same for a section's fragments, and passes on nothing if it's refused. `to_bytes` and `copy_into` give exactly the fragments' bytes, in order.
+- **Refusals.** An edit of one fragment, or `insert_all`, is refused exactly when `has` is false for its handle. A call on a section is refused exactly when one of the three refusals above applies, and with the first that does. A refused edit changes nothing.
+- **Every call ends.** Lookups and output never panic, apart from what your own closure does. An edit panics only at a limit in core/limits.stet. It can't reach those before the fragments come to a third of 2^48 bytes (with a byte more for each one, and the size that you asked for), or 2^62 bytes have been copied, or an insertion or a move asks for a slot or a page whose number is 2^32.
 - **One respacing** adds at most five times its load, plus 384, to the bytes that it reports as copied, however wide its gaps are. The load is the window's fragments, with an empty one as a byte, and the bytes that were needed. This claim is on `Window.respace`.
 
-The proofs don't cover running out of memory. They do hold for a handle from another region with the same label, but allow it to find one of this region's fragments. They take std's word that a parallel loop gives a plain loop's result. Many indexes and sums are still checked at run time, and `stet add` counts those as unproved, since it doesn't try the claims. The `panic` in `get` is proved to be unreachable.
+The proofs don't cover running out of memory. They do hold for a handle from another region with the same label, but allow it to find one of this region's fragments. They take std's word that a parallel loop gives a plain loop's result. Many indexes and sums are still checked at run time, and `stet add` counts those as unproved, since it doesn't try the claims. The `panic` in `get`, and the two in sections.stet, are proved to be unreachable.
 
 ## What's only tested
-- **That average copying is low.** It's measured on the benchmark's 17 patterns, in bench/patterns.tests and test/large.stet, which limit both `bytes_moved` and `bytes_copied`.
-- **That those two counts are true.** tests/model.tests checks `bytes_moved` against the offsets, core/window.tests checks the bytes copied against the draft, and both totals are compared with the plain version's, below.
+- **That average copying is low.** It's measured on the benchmark's 25 patterns, in bench/patterns.tests and test/large.stet, which limit both `bytes_moved` and `bytes_copied`. test/large_sections.stet adds edits inside a section that arrived with no room to spare.
+- **What a move's time goes by.** test/large_sections.stet compares moves with removing and inserting, and long moves with short ones. The time of the other calls on sections, and the memory that any of them borrows, aren't tested.
+- **That those two counts are true,** and leave out the carrying of a section when a window is respaced for it. tests/model.tests checks `bytes_moved` against the offsets, core/window.tests checks the bytes copied against the draft, and both totals are compared with the plain version's, below.
 - **How a gap or a window's free bytes are shared out,** which only affects speed. tests/plain.stet is a plain version of the whole allocator, and tests/twins.tests and test/same_as_plain.stet check that the tuned one gives the same offsets, windows and counts. test/long_run.stet checks that the long run ends as it did before the tuning.
 - **That a label affects no offset, window or count,** and that a copy keeps its label and takes the earlier handles. tests/labels.tests checks those, and the size of a handle.
-- **That `sweep` only calls your closure through `emit`,** which is the helper whose calls the claims count.
+- **That `sweep` and `sweep_section` only call your closure through `emit`,** which is the helper whose calls the claims count.
 - What the limits' panics say, and that the directory numbers its slots and pages in turn and reuses them.
 
 tests/model.tests also checks the proved rules on running code, against a plain list, with fragments of up to a megabyte.

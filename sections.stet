@@ -344,7 +344,8 @@ inline fn Region.take_out(edit self, handle: Handle) -> Size {
 }
 
 // Makes room after `left` for all the fragments at once, and puts them there under their handles,
-// which are loose.
+// which are loose. It isn't a method, since no method may bring back a handle that finds nothing,
+// and this does that for the second half of a move.
 fn put_down(edit region: Region, left: Cursor, handles: [Handle], fragments: [[u8]]) {
   spec k = (old region).directory.position(left) + 1
   spec spot = Spot { spans: (old region).spans(), left: k - 1, needed: total_weight(fragments) }
