@@ -6,7 +6,7 @@ There are none.
 ## Rules that must always hold
 1. Fragments lie in the region, and come out of it, in the order that I put or moved them in, and never overlap, after any mix of calls.
 2. A fragment is one run of bytes, and they're the ones that I wrote, however often it has moved.
-3. A handle finds my fragment in its own region until I remove it, whatever the label, and finds nothing there after that.
+3. A handle finds my fragment in its own region until I remove it or clear the region, whatever the label, and finds nothing there after that.
 4. If the adjoining gap is big enough, nothing moves.
 5. Respacing uses the smallest window that's sparse enough, and touches nothing outside it.
 6. Average copying stays low, wherever I make my edits. A moved section counts as bytes added, and the rule covers my edits inside it afterward.
@@ -14,6 +14,8 @@ There are none.
 8. A handle never finds, changes or removes anything in a region with another label, whatever either region has been through.
 9. A move changes the document only by where the section stands. No fragment is lost, doubled or altered, and every handle finds the fragment that it found before.
 10. A call on a section touches no other fragment, except to shift those in the one window that it respaces.
+11. After clearing, the same edits give the same offsets, windows, counts and output as they do in a new region of that capacity and label.
+12. No call ever shows a byte of a page that was cleared.
 
 ## Other rules
 - A region's label is a whole number from 0 to 4,294,967,295, and is 0 if none is given. It never changes, and a copy keeps it, so the handles from before the copy work in both.
@@ -32,11 +34,14 @@ There are none.
 - Fragments that arrive together are spread out as far as their gap allows, so they don't keep the spacing that they had, and needn't get the offsets that inserting them one by one would give.
 - Carrying a section adds nothing to `bytes_moved` or `bytes_copied`.
 - A successful call on a section takes time by the section and any window, and not by the page or the distance. It may borrow memory in proportion to the section until it returns. Refusing a backward section may take a walk over the empty fragments that share its offset.
+- Clearing removes every fragment, and is never refused. It keeps the capacity and the label, sets `bytes_moved` and `bytes_copied` to 0, leaves no last window, and does nothing to a copy.
+- A cleared page's handles are refused as any removed fragment's are, on every later page. So a cleared region doesn't give out the same handles as a new one would.
+- Clearing a large page takes less than a tenth of the time of removing it as a section, and its time doesn't go by the capacity. It gives no memory back, and a region that's filled and cleared with pages of one size doesn't keep taking more.
 - The region grows as it needs to, and no edit shrinks it. Freed bytes are reused but not wiped, and no call shows them.
 - Windows are runs of whole fragments, centered on the crowded spot and doubling in reach.
 - Low copying means a packed memory array's cost: the bytes copied for each byte added grow at most with the square of the logarithm of the region's size. An empty fragment counts as a byte added. The worst figures in README.md are acceptable.
 - `sweep` and `to_bytes` are each one forward pass, and so is streaming a section. `copy_into` may use several threads, and gives the same bytes as the first two.
 - `bytes_moved` counts the bytes of the fragments that respacing gives a new offset.
 - `bytes_copied` counts the same for a window that's respaced in place. For one that goes through scratch space, it counts all its fragments on the way there, with an empty one as a byte, and the whole window on the way back. It leaves out the rounding of a short fragment's copy up to 96 bytes, and any copy that the system makes when the region grows.
-- Asking for more memory than there is panics, as it does for a List. So does needing more than about 2^32 fragments at once, or copying 2^63 bytes in a region's life.
+- Asking for more memory than there is panics, as it does for a List. So does needing more than about 2^32 fragments at once, or copying 2^63 bytes since the region was made or last cleared.
 - A region holds bytes, so `resize` can cut a UTF-8 character in two.
