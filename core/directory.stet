@@ -51,6 +51,9 @@ type Link { count: u32, previous: u32, next: u32 }
 // fragment has a neighbor on each side. They have the first two slots, and no handles.
 pub type Directory {
   pub readonly label: u32,
+
+  // The pages past the last link have been cleared. They still hold their old entries, which
+  // nothing finds, until their room or their slots are needed.
   pages: List<Page>,
   links: List<Link>,
 
@@ -91,6 +94,29 @@ pub fn Directory.new(capacity: Size, label: u32 = 0) -> Directory {
   directory.pages[0].slots[1] = 1
   directory.set_capacity(capacity)
   directory
+}
+
+// Removes every entry but the markers, in a time that doesn't depend on how many there are. Slots
+// keep their generations, since starting afresh would revive the old handles.
+pub fn Directory.clear(edit self) {
+  capacity = @capacity()
+  @reclaim(0)
+  @pages[0].slots[1] = 1
+  @links.truncate(1)
+  @links[0] = Link { count: marker_count, previous: 0, next: 0 }
+  @vacant_pages.clear()
+  @focused_page = 0
+  @set_capacity(capacity)
+}
+
+// Empties a page whose entries have been cleared, and releases their slots.
+fn Directory.reclaim(edit self, id: u32) {
+  for row in 0..page_size {
+    entry = @pages[id].get(row)
+    if entry.slot >= marker_count { @release(entry) }
+  }
+
+  @pages[id] = Page {}
 }
 
 pub fn Directory.start_marker(self) -> Cursor {
@@ -283,6 +309,7 @@ pub inline fn Directory.find(self, handle: Handle) -> Cursor? {
   }
 
   id = try @slot_pages.get(handle.slot)
+  if id >= @links.size { return none }
   @links.prefetch(id)
   @pages[id].prefetch()
   Cursor { page: id, index: try @pages[id].find(handle.slot, handle.generation) }
@@ -350,7 +377,7 @@ pub type Stretch { first: u32, end: u32 }
 
 pub fn Stretch.whole() -> Stretch { Stretch { first: 0, end: 0 } }
 
-pub fn Directory.page_count(self) -> Int { @pages.size - @vacant_pages.size }
+pub fn Directory.page_count(self) -> Int { @links.size - @vacant_pages.size }
 
 // Divides the ring into stretches of `page_count` pages. The last may have fewer.
 pub fn Directory.stretches(self, page_count: Size) -> List<Stretch> {
@@ -515,6 +542,7 @@ fn Directory.issue(edit self) -> Handle {
     if @may_issue(other) or result.leads_to(other) { (old self).may_issue(other) }
   }
 
+  if @spares.is_empty() and @links.size < @pages.size { @reclaim_slots() }
   if @spares.pop() is some(spare) {
     return Handle { slot: spare.slot, generation: spare.generation, label: @label }
   }
@@ -522,6 +550,14 @@ fn Directory.issue(edit self) -> Handle {
   slot = limits.next_id(@slot_pages.size)
   @slot_pages.push(0)
   Handle { slot, generation: 0, label: @label }
+}
+
+// Makes cleared pages vacant, until there's a spare slot or they run out.
+fn Directory.reclaim_slots(edit self) {
+  while @spares.is_empty() and @links.size < @pages.size {
+    id = @add_page()
+    @vacant_pages.push(id)
+  }
 }
 
 pub fn Directory.issue_all(edit self, count: Size) -> List<Handle> {
@@ -664,17 +700,21 @@ fn Directory.split(edit self, id: u32) {
   claim @links[id].next != 0 and @links[id].count == @links[@links[id].next].count == page_size / 2
 
   next = @links[id].next
-  added = @vacant_pages.pop() else limits.next_id(@pages.size)
-  if added == @pages.size {
-    @pages.push(Page {})
-    @links.push(Link { count: 0, previous: 0, next: 0 })
-    @model = proof_only(Model { ..@model, starts: @model.starts + [-1] })
-  }
-
+  added = @vacant_pages.pop() else @add_page()
   @link(id, added)
   @link(added, next)
   @transfer(id, page_size / 2, added)
   @model = proof_only(@model.with_start(added, @model.starts[id] + page_size / 2))
+}
+
+// Returns an empty page that's neither in the ring nor listed as vacant. It only makes a new one if
+// no cleared ones are left.
+fn Directory.add_page(edit self) -> u32 {
+  id = limits.next_id(@links.size)
+  if id < @pages.size { @reclaim(id) } else { @pages.push(Page {}) }
+  @links.push(Link { count: 0, previous: 0, next: 0 })
+  @model = proof_only(Model { ..@model, starts: @model.starts + [-1] })
+  id
 }
 
 // Removes an entry, which can't be a marker.
@@ -692,6 +732,11 @@ pub inline fn Directory.remove(edit self, at: Cursor) {
 
   entry = @pages[at.page].get(at.index)
   @take_out(at)
+  @release(entry)
+}
+
+// Makes a removed entry's slot spare, unless it has run out of generations.
+inline fn Directory.release(edit self, entry: Entry) {
   if entry.generation < last_generation {
     @spares.push(Spare { slot: entry.slot, generation: entry.generation + 1 })
   }

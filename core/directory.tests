@@ -155,6 +155,56 @@ test "a slot is retired before its generation can wrap around" {
   expect model[0].handle.slot != first.slot and directory.find(first) is none
 }
 
+// Returns the handles that the entries had.
+fn Directory.drop_all(edit self, edit model: List<Listed>) -> List<Handle> {
+  @clear()
+  replace(edit model, []).map(listed => listed.handle)
+}
+
+test "a cleared directory has only the markers, and they have no credit" {
+  var directory = Directory.new(100), model = List<Listed>()
+  for offset in 0..each(0, 1, 200) { directory.add(edit model, offset, offset) }
+  _ = directory.replace_credit(directory.start_marker(), 5)
+  _ = directory.replace_credit(directory.end_marker(), 5)
+  _ = directory.drop_all(edit model)
+  expect_same(directory, [])
+  expect directory.pages[0] == Directory.new(100).pages[0] and directory.page_count() == 1
+}
+
+test "cleared handles find nothing, and their slots and pages are used again" (seed: u8) {
+  var rng = random.new(seed), directory = Directory.new(0), model = List<Listed>()
+  var gone = List<Handle>(), most_entries = 0, most_pages = 1
+  for _ in 0..6 {
+    for offset in 0..rng.below(150) {
+      directory.add(edit model, rng.below(model.size + 1), offset)
+      most_entries = max(most_entries, model.size)
+      most_pages = max(most_pages, directory.page_count())
+    }
+
+    for _ in 0..rng.below(model.size + 1) { gone.push(directory.drop(edit model, 0)) }
+    expect_same(directory, model)
+    expect gone.all(handle => directory.find(handle) is none)
+    gone.append(directory.drop_all(edit model))
+    expect gone.all(handle => directory.find(handle) is none)
+  }
+
+  expect directory.slot_pages.size == marker_count + most_entries
+  expect directory.pages.size == most_pages
+}
+
+test "clearing retires a slot that has run out of generations, on any page" {
+  var directory = Directory.new(0), model = List<Listed>()
+  for offset in 0..100 { directory.add(edit model, offset, offset) }
+  position = each(0, 99)
+  first = directory.drop(edit model, position)
+  directory.spares[0].generation = last_generation
+  directory.add(edit model, position, 0)
+  last = directory.drop_all(edit model)[position]
+  for offset in 0..100 { directory.add(edit model, offset, offset) }
+  expect last.slot == first.slot and model.all(listed => listed.handle.slot != first.slot)
+  expect directory.find(last) is none and directory.slot_pages.size == marker_count + 101
+}
+
 test "a span survives packing, however far out or long it is" {
   var directory = Directory.new(0)
   first = Span { offset: (1 << 48) - 1, size: each(0, long_size - 1, long_size, 1 << 40) }
