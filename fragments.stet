@@ -52,7 +52,7 @@ pub type Region {
   // The total size of the fragments, without the gaps.
   pub readonly size: Size = 0,
 
-  // How many bytes of fragments respacing has moved so far.
+  // How many bytes of fragments respacing has moved since the region was made or last cleared.
   pub readonly bytes_moved: Int = 0,
 
   // How many bytes it has copied to do that. A small window is laid out in scratch space, and then
@@ -329,6 +329,18 @@ pub simd fn Region.remove(edit self, handle: Handle) fails NoSuchFragment {
   @size -= @directory.size(at)
   @directory.remove(at)
   prove contents_of(@directory.spans(), @bytes) == (old self).contents().without(k)
+}
+
+// Removes every fragment, and resets the counts of copying. Later edits go as they would in a new
+// region of this capacity, but the old handles never find anything again. Its time doesn't depend
+// on the page or the capacity, and the old bytes aren't wiped.
+pub fn Region.clear(edit self) {
+  @directory.clear()
+  @count = 0
+  @size = 0
+  @bytes_moved = 0
+  @bytes_copied = 0
+  @last_window = none
 }
 
 // Calls `write` with each fragment in document order, which is also the order of their addresses.

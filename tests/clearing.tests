@@ -1,0 +1,129 @@
+// Examples of clearing a region. It sees only what a user of the package does.
+
+import fragments { Handle, NoSuchFragment, Region, Section }
+import random
+
+fn Region.text(self) -> Text { @to_bytes().utf8_lossy() }
+
+test "a cleared region is empty, and keeps its label and capacity" {
+  var page = Region.new(label: 7)
+  for word in ["Hello, ", "", "world"] { _ = page.insert(:last, word) }
+  capacity = page.capacity()
+  page.clear()
+  expect page.count == 0 and page.size == 0 and page.first() is none and page.last() is none
+  expect page.to_bytes().is_empty() and page.label() == 7 and page.capacity() == capacity
+
+  var writes = 0, buffer = copy "stale".bytes
+  page.sweep(_ => { writes += 1 })
+  page.copy_into(edit buffer)
+  expect writes == 0 and buffer.is_empty()
+
+  _ = page.insert(:last, "Bye")
+  expect page.text() == "Bye"
+}
+
+test "the next page is laid out and counted afresh" {
+  var page = Region.new(64)
+  for size in [10, 100] { _ = page.insert(:last, "x".repeat(size)) }
+  expect page.capacity() == 330 and page.bytes_moved == 10
+  page.clear()
+  expect page.capacity() == 330 and page.last_window is none
+  expect page.bytes_moved == 0 and page.bytes_copied == 0
+
+  short = page.insert(:last, "x".repeat(10))
+  long = page.insert(:last, "x".repeat(100))
+  expect page.span(short)?.offset == 5 and page.span(long)?.offset == 65
+  expect page.last_window is none and page.bytes_moved == 0 and page.bytes_copied == 0
+}
+
+test "an empty region can be cleared" {
+  var page = Region.new(0)
+  page.clear()
+  page.clear()
+  expect page.capacity() == 0
+  _ = page.insert(:first, "a")
+  expect page.text() == "a"
+}
+
+test "a fragment that grows over a cleared page gets zeros" {
+  var page = Region.new(each(0, 6, 64))
+  _ = page.insert(:last, "secret")
+  page.clear()
+  page.resize(page.insert(:last, ""), 6)
+  expect page.to_bytes() == [0, 0, 0, 0, 0, 0]
+}
+
+test "clearing does nothing to a copy" {
+  var page = Region.new()
+  one = page.insert(:last, "one")
+  _ = page.insert(:last, "two")
+  saved = copy page
+  page.clear()
+  _ = page.insert(:last, "three")
+  expect page.text() == "three" and saved.text() == "onetwo"
+  expect not page.has(one) and saved.get(one) == "one".bytes
+}
+
+test "a cleared page's handle can't reach the next page" {
+  var page = Region.new()
+  anns = page.insert(:last, "Ann's page")
+  page.clear()
+  bobs = page.insert(:last, "Bob's page")
+  expect anns != bobs and page.get(anns) is none
+  expect page.replace(anns, "Ann's secret") fails NoSuchFragment {}
+  expect page.text() == "Bob's page"
+}
+
+// Two of these make the same edits. `handles` is in document order.
+type Editor { region: Region, rng: random.Rng, handles: List<Handle> = [] }
+
+fn Editor.edit_anywhere(edit self) {
+  contents = List.filled(@rng.below(60), u8(@rng.below(256)))
+  if @handles.size < 4 {
+    @handles.insert(0, @region.insert(:first, contents))
+    return
+  }
+
+  pick = @rng.below(@handles.size)
+  match @rng.below(20) {
+    0..=2 => @handles.insert(pick, @region.insert(:before(@handles[pick]), contents))
+    3..=5 => @handles.insert(pick + 1, @region.insert(:after(@handles[pick]), contents))
+    6..=8 => @region.resize(@handles[pick], contents.size)
+    9..=11 => @region.replace(@handles[pick], contents)
+    12..=14 => @move_row(min(pick, @handles.size - 3))
+    else => @region.remove(@handles.remove(pick))
+  }
+}
+
+fn Editor.move_row(edit self, start: Size) {
+  row = copy @handles[start..start + 3]
+  @handles.remove_range(start, start + 3)
+  target = @rng.below(@handles.size)
+  @region.move_section(Section { first: row[0], last: row[2] }, :before(@handles[target]))
+  for n, handle in row { @handles.insert(target + n, handle) }
+}
+
+test "after clearing, edits go just as they do in a new region" {
+  set_time_limit(120s)
+  var reused = Editor { region: Region.new(label: 7), rng: random.new(1) }
+  for _ in 0..10_000 { reused.edit_anywhere() }
+  reused.region.clear()
+  reused.handles.clear()
+
+  var fresh = Editor { region: Region.new(reused.region.capacity(), label: 7), rng: reused.rng }
+  for _ in 0..10_000 {
+    reused.edit_anywhere()
+    fresh.edit_anywhere()
+    (page, other) = (reused.region, fresh.region)
+    for n, handle in reused.handles {
+      expect try page.span(handle) == try other.span(fresh.handles[n])
+    }
+
+    expect page.capacity() == other.capacity() and page.last_window == other.last_window
+    expect page.bytes_moved == other.bytes_moved and page.bytes_copied == other.bytes_copied
+    expect page.count == other.count and page.size == other.size
+    expect page.to_bytes() == other.to_bytes()
+  }
+
+  expect reused.region.count > 100 and reused.region.bytes_moved > 0
+}
