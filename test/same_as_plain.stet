@@ -27,5 +27,15 @@ fn main() {
     }
 
     twins.compare()
+    for next_count in [count / 10, 2 * count] {
+      twins.clear()
+      twins.append(next_count)
+      for turn in 0..count / 16 {
+        twins.burst(turn % 30)
+        twins.rearrange(8)
+      }
+
+      twins.compare()
+    }
   }
 }

@@ -295,6 +295,15 @@ fn Checked.read_section(self, first: Size, last: Size) {
   expect written == run.map(fragment => fragment.contents)
 }
 
+fn Checked.clear(edit self) {
+  expected = Expected { ..@expect_no_moves(), bytes_moved_before: 0, window_before: none }
+  @region.clear()
+  @removed = @every_handle()
+  @document.clear()
+  @verify(expected)
+  expect @region.bytes_copied == 0
+}
+
 // A long size is within two of a power of two, since that's where a size outgrows its entry in the
 // directory, and a window outgrows its draft.
 type Length = short(u8) | long(Power, Nudge)
@@ -393,6 +402,22 @@ test "regions refuse each other's handles after any edits" (
   expect ours.region.label() == label and theirs.region.label() == other_label
 }
 
+type FewPages = List<FewSteps> where it.size <= 4
+
+// Clearing isn't a Step, since that would keep the other tests' documents short.
+test "a region follows the rules from one page to the next" (label: u32, pages: FewPages) {
+  set_time_limit(120s)
+  var checked = Checked { region: Region.new(label: label) }
+  for steps in pages {
+    for step in steps { checked.take_step(step) }
+    checked.verify_handles()
+    checked.clear()
+  }
+
+  checked.verify_handles()
+  expect checked.region.label() == label
+}
+
 // Mostly short, sometimes empty, and now and then long enough to wall a window in.
 fn random_length(edit rng: random.Rng, has_long: Bool) -> Length {
   if has_long and rng.below(20) == 0 { return :long(rng.between(8, 20), rng.between(-2, 2)) }
@@ -457,6 +482,26 @@ test "a region follows the rules through a long session with sections" {
 
   expect checked.region.count > 100
   checked.verify_handles()
+}
+
+// A short page leaves some of a longer one's slots waiting, and a later page takes them up.
+test "cleared handles find nothing through long and short pages" {
+  set_time_limit(120s)
+  var rng = random.new(each(1, 2, 3)), checked = Checked { region: Region.new() }
+  has_long = each(false, true)
+  for turns in [60, 3, 0, 20, 90, 60] {
+    for _ in 0..turns {
+      checked.take_section_step(edit rng, has_long)
+      checked.take_step(random_step(edit rng, u8(rng.below(256)), has_long))
+      expect checked.removed.all(handle => not checked.region.has(handle))
+    }
+
+    checked.verify_handles()
+    checked.clear()
+    checked.verify_handles()
+  }
+
+  expect checked.removed.size > 300
 }
 
 test "regions refuse each other's handles on every page of their directories" {

@@ -24,6 +24,7 @@ pub type Twins {
   region: Region,
   plain: PlainRegion,
   handles: List<Handle?> = [none, none],
+  cleared: List<Handle> = [],
   cursor: Size = start_marker,
   sizes: Sizes,
   rng: random.Rng,
@@ -86,6 +87,16 @@ pub fn Twins.rearrange(edit self, longest: Size) {
     @plain.move_after(left, ids)
   }
 
+  @compare_counts()
+}
+
+// The plain version is simply made again, since a cleared region has to act as a new one does.
+pub fn Twins.clear(edit self) {
+  @region.clear()
+  @plain = PlainRegion(@plain.capacity())
+  @cleared.extend(@handles.filter_map(handle => handle))
+  @handles = [none, none]
+  @cursor = start_marker
   @compare_counts()
 }
 
@@ -155,6 +166,8 @@ pub fn Twins.compare(self) {
     document.extend(fragment.contents)
     id = fragment.next
   }
+
+  check(not @cleared.any(handle => @region.has(handle)), "a cleared handle")
 
   var swept = List<u8>(), copied = List<u8>()
   @region.sweep(fragment => swept.extend(fragment))

@@ -30,3 +30,23 @@ test "a region gives the plain version's answers with sections too" (
     twins.compare()
   }
 }
+
+test "a cleared region gives a new plain version's answers" (
+  capacity: u16,
+  sizes: Sizes,
+  seed: u32,
+) {
+  set_time_limit(120s)
+  var twins = Twins.new(capacity, sizes, seed)
+  for count in [seed % 150, seed % 7, 100] {
+    twins.append(count)
+    for _ in 0..4 {
+      twins.burst(10)
+      twins.rearrange(20)
+    }
+
+    twins.compare()
+    twins.clear()
+    twins.compare()
+  }
+}
