@@ -1,0 +1,99 @@
+// Checks what clearing's time goes by, and that a region can be used for page after page.
+
+import bytes { memory_size }
+import fragments { Region, Section }
+import ../bench/moves/rotation { contents_of, fragment_count }
+
+data CheckFailed { reason: Text }
+
+CheckFailed is Shown {
+  fn text(self) -> Text { @reason }
+}
+
+fn check(holds: Bool, reason: Str) {
+  if not holds { fail CheckFailed { reason } }
+}
+
+// Returns the section that it added. `count` can't be 0.
+fn fill(edit page: Region, count: Size) -> Section {
+  contents = contents_of(count)
+  first = page.insert(:last, contents)
+  var last = first
+  for _ in 1..count { last = page.insert(:last, contents) }
+  Section { first, last }
+}
+
+// Other scripts run beside this one, so times are compared by the best of several turns.
+fn check_speed() {
+  var clearing = Duration.from_seconds(3600), removing = clearing
+  for _ in 0..5 {
+    var (cleared, emptied) = (Region.new(), Region.new())
+    gone = fill(edit cleared, fragment_count)
+    whole = fill(edit emptied, fragment_count)
+
+    started = Clock.monotonic()
+    cleared.clear()
+    halfway = Clock.monotonic()
+    emptied.remove_section(whole)
+    removing = min(removing, Clock.monotonic() - halfway)
+    clearing = min(clearing, halfway - started)
+
+    _ = fill(edit cleared, fragment_count)
+    check(not cleared.has(gone.first) and not cleared.has(gone.last), "a handle was revived")
+    check(
+      cleared.to_bytes() == contents_of(fragment_count).repeat(fragment_count).bytes,
+      "the next page is wrong",
+    )
+  }
+
+  check(clearing * 10 < removing, "clearing took {clearing}, against {removing} for removing")
+}
+
+// Times short pages in a region that has held a page of `count` fragments.
+fn time_short_pages(count: Size) -> Duration {
+  var page = Region.new(), best = Duration.from_seconds(3600)
+  _ = fill(edit page, count)
+  for _ in 0..5 {
+    started = Clock.monotonic()
+    for _ in 0..10_000 {
+      page.clear()
+      _ = fill(edit page, 3)
+    }
+
+    best = min(best, Clock.monotonic() - started)
+  }
+
+  best
+}
+
+fn check_capacity() {
+  (small, large) = (time_short_pages(3), time_short_pages(fragment_count))
+  check(
+    large <= small * 10,
+    "short pages took {large} in a large region, and {small} in a small one",
+  )
+}
+
+// Removing the fragments first leaves the directory with vacant pages and spare slots to carry
+// over.
+fn check_memory(removes_first: Bool) {
+  var page = Region.new(), capacity = 0, memory = 0
+  for round in 1..=1000 {
+    whole = fill(edit page, 10_000)
+    if removes_first { page.remove_section(whole) }
+    page.clear()
+    if round == 10 { (capacity, memory) = (page.capacity(), memory_of(page)) }
+  }
+
+  check(page.capacity() <= capacity, "the capacity grew from {capacity} to {page.capacity()}")
+  check(memory_of(page) <= memory, "the memory grew from {memory} to {memory_of(page)}")
+}
+
+fn memory_of(page: Region) -> Int { memory_size(page) else panic("a region can be measured") }
+
+fn main() {
+  check_speed()
+  check_capacity()
+  check_memory(removes_first: false)
+  check_memory(removes_first: true)
+}
