@@ -335,6 +335,14 @@ pub simd fn Region.remove(edit self, handle: Handle) fails NoSuchFragment {
 // region of this capacity, but the old handles never find anything again. Its time doesn't depend
 // on the page or the capacity, and the old bytes aren't wiped.
 pub fn Region.clear(edit self) {
+  claim never panics
+  claim terminates
+  claim @count == 0 and @size == 0 and @capacity() == (old self).capacity()
+  claim @bytes_moved == 0 and @bytes_copied == 0 and @last_window is none
+  claim every handle: Handle {
+    if (old self).handles().has(handle) { @has_retired(handle) }
+  }
+
   @directory.clear()
   @count = 0
   @size = 0

@@ -88,6 +88,29 @@ pub fn move_harms_nothing(edit region: Region, section: Section, place: Place, h
   proof if before.handles().has(handle) { region.is_only_at(handle, now) }
 }
 
+// A cleared region has nothing to show, and no handle finds anything in it.
+pub fn clearing_leaves_nothing(edit region: Region, handle: Handle) -> Bool {
+  claim result
+
+  region.clear()
+  region.first() is none
+    and region.last() is none
+    and not region.has(handle)
+    and region.to_bytes().is_empty()
+}
+
+// A fragment on the next page shows none of the old bytes as it grows, and the cleared page's
+// handles can't reach it.
+pub fn next_page_is_apart(edit region: Region, handle: Handle, size: Size) {
+  claim succeeds
+  claim region.count == 1 and region.contents()[1] == repeated_byte(0, size)
+  claim if (old region).handles().has(handle) { not region.handles().has(handle) }
+
+  region.clear()
+  added = region.insert(:last, [])
+  region.resize(added, size)
+}
+
 // A handle of another label finds nothing, every edit refuses it, and the region stays as it was.
 pub fn is_refused(edit region: Region, handle: Handle, size: Size, contents: [u8]) -> Bool {
   proved require not handle.belongs_to(region.label())

@@ -82,13 +82,12 @@ pub fn Directory.new(capacity: Size, label: u32 = 0) -> Directory {
   claim result.is_valid() and result.label == label
   claim result.spans() == [Span { offset: 0, size: 0 }, Span { offset: capacity, size: 0 }]
 
-  spec marker = Listing { slot: 0, generation: 0, span: Span { offset: 0, size: 0 } }
   var directory = Directory {
     label,
     pages: [Page {}],
     links: [Link { count: marker_count, previous: 0, next: 0 }],
     slot_pages: List.filled(marker_count, u32(0)),
-    model: proof_only(Model { list: [marker, Listing { ..marker, slot: 1 }], starts: [0] }),
+    model: proof_only(Model.of_markers([none, none])),
   }
 
   directory.pages[0].slots[1] = 1
@@ -99,9 +98,27 @@ pub fn Directory.new(capacity: Size, label: u32 = 0) -> Directory {
 // Removes every entry but the markers, in a time that doesn't depend on how many there are. Slots
 // keep their generations, since starting afresh would revive the old handles.
 pub fn Directory.clear(edit self) {
+  proved require @is_valid() and @capacity() <= limits.max_capacity
+
+  claim never panics
+  claim terminates
+  claim @is_valid() and @label == old @label
+  claim @spans() == [Span { offset: 0, size: 0 }, Span { offset: (old self).capacity(), size: 0 }]
+  claim every handle: Handle {
+    if @may_issue(handle) {
+      (old self).may_issue(handle) and not (old self).handles().has(handle)
+    }
+  }
+
   capacity = @capacity()
+  prove @list()[0].slot + @list()[@list().size - 1].slot == 1
+  prove @vacancies()[0] is none and @vacancies()[1] is none
+  @model = proof_only(Model.of_markers(vacated(@vacancies(), @list())))
+  prove @vacancies()[0] is none and @vacancies()[1] is none
+  proof markers_are_counted(@vacancies())
   @reclaim(0)
   @pages[0].slots[1] = 1
+  @slot_pages[..marker_count].fill(0)
   @links.truncate(1)
   @links[0] = Link { count: marker_count, previous: 0, next: 0 }
   @vacant_pages.clear()
@@ -111,7 +128,21 @@ pub fn Directory.clear(edit self) {
 
 // Empties a page whose entries have been cleared, and releases their slots.
 fn Directory.reclaim(edit self, id: u32) {
+  proved require id < @pages.size and @slot_pages.size == @vacancies().size
+  proved require are_cleared(@pages, id, @slot_pages, @vacancies())
+  proved require are_spare(@spares, @vacancies()) and are_unreclaimed(id, @pages, @spares)
+
+  claim never panics
+  claim @pages == (old @pages).with_item_at(id, Page {})
+  claim are_cleared(@pages, id + 1, @slot_pages, @vacancies())
+  claim are_spare(@spares, @vacancies()) and are_unreclaimed(id + 1, @pages, @spares)
+
   for row in 0..page_size {
+    invariant are_spare(@spares, @vacancies()) and are_unreclaimed(id + 1, @pages, @spares)
+    invariant every later in row..page_size {
+      every spare in @spares { spare.slot != @pages[id].slots[later] }
+    }
+
     entry = @pages[id].get(row)
     if entry.slot >= marker_count { @release(entry) }
   }
@@ -544,17 +575,27 @@ fn Directory.issue(edit self) -> Handle {
 
   if @spares.is_empty() and @links.size < @pages.size { @reclaim_slots() }
   if @spares.pop() is some(spare) {
+    @model = proof_only(@model.with_vacancy(spare.slot, none))
     return Handle { slot: spare.slot, generation: spare.generation, label: @label }
   }
 
   slot = limits.next_id(@slot_pages.size)
   @slot_pages.push(0)
+  @model = proof_only(Model { ..@model, vacancies: @vacancies() + [none] })
   Handle { slot, generation: 0, label: @label }
 }
 
 // Makes cleared pages vacant, until there's a spare slot or they run out.
 fn Directory.reclaim_slots(edit self) {
+  proved require @is_valid()
+  claim never panics except [limits.too_many_fragments]
+  claim terminates
+  claim @keeps_cursors(old self) and @vacancies() == (old self).vacancies()
+
   while @spares.is_empty() and @links.size < @pages.size {
+    invariant @keeps_cursors(old self) and @vacancies() == (old self).vacancies()
+    decreases @pages.size - @links.size
+
     id = @add_page()
     @vacant_pages.push(id)
   }
@@ -710,6 +751,12 @@ fn Directory.split(edit self, id: u32) {
 // Returns an empty page that's neither in the ring nor listed as vacant. It only makes a new one if
 // no cleared ones are left.
 fn Directory.add_page(edit self) -> u32 {
+  proved require @is_valid()
+  claim never panics except [limits.too_many_fragments]
+  claim @keeps_cursors(old self) and @vacancies() == (old self).vacancies()
+  claim result == old @links.size == @links.size - 1 and not @is_in_ring(result)
+  claim @pages.size == max(old @pages.size, @links.size)
+
   id = limits.next_id(@links.size)
   if id < @pages.size { @reclaim(id) } else { @pages.push(Page {}) }
   @links.push(Link { count: 0, previous: 0, next: 0 })
@@ -733,10 +780,13 @@ pub inline fn Directory.remove(edit self, at: Cursor) {
   entry = @pages[at.page].get(at.index)
   @take_out(at)
   @release(entry)
+  @model = proof_only(@model.with_vacancy(entry.slot, entry.generation + 1))
 }
 
 // Makes a removed entry's slot spare, unless it has run out of generations.
 inline fn Directory.release(edit self, entry: Entry) {
+  proved require entry.slot >= marker_count
+
   if entry.generation < last_generation {
     @spares.push(Spare { slot: entry.slot, generation: entry.generation + 1 })
   }
@@ -805,7 +855,7 @@ fn Directory.link(edit self, left: u32, right: u32) {
 
 // Moves a page's entries, from `first` on, to the end of another page.
 fn Directory.transfer(edit self, source: u32, first: u32, target: u32) {
-  proved require max(source, target) < @pages.size == @links.size and source != target
+  proved require max(source, target) < @links.size <= @pages.size and source != target
   proved require first <= @links[source].count <= page_size
   proved require @links[target].count + @links[source].count - first <= page_size
 

@@ -13,8 +13,9 @@ spec fn Listing.handle(self, label: u32) -> Handle? {
 pub spec fn Handle.belongs_to(self, label: u32) -> Bool { @label == label }
 
 // `list` has the entries in order, with the markers. `starts` has the position there of each page's
-// first entry, or -1 for a vacant page.
-spec data Model { list: List<Listing>, starts: List<Int> }
+// first entry, or -1 for a vacant page. `vacancies` has the next generation of each slot that's
+// spare or is waiting on a cleared page, so it stays the same when a page is reclaimed.
+spec data Model { list: List<Listing>, starts: List<Int>, vacancies: List<Int?> }
 
 spec fn Model.with_span(self, k: Int, span: Span) -> Model {
   require 0 <= k < @list.size
@@ -34,12 +35,52 @@ spec fn Model.with_list(self, id: Int, list: [Listing]) -> Model {
 
   growth = list.size - @list.size
   Model {
+    ..self,
     list,
     starts: @starts.map(start => if start > @starts[id] { start + growth } else { start }),
   }
 }
 
+spec fn Model.with_vacancy(self, slot: Int, generation: Int?) -> Model {
+  require 0 <= slot < @vacancies.size
+
+  Model { ..self, vacancies: @vacancies.with_item_at(slot, generation) }
+}
+
+// The model of a directory that has only its markers, before its capacity is set.
+spec fn Model.of_markers(vacancies: [Int?]) -> Model {
+  marker = Listing { slot: 0, generation: 0, span: Span { offset: 0, size: 0 } }
+  Model { list: [marker, Listing { ..marker, slot: 1 }], starts: [0], vacancies }
+}
+
+// The vacancies once every fragment in the list has gone.
+spec fn vacated(vacancies: [Int?], list: [Listing]) -> [Int?] {
+  opaque
+
+  require have_own_slots(list, vacancies.size)
+
+  claim result.size == vacancies.size
+  claim every listing in list {
+    if listing.slot >= marker_count { result[listing.slot] == listing.generation + 1 }
+  }
+
+  claim every slot, vacancy in result {
+    vacancy == vacancies[slot]
+      or (slot >= marker_count and any listing in list { listing.slot == slot })
+  }
+
+  range_list(0, vacancies.size).map(slot => {
+    if slot >= marker_count and list.find_where(listing => listing.slot == slot) is some(k) {
+      some(list[k].generation + 1)
+    } else {
+      vacancies[slot]
+    }
+  })
+}
+
 spec fn Directory.list(self) -> [Listing] { @model.list }
+
+spec fn Directory.vacancies(self) -> [Int?] { @model.vacancies }
 
 // Each entry's span and handle, by position. The markers are first and last, and have no handles.
 pub spec fn Directory.spans(self) -> [Span] { spans_of(@list()) }
@@ -79,10 +120,8 @@ spec fn Directory.is_in_ring(self, id: Int) -> Bool {
 // The handle has yet to be given out. Once this is false, it stays so.
 pub spec fn Directory.may_issue(self, handle: Handle) -> Bool {
   if handle.label != @label { return false }
-  handle.slot >= @slot_pages.size
-    or (any spare in @spares {
-      spare.slot == handle.slot and spare.generation <= handle.generation
-    })
+  handle.slot >= @vacancies().size
+    or (@vacancies()[handle.slot] is some(next) and next <= handle.generation)
     or any listing in @list() {
       listing.slot == handle.slot and listing.generation < handle.generation
     }
@@ -99,16 +138,18 @@ pub spec fn lead_to(handles: [Handle], other: Handle) -> Bool {
 
 pub spec fn Handle.shares_slot(self, other: Handle) -> Bool { @slot == other.slot }
 
-// The handle's slot has no entry, and isn't spare.
+// The handle's slot has no entry, and isn't vacant.
 pub spec fn Directory.is_loose(self, handle: Handle) -> Bool {
   handle.label == @label
-    and handle.slot < @slot_pages.size
-    and (every listing in @list() { listing.slot != handle.slot })
-    and every spare in @spares { spare.slot != handle.slot }
+    and handle.slot < @vacancies().size
+    and @vacancies()[handle.slot] is none
+    and every listing in @list() { listing.slot != handle.slot }
 }
 
-// The number of slots that are loose or retired.
-pub spec fn Directory.idle_slots(self) -> Int { @slot_pages.size - @list().size - @spares.size }
+// The number of slots that are loose.
+pub spec fn Directory.idle_slots(self) -> Int { taken_slots(@vacancies()) - @list().size }
+
+spec fn taken_slots(vacancies: [Int?]) -> Int { vacancies.count(vacancy => vacancy is none) }
 
 // Each of the handles can be given an entry.
 pub spec fn Directory.has_loose(self, handles: [Handle]) -> Bool {
@@ -129,8 +170,9 @@ pub spec fn Directory.keeps_cursors(self, other: Directory) -> Bool {
   @is_valid()
     and @label == other.label
     and @list() == other.list()
-    and @links == other.links
-    and @model.starts == other.model.starts
+    and other.links.size == other.model.starts.size <= @links.size
+    and @links[..other.links.size] == other.links
+    and @model.starts[..other.links.size] == other.model.starts
 }
 
 pub spec fn Directory.is_valid(self) -> Bool { @is_valid_but_for(-1) }
@@ -138,10 +180,10 @@ pub spec fn Directory.is_valid(self) -> Bool { @is_valid_but_for(-1) }
 // Partway through an edit, one page in the ring may be empty.
 spec fn Directory.is_valid_but_for(self, emptied: Int) -> Bool {
   (list, starts) = (@model.list, @model.starts)
-  @pages.size == @links.size == starts.size
-    and @focused_page < @pages.size
-    and list.size >= marker_count
-    and list.size + @spares.size <= @slot_pages.size <= 1 << 32
+  @pages.size >= @links.size == starts.size
+    and @focused_page < @links.size
+    and marker_count <= list.size <= taken_slots(@vacancies())
+    and @vacancies().size == @slot_pages.size <= 1 << 32
     and is_ring(@links, starts)
     and are_tiled(@links, starts, list.size, emptied)
     and are_vacant(@vacant_pages, starts)
@@ -149,7 +191,10 @@ spec fn Directory.is_valid_but_for(self, emptied: Int) -> Bool {
     and lead_to_pages(@slot_pages, @links, starts, list)
     and have_long_sizes(@long_sizes, list)
     and have_own_slots(list, @slot_pages.size)
-    and are_spare(@spares, list, @slot_pages.size)
+    and are_taken(list, @vacancies())
+    and are_spare(@spares, @vacancies())
+    and are_cleared(@pages, @links.size, @slot_pages, @vacancies())
+    and are_unreclaimed(@links.size, @pages, @spares)
 }
 
 // The pages that are in use are linked to each other, both ways.
@@ -211,9 +256,9 @@ spec fn have_rows(
 ) -> Bool {
   opaque
 
-  require pages.size == links.size == starts.size
+  require pages.size >= links.size == starts.size
 
-  every id in 0..pages.size {
+  every id in 0..links.size {
     every index in 0..page_size {
       (slot, k) = (pages[id].slots[index], starts[id] + index)
       if index >= links[id].count {
@@ -236,8 +281,9 @@ spec fn lead_to_pages(slot_pages: [u32], links: [Link], starts: [Int], list: [Li
 
   require links.size == starts.size
 
-  (every id in slot_pages { id < links.size }) and every k, listing in list {
+  every k, listing in list {
     listing.slot < slot_pages.size
+      and slot_pages[listing.slot] < links.size
       and starts[slot_pages[listing.slot]] <= k
       and k < starts[slot_pages[listing.slot]] + links[slot_pages[listing.slot]].count
   }
@@ -264,13 +310,54 @@ spec fn have_own_slots(list: [Listing], slot_count: Int) -> Bool {
   }
 }
 
-spec fn are_spare(spares: [Spare], list: [Listing], slot_count: Int) -> Bool {
+// No entry's slot is vacant.
+spec fn are_taken(list: [Listing], vacancies: [Int?]) -> Bool {
+  opaque
+
+  every listing in list {
+    listing.slot < vacancies.size and vacancies[listing.slot] is none
+  }
+}
+
+spec fn are_spare(spares: [Spare], vacancies: [Int?]) -> Bool {
   opaque
 
   every n, spare in spares {
-    spare.slot < slot_count
-      and (every listing in list { listing.slot != spare.slot })
+    spare.slot < vacancies.size
+      and vacancies[spare.slot] == Int(spare.generation)
       and every m in 0..n { spares[m].slot != spare.slot }
+  }
+}
+
+// On the pages from `first` on, each fragment's slot is vacant, and is in no other row.
+spec fn are_cleared(pages: [Page], first: Int, slot_pages: [u32], vacancies: [Int?]) -> Bool {
+  opaque
+
+  require first >= 0, slot_pages.size == vacancies.size
+
+  every id in first..pages.size {
+    every row in 0..page_size {
+      slot = pages[id].slots[row]
+      if slot >= marker_count {
+        slot < slot_pages.size
+          and slot_pages[slot] == id
+          and vacancies[slot] == pages[id].generations[row] + 1
+          and every earlier in 0..row { pages[id].slots[earlier] != slot }
+      }
+    }
+  }
+}
+
+// No slot on the pages from `first` on is spare yet.
+spec fn are_unreclaimed(first: Int, pages: [Page], spares: [Spare]) -> Bool {
+  opaque
+
+  require first >= 0
+
+  every id in first..pages.size {
+    every row in 0..page_size {
+      every spare in spares { spare.slot != pages[id].slots[row] }
+    }
   }
 }
 
@@ -282,16 +369,15 @@ pub spec fn Directory.keeps_pages(self, other: Directory) -> Bool {
     and @links == other.links
     and @model.starts == other.model.starts
     and @slot_pages == other.slot_pages
-    and @spares == other.spares
+    and @vacancies() == other.vacancies()
 }
 
-// It's valid, and has the same entries and spare slots, though maybe on other pages.
+// It's valid, and has the same entries and vacant slots, though maybe on other pages.
 spec fn Directory.keeps_entries(self, other: Directory) -> Bool {
   @is_valid()
     and @label == other.label
     and @list() == other.list()
-    and @slot_pages.size == other.slot_pages.size
-    and @spares == other.spares
+    and @vacancies() == other.vacancies()
 }
 
 // Page `left` has passed `count` entries on to `right`, which follows it, or has taken some back if
@@ -315,7 +401,7 @@ spec fn Directory.has_copied(
   end: Int,
   target: u32,
 ) -> Bool {
-  require max(source, target) < other.pages.size == other.links.size, 0 <= first <= end <= page_size
+  require max(source, target) < other.links.size <= other.pages.size, 0 <= first <= end <= page_size
 
   (from, to, count) = (other.pages[source], other.pages[target], other.links[target].count)
   @pages.size == other.pages.size
@@ -411,4 +497,12 @@ pub proof fn cursors_are_unique(directory: Directory, one: Cursor, other: Cursor
   claim (one == other) == (directory.position(one) == directory.position(other))
 
   pages_are_apart(directory, -1, one.page)
+}
+
+proof fn markers_are_counted(vacancies: [Int?]) {
+  require vacancies.size >= marker_count, vacancies[0] is none, vacancies[1] is none
+
+  claim taken_slots(vacancies) >= marker_count
+
+  prove vacancies == [none, none] + vacancies[marker_count..]
 }
