@@ -216,6 +216,8 @@ pub fn Region.move_section(edit self, section: Section, place: Place)
   prove k < start or k > end
   saved = @section_bytes(section)
   fragments = @lift(handles, saved)
+  prove total_size(fragments) == (old self).contents()[start..end].sum(contents => contents.size)
+  prove @size + total_size(fragments) == old @size
   prove @has_place(place) and @position_for(place) == target
   put_down(edit self, @left_of(place), handles, fragments)
 }
@@ -263,6 +265,8 @@ fn Region.bounds_of(self, section: Section) -> Bounds {
 
   first = @directory.find(section.first) else fail NoSuchFragment {}
   last = @directory.find(section.last) else fail NoSuchFragment {}
+  prove @handles()[@directory.position(first)] == section.first
+  prove @handles()[@directory.position(last)] == section.last
   if not @directory.is_in_order(first, last) { fail BackwardSection {} }
   Bounds { left: @directory.previous(first), last }
 }
