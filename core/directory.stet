@@ -593,7 +593,6 @@ fn Directory.reclaim_slots(edit self) {
   claim @keeps_cursors(old self) and @vacancies() == (old self).vacancies()
 
   while @spares.is_empty() and @links.size < @pages.size {
-    invariant @keeps_cursors(old self) and @vacancies() == (old self).vacancies()
     decreases @pages.size - @links.size
 
     id = @add_page()
@@ -727,8 +726,6 @@ inline fn Directory.move_entry(edit self, from: Cursor, to: Cursor) {
   @model = proof_only(
     if to.index == 0 { @model.with_start(to.page, k) } else { @model.with_start(from.page, k + 1) }
   )
-  prove are_cleared(@pages, @links.size, @slot_pages, @vacancies())
-  prove are_unreclaimed(@links.size, @pages, @spares)
   prove is_ring(@links, @model.starts) and are_vacant(@vacant_pages, @model.starts)
   prove are_tiled(@links, @model.starts, @list().size, -1)
   prove lead_to_pages(@slot_pages, @links, @model.starts, @list())

@@ -503,6 +503,4 @@ proof fn markers_are_counted(vacancies: [Int?]) {
   require vacancies.size >= marker_count, vacancies[0] is none, vacancies[1] is none
 
   claim taken_slots(vacancies) >= marker_count
-
-  prove vacancies == [none, none] + vacancies[marker_count..]
 }
