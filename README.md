@@ -24,13 +24,14 @@ fn main() {
 | `resize(handle, size)` | Cuts a fragment short, or adds zeros to its end. |
 | `replace(handle, contents)` | Gives a fragment new contents, of any size. |
 | `remove(handle)` | Removes a fragment. |
+| `clear()` | Removes every fragment, so that the region is ready for the next page. |
 | `get(handle)` | Returns a fragment's bytes, which you can change in place. |
 | `has(handle)`, `span(handle)` | Say whether a fragment is still there, and where. |
 | `first()`, `last()`, `next(handle)`, `previous(handle)` | Walk the document by handle. |
 | `sweep(write)`, `to_bytes()` | Stream the fragments out in order, or join them. |
 | `copy_into(edit buffer)` | Replaces a buffer's contents with the document. It's the quickest way to output a large one, since it uses all cores once there are tens of thousands of fragments. |
 | `count`, `size`, `capacity()` | The number of fragments, their total size, and the region's size. |
-| `bytes_moved`, `bytes_copied`, `last_window` | How much respacing has moved, how much it has copied to do that, and where it last happened. |
+| `bytes_moved`, `bytes_copied`, `last_window` | How much respacing has moved, how much it has copied to do that, and where it last happened, since the region was made or last cleared. |
 
 Given a removed fragment's handle, an edit fails with `NoSuchFragment`, and a lookup finds nothing. The same goes for a handle from a region with another label.
 
@@ -75,6 +76,28 @@ A refused call changes nothing and writes nothing. It fails with the first of th
 3. `PlaceInsideSection`, if the place of a move lies between two of the section's own fragments.
 
 A successful call takes time by the section and any window that it respaces, and not by the size of the page or how far the section goes. While it runs, a move holds a copy of the section's bytes, and about 30 bytes for each of its fragments.
+
+## Using one region for page after page
+`clear()` removes every fragment, and is never refused. The region keeps its capacity and label, and the next page is laid out and counted just as it would be in a new region that had those.
+
+```stet
+import local/fragments { Region }
+
+fn main() {
+  var page = Region.new()
+  for name in ["Ann", "Bob"] {
+    greeting = page.insert(:last, "Hello, ")
+    _ = page.insert(:after(greeting), "{name}!\n")
+    page.sweep(fragment => Stdout.write(fragment))  // Hello, Ann! And then Hello, Bob!
+    Log.line("this page copied {page.bytes_copied} bytes")
+    page.clear()  // From now on, `greeting` finds nothing.
+  }
+}
+```
+
+A cleared page's handles are refused on every later page, as any removed fragment's are. Its bytes aren't wiped from memory, but no call shows them. A copy of the region isn't affected.
+
+Clearing takes a few microseconds at most, however large the page or the region is, against about 60 ms for removing a million fragments as a section. It gives no memory back, and later pages use it again.
 
 ## Keeping several pages
 Give each region its own label, such as its page's number, and it refuses the others' handles. A label is a `u32`, from 0 to 4,294,967,295, and never changes.
@@ -141,8 +164,9 @@ These hold for any region and any edits. The claims are on the public calls in f
 
 - **Order.** Fragments lie inside the region, in document order, and never overlap. `insert`, `insert_all` and `move_section` put their fragments in order at the place that you name, and no edit changes the order of the others.
 - **Contents.** A fragment is one run of bytes, and they're the ones that you wrote, cut short or followed by zeros if you resized it. No edit changes another fragment's bytes, and nor does writing through `get`.
-- **Handles.** A handle finds its fragment until you remove it. After that it finds nothing, and is never given out again. `has`, `span`, `get`, `first`, `last`, `next`, `previous`, `count` and `size` all agree with the document.
+- **Handles.** A handle finds its fragment until you remove it or clear the region. After that it finds nothing, and is never given out again. `has`, `span`, `get`, `first`, `last`, `next`, `previous`, `count` and `size` all agree with the document.
 - **Sections.** A move changes the document only by where the section stands, and every handle finds the bytes that it found before. A move to where the section is, or an insertion of no fragments, changes nothing at all. `remove_section` removes just the section's fragments, and changes no other offset, and no byte. `measure` and `section_bytes` give exactly the section's count, size and bytes.
+- **Clearing.** `clear` never fails or panics. It leaves no fragments, no output, no bytes moved or copied and no last window, and keeps the capacity and the label. The old handles never find anything again. By the rules on contents and output, a later call gives only the bytes that you've written since, and the zeros from `resize`.
 - **Labels.** A region keeps the label that you gave it, and every handle that it gives out belongs to that label. Given a handle of another label, every lookup finds nothing, and every edit is refused and changes nothing. Two regions with different labels never have a handle in common.
 - **Nothing moves if the gap is big enough.** That's the gap at the place of an insertion or a move, the one after a resized fragment, or all the room between a replaced fragment's neighbors. Every other fragment then keeps its offset, and no byte outside that room changes. A resized or replaced fragment keeps its own offset too, if it fits from there. Removing a fragment changes no other offset, and no byte.
 - **Otherwise, the smallest window is respaced.** `last_window` is then the first of the windows described above that's sparse enough, and no offset or byte outside it changes, apart from the offsets of a moved section. For several fragments it's one window, which is sparse enough for them all, with a moved section's old room as free. The region grows only if there's no such window.
@@ -156,7 +180,9 @@ The proofs don't cover running out of memory. They do hold for a handle from ano
 ## What's only tested
 - **That average copying is low.** It's measured on the benchmark's 25 patterns, in bench/patterns.tests and test/large.stet, which limit both `bytes_moved` and `bytes_copied`. test/large_sections.stet adds edits inside a section that arrived with no room to spare.
 - **What a move's time goes by.** test/large_sections.stet compares moves with removing and inserting, and long moves with short ones. The time of the other calls on sections, and the memory that any of them borrows, aren't tested.
-- **That those two counts are true,** and leave out the carrying of a section when a window is respaced for it. tests/model.tests checks `bytes_moved` against the offsets, core/window.tests checks the bytes copied against the draft, and both totals are compared with the plain version's, below.
+- **That a cleared region gives the same offsets, windows and counts as a new one,** and that clearing leaves a copy alone. tests/clearing.tests checks both, and tests/twins.tests and test/same_as_plain.stet compare a cleared region with a new plain version.
+- **What clearing's time goes by, and that memory doesn't grow from page to page.** test/large_clearing.stet checks those. Its measure of memory leaves out the lists' spare capacity.
+- **That `bytes_moved` and `bytes_copied` are true,** and leave out the carrying of a section when a window is respaced for it. tests/model.tests checks `bytes_moved` against the offsets, core/window.tests checks the bytes copied against the draft, and both totals are compared with the plain version's, below.
 - **How a gap or a window's free bytes are shared out,** which only affects speed. tests/plain.stet is a plain version of the whole allocator, and tests/twins.tests and test/same_as_plain.stet check that the tuned one gives the same offsets, windows and counts. test/long_run.stet checks that the long run ends as it did before the tuning.
 - **That a label affects no offset, window or count,** and that a copy keeps its label and takes the earlier handles. tests/labels.tests checks those, and the size of a handle.
 - **That `sweep` and `sweep_section` only call your closure through `emit`,** which is the helper whose calls the claims count.

@@ -41,4 +41,10 @@ fn main() {
 
   page.sweep(fragment => Stdout.write(fragment))
   Stdout.write("\n")
+
+  page.clear()
+  show("clear", page)
+
+  _ = page.insert(:last, "<p>Bye</p>")
+  show("insert", page)
 }
