@@ -170,12 +170,17 @@ These hold for any region and any edits. The claims are on the public calls in f
 - **Labels.** A region keeps the label that you gave it, and every handle that it gives out belongs to that label. Given a handle of another label, every lookup finds nothing, and every edit is refused and changes nothing. Two regions with different labels never have a handle in common.
 - **Nothing moves if the gap is big enough.** That's the gap at the place of an insertion or a move, the one after a resized fragment, or all the room between a replaced fragment's neighbors. Every other fragment then keeps its offset, and no byte outside that room changes. A resized or replaced fragment keeps its own offset too, if it fits from there. Removing a fragment changes no other offset, and no byte.
 - **Otherwise, the smallest window is respaced.** `last_window` is then the first of the windows described above that's sparse enough, and no offset or byte outside it changes, apart from the offsets of a moved section. For several fragments it's one window, which is sparse enough for them all, with a moved section's old room as free. The region grows only if there's no such window.
-- **Output.** `sweep` passes on each fragment once, in order, and has passed on all of them if it succeeds. It fails if your closure does, and passes on nothing after that. `sweep_section` does the same for a section's fragments, and passes on nothing if it's refused. `to_bytes` and `copy_into` give exactly the fragments' bytes, in order.
+- **Output.** `to_bytes` and `copy_into` give exactly the fragments' bytes, in order. `sweep` passes each fragment to your closure once, in order. `sweep_section` does the same for a section's fragments, and passes on nothing if it's refused. If your closure fails, both stop there and pass the failure on, but that's only tested: their proofs cover just closures that can't fail.
 - **Refusals.** An edit of one fragment, or `insert_all`, is refused exactly when `has` is false for its handle. A call on a section is refused exactly when one of the three refusals above applies, and with the first that does. A refused edit changes nothing.
-- **Every call ends.** Lookups and output never panic, apart from what your own closure does. An edit panics only at a limit in core/limits.stet. It can't reach those before the fragments come to a third of 2^48 bytes (with a byte more for each one, and the size that you asked for), or 2^62 bytes have been copied, or an insertion or a move asks for a slot or a page whose number is 2^32.
-- **One respacing** adds at most five times its load, plus 384, to the bytes that it reports as copied, however wide its gaps are. The load is the window's fragments, with an empty one as a byte, and the bytes that were needed. This claim is on `Window.respace`.
+- **Every call ends.** Lookups and output never panic, apart from what your own closure does. An edit panics only at one of three limits, which are in core/limits.stet:
+  - The fragments and what you're adding come to at least a third of 2^48 bytes, counting an extra byte for each fragment.
+  - At least 2^62 bytes have been copied since the region was made or last cleared.
+  - The region has run out of its 2^32 internal numbers for keeping track of fragments. That it reuses those, so that this takes about 2^32 fragments at once, is only tested.
+- **The cost of one respacing.** However wide a window's gaps are, respacing it reports at most five times its load, plus 384, as bytes copied. The load is the size of the window's fragments plus the room that was needed, with an empty fragment as a byte. This claim is on `Window.respace`. That the report is true is only tested.
 
-The proofs don't cover running out of memory. They do hold for a handle from another region with the same label, but allow it to find one of this region's fragments. They take std's word that a parallel loop gives a plain loop's result. Many indexes and sums are still checked at run time, and `stet add` counts those as unproved, since it doesn't try the claims. The `panic` in `get`, and the two in sections.stet, are proved to be unreachable.
+The proofs say nothing about how much time or memory a call takes, or about running out of memory. Nor do they keep apart regions with the same label, such as a region and its copy. So if you go back to a saved copy, a handle that was given out since you saved it may find some other fragment.
+
+The proofs take std's word that a parallel loop gives a plain loop's result. Many indexes and sums are still checked at run time, and `stet add` counts those as unproved, since it doesn't try the claims. The `panic` in `get`, and the two in sections.stet, are proved to be unreachable.
 
 ## What's only tested
 - **That average copying is low.** It's measured on the benchmark's 25 patterns, in bench/patterns.tests and test/large.stet, which limit both `bytes_moved` and `bytes_copied`. test/large_sections.stet adds edits inside a section that arrived with no room to spare.
@@ -185,7 +190,7 @@ The proofs don't cover running out of memory. They do hold for a handle from ano
 - **That `bytes_moved` and `bytes_copied` are true,** and leave out the carrying of a section when a window is respaced for it. tests/model.tests checks `bytes_moved` against the offsets, core/window.tests checks the bytes copied against the draft, and both totals are compared with the plain version's, below.
 - **How a gap or a window's free bytes are shared out,** which only affects speed. tests/plain.stet is a plain version of the whole allocator, and tests/twins.tests and test/same_as_plain.stet check that the tuned one gives the same offsets, windows and counts. test/long_run.stet checks that the long run ends as it did before the tuning.
 - **That a label affects no offset, window or count,** and that a copy keeps its label and takes the earlier handles. tests/labels.tests checks those, and the size of a handle.
-- **That `sweep` and `sweep_section` only call your closure through `emit`,** which is the helper whose calls the claims count.
-- What the limits' panics say, and that the directory numbers its slots and pages in turn and reuses them.
+- **That `sweep` and `sweep_section` stop when your closure fails,** which fragments.tests and tests/sections.tests check. It's also only tested that they make no extra calls of your closure, since the claims count just those made through the helper `emit`.
+- What the limits' panics say, and that a region reuses its internal numbers for fragments.
 
 tests/model.tests also checks the proved rules on running code, against a plain list, with fragments of up to a megabyte.
