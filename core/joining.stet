@@ -42,6 +42,36 @@ pub simd fn join(directory: Directory, stretch: Stretch, bytes: [u8], edit outpu
   }
 }
 
+// A stretch of a sound layout. A program that imports this package has to prove again whatever a
+// parallel loop's calls require, and can't use what's known outside the loop. So the loops below
+// only call the methods of this type and the next, which carry those facts with them.
+type Source { directory: read Directory, bytes: [u8], stretch: Stretch }
+  claim @directory.has_stretch(@stretch) and is_layout(@directory.spans(), @bytes.size)
+
+spec fn Source.joined(self) -> [u8] {
+  contents = contents_of(@directory.spans(), @bytes)
+  layout.joined(contents, @directory.start(@stretch), @directory.end(@stretch))
+}
+
+type Measured { source: Source, size: Int }
+  claim @size == @source.joined().size
+
+fn Source.measure(self) -> Measured {
+  claim identical(result.source, self)
+
+  spec (start, end) = (@directory.start(@stretch), @directory.end(@stretch))
+  proof layout.joined_size(@directory.spans(), @bytes, start, end)
+  Measured { source: self, size: @directory.total_size(@stretch) }
+}
+
+fn Measured.join_into(self, edit output: [u8]) {
+  require output.size == @size
+
+  claim output == @source.joined()
+
+  join(@source.directory, @source.stretch, @source.bytes, edit output)
+}
+
 // Joins the whole document, as stretches of `page_count` pages that are swept side by side.
 pub fn join_in_parallel(directory: Directory, page_count: Size, bytes: [u8], edit output: [u8]) {
   spec contents = contents_of(directory.spans(), bytes)
@@ -57,8 +87,10 @@ pub fn join_in_parallel(directory: Directory, page_count: Size, bytes: [u8], edi
   }
 
   stretches = directory.stretches(page_count)
+  sources = stretches.map(stretch => Source { directory, bytes, stretch })
+  measured = parallel.map(sources, source => source.measure())
   var bounds: List<Int> = [0]
-  for n, size in parallel.map(stretches, stretch => directory.total_size(stretch)) {
+  for n, part in measured {
     invariant bounds.size == n + 1 and bounds[0] == 0
     invariant every m in 0..n {
       bounds[m + 1] == joined(contents, 1, directory.end(stretches[m])).size
@@ -67,8 +99,7 @@ pub fn join_in_parallel(directory: Directory, page_count: Size, bytes: [u8], edi
     spec (start, end) = (directory.start(stretches[n]), directory.end(stretches[n]))
     proof layout.joined_in_two(contents, 1, start, end)
     proof layout.joined_in_two(contents, 1, end, contents.size - 1)
-    proof layout.joined_size(directory.spans(), bytes, start, end)
-    bounds.push(bounds[n] + size)
+    bounds.push(bounds[n] + part.size)
   }
 
   prove every n, stretch in stretches {
@@ -87,6 +118,6 @@ pub fn join_in_parallel(directory: Directory, page_count: Size, bytes: [u8], edi
     invariant 0 <= n <= stretches.size
     invariant n == 0 or output[..bounds[n]] == joined(contents, 1, directory.end(stretches[n - 1]))
 
-    join(directory, stretches[n], bytes, edit part)
+    measured[n].join_into(edit part)
   })
 }
