@@ -1,7 +1,9 @@
-// Checks what clearing's time goes by, and that a region can be used for page after page.
+// Checks what the time of clearing and of later pages goes by, and that a region can be used for
+// page after page.
 
 import bytes { memory_size }
-import fragments { Region, Section }
+import fragments { Handle, Region, Section }
+import random
 import ../bench/moves/rotation { contents_of, fragment_count }
 
 data CheckFailed { reason: Text }
@@ -74,6 +76,66 @@ fn check_capacity() {
   )
 }
 
+const text = List.filled(32, u8('x'))
+
+fn insert_at_once(edit page: Region, count: Size) -> List<Handle> {
+  page.insert_all(:last, List.filled(count, text[..]))
+}
+
+// What a region held before it was cleared.
+type Past = reordered | scattered
+
+// Returns the handles of the last large page.
+fn go_through(edit page: Region, past: Past) -> List<Handle> {
+  match past {
+    :reordered => {
+      rows = insert_at_once(edit page, fragment_count)
+      for n in 0..fragment_count by 2 {
+        page.move_section(Section { first: rows[n], last: rows[n] }, :last)
+      }
+
+      page.move_section(Section { first: rows[1], last: rows[fragment_count - 1] }, :last)
+      rows
+    }
+    :scattered => {
+      var rng = random.new(1), rows = insert_at_once(edit page, 1)
+      for n in 1..fragment_count { rows.push(page.insert(:after(rows[rng.below(n)]), text)) }
+      page.clear()
+      insert_at_once(edit page, fragment_count)
+    }
+  }
+}
+
+fn time_later_pages(edit page: Region, is_at_once: Bool) -> Duration {
+  started = Clock.monotonic()
+  for _ in 0..20_000 {
+    page.clear()
+    if is_at_once { _ = insert_at_once(edit page, 100) } else { _ = fill(edit page, 100) }
+  }
+
+  Clock.monotonic() - started
+}
+
+// Each turn starts from a copy, so that a cost which is only paid once still counts.
+fn check_later_pages(past: Past) {
+  var large = Region.new()
+  handles = go_through(edit large, past)
+  for is_at_once in [true, false] {
+    var reused = Duration.from_seconds(3600), fresh = reused
+    for _ in 0..5 {
+      var page = copy large, new = Region.new(large.capacity())
+      reused = min(reused, time_later_pages(edit page, is_at_once))
+      fresh = min(fresh, time_later_pages(edit new, is_at_once))
+      check(page.size == 3200 and not handles.any(handle => page.has(handle)), "a page is wrong")
+    }
+
+    check(
+      reused <= fresh * 2,
+      "small pages took {reused} after a {past.name} one, and {fresh} in a new region",
+    )
+  }
+}
+
 // Removing the fragments first leaves the directory with vacant pages and spare slots to carry
 // over.
 fn check_memory(removes_first: Bool) {
@@ -94,6 +156,7 @@ fn memory_of(page: Region) -> Int { memory_size(page) else panic("a region can b
 fn main() {
   check_speed()
   check_capacity()
+  for past in Past.all { check_later_pages(past) }
   check_memory(removes_first: false)
   check_memory(removes_first: true)
 }
