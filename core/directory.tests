@@ -192,6 +192,47 @@ test "cleared handles find nothing, and their slots and pages are used again" (s
   expect directory.pages.size == most_pages
 }
 
+// Adds, removes or moves a run of entries, or clears them all.
+fn Directory.churn(edit self, edit model: List<Listed>, edit rng: random.Rng) {
+  (count, start) = (rng.below(model.size + 1), rng.below(model.size + 1))
+  match rng.below(6) {
+    0 => for offset in 0..rng.below(200) { @add(edit model, start + offset, offset) }
+    1 => for offset in 0..rng.below(200) { @add(edit model, rng.below(model.size + 1), offset) }
+    2 => for _ in start..min(start + count, model.size) { _ = @drop(edit model, start) }
+    3 | 4 => for _ in 0..count {
+      @relocate(edit model, min(start, model.size - 1), model.size - 1)
+    }
+    else => _ = @drop_all(edit model)
+  }
+}
+
+// Each page that's taken up costs time on every later document, until one needs fewer.
+test "after any past, a document takes up just the pages that it would in a new directory" (
+  seed: u16,
+  count: u8,
+) {
+  set_time_limit(120s)
+  var rng = random.new(seed), reused = Directory.new(0), model = List<Listed>()
+  for _ in 0..8 { reused.churn(edit model, edit rng) }
+  for is_at_once in [true, false, true] {
+    reused.clear()
+    var new = Directory.new(0)
+    reused.append(count, is_at_once)
+    new.append(count, is_at_once)
+    expect reused.links == new.links and reused.vacant_pages == new.vacant_pages
+  }
+}
+
+fn Directory.append(edit self, count: Size, is_at_once: Bool) {
+  span = Span { offset: 0, size: 0 }
+  var at = @start_marker()
+  if is_at_once {
+    for handle in @issue_all(count) { at = @put_after(at, handle, span, 0) }
+  } else {
+    for _ in 0..count { _ = @insert_after(@previous(@end_marker()), span) }
+  }
+}
+
 test "clearing retires a slot that has run out of generations, on any page" {
   var directory = Directory.new(0), model = List<Listed>()
   for offset in 0..100 { directory.add(edit model, offset, offset) }
