@@ -127,18 +127,20 @@ pub fn Directory.clear(edit self) {
 }
 
 // Empties a page whose entries have been cleared, and releases their slots.
-fn Directory.reclaim(edit self, id: u32) {
+fn Directory.reclaim(edit self, id: Size) {
+  spec first = min(id, old @links.size)
   proved require id < @pages.size and @slot_pages.size == @vacancies().size
-  proved require are_cleared(@pages, id, @slot_pages, @vacancies())
-  proved require are_spare(@spares, @vacancies()) and are_unreclaimed(id, @pages, @spares)
+  proved require are_cleared(@pages, first, @slot_pages, @vacancies())
+  proved require are_spare(@spares, @vacancies()) and are_unreclaimed(first, @pages, @spares)
 
   claim never panics
   claim @pages == (old @pages).with_item_at(id, Page {})
-  claim are_cleared(@pages, id + 1, @slot_pages, @vacancies())
-  claim are_spare(@spares, @vacancies()) and are_unreclaimed(id + 1, @pages, @spares)
+  claim are_cleared(@pages, first, @slot_pages, @vacancies())
+  claim are_spare(@spares, @vacancies()) and are_unreclaimed(first, @pages, @spares)
 
   for row in 0..page_size {
-    invariant are_spare(@spares, @vacancies()) and are_unreclaimed(id + 1, @pages, @spares)
+    invariant are_spare(@spares, @vacancies())
+    invariant are_unreclaimed(first, @pages.with_item_at(id, Page {}), @spares)
     invariant every later in row..page_size {
       every spare in @spares { spare.slot != @pages[id].slots[later] }
     }
@@ -585,18 +587,19 @@ fn Directory.issue(edit self) -> Handle {
   Handle { slot, generation: 0, label: @label }
 }
 
-// Makes cleared pages vacant, until there's a spare slot or they run out.
+// Drops cleared pages from the end, until there's a spare slot or they run out. Many may be empty,
+// and dropping them means that no later document has to pass over them again.
 fn Directory.reclaim_slots(edit self) {
   proved require @is_valid()
-  claim never panics except [limits.too_many_fragments]
+  claim never panics
   claim terminates
   claim @keeps_cursors(old self) and @vacancies() == (old self).vacancies()
 
   while @spares.is_empty() and @links.size < @pages.size {
-    decreases @pages.size - @links.size
+    decreases @pages.size
 
-    id = @add_page()
-    @vacant_pages.push(id)
+    @reclaim(@pages.size - 1)
+    @pages.pop()
   }
 }
 

@@ -173,12 +173,13 @@ test "a cleared directory has only the markers, and they have no credit" {
 
 test "cleared handles find nothing, and their slots and pages are used again" (seed: u8) {
   var rng = random.new(seed), directory = Directory.new(0), model = List<Listed>()
-  var gone = List<Handle>(), most_entries = 0, most_pages = 1
+  var gone = List<Handle>(), most_entries = 0, most_pages = 1, most_kept = 1
   for _ in 0..6 {
     for offset in 0..rng.below(150) {
       directory.add(edit model, rng.below(model.size + 1), offset)
       most_entries = max(most_entries, model.size)
       most_pages = max(most_pages, directory.page_count())
+      most_kept = max(most_kept, directory.pages.size)
     }
 
     for _ in 0..rng.below(model.size + 1) { gone.push(directory.drop(edit model, 0)) }
@@ -189,7 +190,7 @@ test "cleared handles find nothing, and their slots and pages are used again" (s
   }
 
   expect directory.slot_pages.size == marker_count + most_entries
-  expect directory.pages.size == most_pages
+  expect most_kept == most_pages
 }
 
 // Adds, removes or moves a run of entries, or clears them all.
