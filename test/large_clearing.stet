@@ -136,6 +136,40 @@ fn check_later_pages(past: Past) {
   }
 }
 
+// Removed fragments leave spare slots, and a copy's lists have no room to grow.
+fn check_speed_after_removing(count: Size) {
+  var of_copy = Duration.from_seconds(3600), of_region = of_copy
+  for _ in 0..5 {
+    var page = Region.new()
+    rows = insert_at_once(edit page, fragment_count)
+    page.remove_section(Section {
+      first: rows[fragment_count - count],
+      last: rows[fragment_count - 1],
+    })
+
+    var other = copy page
+    of_copy = min(of_copy, time_clearing(edit other))
+    check(
+      page.to_bytes() == List.filled(32 * (fragment_count - count), u8('x')),
+      "clearing a copy changed the region",
+    )
+    of_region = min(of_region, time_clearing(edit page))
+  }
+
+  check(
+    max(of_copy, of_region) < 50us,
+    "with {count} removed, clearing took {of_region}, and {of_copy} for a copy",
+  )
+}
+
+fn time_clearing(edit page: Region) -> Duration {
+  started = Clock.monotonic()
+  page.clear()
+  taken = Clock.monotonic() - started
+  check(page.first() is none, "a cleared region isn't empty")
+  taken
+}
+
 // Removing the fragments first leaves the directory with vacant pages and spare slots to carry
 // over.
 fn check_memory(removes_first: Bool) {
@@ -155,6 +189,7 @@ fn memory_of(page: Region) -> Int { memory_size(page) else panic("a region can b
 
 fn main() {
   check_speed()
+  for count in [500_000, 524_288, 900_000] { check_speed_after_removing(count) }
   check_capacity()
   for past in Past.all { check_later_pages(past) }
   check_memory(removes_first: false)
