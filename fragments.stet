@@ -337,6 +337,11 @@ pub simd fn Region.remove(edit self, handle: Handle) fails NoSuchFragment {
 pub fn Region.clear(edit self) {
   claim never panics
   claim terminates
+
+  // Growing a list, or freeing one, would take a time that goes by what the region has held.
+  claim never allocates
+  claim never frees
+
   claim @count == 0 and @size == 0 and @capacity() == (old self).capacity()
   claim @bytes_moved == 0 and @bytes_copied == 0 and @last_window is none
   claim every handle: Handle {
