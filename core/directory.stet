@@ -57,6 +57,9 @@ pub type Directory {
   pages: List<Page>,
   links: List<Link>,
 
+  // Clearing needs page 0 for the markers, so its old entries wait here until a slot is needed.
+  first_cleared: Page? = none,
+
   // The page that has each slot's entry, or last had it.
   slot_pages: List<u32>,
 
@@ -116,7 +119,10 @@ pub fn Directory.clear(edit self) {
   @model = proof_only(Model.of_markers(vacated(@vacancies(), @list())))
   prove @vacancies()[0] is none and @vacancies()[1] is none
   proof markers_are_counted(@vacancies())
-  @reclaim(0)
+
+  // If the last clearing's entries are still waiting, no fragment has been added since.
+  if @first_cleared is none { @first_cleared = @pages[0] }
+  @pages[0] = Page {}
   @pages[0].slots[1] = 1
   @slot_pages[..marker_count].fill(0)
   @links.truncate(1)
@@ -128,28 +134,28 @@ pub fn Directory.clear(edit self) {
 
 // Empties a page whose entries have been cleared, and releases their slots.
 fn Directory.reclaim(edit self, id: Size) {
-  spec first = min(id, old @links.size)
-  proved require id < @pages.size and @slot_pages.size == @vacancies().size
-  proved require are_cleared(@pages, first, @slot_pages, @vacancies())
-  proved require are_spare(@spares, @vacancies()) and are_unreclaimed(first, @pages, @spares)
-
+  proved require @is_valid() and @links.size <= id < @pages.size
   claim never panics
-  claim @pages == (old @pages).with_item_at(id, Page {})
-  claim are_cleared(@pages, first, @slot_pages, @vacancies())
-  claim are_spare(@spares, @vacancies()) and are_unreclaimed(first, @pages, @spares)
+  claim @is_valid() and @pages == (old @pages).with_item_at(id, Page {})
+
+  @release_all(replace(edit @pages[id], Page {}))
+}
+
+inline fn Directory.release_all(edit self, page: Page) {
+  proved require are_spare(@spares, @vacancies()) and is_waiting(page, @spares, @vacancies())
+  claim never panics
+  claim are_spare(@spares, @vacancies())
+  claim every spare in @spares { (old @spares).has(spare) or page.slots.has(spare.slot) }
 
   for row in 0..page_size {
     invariant are_spare(@spares, @vacancies())
-    invariant are_unreclaimed(first, @pages.with_item_at(id, Page {}), @spares)
-    invariant every later in row..page_size {
-      every spare in @spares { spare.slot != @pages[id].slots[later] }
+    invariant every spare in @spares {
+      (old @spares).has(spare) or page.slots[..row].has(spare.slot)
     }
 
-    entry = @pages[id].get(row)
+    entry = page.get(row)
     if entry.slot >= marker_count { @release(entry) }
   }
-
-  @pages[id] = Page {}
 }
 
 pub fn Directory.start_marker(self) -> Cursor {
@@ -575,6 +581,7 @@ fn Directory.issue(edit self) -> Handle {
     if @may_issue(other) or result.leads_to(other) { (old self).may_issue(other) }
   }
 
+  if @first_cleared is not none { @reclaim_first() }
   if @spares.is_empty() and @links.size < @pages.size { @reclaim_slots() }
   if @spares.pop() is some(spare) {
     @model = proof_only(@model.with_vacancy(spare.slot, none))
@@ -585,6 +592,14 @@ fn Directory.issue(edit self) -> Handle {
   @slot_pages.push(0)
   @model = proof_only(Model { ..@model, vacancies: @vacancies() + [none] })
   Handle { slot, generation: 0, label: @label }
+}
+
+fn Directory.reclaim_first(edit self) {
+  proved require @is_valid()
+  claim never panics
+  claim @keeps_cursors(old self) and @vacancies() == (old self).vacancies()
+
+  if @first_cleared.take() is some(page) { @release_all(page) }
 }
 
 // Drops cleared pages from the end, until there's a spare slot or they run out. Many may be empty,

@@ -193,6 +193,16 @@ test "cleared handles find nothing, and their slots and pages are used again" (s
   expect most_kept == most_pages
 }
 
+test "clearing twice in a row loses none of the first page's slots" {
+  var directory = Directory.new(0), model = List<Listed>()
+  for offset in 0..10 { directory.add(edit model, offset, offset) }
+  gone = directory.drop_all(edit model)
+  directory.clear()
+  for offset in 0..10 { directory.add(edit model, offset, offset) }
+  expect gone.all(handle => directory.find(handle) is none)
+  expect directory.slot_pages.size == marker_count + 10
+}
+
 // Adds, removes or moves a run of entries, or clears them all.
 fn Directory.churn(edit self, edit model: List<Listed>, edit rng: random.Rng) {
   (count, start) = (rng.below(model.size + 1), rng.below(model.size + 1))

@@ -195,6 +195,9 @@ spec fn Directory.is_valid_but_for(self, emptied: Int) -> Bool {
     and are_spare(@spares, @vacancies())
     and are_cleared(@pages, @links.size, @slot_pages, @vacancies())
     and are_unreclaimed(@links.size, @pages, @spares)
+    and if @first_cleared is some(page) {
+      is_waiting(page, @spares, @vacancies()) and led_to_first(page, @slot_pages)
+    }
 }
 
 // The pages that are in use are linked to each other, both ways.
@@ -358,6 +361,31 @@ spec fn are_unreclaimed(first: Int, pages: [Page], spares: [Spare]) -> Bool {
     every row in 0..page_size {
       every spare in spares { spare.slot != pages[id].slots[row] }
     }
+  }
+}
+
+// Each fragment's slot on the page is vacant, isn't spare yet, and is in no other row.
+spec fn is_waiting(page: Page, spares: [Spare], vacancies: [Int?]) -> Bool {
+  opaque
+
+  every row in 0..page_size {
+    slot = page.slots[row]
+    if slot >= marker_count {
+      slot < vacancies.size
+        and vacancies[slot] == page.generations[row] + 1
+        and (every spare in spares { spare.slot != slot })
+        and every earlier in 0..row { page.slots[earlier] != slot }
+    }
+  }
+}
+
+// The page was page 0, so its slots are on no other cleared page.
+spec fn led_to_first(page: Page, slot_pages: [u32]) -> Bool {
+  opaque
+
+  every row in 0..page_size {
+    slot = page.slots[row]
+    if slot >= marker_count { slot < slot_pages.size and slot_pages[slot] == 0 }
   }
 }
 
