@@ -484,7 +484,7 @@ simd fn Region.respace(edit self, left: Cursor, needed: Size, credit: u32) -> u3
 
   span = crowded.span(@directory)
   var unspent = credit
-  extra = density.buy_extra_room(edit unspent, crowded.load, span.size)
+  extra = density.Extra { size: density.buy_extra_room(edit unspent, crowded.load, span.size) }
   work = crowded.respace(edit @directory, edit @bytes, edit @draft, extra)
   limits.add(edit @bytes_moved, work.moved)
   limits.add(edit @bytes_copied, work.copied)

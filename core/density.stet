@@ -65,17 +65,25 @@ pub fn buy_extra_room(edit credit: u32, load: Load, width: Size) -> Size {
   extra
 }
 
+// How far past the crowded spot its extra room goes, in bytes of weight. If it's negative, the room
+// goes before the spot.
+pub type Lead = Int where -longest_lead <= it <= longest_lead
+
+// The smallest window reaches this far, so the room is still in it if the next edit is nearer.
+pub const longest_lead = 16
+
+// Free bytes that are set aside, in one piece, for the edits to come.
+pub data Extra { size: Size, lead: Lead = 0 }
+
 // The number of fractional bits in a Spread's rate.
 const rate_bits = 32
 
 // A plan for sharing out a window's free bytes. Each fragment gets a share in proportion to its
-// weight, half on each side. So do the bytes that are needed at the crowded spot, which also gets
-// any extra room that has been set aside.
-pub spec data Plan { load: Load, extra: Int, width: Int }
+// weight, half on each side. So do the bytes that are needed at the crowded spot. Any extra room is
+// set aside first.
+pub spec data Plan { load: Load, extra: Extra, width: Int }
 
-pub spec fn Plan.fits(self) -> Bool {
-  @load.needed >= 1 and @extra >= 0 and @total() + @extra <= @width
-}
+pub spec fn Plan.fits(self) -> Bool { @load.needed >= 1 and @total() + @extra.size <= @width }
 
 spec fn Plan.total(self) -> Int { @load.before + @load.needed + @load.after }
 
@@ -85,30 +93,29 @@ spec fn Plan.rate(self) -> Int {
 
   claim result >= 0
 
-  if @fits() { ((@width - @extra - @total()) << rate_bits) / @total() } else { 0 }
+  if @fits() { ((@width - @extra.size - @total()) << rate_bits) / @total() } else { 0 }
 }
 
 // A fragment's offset in the window, given the weight of the fragments that come before it.
 pub spec fn Plan.offset(self, preceding: Int, size: Int) -> Int {
   opaque
 
-  is_past_spot = preceding >= @load.before
-  filled = preceding + if is_past_spot { @load.needed } else { 0 }
+  filled = preceding + if preceding >= @load.before { @load.needed } else { 0 }
   share = ((2 * filled + max(size, 1)) * @rate()) >> (rate_bits + 1)
-  filled + share + if is_past_spot { @extra } else { 0 }
+  filled + share + if preceding >= @load.before + @extra.lead { @extra.size } else { 0 }
 }
 
 // Works out a plan's offsets, for a window of any width.
-pub type Spread { load: Load, extra: Size, rate: i128, pub readonly plan: ProofOnly<Plan> }
+pub type Spread { load: Load, extra: Extra, rate: i128, pub readonly plan: ProofOnly<Plan> }
   claim @plan.width <= 1 << 56
   claim @load == @plan.load and @extra == @plan.extra and @rate == @plan.rate()
 
-pub inline fn Spread.new(load: Load, extra: Size, width: Size) -> Spread {
-  require 1 <= load.needed, load.total() + extra <= width
+pub inline fn Spread.new(load: Load, extra: Extra, width: Size) -> Spread {
+  require 1 <= load.needed, load.total() + extra.size <= width
 
   claim result.plan == Plan { load, extra, width }
 
-  rate = (i128(width - extra - load.total()) << rate_bits) / load.total()
+  rate = (i128(width - extra.size - load.total()) << rate_bits) / load.total()
   Spread { load, extra, rate, plan: proof_only(Plan { load, extra, width }) }
 }
 
@@ -119,12 +126,8 @@ pub inline fn Spread.offset(self, preceding: Size, size: Size) -> Size {
   claim result == @plan.offset(preceding, size)
 
   proof fragments_stay_inside(@plan, preceding, size)
-  (filled, extra) = if preceding < @load.before {
-    (preceding, 0)
-  } else {
-    (preceding + @load.needed, @extra)
-  }
-
+  filled = preceding + if preceding < @load.before { 0 } else { @load.needed }
+  extra = if preceding < @load.before + @extra.lead { 0 } else { @extra.size }
   filled + extra + Int((i128(2 * filled + weight(size)) * @rate) >> (rate_bits + 1))
 }
 
@@ -155,33 +158,37 @@ pub const widest_narrow = 512 << 10
 type NarrowSize = Int where 0 <= it <= widest_narrow
 
 // Gives the same offsets as a Spread, in 64-bit arithmetic. Each byte of preceding weight adds
-// `step` to an offset, and passing the crowded spot adds `jump`. Those have one more fractional bit
-// than the rate.
+// `step` to an offset, passing the crowded spot adds `jump`, and passing the extra room adds
+// `leap`. Those have one more fractional bit than the rate.
 pub type NarrowSpread {
   before: Size,
+  before_extra: Int,
   rate: Int,
   step: Int,
   jump: Int,
+  leap: Int,
   pub readonly plan: ProofOnly<Plan>,
 }
   claim @plan.fits() and @plan.width <= widest_narrow
   claim @before == @plan.load.before and @rate == @plan.rate()
   claim @step == (2 << rate_bits) + 2 * @rate
-  claim @jump == @plan.load.needed * @step + (@plan.extra << (rate_bits + 1))
+  claim @jump == @plan.load.needed * @step
+  claim @before_extra == @before + @plan.extra.lead and @leap == @plan.extra.size << (rate_bits + 1)
 
-pub inline fn NarrowSpread.new(load: Load, extra: NarrowSize, width: NarrowSize) -> NarrowSpread {
-  require 1 <= load.needed, load.total() + extra <= width
+pub inline fn NarrowSpread.new(load: Load, extra: Extra, width: NarrowSize) -> NarrowSpread {
+  require 1 <= load.needed, load.total() + extra.size <= width
 
   claim result.plan == Plan { load, extra, width }
 
-  rate = ((width - extra - load.total()) << rate_bits) / load.total()
+  rate = ((width - extra.size - load.total()) << rate_bits) / load.total()
   step = (2 << rate_bits) + 2 * rate
-  jump = load.needed * step + (extra << (rate_bits + 1))
   NarrowSpread {
     before: load.before,
+    before_extra: load.before + extra.lead,
     rate,
     step,
-    jump,
+    jump: load.needed * step,
+    leap: extra.size << (rate_bits + 1),
     plan: proof_only(Plan { load, extra, width }),
   }
 }
@@ -189,7 +196,8 @@ pub inline fn NarrowSpread.new(load: Load, extra: NarrowSize, width: NarrowSize)
 pub inline fn NarrowSpread.offset(self, preceding: Int, size: Size) -> Int {
   claim result == @plan.offset(preceding, size)
 
-  jump = if preceding < @before { 0 } else { @jump }
+  past_spot = if preceding < @before { 0 } else { @jump }
+  jump = past_spot + if preceding < @before_extra { 0 } else { @leap }
   prove (preceding * @step + max(size, 1) * @rate + jump) >> (rate_bits + 1)
     == @plan.offset(preceding, size)
   prove max(size, 1) * @rate >= 0 and jump >= 0 and (preceding < 0 or preceding * @step >= 0)
@@ -199,12 +207,12 @@ pub inline fn NarrowSpread.offset(self, preceding: Int, size: Size) -> Int {
 // A window gets the same layout, whichever way it's respaced.
 pub proof fn narrow_spread_agrees(
   load: Load,
-  extra: NarrowSize,
+  extra: Extra,
   width: NarrowSize,
   preceding: Size,
   size: Size,
 ) {
-  require 1 <= load.needed, load.total() + extra <= width
+  require 1 <= load.needed, load.total() + extra.size <= width
   require preceding + weight(size) <= load.before + load.after
 
   claim NarrowSpread.new(load, extra, width).offset(preceding, size)

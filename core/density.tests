@@ -1,4 +1,5 @@
 const megabyte = 1 << 20
+const no_extra = Extra { size: 0 }
 
 test is_sparse_enough {
   // A small window can be nearly full.
@@ -23,12 +24,12 @@ test "a region that has just grown is sparse enough" (size: u32) {
 
 test "free bytes are shared in proportion to weight" {
   // Fragments of 10 and 30 bytes, then the spot, and then one of 40, with as much again to spare.
-  spread = Spread.new(Load { before: 40, needed: 20, after: 40 }, 0, 200)
+  spread = Spread.new(Load { before: 40, needed: 20, after: 40 }, no_extra, 200)
   expect spread.offset(0, 10) == 5 and spread.offset(10, 30) == 35 and spread.offset(40, 40) == 140
 }
 
 test "extra room goes to the spot, and the rest is shared as usual" {
-  spread = Spread.new(Load { before: 40, needed: 20, after: 40 }, 50, 250)
+  spread = Spread.new(Load { before: 40, needed: 20, after: 40 }, Extra { size: 50 }, 250)
   expect spread.offset(0, 10) == 5 and spread.offset(10, 30) == 35 and spread.offset(40, 40) == 190
 }
 
@@ -50,15 +51,16 @@ expect earn(5, 7) == 12 and earn(5, 1 << 40) == u32.max_value()
 
 test "a huge window is spread without overflow" {
   huge = 1 << 54
-  spread = Spread.new(Load { before: 0, needed: huge, after: huge }, 0, 4 * huge)
+  spread = Spread.new(Load { before: 0, needed: huge, after: huge }, no_extra, 4 * huge)
   expect spread.offset(0, huge) == 2 * huge + huge / 2
-  expect Spread.new(Load { before: 0, needed: 1, after: 1 }, 0, 4 * huge).offset(0, 1) < 4 * huge
+  expect Spread.new(Load { before: 0, needed: 1, after: 1 }, no_extra, 4 * huge).offset(0, 1)
+    < 4 * huge
 }
 
 test "a narrow spread agrees with the general one, up to the widest window" {
   load = Load { before: each(0, 1, 99_999), needed: each(1, 777), after: each(1, 300_000) }
-  extra = each(0, 5000)
-  width = each(load.total() + extra, widest_narrow)
+  extra = Extra { size: each(0, 5000), lead: each(-16, 0, 1) }
+  width = each(load.total() + extra.size, widest_narrow)
   narrow = NarrowSpread.new(load, extra, width)
   general = Spread.new(load, extra, width)
   for (preceding, size) in [(0, 0), (load.before / 2, 1), (load.before, load.after)] {

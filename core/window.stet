@@ -5,7 +5,7 @@
 
 import ./copying { block_size }
 import ./crowding { Spot, reach_at }
-import ./density { Load, NarrowSpread, Plan, Spread, weight }
+import ./density { Extra, Load, NarrowSpread, Plan, Spread, weight }
 import ./directory { Cursor, Directory, Span, Visited }
 import ./layout {
   bytes_at, contents_of, differ_only_in, distance, end_of, is_layout, is_ordered,
@@ -142,14 +142,13 @@ pub inline fn Window.span(self, directory: Directory) -> Span {
 // there.
 pub data Work { moved: Size, copied: Size }
 
-// Spreads out the window's fragments, with `extra` bytes set aside for the crowded spot. `draft` is
-// scratch space.
+// Spreads out the window's fragments, with the extra room set aside. `draft` is scratch space.
 pub inline fn Window.respace(
   self,
   edit directory: Directory,
   edit bytes: [u8],
   edit draft: List<u8>,
-  extra: Size,
+  extra: Extra,
 ) -> Work {
   spec before = (old directory).spans()
   spec left = (old directory).position(@left_wall)
@@ -216,7 +215,7 @@ simd fn Window.draw_up(
   bytes: [u8],
   edit draft: [u8],
   window: Span,
-  extra: Size,
+  extra: Extra,
 ) -> Size {
   spec respacing = @respacing(old directory, extra, window.size)
   spec before = respacing.spans
@@ -265,7 +264,7 @@ simd fn Window.spread_over(
   edit directory: Directory,
   edit bytes: [u8],
   window: Span,
-  extra: Size,
+  extra: Extra,
 ) -> Size {
   spec respacing = @respacing(old directory, extra, window.size)
   spec before = respacing.spans

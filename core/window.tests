@@ -36,12 +36,14 @@ fn Drawn.picture(self) -> Text {
   picture.utf8_lossy()
 }
 
+const no_extra = Extra { size: 0 }
+
 // Returns the picture after making room behind a fragment, and the number of bytes that moved.
-fn respaced(picture: Str, letter: u8, needed: Size, extra: Size = 0) -> (Text, Size) {
+fn respaced(picture: Str, letter: u8, needed: Size, extra: Extra = no_extra) -> (Text, Size) {
   var drawn = Drawn.new(picture)
   window = drawn.window_after(letter, needed)
   expect window.is_sparse_enough(drawn.directory)
-  expect window.load.total() + extra <= window.span(drawn.directory).size
+  expect window.load.total() + extra.size <= window.span(drawn.directory).size
 
   // A window is only drafted if there's a block to spare after it, so this tries both ways.
   var padded = copy drawn, draft = List<u8>()
@@ -62,7 +64,15 @@ test "fragments move left and right without overwriting each other" {
 }
 
 test "extra room packs the other fragments closer" {
-  expect respaced("......aabbccdd......", 'b', 2, extra: 10) == ("aabb............ccdd", 8)
+  expect respaced("......aabbccdd......", 'b', 2, Extra { size: 10 }) == ("aabb............ccdd", 8)
+}
+
+test "extra room can go to either side of the spot, as far as a wall" {
+  picture = "......aabbccdd......"
+  expect respaced(picture, 'b', 2, Extra { size: 10, lead: 2 }).0 == "aabb..cc..........dd"
+  expect respaced(picture, 'b', 2, Extra { size: 10, lead: 16 }).0 == "aabb..ccdd.........."
+  expect respaced(picture, 'b', 2, Extra { size: 10, lead: -2 }).0 == "aa..........bb..ccdd"
+  expect respaced(picture, 'b', 2, Extra { size: 10, lead: -16 }).0 == "..........aabb..ccdd"
 }
 
 test "a fragment that's already in its place isn't copied" {
@@ -71,7 +81,8 @@ test "a fragment that's already in its place isn't copied" {
 
 test "a window that's mostly gaps isn't copied through a draft" {
   var drawn = Drawn.new("aabb{".".repeat(each(500, 100_000))}{"x".repeat(200)}"), draft = List<u8>()
-  work = drawn.window_after('a', 2).respace(edit drawn.directory, edit drawn.bytes, edit draft, 0)
+  work =
+    drawn.window_after('a', 2).respace(edit drawn.directory, edit drawn.bytes, edit draft, no_extra)
   expect work == Work { moved: 4, copied: 4 } and draft.is_empty()
 }
 

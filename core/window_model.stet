@@ -49,7 +49,7 @@ spec fn Side.is_right_of(self, directory: Directory, spot: Int, reach: Int) -> B
 // A plan for the spans between two positions in a layout.
 spec data Respacing { spans: List<Span>, left: Int, right: Int, plan: Plan }
 
-spec fn Window.respacing(self, directory: Directory, extra: Int, width: Int) -> Respacing {
+spec fn Window.respacing(self, directory: Directory, extra: Extra, width: Int) -> Respacing {
   Respacing {
     spans: directory.spans(),
     left: directory.position(@left_wall),
