@@ -18,6 +18,7 @@ import ./core/layout {
 }
 import ./core/limits
 import ./core/page { cache_line }
+import ./core/runs { Runs }
 import ./core/window { Window }
 
 part sections
@@ -45,6 +46,8 @@ pub type Region {
 
   // Scratch space for respacing.
   draft: List<u8> = [],
+
+  runs: Runs,
 
   // The number of fragments.
   pub readonly count: Size = 0,
@@ -88,6 +91,7 @@ pub fn Region.new(capacity: Size = 0, label: u32 = 0) -> Region {
   Region {
     bytes: List.filled(capacity, u8(0)),
     directory: Directory.new(limits.capacity(capacity), label),
+    runs: Runs.new(),
   }
 }
 
@@ -188,6 +192,7 @@ pub simd fn Region.insert(edit self, place: Place, contents: [u8]) -> Handle fai
   left_credit = @directory.replace_credit(left, 0)
   right_credit = @directory.replace_credit(@directory.next(left), 0)
   credit = density.earn(left_credit, Int(right_credit) + contents.size)
+  @runs.earn(contents.size)
   unspent = @make_room(left, contents.size, credit)
 
   spec roomy = self
@@ -237,6 +242,7 @@ pub simd fn Region.resize(edit self, handle: Handle, size: Size) fails NoSuchFra
   growth = size - @directory.size(at)
   spec var roomy = self
   if growth > 0 {
+    @runs.earn(growth)
     @make_room_to_grow(at, growth, needed: growth)
     spec roomy = self
     proof if growth > spot.gap().size and @last_window is some(chosen) {
@@ -290,6 +296,7 @@ pub simd fn Region.replace(edit self, handle: Handle, contents: [u8]) fails NoSu
   @directory.focus(at)
   previous = @directory.previous(at)
   growth = contents.size - @directory.size(at)
+  @runs.earn(max(growth, 0))
   var offset = @directory.offset(at)
   if growth > @gap_after(at).size {
     // The old contents aren't worth moving. Emptying the fragment also joins its two gaps.
@@ -349,6 +356,7 @@ pub fn Region.clear(edit self) {
   }
 
   @directory.clear()
+  @runs = Runs.new()
   @count = 0
   @size = 0
   @bytes_moved = 0
@@ -484,8 +492,11 @@ simd fn Region.respace(edit self, left: Cursor, needed: Size, credit: u32) -> u3
 
   span = crowded.span(@directory)
   var unspent = credit
-  extra = density.Extra { size: density.buy_extra_room(edit unspent, crowded.load, span.size) }
+  @runs.arrive(@directory.span(left).end())
+  extra = @runs.buy_extra_room(edit unspent, crowded.load, span.size, @bytes.size)
   work = crowded.respace(edit @directory, edit @bytes, edit @draft, extra)
+  prove end_of(@directory.spans()[spot.left]) <= @bytes.size
+  @runs.settle(@directory.span(left).end())
   limits.add(edit @bytes_moved, work.moved)
   limits.add(edit @bytes_copied, work.copied)
   @last_window = span

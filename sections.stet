@@ -380,6 +380,7 @@ fn put_down(edit region: Region, left: Cursor, handles: [Handle], fragments: [[u
   left_credit = region.directory.replace_credit(left, 0)
   right_credit = region.directory.replace_credit(region.directory.next(left), 0)
   var credit = density.earn(left_credit, Int(right_credit) + cargo.size)
+  region.runs.earn(cargo.size)
   if region.gap_after(left).size < cargo.size {
     credit = region.respace(left, cargo.weight, credit)
   }

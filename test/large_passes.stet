@@ -27,11 +27,11 @@ fn time_filling(template: Template, order: Order, method: Method, document: [u8]
   best
 }
 
-fn check_filling(template: Template, method: Method, size: Size) {
+fn check_filling(template: Template, method: Method, orders: [Order], size: Size) {
   document = template.document(method)
   check(document.size == size, "the page has {document.size} bytes")
   scattered = time_filling(template, :scattered, method, document)
-  for order in [Order.forward, Order.backward] {
+  for order in orders {
     steady = time_filling(template, order, method, document)
     check(
       steady <= scattered * 5,
@@ -73,11 +73,12 @@ fn check_writing_inside(tag: Str) {
 fn main() {
   for slot_size in [0, 8] {
     cells = Template { slots: 100_000, markup: ["</td><td>"], slot_size, filled_size: 300 }
-    check_filling(cells, :replace, 30_900_000)
+    check_filling(cells, :replace, [:forward, :backward, :two_passes], 30_900_000)
   }
 
   for method in [Method.replace, Method.resize] {
-    check_filling(Template { slots: 1_000_000, filled_size: 200 }, method, 200_000_000)
+    slots = Template { slots: 1_000_000, filled_size: 200 }
+    check_filling(slots, method, [:forward, :backward], 200_000_000)
   }
 
   check_writing_inside("</td>")

@@ -1,9 +1,10 @@
-// Checks that the renderer's long run ends as it did before the package was tuned.
+// Checks that the renderer's long run ends with the document that it always has, and with the
+// capacity and the copying that README.md's figures come from.
 
 import ../bench/long_run/renderer { Method, Renderer, full_run }
 
 const expected =
-  "697209 fragments, 42518432 bytes in a region of 104746419, 776020922 moved, CRC 1219244134"
+  "697209 fragments, 42518432 bytes in a region of 102432270, 655612824 moved, CRC 1219244134"
 
 fn main() -> u8 {
   for method in Method.all {

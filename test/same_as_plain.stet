@@ -21,6 +21,7 @@ fn main() {
       twins.compare()
     }
 
+    for _ in 0..4 { twins.pass(count / 8) }
     for turn in 0..count / 4 {
       twins.rearrange(if turn % 500 == 0 { count / 20 } else { 8 })
       if turn % 4 == 0 { twins.burst(turn % 30) }

@@ -62,7 +62,7 @@ test "a steady pass is never much more work than scattered edits that add as muc
   markup = markup_sizes.map(size => "m".repeat(size))
   template = Template { slots: 1000, markup, slot_size, filled_size: slot_size + growth }
   scattered = work_of_filling(template, :scattered, method)
-  for order in [Order.forward, Order.backward, Order.inward] {
+  for order in [Order.forward, Order.backward] {
     expect work_of_filling(template, order, method) <= 5 * scattered
   }
 }

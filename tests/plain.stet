@@ -12,7 +12,13 @@ pub type PlainRegion {
   pub readonly bytes_moved: Int = 0,
   pub readonly bytes_copied: Int = 0,
   pub readonly last_window: (Int, Int)? = none,
+
+  // The latest run is first, and `added` counts the bytes since the last respacing.
+  runs: List<Run> = List.filled(4, Run {}),
+  added: Int = 0,
 }
+
+data Run { offset: Int = 0, range: Int = 0, credit: Int = 0, respacings: Int = 0, lead: Int = 0 }
 
 // The walls are the fragments just outside it, and the rest are weights.
 data Window { left_wall: Size, right_wall: Size, before: Int, needed: Int, after: Int }
@@ -34,6 +40,7 @@ pub fn PlainRegion.insert_after(edit self, left: Size, contents: [u8]) -> Size {
   right = @fragments[left].next
   left_credit = replace(edit @fragments[left].credit, 0)
   right_credit = replace(edit @fragments[right].credit, 0)
+  @added += contents.size
   credit = @make_room(left, contents.size, left_credit + right_credit + contents.size)
   offset = @place(left, right, contents.size, keep_left: left_credit >= right_credit)
   id = @fragments.size
@@ -46,6 +53,7 @@ pub fn PlainRegion.insert_after(edit self, left: Size, contents: [u8]) -> Size {
 pub fn PlainRegion.resize(edit self, id: Size, size: Size) {
   growth = size - @fragments[id].contents.size
   if growth > 0 {
+    @added += growth
     credit = @make_room(id, growth, @fragments[id].credit + growth)
     @fragments[id].credit = credit
   }
@@ -57,6 +65,7 @@ pub fn PlainRegion.resize(edit self, id: Size, size: Size) {
 pub fn PlainRegion.replace(edit self, id: Size, contents: [u8]) {
   (left, right) = (@fragments[id].previous, @fragments[id].next)
   growth = contents.size - @fragments[id].contents.size
+  @added += max(growth, 0)
   if growth > @distance(id, right) {
     @fragments[id].contents.clear()
     @fragments[id].offset = @fragments[left].end()
@@ -103,6 +112,7 @@ fn PlainRegion.link_after(edit self, left: Size, ids: [Size]) {
   left_credit = replace(edit @fragments[left].credit, 0)
   right_credit = replace(edit @fragments[right].credit, 0)
   needed = if @distance(left, right) >= size { size } else { weight }
+  @added += size
   credit = @make_room(left, needed, left_credit + right_credit + size)
 
   spare = @distance(left, right) - size
@@ -145,10 +155,32 @@ fn PlainRegion.make_room(edit self, left: Size, needed: Int, earned: Int) -> Int
 
   window = @window_around(left, needed)
   if not @is_sparse_enough(window) { @fragments[end_marker].offset = 3 * window.load() }
+  var run = @take_run(@fragments[left].end())
+  is_steady = run.respacings >= 32
   free = @distance(window.left_wall, window.right_wall) - window.load()
-  extra = min(4 * credit, free * 3 / 4)
-  @respace(window, extra)
-  credit - min(extra, window.load()).ceil_div(4)
+  kept = min(free.ceil_div(4), window.load() / 2)
+  extra = min(4 * max(credit - needed, if is_steady { run.credit } else { 0 }), free - kept)
+  price = min(extra, window.load()).ceil_div(4)
+  if not @is_sparse_enough(window, extra) { run.credit = max(run.credit - price.ceil_div(4), 0) }
+  @respace(window, extra, lead: if is_steady and credit <= 2 * needed { run.lead } else { 0 })
+  @runs.insert(0, Run { ..run, offset: @fragments[left].end(), range: needed + extra })
+  max(credit - price, 0)
+}
+
+// Takes the run that has got to this offset off the list, or else drops the oldest for a new one.
+fn PlainRegion.take_run(edit self, offset: Int) -> Run {
+  distances = @runs.map(run => max((offset - run.offset).abs() - run.range - 1024, 0))
+  nearest = distances.find_min_by(distance => distance) else panic("there are always four runs")
+  credit = min(@runs[nearest].credit + replace(edit @added, 0), 0xffff_ffff)
+  fare = distances[nearest] / 8
+  if fare > credit {
+    @runs.pop()
+    return Run {}
+  }
+
+  run = @runs.remove(nearest)
+  lead = if offset < run.offset { max(run.lead - 1, -16) } else { min(run.lead + 1, 16) }
+  Run { credit: credit - fare, respacings: run.respacings + 1, lead }
 }
 
 fn PlainRegion.window_around(self, left: Size, needed: Int) -> Window {
@@ -171,23 +203,22 @@ fn PlainRegion.window_around(self, left: Size, needed: Int) -> Window {
   }
 }
 
-fn PlainRegion.is_sparse_enough(self, window: Window) -> Bool {
-  (load, width) = (window.load(), @distance(window.left_wall, window.right_wall))
+fn PlainRegion.is_sparse_enough(self, window: Window, set_aside: Int = 0) -> Bool {
+  (load, width) = (window.load(), @distance(window.left_wall, window.right_wall) - set_aside)
   levels = @capacity().bit_width()
   load < width and load * 2 * levels <= width * (2 * levels - load.bit_width())
 }
 
-fn PlainRegion.respace(edit self, window: Window, extra: Int) {
+fn PlainRegion.respace(edit self, window: Window, extra: Int, lead: Int) {
   start = @fragments[window.left_wall].end()
   width = @distance(window.left_wall, window.right_wall)
   rate = (i128(width - extra - window.load()) << 32) / window.load()
   var id = @fragments[window.left_wall].next, preceding = 0, moved = 0
   while id != window.right_wall {
     edit fragment = @fragments[id]
-    is_past_spot = preceding >= window.before
-    filled = preceding + if is_past_spot { window.needed } else { 0 }
+    filled = preceding + if preceding >= window.before { window.needed } else { 0 }
     share = Int((i128(2 * filled + fragment.weight()) * rate) >> 33)
-    offset = start + filled + share + if is_past_spot { extra } else { 0 }
+    offset = start + filled + share + if preceding >= window.before + lead { extra } else { 0 }
     if offset != fragment.offset { moved += fragment.contents.size }
     fragment.offset = offset
     preceding += fragment.weight()

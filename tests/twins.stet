@@ -54,6 +54,17 @@ pub fn Twins.burst(edit self, edits: Size) {
   }
 }
 
+// Starts at any fragment, and works steadily through the page in one direction.
+pub fn Twins.pass(edit self, edits: Size) {
+  @jump()
+  stride = if @rng.below(2) == 0 { -2 } else { 2 }
+  for _ in 0..edits {
+    @walk(stride)
+    if @handles[@cursor] is some(handle) { @edit_at(handle) } else { @append(1) }
+    @compare_counts()
+  }
+}
+
 // Moves, inserts or removes a section of up to `longest` fragments. Half of the sections arrive
 // near the last edit.
 pub fn Twins.rearrange(edit self, longest: Size) {

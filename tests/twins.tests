@@ -31,6 +31,18 @@ test "a region gives the plain version's answers with sections too" (
   }
 }
 
+// A run only gets room once it has needed many respacings, and clearing has to forget it.
+test "a region gives the plain version's answers through steady passes" (sizes: Sizes, seed: u32) {
+  set_time_limit(120s)
+  var twins = Twins.new(0, sizes, seed)
+  for _ in 0..2 {
+    twins.append(300)
+    for _ in 0..3 { twins.pass(150) }
+    twins.compare()
+    twins.clear()
+  }
+}
+
 test "a cleared region gives a new plain version's answers" (
   capacity: u16,
   sizes: Sizes,

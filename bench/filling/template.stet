@@ -9,14 +9,14 @@ pub data Template { slots: Size, markup: List<Text> = [], slot_size: Size = 0, f
 // How a slot is filled. The last two leave it as it is, and add a fragment after it.
 pub type Method = replace | resize | insert | insert_all
 
-// `inward` takes turns between the top and the bottom.
-pub type Order = scattered | forward | backward | inward
+// `two_passes` goes forward through both halves of the page, and takes turns between them.
+pub type Order = scattered | forward | backward | two_passes
 
 pub fn Order.numbers(self, count: Size) -> List<Int> {
   var numbers = List.filled_by(count, n => match self {
     :scattered | :forward => n
     :backward => count - 1 - n
-    :inward => if n % 2 == 0 { n / 2 } else { count - 1 - n / 2 }
+    :two_passes => n / 2 + n % 2 * count.ceil_div(2)
   })
 
   var rng = random.new(1)

@@ -1,0 +1,99 @@
+// Follows the runs of edits that are passing through the page, so that room can go along with them.
+//
+// A fragment's credit only helps edits that come right beside it. One that fills slot after slot
+// leaves its credit behind, and would crowd each stretch of the page in turn. So a run has credit
+// of its own, and each respacing carries its room forward. A run is known just by where it last
+// needed one, and all of this only steers spacing.
+
+import ./density { Extra, Lead, Load, longest_lead }
+
+// How many runs can take turns without being forgotten.
+const run_count = 4
+
+// A run gets no room until it has needed this many respacings, since most bursts end sooner.
+const warm_up = 32
+
+// A run may go this far beyond its room for nothing, and pays a credit for each few bytes more. So
+// edits that jump about the page never build up any.
+const free_travel = 1024
+const travel_per_credit = 8
+
+// A run has to pay for room at each size of window that it outgrows, so its price is lower.
+const discount = 4
+
+// `range` is how far from `offset` the run's room may reach. `lead` is the way that it's heading.
+data Run {
+  offset: Size = 0,
+  range: Size = 0,
+  credit: u32 = 0,
+  respacings: Size = 0,
+  lead: Lead = 0,
+}
+
+fn Run.distance_to(self, offset: Size) -> Size {
+  max((offset - @offset).abs() - @range - free_travel, 0)
+}
+
+// The latest run is first. `earned` is for the bytes that have been added since the last respacing.
+pub type Runs { recent: [Run; run_count], earned: u32 }
+
+pub fn Runs.new() -> Runs { Runs { recent: [Run {}; run_count], earned: 0 } }
+
+pub inline fn Runs.earn(edit self, bytes: Size) { @earned = density.earn(@earned, bytes) }
+
+// Makes the run that has reached this crowded spot the latest. That's the nearest one, if it can
+// pay to get there. Otherwise a new one starts, and the oldest is forgotten.
+pub inline fn Runs.arrive(edit self, offset: Size) {
+  var nearest = 0
+  for n in 1..run_count {
+    if @recent[n].distance_to(offset) < @recent[nearest].distance_to(offset) { nearest = n }
+  }
+
+  run = @recent[nearest]
+  credit = density.earn(run.credit, replace(edit @earned, 0))
+  fare = run.distance_to(offset) / travel_per_credit
+  if fare > credit { return @put_first(run_count - 1, Run {}) }
+  heading = if offset >= run.offset { 1 } else { -1 }
+  @put_first(nearest, Run {
+    credit: u32(credit - fare),
+    respacings: min(run.respacings + 1, warm_up),
+    lead: (run.lead + heading).clamp(-longest_lead, longest_lead),
+  })
+}
+
+inline fn Runs.put_first(edit self, replaced: Size, run: Run) {
+  for n in reverse 0..replaced { @recent[n + 1] = @recent[n] }
+  @recent[0] = run
+}
+
+// Returns the room to set aside in the latest run's window, and charges the run and the spot for
+// it. `credit` is the spot's own.
+pub inline fn Runs.buy_extra_room(
+  edit self,
+  edit credit: u32,
+  load: Load,
+  width: Size,
+  capacity: Size,
+) -> Extra {
+  require 1 <= load.needed, load.total() <= width <= capacity
+
+  claim load.total() + result.size <= width
+
+  edit run = @recent[0]
+  is_steady = run.respacings == warm_up
+
+  // A spot with much credit of its own is being typed at, so the next edit won't be past it.
+  lead = if is_steady and credit <= 2 * load.needed { run.lead } else { 0 }
+  size = density.buy_extra_room(edit credit, if is_steady { run.credit } else { 0 }, load, width)
+
+  // Carrying room does no harm if the rest of the window is sparse enough without it.
+  if not density.is_sparse_enough(load.total(), width - size, capacity) {
+    density.spend(edit run.credit, density.price(size, load).ceil_div(discount))
+  }
+
+  run.range = load.needed + size
+  Extra { size, lead }
+}
+
+// Records where the respacing has left the latest run's spot.
+pub inline fn Runs.settle(edit self, offset: Size) { @recent[0].offset = offset }
