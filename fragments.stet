@@ -492,11 +492,11 @@ simd fn Region.respace(edit self, left: Cursor, needed: Size, credit: u32) -> u3
 
   span = crowded.span(@directory)
   var unspent = credit
-  @runs.arrive(@directory.span(left).end())
+  right = @directory.next(left)
+  @runs.arrive(@directory.offset(right))
   extra = @runs.buy_extra_room(edit unspent, crowded.load, span.size, @bytes.size)
   work = crowded.respace(edit @directory, edit @bytes, edit @draft, extra)
-  prove end_of(@directory.spans()[spot.left]) <= @bytes.size
-  @runs.settle(@directory.span(left).end())
+  @runs.settle(@directory.offset(right))
   limits.add(edit @bytes_moved, work.moved)
   limits.add(edit @bytes_copied, work.copied)
   @last_window = span

@@ -49,29 +49,21 @@ const room_per_credit = 4
 // Credit only steers spacing, so any that doesn't fit is simply not earned.
 pub fn earn(credit: u32, bytes: Size) -> u32 { u32(min(credit + bytes, u32.max_value())) }
 
-// Returns how many of a window's free bytes to set aside for the crowded spot, and charges the
-// spot's credit for them. `backing` is the credit of a run that has come there (see runs.stet).
-pub inline fn buy_extra_room(edit credit: u32, backing: u32, load: Load, width: Size) -> Size {
+// How many of a window's free bytes this much credit can set aside.
+pub inline fn extra_room(credit: u32, load: Load, width: Size) -> Size {
   require load.total() <= width
 
   // The rest of the window keeps a quarter of its free bytes, or else half as many as its load.
   claim 4 * result <= 3 * (width - load.total())
     or width - load.total() - result >= load.total() / 2
-  claim credit <= old credit
+  claim price(result, load) <= credit
 
-  // One edit is no sign of more to come, so its own bytes buy nothing until the next.
-  affordable = room_per_credit * max(credit - load.needed, Int(backing))
   free = width - load.total()
-  extra = min(affordable, max(free * 3 / 4, free - load.total() / 2))
-  spend(edit credit, price(extra, load))
-  extra
+  min(room_per_credit * Int(credit), max(free * 3 / 4, free - load.total() / 2))
 }
 
 // The harm of extra room is in packing the other fragments closer, so it's limited by their weight.
 pub fn price(extra: Size, load: Load) -> Size { min(extra, load.total()).ceil_div(room_per_credit) }
-
-// Either the spot or the run may have bought the room, so the other can be short of its price.
-pub fn spend(edit credit: u32, price: Size) { credit = u32(max(credit - price, 0)) }
 
 // How far past the crowded spot its extra room goes, in bytes of weight. If it's negative, the room
 // goes before the spot.

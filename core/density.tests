@@ -33,27 +33,21 @@ test "extra room goes to the spot, and the rest is shared as usual" {
   expect spread.offset(0, 10) == 5 and spread.offset(10, 30) == 35 and spread.offset(40, 40) == 190
 }
 
-// Returns the extra room, and the spot's credit that's left.
-fn purchase(credit: u32, backing: u32, width: Size) -> (Size, u32) {
-  var left = credit
-  extra = buy_extra_room(edit left, backing, Load { before: 40, needed: 20, after: 40 }, width)
-  (extra, left)
+// Returns the extra room, and the credit that's left.
+fn purchase(credit: u32, width: Size) -> (Size, Int) {
+  load = Load { before: 40, needed: 20, after: 40 }
+  extra = extra_room(credit, load, width)
+  (extra, credit - price(extra, load))
 }
 
 test purchase {
-  // The edit's own 20 bytes buy nothing.
-  0, 0, 200         => (0, 0)
-  20, 0, 200        => (0, 20)
-  30, 0, 200        => (40, 20)
-  1000, 0, 200      => (75, 981)
-  1020, 0, 10_000   => (4000, 995)
+  0, 200         => (0, 0)
+  10, 200        => (40, 0)
+  1000, 200      => (75, 981)
+  1000, 10_000   => (4000, 975)
 
   // The rest of a window that's mostly gaps keeps just half its load.
-  10_000, 0, 10_000 => (9850, 9975)
-
-  // A run's credit buys room too, but isn't added to the spot's.
-  5, 10, 200        => (40, 0)
-  30, 10, 200       => (40, 20)
+  10_000, 10_000 => (9850, 9975)
 }
 
 expect earn(5, 7) == 12 and earn(5, 1 << 40) == u32.max_value()

@@ -21,6 +21,9 @@ const travel_per_credit = 8
 // A run has to pay for room at each size of window that it outgrows, so its price is lower.
 const discount = 4
 
+// A spot with the credit of more edits than this is being typed at, so its room stays beside it.
+const typing_edits = 8
+
 // `range` is how far from `offset` the run's room may reach. `lead` is the way that it's heading.
 data Run {
   offset: Size = 0,
@@ -53,11 +56,13 @@ pub inline fn Runs.arrive(edit self, offset: Size) {
   credit = density.earn(run.credit, replace(edit @earned, 0))
   fare = run.distance_to(offset) / travel_per_credit
   if fare > credit { return @put_first(run_count - 1, Run {}) }
-  heading = if offset >= run.offset { 1 } else { -1 }
+
+  // If it has come back to the same spot, it was a mistake to put the room ahead.
+  lead = if offset == run.offset { 0 } else { run.lead + (offset - run.offset).sign() }
   @put_first(nearest, Run {
     credit: u32(credit - fare),
     respacings: min(run.respacings + 1, warm_up),
-    lead: (run.lead + heading).clamp(-longest_lead, longest_lead),
+    lead: lead.clamp(-longest_lead, longest_lead),
   })
 }
 
@@ -66,8 +71,8 @@ inline fn Runs.put_first(edit self, replaced: Size, run: Run) {
   @recent[0] = run
 }
 
-// Returns the room to set aside in the latest run's window, and charges the run and the spot for
-// it. `credit` is the spot's own.
+// Returns the room to set aside in the latest run's window, and charges the run or the spot for
+// it, whichever has more credit. `credit` is the spot's.
 pub inline fn Runs.buy_extra_room(
   edit self,
   edit credit: u32,
@@ -79,20 +84,23 @@ pub inline fn Runs.buy_extra_room(
 
   claim load.total() + result.size <= width
 
+  // One edit is no sign of more to come, so its own bytes buy the spot nothing until the next.
+  earlier = u32(max(credit - load.needed, 0))
   edit run = @recent[0]
-  is_steady = run.respacings == warm_up
-
-  // A spot with much credit of its own is being typed at, so the next edit won't be past it.
-  lead = if is_steady and credit <= 2 * load.needed { run.lead } else { 0 }
-  size = density.buy_extra_room(edit credit, if is_steady { run.credit } else { 0 }, load, width)
+  is_runs_turn = run.respacings == warm_up and run.credit > earlier
+  size = density.extra_room(if is_runs_turn { run.credit } else { earlier }, load, width)
+  run.range = load.needed + size
+  if not is_runs_turn {
+    credit -= u32(density.price(size, load))
+    return Extra { size }
+  }
 
   // Carrying room does no harm if the rest of the window is sparse enough without it.
   if not density.is_sparse_enough(load.total(), width - size, capacity) {
-    density.spend(edit run.credit, density.price(size, load).ceil_div(discount))
+    run.credit -= u32(density.price(size, load).ceil_div(discount))
   }
 
-  run.range = load.needed + size
-  Extra { size, lead }
+  Extra { size, lead: if credit > typing_edits * load.needed { 0 } else { run.lead } }
 }
 
 // Records where the respacing has left the latest run's spot.

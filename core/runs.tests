@@ -44,15 +44,26 @@ test "a few runs can take turns, and more than that are forgotten" {
 test "a spot that's being typed at keeps its room beside it" {
   var runs = Runs.new()
   _ = runs.pass(0, 200, 100)
-  expect runs.crowd(20_000, own_credit: 5000) == Extra { size: 225, lead: 0 }
+  expect runs.crowd(20_000, own_credit: 1000) == Extra { size: 225, lead: 0 }
+}
+
+test "a run that comes back to the same spot keeps its room there" {
+  var runs = Runs.new()
+  _ = runs.pass(0, 200, 101)
+  expect runs.crowd(20_000) == Extra { size: 225, lead: 0 }
+}
+
+test "a spot pays for its own room, but not with the bytes that it's adding" {
+  var runs = Runs.new(), credit: u32 = 110
+  expect runs.buy_extra_room(edit credit, load, width, capacity).size == 40 and credit == 100
 }
 
 test "a run pays only for room that leaves its window too dense" {
-  var runs = Runs.new(), credit: u32 = 0
+  var runs = Runs.new(), credit: u32 = 100
   _ = runs.pass(0, 200, 100)
   had = runs.recent[0].credit
   expect runs.buy_extra_room(edit credit, load, 10_000, capacity).size == 9550
   expect runs.recent[0].credit == had
   expect runs.buy_extra_room(edit credit, load, 400, capacity).size == 75
-  expect runs.recent[0].credit == had - 5
+  expect runs.recent[0].credit == had - 5 and credit == 100
 }

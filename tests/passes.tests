@@ -67,6 +67,16 @@ test "a steady pass is never much more work than scattered edits that add as muc
   }
 }
 
+test "typing single bytes is cheap, even at the end of a pass" {
+  var filling = Filling.new(Template { slots: 1000, slot_size: 5, filled_size: 40 })
+  written = List.filled_by(990, number => filling.fill(number, :insert))
+  var page = filling.page
+  place: Place = each(:before(written[989]), :after(written[989]))
+  copied = page.bytes_copied
+  for _ in 0..20_000 { _ = page.insert(place, "x") }
+  expect page.bytes_copied - copied <= 8 * 20_000
+}
+
 type End = top | bottom
 
 // Each turn adds some tags at one end of the page, and then writes on the far side of them all.

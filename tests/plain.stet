@@ -155,16 +155,18 @@ fn PlainRegion.make_room(edit self, left: Size, needed: Int, earned: Int) -> Int
 
   window = @window_around(left, needed)
   if not @is_sparse_enough(window) { @fragments[end_marker].offset = 3 * window.load() }
-  var run = @take_run(@fragments[left].end())
-  is_steady = run.respacings >= 32
+  right = @fragments[left].next
+  var run = @take_run(@fragments[right].offset)
+  own = max(credit - needed, 0)
+  run_pays = run.respacings >= 32 and run.credit > own
   free = @distance(window.left_wall, window.right_wall) - window.load()
   kept = min(free.ceil_div(4), window.load() / 2)
-  extra = min(4 * max(credit - needed, if is_steady { run.credit } else { 0 }), free - kept)
+  extra = min(4 * if run_pays { run.credit } else { own }, free - kept)
   price = min(extra, window.load()).ceil_div(4)
-  if not @is_sparse_enough(window, extra) { run.credit = max(run.credit - price.ceil_div(4), 0) }
-  @respace(window, extra, lead: if is_steady and credit <= 2 * needed { run.lead } else { 0 })
-  @runs.insert(0, Run { ..run, offset: @fragments[left].end(), range: needed + extra })
-  max(credit - price, 0)
+  if run_pays and not @is_sparse_enough(window, extra) { run.credit -= price.ceil_div(4) }
+  @respace(window, extra, lead: if run_pays and credit <= 8 * needed { run.lead } else { 0 })
+  @runs.insert(0, Run { ..run, offset: @fragments[right].offset, range: needed + extra })
+  if run_pays { credit } else { credit - price }
 }
 
 // Takes the run that has got to this offset off the list, or else drops the oldest for a new one.
@@ -179,7 +181,9 @@ fn PlainRegion.take_run(edit self, offset: Int) -> Run {
   }
 
   run = @runs.remove(nearest)
-  lead = if offset < run.offset { max(run.lead - 1, -16) } else { min(run.lead + 1, 16) }
+  var lead = 0
+  if offset < run.offset { lead = max(run.lead - 1, -16) }
+  if offset > run.offset { lead = min(run.lead + 1, 16) }
   Run { credit: credit - fare, respacings: run.respacings + 1, lead }
 }
 
