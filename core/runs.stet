@@ -44,26 +44,36 @@ pub fn Runs.new() -> Runs { Runs { recent: [Run {}; run_count], earned: 0 } }
 
 pub inline fn Runs.earn(edit self, bytes: Size) { @earned = density.earn(@earned, bytes) }
 
-// Makes the run that has reached this crowded spot the latest. That's the nearest one, if it can
-// pay to get there. Otherwise a new one starts, and the oldest is forgotten.
+// Makes the run that has reached this crowded spot the latest. Most often it already is.
 pub inline fn Runs.arrive(edit self, offset: Size) {
-  var nearest = 0
-  for n in 1..run_count {
-    if @recent[n].distance_to(offset) < @recent[nearest].distance_to(offset) { nearest = n }
-  }
-
-  run = @recent[nearest]
-  credit = density.earn(run.credit, replace(edit @earned, 0))
-  fare = run.distance_to(offset) / travel_per_credit
-  if fare > credit { return @put_first(run_count - 1, Run {}) }
+  if @recent[0].distance_to(offset) > 0 and not @travel_to(offset) { return }
+  edit run = @recent[0]
+  run.credit = density.earn(run.credit, replace(edit @earned, 0))
+  run.respacings = min(run.respacings + 1, warm_up)
 
   // If it has come back to the same spot, it was a mistake to put the room ahead.
-  lead = if offset == run.offset { 0 } else { run.lead + (offset - run.offset).sign() }
-  @put_first(nearest, Run {
-    credit: u32(credit - fare),
-    respacings: min(run.respacings + 1, warm_up),
-    lead: lead.clamp(-longest_lead, longest_lead),
-  })
+  lead = (run.lead + (offset - run.offset).sign()).clamp(-longest_lead, longest_lead)
+  run.lead = if offset == run.offset { 0 } else { lead }
+}
+
+// Brings the nearest run here, if it can pay to come. Otherwise it returns false, and a new one
+// starts in place of the oldest.
+inline fn Runs.travel_to(edit self, offset: Size) -> Bool {
+  var nearest = 0, distance = @recent[0].distance_to(offset)
+  for n in 1..run_count {
+    nearest = if @recent[n].distance_to(offset) < distance { n } else { nearest }
+    distance = min(distance, @recent[n].distance_to(offset))
+  }
+
+  credit = density.earn(@recent[nearest].credit, replace(edit @earned, 0))
+  fare = distance / travel_per_credit
+  if fare > credit {
+    @put_first(run_count - 1, Run {})
+    return false
+  }
+
+  @put_first(nearest, Run { ..@recent[nearest], credit: u32(credit - fare) })
+  true
 }
 
 inline fn Runs.put_first(edit self, replaced: Size, run: Run) {
