@@ -20,6 +20,7 @@ pub type Pattern =
   | queue         // Added at the end, and removed from the start.
   | roomy         // Like bisecting, with only a few fragments at a time, in a nearly empty region.
   | keystrokes    // Like wandering, with single bytes.
+  | tightest      // Single bytes, in the tightest of five gaps near a wandering cursor.
   | placeholders  // A crowd of empty fragments gets one byte in its midst, and is then removed.
 
   // A row is three fragments, and a chapter a thousand, or a tenth of a small document. In these,
@@ -116,6 +117,10 @@ pub fn Session.run(edit self, pattern: Pattern, edits: Size) {
       @restart_averages()
       for _ in 0..edits { cursor = @add_sized(:after(@near(cursor)), 1) }
     }
+    :tightest => {
+      @restart_averages()
+      for _ in 0..edits { cursor = @add_sized(:after(@tightest_near(cursor)), 1) }
+    }
     :placeholders => for _ in 0..10 { @crowd_with_empties(edits / 20) }
     :rows_to_end | :rows_to_start | :rows_anywhere | :rows_one_down | :rows_wandering
         | :rows_pasted => {
@@ -146,14 +151,26 @@ fn Session.size_of(self, handle: Handle) -> Size {
   @region.span(handle)?.size else panic("a session only keeps handles that are in use")
 }
 
-fn Session.near(edit self, handle: Handle) -> Handle {
+fn Session.near(edit self, handle: Handle, farthest: Size = 10) -> Handle {
   var found = handle
   goes_forward = @rng.below(2) == 0
-  for _ in 0..@rng.below(11) {
+  for _ in 0..@rng.below(farthest + 1) {
     found = (if goes_forward { @region.next(found) } else { @region.previous(found) }) else break
   }
 
   found
+}
+
+// The edits stray too far for a run to carry its room along, but not far enough to spread out.
+fn Session.tightest_near(edit self, handle: Handle) -> Handle {
+  choices = List.filled_by(5, _ => @near(handle, farthest: 64))
+  choices.min_by(choice => @gap_after(choice)) else panic("there are five choices")
+}
+
+fn Session.gap_after(self, handle: Handle) -> Int {
+  span = @region.span(handle) else panic("a session only keeps handles that are in use")
+  next = @region.next(handle) else return @region.capacity() - span.end()
+  (@region.span(next)?.offset else panic("a neighbor has a span")) - span.end()
 }
 
 fn Session.add(edit self, place: Place) -> Handle { @add_sized(place, @word_size()) }

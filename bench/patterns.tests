@@ -7,7 +7,12 @@ test "no pattern copies more than a packed memory array should" {
   levels = F64(session.region.capacity().bit_width())
 
   // Single bytes crowd the smallest windows too, which longer fragments skip.
-  (moving_divisor, copying_divisor) = if pattern is :keystrokes { (4.0, 1.5) } else { (6.0, 4.0) }
+  (moving_divisor, copying_divisor) = if pattern is :keystrokes | :tightest {
+    (4.0, 1.5)
+  } else {
+    (6.0, 4.0)
+  }
+
   expect session.moves_per_byte() <= levels * levels / moving_divisor
   expect session.copies_per_byte() <= levels * levels / copying_divisor
 }

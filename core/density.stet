@@ -153,7 +153,7 @@ pub proof fn fragments_stay_inside(plan: Plan, preceding: Size, size: Size) {
 }
 
 // The widest window that a NarrowSpread is for. It and a draft of it fit in a core's own cache.
-pub const widest_narrow = 512 << 10
+pub const widest_narrow = 256 << 10
 
 type NarrowSize = Int where 0 <= it <= widest_narrow
 

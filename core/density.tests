@@ -61,7 +61,7 @@ test "a huge window is spread without overflow" {
 }
 
 test "a narrow spread agrees with the general one, up to the widest window" {
-  load = Load { before: each(0, 1, 99_999), needed: each(1, 777), after: each(1, 300_000) }
+  load = Load { before: each(0, 1, 99_999), needed: each(1, 777), after: each(1, 150_000) }
   extra = Extra { size: each(0, 5000), lead: each(-16, 0, 1) }
   width = each(load.total() + extra.size, widest_narrow)
   narrow = NarrowSpread.new(load, extra, width)

@@ -19,7 +19,7 @@ const free_travel = 1024
 const travel_per_credit = 8
 
 // A run has to pay for room at each size of window that it outgrows, so its price is lower.
-const discount = 4
+const discount = 2
 
 // A spot with the credit of more edits than this is being typed at, so its room stays beside it.
 const typing_edits = 8

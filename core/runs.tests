@@ -65,5 +65,5 @@ test "a run pays only for room that leaves its window too dense" {
   expect runs.buy_extra_room(edit credit, load, 10_000, capacity).size == 9550
   expect runs.recent[0].credit == had
   expect runs.buy_extra_room(edit credit, load, 400, capacity).size == 75
-  expect runs.recent[0].credit == had - 5 and credit == 100
+  expect runs.recent[0].credit == had - 10 and credit == 100
 }

@@ -17,7 +17,7 @@ table moving_limit(pattern: Pattern) -> F64 {
   :rows_to_end or :rows_to_start       => 4.0
   :rows_anywhere or :rows_one_down or :rows_pasted or :chapters or :chapters_edited => 12.0
   :rows_wandering                      => 120.0
-  :keystrokes                          => 180.0
+  :keystrokes or :tightest             => 180.0
 }
 
 data CheckFailed { reason: Text }

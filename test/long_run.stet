@@ -4,7 +4,7 @@
 import ../bench/long_run/renderer { Method, Renderer, full_run }
 
 const expected =
-  "697209 fragments, 42518432 bytes in a region of 102814935, 665474697 moved, CRC 1219244134"
+  "697209 fragments, 42518432 bytes in a region of 101063181, 655062346 moved, CRC 1219244134"
 
 fn main() -> u8 {
   for method in Method.all {

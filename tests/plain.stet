@@ -163,7 +163,7 @@ fn PlainRegion.make_room(edit self, left: Size, needed: Int, earned: Int) -> Int
   kept = min(free.ceil_div(4), window.load() / 2)
   extra = min(4 * if run_pays { run.credit } else { own }, free - kept)
   price = min(extra, window.load()).ceil_div(4)
-  if run_pays and not @is_sparse_enough(window, extra) { run.credit -= price.ceil_div(4) }
+  if run_pays and not @is_sparse_enough(window, extra) { run.credit -= price.ceil_div(2) }
   @respace(window, extra, lead: if run_pays and credit <= 8 * needed { run.lead } else { 0 })
   @runs.insert(0, Run { ..run, offset: @fragments[right].offset, range: needed + extra })
   if run_pays { credit } else { credit - price }
@@ -231,7 +231,7 @@ fn PlainRegion.respace(edit self, window: Window, extra: Int, lead: Int) {
 
   // A narrow window that isn't mostly gaps goes through a draft, unless it's at the region's end.
   is_drafted =
-    width <= min(4 * (window.load() + 96), 512 << 10) and start + width + 96 <= @capacity()
+    width <= min(4 * (window.load() + 96), 256 << 10) and start + width + 96 <= @capacity()
   @bytes_moved += moved
   @bytes_copied += if is_drafted { preceding + width } else { moved }
   @last_window = (start, width)
