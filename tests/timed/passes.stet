@@ -1,7 +1,7 @@
 // Checks that edits which work steadily through a large page aren't much slower than others.
 
 import fragments { Region }
-import ../bench/filling/template { Filling, Method, Order, Template }
+import ../../bench/filling/template { Filling, Method, Order, Template }
 
 data CheckFailed { reason: Text }
 

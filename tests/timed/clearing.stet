@@ -4,7 +4,7 @@
 import bytes { memory_size }
 import fragments { Handle, Region, Section }
 import random
-import ../bench/moves/rotation { contents_of, fragment_count }
+import ../../bench/moves/rotation { contents_of, fragment_count }
 
 data CheckFailed { reason: Text }
 
