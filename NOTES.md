@@ -1,7 +1,7 @@
 # Notes
 
 ## Open questions
-There are none.
+1. Does rule 14 cover two passes that take turns and close in on each other, such as filling from the top and the bottom at once? I took it to mean passes in one direction. Among empty slots, such a pair can take tens of times as long as scattered edits.
 
 ## Rules that must always hold
 1. Fragments lie in the region, and come out of it, in the order that I put or moved them in, and never overlap, after any mix of calls.
@@ -16,6 +16,9 @@ There are none.
 10. A call on a section touches no other fragment, except to shift those in the one window that it respaces.
 11. After clearing, the same edits give the same offsets, windows, counts and output as they do in a new region of that capacity and label.
 12. No call ever shows a byte of a page that was cleared.
+13. A program that imports the package can be proved and released, whichever of its calls it makes.
+14. Edits that work steadily through a page, in either direction, are never many times slower than scattered edits that add as much.
+15. Neither clearing nor a run of later pages is slowed much by what the region held before.
 
 ## Other rules
 - A region's label is a whole number from 0 to 4,294,967,295, and is 0 if none is given. It never changes, and a copy keeps it, so the handles from before the copy work in both.
@@ -37,9 +40,11 @@ There are none.
 - Clearing removes every fragment, and is never refused. It keeps the capacity and the label, sets `bytes_moved` and `bytes_copied` to 0, leaves no last window, and does nothing to a copy.
 - A cleared page's handles are refused as any removed fragment's are, on every later page. So a cleared region doesn't give out the same handles as a new one would.
 - Clearing a large page takes less than a tenth of the time of removing it as a section, and its time doesn't go by the capacity. It gives no memory back, and a region that's filled and cleared with pages of one size doesn't keep taking more.
+- Clearing a region or a copy of one takes under 50 µs, whatever it held. A run of small pages then takes at most twice as long as in a new region of that capacity. Work that clearing puts off is done once, by a later insertion, which may take a millisecond or two.
+- Filling slots in either direction takes at most five times as long as in a random order. Writing before a tag that was just appended takes at most five times as long as appending the same fragments.
 - The region grows as it needs to, and no edit shrinks it. Freed bytes are reused but not wiped, and no call shows them.
 - Windows are runs of whole fragments, centered on the crowded spot and doubling in reach.
-- Low copying means a packed memory array's cost: the bytes copied for each byte added grow at most with the square of the logarithm of the region's size. An empty fragment counts as a byte added. The worst figures in README.md are acceptable.
+- Low copying means a packed memory array's cost: the bytes copied for each byte added grow at most with the square of the logarithm of the region's size. An empty fragment counts as a byte added. The worst that's acceptable, over a million edits, is 153 bytes moved and 360 copied for each byte added.
 - `sweep` and `to_bytes` are each one forward pass, and so is streaming a section. `copy_into` may use several threads, and gives the same bytes as the first two.
 - `bytes_moved` counts the bytes of the fragments that respacing gives a new offset.
 - `bytes_copied` counts the same for a window that's respaced in place. For one that goes through scratch space, it counts all its fragments on the way there, with an empty one as a byte, and the whole window on the way back. It leaves out the rounding of a short fragment's copy up to 96 bytes, and any copy that the system makes when the region grows.

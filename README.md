@@ -1,7 +1,7 @@
 # fragments
 An allocator that keeps fragments of any length in one region of bytes, in the order that you choose, with gaps between them. You can insert, resize and remove fragments anywhere, and move whole sections, by handles that survive every move, and then stream the document out in one forward sweep.
 
-Add it with `stet add DIR local/fragments`, where DIR is this folder. Your first `stet prove` after that takes about a minute, since it proves some of this package's claims again.
+Add it with `stet add DIR local/fragments`, where DIR is this folder. Your first `stet prove` after that takes a minute or two, since it proves some of this package's claims again.
 
 ```stet
 import local/fragments { Region }
@@ -97,7 +97,7 @@ fn main() {
 
 A cleared page's handles are refused on every later page, as any removed fragment's are. Its bytes aren't wiped from memory, but no call shows them. A copy of the region isn't affected.
 
-Clearing takes a few microseconds at most, however large the page or the region is, against about 60 ms for removing a million fragments as a section. It gives no memory back, and later pages use it again.
+Clearing takes a few microseconds at most, whatever the region has held, against about 25 ms for removing a million fragments as a section. It gives no memory back, and later pages use it again. Small pages are as quick as in a new region, and large ones can take up to about twice as long if an earlier page was built in a scattered order.
 
 ## Keeping several pages
 Give each region its own label, such as its page's number, and it refuses the others' handles. A label is a `u32`, from 0 to 4,294,967,295, and never changes.
@@ -119,7 +119,7 @@ fn main() {
 ## How it makes room
 If the gap at the spot is big enough, nothing moves. Otherwise it tries windows around the spot that take in up to 16 bytes of fragments on each side, then 32, and so on, and respaces the first that's sparse enough. A small window may be nearly full, and the largest only about half. A long fragment stays out of the windows until they're as big as it is. If even the whole region is too dense, it grows to three times its contents.
 
-Respacing shares a window's free bytes in proportion to the fragments' sizes, except that a spot where much has been added lately gets extra room. That makes appending and typing cheap.
+Respacing shares a window's free bytes in proportion to the fragments' sizes, except that a spot where much has been added lately gets extra room. That makes appending and typing cheap. When edits work steadily through the page, in either direction, that room is carried along just ahead of them, so filling a template or writing inside a tag that you've just closed is cheap too. Up to four such runs of edits can take turns.
 
 `move_section` and `insert_all` make room once, for all their fragments together, and the room that a moved section leaves counts as free. The fragments arrive with gaps between them, of up to half their size, so that later edits have room. Carrying a section isn't counted in `bytes_moved` or `bytes_copied`.
 
@@ -128,23 +128,36 @@ These are from a million edits with fragments of about 32 bytes, on one shared m
 
 | Edits | Bytes moved for each byte added | Bytes copied | Time for each edit |
 |-|-:|-:|-:|
-| Appending | 1.9 | 2.3 | 0.2 µs |
-| Typing in the middle | 1.5 | 2.0 | 0.2 µs |
-| Inserting anywhere | 4.8 | 10.6 | 0.9 µs |
-| Inserting, resizing, replacing and removing anywhere | 4.1 | 10.8 | 0.5 µs |
-| Inserting near a wandering cursor | 108 | 193 | 4.0 µs |
-| The same with single bytes (the worst pattern found) | 153 | 360 | 1.8 µs |
+| Appending | 1.4 | 1.8 | 0.2 µs |
+| Typing in the middle | 1.8 | 2.3 | 0.2 µs |
+| Inserting anywhere | 4.8 | 10.3 | 0.8 µs |
+| Inserting, resizing, replacing and removing anywhere | 3.9 | 9.9 | 0.4 µs |
+| Inserting near a wandering cursor | 53 | 73 | 2.2 µs |
+| The same with single bytes | 24 | 43 | 0.7 µs |
+| Single bytes in the tightest gaps near a cursor (the worst pattern found) | 153 | 336 | 5.2 µs, with the search |
+
+In the next table, a page is laid out with slots, and then each is replaced. It gives the time for each slot, and the bytes copied for each byte added. To run it with other calls too, use `stet build bench/filling/main.stet -o tmp/filling && tmp/filling`.
+
+| Slots | In a random order | First to last | Last to first |
+|-|-:|-:|-:|
+| A million empty ones, filled with 200 bytes | 1.3 µs, 9.0 | 0.7 µs, 0.7 | 0.7 µs, 1.4 |
+| A million of 32 bytes, filled with 100 | 0.5 µs, 3.5 | 0.15 µs, 2.4 | 0.25 µs, 3.5 |
+| 100,000 empty ones between tags, filled with 300 | 1.7 µs, 11.0 | 0.5 µs, 0.8 | 1.0 µs, 1.5 |
+
+Two ways of filling empty slots are slower. Growing each in several steps, from the last to the first, takes about five times as long as in a random order. Taking turns between the top and the bottom can take tens of times as long.
+
+Appending a closing tag and inserting 32 bytes before it takes about 0.3 µs, against 0.2 µs for appending the two.
 
 In the next table, a million fragments are moved within a page of 100,000. A moved section counts as bytes added, and an edit is one fragment's move, so a row of three takes three times as long.
 
 | Moves | Bytes moved for each byte added | Bytes copied | Time for each edit |
 |-|-:|-:|-:|
-| The first row to the end | 1.2 | 1.2 | 0.4 µs |
-| Any row past the next | 2.0 | 7.7 | 0.5 µs |
-| Any row to anywhere | 7.9 | 22.1 | 0.5 µs |
-| Any row to near a wandering cursor | 69 | 103 | 2.4 µs |
-| Chapters of 1,000 fragments to anywhere | 6.2 | 11.3 | 0.4 µs |
-| The same, and then growing one in ten of their fragments | 7.2 | 10.2 | 0.5 µs |
+| The first row to the end | 1.9 | 1.9 | 0.4 µs |
+| Any row past the next | 1.6 | 6.6 | 0.5 µs |
+| Any row to anywhere | 5.9 | 16.9 | 0.6 µs |
+| Any row to near a wandering cursor | 16 | 21 | 1.1 µs |
+| Chapters of 1,000 fragments to anywhere | 10.6 | 11.4 | 0.6 µs |
+| The same, and then growing one in ten of their fragments | 7.9 | 9.2 | 0.7 µs |
 
 On a page of a million fragments, moving the first row to the end takes about 0.8 µs, against 0.7 µs for removing and inserting its three fragments one by one. To time that, use `stet build bench/moves/main.stet -o tmp/moves && tmp/moves`.
 
@@ -154,10 +167,10 @@ bench/long_run is a renderer's long run: 5 million edits in bursts, on a page th
 
 | Output by | Editing | Output | Total | Peak memory |
 |-|-:|-:|-:|-:|
-| `sweep` | 1.6 s | 2.1 s | 3.7 s | 191 MB |
-| `copy_into` | 1.6 s | 0.6 s | 2.2 s | 192 MB |
+| `sweep` | 1.6 s | 2.1 s | 3.7 s | 187 MB |
+| `copy_into` | 1.6 s | 0.6 s | 2.2 s | 188 MB |
 
-The region is 105 MB of that, and the caller's own buffer and handles about 60 MB. The directory takes about 30 bytes for each fragment, and a handle takes 12.
+The region is 101 MB of that, and the caller's own buffer and handles about 60 MB. The directory takes about 30 bytes for each fragment, and a handle takes 12.
 
 ## What's proved
 These hold for any region and any edits. The claims are on the public calls in fragments.stet and sections.stet, and in proved.stet.
@@ -166,7 +179,7 @@ These hold for any region and any edits. The claims are on the public calls in f
 - **Contents.** A fragment is one run of bytes, and they're the ones that you wrote, cut short or followed by zeros if you resized it. No edit changes another fragment's bytes, and nor does writing through `get`.
 - **Handles.** A handle finds its fragment until you remove it or clear the region. After that it finds nothing, and is never given out again. `has`, `span`, `get`, `first`, `last`, `next`, `previous`, `count` and `size` all agree with the document.
 - **Sections.** A move changes the document only by where the section stands, and every handle finds the bytes that it found before. A move to where the section is, or an insertion of no fragments, changes nothing at all. `remove_section` removes just the section's fragments, and changes no other offset, and no byte. `measure` and `section_bytes` give exactly the section's count, size and bytes.
-- **Clearing.** `clear` never fails or panics. It leaves no fragments, no output, no bytes moved or copied and no last window, and keeps the capacity and the label. The old handles never find anything again. By the rules on contents and output, a later call gives only the bytes that you've written since, and the zeros from `resize`.
+- **Clearing.** `clear` never fails or panics, and neither allocates nor frees memory. It leaves no fragments, no output, no bytes moved or copied and no last window, and keeps the capacity and the label. The old handles never find anything again. By the rules on contents and output, a later call gives only the bytes that you've written since, and the zeros from `resize`.
 - **Labels.** A region keeps the label that you gave it, and every handle that it gives out belongs to that label. Given a handle of another label, every lookup finds nothing, and every edit is refused and changes nothing. Two regions with different labels never have a handle in common.
 - **Nothing moves if the gap is big enough.** That's the gap at the place of an insertion or a move, the one after a resized fragment, or all the room between a replaced fragment's neighbors. Every other fragment then keeps its offset, and no byte outside that room changes. A resized or replaced fragment keeps its own offset too, if it fits from there. Removing a fragment changes no other offset, and no byte.
 - **Otherwise, the smallest window is respaced.** `last_window` is then the first of the windows described above that's sparse enough, and no offset or byte outside it changes, apart from the offsets of a moved section. For several fragments it's one window, which is sparse enough for them all, with a moved section's old room as free. The region grows only if there's no such window.
@@ -178,17 +191,19 @@ These hold for any region and any edits. The claims are on the public calls in f
   - The region has run out of its 2^32 internal numbers for keeping track of fragments. That it reuses those, so that this takes about 2^32 fragments at once, is only tested.
 - **The cost of one respacing.** However wide a window's gaps are, respacing it reports at most five times its load, plus 384, as bytes copied. The load is the size of the window's fragments plus the room that was needed, with an empty fragment as a byte. This claim is on `Window.respace`. That the report is true is only tested.
 
-The proofs say nothing about how much time or memory a call takes, or about running out of memory. Nor do they keep apart regions with the same label, such as a region and its copy. So if you go back to a saved copy, a handle that was given out since you saved it may find some other fragment.
+Apart from the memory of `clear`, the proofs say nothing about how much time or memory a call takes, or about running out of memory. Nor do they keep apart regions with the same label, such as a region and its copy. So if you go back to a saved copy, a handle that was given out since you saved it may find some other fragment.
 
 The proofs take std's word that a parallel loop gives a plain loop's result. Many indexes and sums are still checked at run time, and `stet add` counts those as unproved, since it doesn't try the claims. The `panic` in `get`, and the two in sections.stet, are proved to be unreachable.
 
 ## What's only tested
-- **That average copying is low.** It's measured on the benchmark's 25 patterns, in bench/patterns.tests and test/large.stet, which limit both `bytes_moved` and `bytes_copied`. test/large_sections.stet adds edits inside a section that arrived with no room to spare.
+- **That average copying is low.** It's measured on the benchmark's 26 patterns, in bench/patterns.tests and test/large.stet, which limit both `bytes_moved` and `bytes_copied`. test/large_sections.stet adds edits inside a section that arrived with no room to spare.
+- **That steady passes are quick.** tests/passes.tests counts the work on pages of many shapes, and test/large_passes.sh compares times on large ones.
+- **That a program which adds the package can be released.** slow/release.sh releases one for each public call, and one that makes them all. It takes minutes, so the gate doesn't run it. Run it after changing a claim or a proof.
 - **What a move's time goes by.** test/large_sections.stet compares moves with removing and inserting, and long moves with short ones. The time of the other calls on sections, and the memory that any of them borrows, aren't tested.
 - **That a cleared region gives the same offsets, windows and counts as a new one,** and that clearing leaves a copy alone. tests/clearing.tests checks both, and tests/twins.tests and test/same_as_plain.stet compare a cleared region with a new plain version.
-- **What clearing's time goes by, and that memory doesn't grow from page to page.** test/large_clearing.stet checks those. Its measure of memory leaves out the lists' spare capacity.
+- **What the time of clearing and of later pages goes by, and that memory doesn't grow from page to page.** test/large_clearing.sh checks those. Its measure of memory leaves out the lists' spare capacity.
 - **That `bytes_moved` and `bytes_copied` are true,** and leave out the carrying of a section when a window is respaced for it. tests/model.tests checks `bytes_moved` against the offsets, core/window.tests checks the bytes copied against the draft, and both totals are compared with the plain version's, below.
-- **How a gap or a window's free bytes are shared out,** which only affects speed. tests/plain.stet is a plain version of the whole allocator, and tests/twins.tests and test/same_as_plain.stet check that the tuned one gives the same offsets, windows and counts. test/long_run.stet checks that the long run ends as it did before the tuning.
+- **How a gap or a window's free bytes are shared out,** which only affects speed. tests/plain.stet is a plain version of the whole allocator, and tests/twins.tests and test/same_as_plain.stet check that the tuned one gives the same offsets, windows and counts. test/long_run.stet checks the long run's document, capacity and bytes moved.
 - **That a label affects no offset, window or count,** and that a copy keeps its label and takes the earlier handles. tests/labels.tests checks those, and the size of a handle.
 - **That `sweep` and `sweep_section` stop when your closure fails,** which fragments.tests and tests/sections.tests check. It's also only tested that they make no extra calls of your closure, since the claims count just those made through the helper `emit`.
 - What the limits' panics say, and that a region reuses its internal numbers for fragments.

@@ -1,4 +1,5 @@
 # Reviews
+Bugs 1 to 4 below have been fixed, and so has the slow writing before an empty fragment.
 
 ## 2027-01-08, at dc0bfa5
 I found two bugs, both in the time that reusing a region takes. I found no wrong answer or lost byte. Times are from `stet build`, on a shared machine, and fragments have 32 bytes unless it says otherwise.
