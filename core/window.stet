@@ -293,6 +293,8 @@ simd fn Window.spread_over(
     invariant moved == respacing.going_left(k)
 
     proof weight_of_one(before, k)
+
+    // The fragments are still in order partway through, so this one has room to move.
     proof respacing.stays_ordered(k, respacing.right, directory.spans())
     at = directory.next(at)
     span = directory.span(at)

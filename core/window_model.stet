@@ -117,6 +117,7 @@ proof fn Respacing.leaves_room(self, k: Int) {
 
   claim end_of(@goal(k)) + @room_before(k + 1) <= @goal(k + 1).offset
 
+  // At the right wall, the room comes from staying inside the window.
   if @left < k { @target_is_inside(k) }
 
   // Away from the walls, the room comes from the formula.
