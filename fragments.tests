@@ -1,8 +1,7 @@
 import runtime
 import sim
 import tasks
-
-fn Region.text(self) -> Text { @to_bytes().utf8_lossy() }
+import ./tests/helpers { text_of }
 
 test "fragments come out in document order" {
   var region = Region.new()
@@ -10,13 +9,13 @@ test "fragments come out in document order" {
   hello = region.insert(:first, "Hello")
   _ = region.insert(:after(world), "!")
   _ = region.insert(:before(world), ", ")
-  expect region.text() == "Hello, world!" and region.count == 4 and region.size == 13
+  expect text_of(region) == "Hello, world!" and region.count == 4 and region.size == 13
   expect try region.get(hello) == "Hello".bytes
 }
 
 test "a new region is empty" {
   region = Region.new(each(0, 64))
-  expect region.text() == "" and region.count == 0 and region.last_window is none
+  expect text_of(region) == "" and region.count == 0 and region.last_window is none
 }
 
 test "an empty fragment holds a place, even in a region of no bytes" {
@@ -25,7 +24,7 @@ test "an empty fragment holds a place, even in a region of no bytes" {
   expect region.capacity() == 0
   _ = region.insert(:after(mark), "b")
   _ = region.insert(:before(mark), "a")
-  expect region.text() == "ab" and region.get(mark)?.size == 0
+  expect text_of(region) == "ab" and region.get(mark)?.size == 0
 }
 
 test "a fragment that fills its gap exactly moves nothing" {
@@ -41,7 +40,7 @@ test "a fragment can be changed in place" {
   var region = Region.new()
   word = region.insert(:first, "cat")
   if edit region.get(word) is some(bytes) { bytes[0] = 'b' }
-  expect region.text() == "bat"
+  expect text_of(region) == "bat"
 }
 
 test "a removed fragment's handle doesn't find the one that takes its place" {
@@ -52,7 +51,7 @@ test "a removed fragment's handle doesn't find the one that takes its place" {
   expect not region.has(old_word) and region.has(new_word)
   expect region.remove(old_word) fails NoSuchFragment {}
   expect region.insert(each(:before(old_word), :after(old_word)), "x") fails NoSuchFragment {}
-  expect region.text() == "new"
+  expect text_of(region) == "new"
 }
 
 test "a fragment that grows gets zeros, and not what used to be there" {
@@ -60,7 +59,7 @@ test "a fragment that grows gets zeros, and not what used to be there" {
   word = region.insert(:first, "secret")
   region.resize(word, 3)
   region.resize(word, 6)
-  expect region.text() == "sec\u{0}\u{0}\u{0}"
+  expect text_of(region) == "sec\u{0}\u{0}\u{0}"
 }
 
 test "a replacement can use the gaps on both sides without moving a neighbor" {
@@ -71,14 +70,14 @@ test "a replacement can use the gaps on both sides without moving a neighbor" {
   expect (try region.span(first)).end() < (try region.span(middle)).offset
   room = (try region.span(last)).offset - (try region.span(first)).end()
   region.replace(middle, "B".repeat(room))
-  expect region.text() == "aaaa{"B".repeat(room)}cccc" and region.last_window is none
+  expect text_of(region) == "aaaa{"B".repeat(room)}cccc" and region.last_window is none
 }
 
 test "a replaced fragment's old contents aren't moved" {
   var region = Region.new()
   word = region.insert(:first, "short")
   region.replace(word, "long".repeat(50))
-  expect region.text() == "long".repeat(50) and region.bytes_moved == 0
+  expect text_of(region) == "long".repeat(50) and region.bytes_moved == 0
 }
 
 expect "{NoSuchFragment {}}" == "the handle doesn't refer to a fragment in this region"
@@ -111,7 +110,7 @@ test "a region that has copied more than any Size can count still takes edits" {
   region.bytes_moved = 1 << 56
   region.bytes_copied = 1 << 56
   _ = region.insert(:first, "Hello there, ")
-  expect region.text() == "Hello there, world"
+  expect text_of(region) == "Hello there, world"
   expect region.bytes_moved == region.bytes_copied == (1 << 56) + 5
 }
 

@@ -1,9 +1,7 @@
 // Examples of clearing a region. It sees only what a user of the package does.
 
-import fragments { Handle, NoSuchFragment, Region, Section }
-import random
-
-fn Region.text(self) -> Text { @to_bytes().utf8_lossy() }
+import fragments { NoSuchFragment, Region }
+import ./helpers { Editor, expect_same_layout, text_of }
 
 test "a cleared region is empty, and keeps its label and capacity" {
   var page = Region.new(label: 7)
@@ -19,7 +17,7 @@ test "a cleared region is empty, and keeps its label and capacity" {
   expect writes == 0 and buffer.is_empty()
 
   _ = page.insert(:last, "Bye")
-  expect page.text() == "Bye"
+  expect text_of(page) == "Bye"
 }
 
 test "the next page is laid out and counted afresh" {
@@ -42,7 +40,7 @@ test "an empty region can be cleared" {
   page.clear()
   expect page.capacity() == 0
   _ = page.insert(:first, "a")
-  expect page.text() == "a"
+  expect text_of(page) == "a"
 }
 
 test "a fragment that grows over a cleared page gets zeros" {
@@ -60,7 +58,7 @@ test "clearing does nothing to a copy" {
   saved = copy page
   page.clear()
   _ = page.insert(:last, "three")
-  expect page.text() == "three" and saved.text() == "onetwo"
+  expect text_of(page) == "three" and text_of(saved) == "onetwo"
   expect not page.has(one) and saved.get(one) == "one".bytes
 }
 
@@ -71,41 +69,12 @@ test "a cleared page's handle can't reach the next page" {
   bobs = page.insert(:last, "Bob's page")
   expect anns != bobs and page.get(anns) is none
   expect page.replace(anns, "Ann's secret") fails NoSuchFragment {}
-  expect page.text() == "Bob's page"
-}
-
-// Two of these make the same edits. `handles` is in document order.
-type Editor { region: Region, rng: random.Rng, handles: List<Handle> = [] }
-
-fn Editor.edit_anywhere(edit self) {
-  contents = List.filled(@rng.below(60), u8(@rng.below(256)))
-  if @handles.size < 4 {
-    @handles.insert(0, @region.insert(:first, contents))
-    return
-  }
-
-  pick = @rng.below(@handles.size)
-  match @rng.below(20) {
-    0..=2 => @handles.insert(pick, @region.insert(:before(@handles[pick]), contents))
-    3..=5 => @handles.insert(pick + 1, @region.insert(:after(@handles[pick]), contents))
-    6..=8 => @region.resize(@handles[pick], contents.size)
-    9..=11 => @region.replace(@handles[pick], contents)
-    12..=14 => @move_row(min(pick, @handles.size - 3))
-    else => @region.remove(@handles.remove(pick))
-  }
-}
-
-fn Editor.move_row(edit self, start: Size) {
-  row = copy @handles[start..start + 3]
-  @handles.remove_range(start, start + 3)
-  target = @rng.below(@handles.size)
-  @region.move_section(Section { first: row[0], last: row[2] }, :before(@handles[target]))
-  for n, handle in row { @handles.insert(target + n, handle) }
+  expect text_of(page) == "Bob's page"
 }
 
 test "after clearing, edits go just as they do in a new region" {
   set_time_limit(120s)
-  var reused = Editor { region: Region.new(label: 7), rng: random.new(1) }
+  var reused = Editor { region: Region.new(label: 7) }
   for _ in 0..10_000 { reused.edit_anywhere() }
   reused.region.clear()
   reused.handles.clear()
@@ -114,15 +83,7 @@ test "after clearing, edits go just as they do in a new region" {
   for _ in 0..10_000 {
     reused.edit_anywhere()
     fresh.edit_anywhere()
-    (page, other) = (reused.region, fresh.region)
-    for n, handle in reused.handles {
-      expect try page.span(handle) == try other.span(fresh.handles[n])
-    }
-
-    expect page.capacity() == other.capacity() and page.last_window == other.last_window
-    expect page.bytes_moved == other.bytes_moved and page.bytes_copied == other.bytes_copied
-    expect page.count == other.count and page.size == other.size
-    expect page.to_bytes() == other.to_bytes()
+    expect_same_layout(reused, fresh)
   }
 
   expect reused.region.count > 100 and reused.region.bytes_moved > 0

@@ -2,15 +2,7 @@
 
 import bytes { memory_size }
 import fragments { Handle, NoSuchFragment, Region }
-import random
-
-fn Region.text(self) -> Text { @to_bytes().utf8_lossy() }
-
-fn page_of(label: u32, words: [Str]) -> (Region, List<Handle>) {
-  var region = Region.new(label: label), handles = List<Handle>()
-  for word in words { handles.push(region.insert(:last, word)) }
-  (region, handles)
-}
+import ./helpers { Editor, expect_same_counts, expect_same_layout, page_of, text_of }
 
 fn expect_refusal(edit region: Region, handle: Handle) {
   before = copy region
@@ -22,14 +14,8 @@ fn expect_refusal(edit region: Region, handle: Handle) {
   expect region.insert(:before(handle), "x") fails NoSuchFragment {}
   expect region.insert(:after(handle), "x") fails NoSuchFragment {}
 
-  expect region.text() == before.text() and region.label() == before.label()
+  expect text_of(region) == text_of(before) and region.label() == before.label()
   expect_same_counts(region, before)
-}
-
-fn expect_same_counts(region: Region, other: Region) {
-  expect region.count == other.count and region.size == other.size
-  expect region.capacity() == other.capacity() and region.last_window == other.last_window
-  expect region.bytes_moved == other.bytes_moved and region.bytes_copied == other.bytes_copied
 }
 
 test "one page's handle can't overwrite another page" {
@@ -37,7 +23,7 @@ test "one page's handle can't overwrite another page" {
   title = ann.insert(:last, "Ann's title")
   body = bob.insert(:last, "Bob's page")
   expect bob.replace(title, "Ann's secret") fails NoSuchFragment {}
-  expect ann.text() == "Ann's title" and bob.text() == "Bob's page"
+  expect text_of(ann) == "Ann's title" and text_of(bob) == "Bob's page"
   expect ann.label() == 1 and bob.label() == 2 and title != body
 }
 
@@ -51,13 +37,13 @@ test "an edit by another page's handle is refused, and changes nothing" {
 }
 
 test "another page's handle is refused before a size can reach a limit" {
-  var bob = page_of(2, ["Bob's page"]).0
-  expect bob.resize(page_of(1, ["Ann's title"]).1[0], 1 << 56) fails NoSuchFragment {}
+  var bob = page_of(["Bob's page"], label: 2).0
+  expect bob.resize(page_of(["Ann's title"], label: 1).1[0], 1 << 56) fails NoSuchFragment {}
 }
 
 test "the handles from a walk belong to the region's label" {
-  (ann, letters) = page_of(1, ["a", "b", "c"])
-  var bob = page_of(2, ["x", "y", "z"]).0
+  (ann, letters) = page_of(["a", "b", "c"], label: 1)
+  var bob = page_of(["x", "y", "z"], label: 2).0
   expect_refusal(edit bob, letters[1])
   expect_refusal(edit bob, try ann.first())
   expect_refusal(edit bob, try ann.last())
@@ -75,7 +61,7 @@ test "every bit of a label counts, and no label is the same as 0" {
     }
 
     regions[owner].replace(handle, "mine")
-    expect regions[owner].text() == "mine"
+    expect text_of(regions[owner]) == "mine"
   }
 }
 
@@ -95,28 +81,8 @@ test "a copy keeps the label, and takes the handles from before it" {
   word = original.insert(:last, "draft")
   var revised = copy original
   revised.replace(word, "final")
-  expect revised.label() == 7 and revised.text() == "final" and original.text() == "draft"
+  expect revised.label() == 7 and text_of(revised) == "final" and text_of(original) == "draft"
   expect original.get(word) == "draft".bytes
-}
-
-// Two of these make the same edits, whatever their labels.
-type Editor { region: Region, handles: List<Handle> = [], rng: random.Rng = random.new(1) }
-
-fn Editor.edit_anywhere(edit self) {
-  contents = List.filled(@rng.below(60), u8(@rng.below(256)))
-  if @handles.is_empty() {
-    @handles.push(@region.insert(:last, contents))
-    return
-  }
-
-  pick = @rng.below(@handles.size)
-  match @rng.below(20) {
-    0..=2 => @handles.push(@region.insert(:before(@handles[pick]), contents))
-    3..=6 => @handles.push(@region.insert(:after(@handles[pick]), contents))
-    7..=9 => @region.resize(@handles[pick], contents.size)
-    10..=13 => @region.replace(@handles[pick], contents)
-    else => @region.remove(@handles.swap_remove(pick))
-  }
 }
 
 test "a label affects no offset, window or count" {
@@ -126,14 +92,10 @@ test "a label affects no offset, window or count" {
   for _ in 0..10_000 {
     plain.edit_anywhere()
     labeled.edit_anywhere()
-    expect_same_counts(plain.region, labeled.region)
-    for n, handle in plain.handles {
-      expect try plain.region.span(handle) == try labeled.region.span(labeled.handles[n])
-    }
+    expect_same_layout(plain, labeled)
   }
 
   expect plain.region.count > 100 and plain.region.bytes_moved > 0
-  expect plain.region.to_bytes() == labeled.region.to_bytes()
 }
 
 test "a capacity still comes first, with or without a label" {
@@ -142,6 +104,6 @@ test "a capacity still comes first, with or without a label" {
 }
 
 test "a handle takes twelve bytes" {
-  (_, handles) = page_of(1, List.filled(1000, "word"))
+  (_, handles) = page_of(List.filled(1000, "word"), label: 1)
   expect try memory_size(handles) == try memory_size(List.filled(3000, u32(0)))
 }

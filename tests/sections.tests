@@ -3,14 +3,7 @@
 import fragments {
   BackwardSection, Extent, Handle, NoSuchFragment, Place, PlaceInsideSection, Region, Section, Span,
 }
-
-fn Region.text(self) -> Text { @to_bytes().utf8_lossy() }
-
-fn page_of(words: [Str], capacity: Size = 0, label: u32 = 0) -> (Region, List<Handle>) {
-  var region = Region.new(capacity, label), handles = List<Handle>()
-  for word in words { handles.push(region.insert(:last, word)) }
-  (region, handles)
-}
+import ./helpers { expect_no_respacing, expect_same_counts, page_of, text_of }
 
 fn section(first: Handle, last: Handle) -> Section { Section { first, last } }
 
@@ -22,15 +15,9 @@ fn Region.streamed(self, wanted: Section) -> List<Text> {
 
 fn Region.spans_of(self, handles: [Handle]) -> List<Span?> { handles.map(handle => @span(handle)) }
 
-fn expect_no_respacing(page: Region, before: Region) {
-  expect page.capacity() == before.capacity() and page.last_window == before.last_window
-  expect page.bytes_moved == before.bytes_moved and page.bytes_copied == before.bytes_copied
-}
-
 fn expect_unchanged(page: Region, before: Region, handles: [Handle]) {
-  expect page.text() == before.text() and page.count == before.count and page.size == before.size
-  expect page.spans_of(handles) == before.spans_of(handles)
-  expect_no_respacing(page, before)
+  expect text_of(page) == text_of(before) and page.spans_of(handles) == before.spans_of(handles)
+  expect_same_counts(page, before)
 }
 
 data OutputClosed {}
@@ -79,7 +66,7 @@ test "removing a section moves nothing, and its handles find nothing" {
   [a, b, c, d, e] = handles else panic("the page has five fragments")
   before = copy page
   page.remove_section(section(b, d))
-  expect page.text() == "ae" and page.count == 2 and page.size == 2
+  expect text_of(page) == "ae" and page.count == 2 and page.size == 2
   expect page.spans_of([a, e]) == before.spans_of([a, e])
   expect_no_respacing(page, before)
   expect not page.has(each(b, c, d))
@@ -90,7 +77,7 @@ test "several fragments can take a removed section's place, under new handles" {
   [a, b, c, d, _] = handles else panic("the page has five fragments")
   page.remove_section(section(b, d))
   added = page.insert_all(:after(a), ["1", "", "22"])
-  expect page.text() == "a122e" and page.count == 5 and page.size == 5
+  expect text_of(page) == "a122e" and page.count == 5 and page.size == 5
   expect added.map(handle => page.get(handle)?.utf8_lossy() else "lost") == ["1", "", "22"]
   expect page.next(a) == added[0] and page.next(added[0]) == added[1]
   expect not page.has(b) and not page.has(c) and not page.has(d)
@@ -105,7 +92,7 @@ test "several fragments can take a removed section's place, under new handles" {
 test "fragments that fill their gap exactly move nothing, however many are empty" {
   var page = Region.new(4)
   _ = page.insert_all(each(:first, :last), ["", "ab", "", "", "cd", ""])
-  expect page.text() == "abcd" and page.count == 6
+  expect text_of(page) == "abcd" and page.count == 6
   expect page.capacity() == 4 and page.last_window is none
 }
 
@@ -139,9 +126,9 @@ test "a moved section keeps its order, bytes and handles" {
   var (page, handles) = page_of(letters, each(0, 5, 1000))
   [a, b, c, d, e] = handles else panic("the page has five fragments")
   page.move_section(section(b, c), :after(e))
-  expect page.text() == "adebc"
+  expect text_of(page) == "adebc"
   page.move_section(section(d, b), :first)
-  expect page.text() == "debac" and page.count == 5 and page.size == 5
+  expect text_of(page) == "debac" and page.count == 5 and page.size == 5
   for n, handle in handles { expect page.get(handle) == letters[n].bytes }
   expect page.walked_back() == [c, a, b, e, d]
 }
@@ -168,7 +155,7 @@ test "moving empty fragments respaces nothing" {
   before = copy page
   expect page.move_section(section(p, r), :after(q)) fails PlaceInsideSection {}
   page.move_section(section(p, q), :last)
-  expect page.walked_back().reversed() == [x, r, y, p, q] and page.text() == "xy"
+  expect page.walked_back().reversed() == [x, r, y, p, q] and text_of(page) == "xy"
   expect page.spans_of([x, r, y]) == before.spans_of([x, r, y])
   expect_no_respacing(page, before)
 }
@@ -179,7 +166,7 @@ test "moving a section into a gap that holds it moves nothing else" {
   page.remove(hole)
   before = copy page
   page.move_section(section(aa, bb), :before(z))
-  expect page.text() == "ccaabbz" and page.spans_of([cc, z]) == before.spans_of([cc, z])
+  expect text_of(page) == "ccaabbz" and page.spans_of([cc, z]) == before.spans_of([cc, z])
   expect_no_respacing(page, before)
 }
 
@@ -209,7 +196,7 @@ test "a backward section is refused" {
   }
 
   expect page.move_section(backward, :after(handles[4])) fails NoSuchFragment {}
-  expect writes == 0 and page.text() == "abcd"
+  expect writes == 0 and text_of(page) == "abcd"
   expect_unchanged(page, before, handles)
 }
 
@@ -227,7 +214,7 @@ test "a section with a removed or foreign end is refused" {
   expect page.remove_section(broken) fails NoSuchFragment {}
   expect page.move_section(broken, :first) fails NoSuchFragment {}
   expect page.move_section(section(handles[0], handles[1]), :before(lost)) fails NoSuchFragment {}
-  expect writes == 0 and page.text() == "abcd"
+  expect writes == 0 and text_of(page) == "abcd"
   expect_unchanged(page, before, handles)
 }
 
