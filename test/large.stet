@@ -4,6 +4,7 @@
 import fragments { Handle, Region }
 import random
 import ../bench/patterns { Pattern, Session }
+import ../tests/checks { CheckFailed, check }
 
 const edits = 300_000
 
@@ -20,23 +21,13 @@ table moving_limit(pattern: Pattern) -> F64 {
   :keystrokes or :tightest             => 180.0
 }
 
-data CheckFailed { reason: Text }
-
-CheckFailed is Shown {
-  fn text(self) -> Text { @reason }
-}
-
 fn check_copying() {
   for pattern in Pattern.all {
     var session = Session.new()
     session.run(pattern, edits)
-    if session.moves_per_byte() > moving_limit(pattern) {
-      fail CheckFailed { reason: "{pattern.name} moved {session.moves_per_byte()} per byte" }
-    }
-
-    if session.copies_per_byte() > 2.0 * moving_limit(pattern) {
-      fail CheckFailed { reason: "{pattern.name} copied {session.copies_per_byte()} per byte" }
-    }
+    (moved, copied) = (session.moves_per_byte(), session.copies_per_byte())
+    check(moved <= moving_limit(pattern), "{pattern.name} moved {moved} per byte")
+    check(copied <= 2.0 * moving_limit(pattern), "{pattern.name} copied {copied} per byte")
   }
 }
 
@@ -57,13 +48,13 @@ fn check_contents() {
   var expected = "", next: Int? = 0, end = 0
   while next is some(number) {
     span = region.span(handles[number]) else fail CheckFailed { reason: "{number} was lost" }
-    if span.offset < end { fail CheckFailed { reason: "{number} is out of order" } }
+    check(end <= span.offset, "{number} is out of order")
     end = span.end()
     expected.add(contents_of(number))
     next = followers[number]
   }
 
-  if region.to_bytes() != expected.bytes { fail CheckFailed { reason: "the output is wrong" } }
+  check(region.to_bytes() == expected.bytes, "the output is wrong")
 }
 
 // The two regions' handles differ only in their labels.
@@ -76,7 +67,7 @@ fn check_labels() {
 
   while theirs.first() is some(foreign) {
     own = ours.first() else fail CheckFailed { reason: "a labeled fragment was lost" }
-    if ours.has(foreign) or theirs.has(own) { fail CheckFailed { reason: "a label was ignored" } }
+    check(not ours.has(foreign) and not theirs.has(own), "a label was ignored")
     ours.remove(own)
     theirs.remove(foreign)
   }

@@ -3,18 +3,9 @@
 
 import fragments { Extent, Region, Section }
 import ../bench/moves/rotation { Method, Rotation, contents_of, fragment_count, row_length }
+import ../tests/checks { best_times, check }
 
 const moves = 100_000
-
-data CheckFailed { reason: Text }
-
-CheckFailed is Shown {
-  fn text(self) -> Text { @reason }
-}
-
-fn check(holds: Bool, reason: Str) {
-  if not holds { fail CheckFailed { reason } }
-}
 
 fn check_rotation() {
   var rotation = Rotation.new(), expected = ""
@@ -30,32 +21,29 @@ fn check_rotation() {
   check(rotation.page.to_bytes() == expected.bytes, "the rotated page is out of order")
 }
 
-// Other scripts run beside this one, so times are compared by the best of several turns.
 fn check_speed() {
-  var together = Duration.from_seconds(3600), apart = together
-  for _ in 0..5 {
+  [together, apart] = best_times(5, () => {
     var (first, second) = (Rotation.new(), Rotation.new())
-    together = min(together, first.run(:in_one_call, moves))
-    apart = min(apart, second.run(:one_by_one, moves))
-  }
+    [first.run(:in_one_call, moves), second.run(:one_by_one, moves)]
+  })
 
   check(together <= apart * 4, "moves took {together}, against {apart} one by one")
 }
 
 // Moves a row from the front to the end and back, over empty fragments that all have its offset.
 fn time_round_trips(count: Size) -> Duration {
-  var page = Region.new(), best = Duration.from_seconds(3600)
+  var page = Region.new()
   handles = page.insert_all(:first, List.filled(count, "".bytes))
   row = Section { first: handles[0], last: handles[row_length - 1] }
-  for _ in 0..5 {
+  [best] = best_times(5, () => {
     started = Clock.monotonic()
     for _ in 0..10_000 {
       page.move_section(row, :last)
       page.move_section(row, :first)
     }
 
-    best = min(best, Clock.monotonic() - started)
-  }
+    [Clock.monotonic() - started]
+  })
 
   best
 }

@@ -2,13 +2,8 @@
 
 import fragments { Handle, Place, Region, Section }
 import random
+import ./checks { check }
 import ./plain { PlainRegion, end_marker, start_marker }
-
-pub data Mismatch { subject: Text }
-
-Mismatch is Shown {
-  fn text(self) -> Text { "the region and its plain version differ in {@subject}" }
-}
 
 // How the sizes of fragments are drawn.
 pub type Sizes =
@@ -117,11 +112,11 @@ fn Twins.jump(edit self) {
 }
 
 fn Twins.compare_counts(self) {
-  check(@region.bytes_moved == @plain.bytes_moved, "the bytes moved")
-  check(@region.bytes_copied == @plain.bytes_copied, "the bytes copied")
-  check(@region.capacity() == @plain.capacity(), "capacity")
+  check(@region.bytes_moved == @plain.bytes_moved, "the bytes moved differ")
+  check(@region.bytes_copied == @plain.bytes_copied, "the bytes copied differ")
+  check(@region.capacity() == @plain.capacity(), "the capacities differ")
   window = @region.last_window.map(span => (Int(span.offset), Int(span.size)))
-  check(window == @plain.last_window, "the last window")
+  check(window == @plain.last_window, "the last windows differ")
 }
 
 fn Twins.walk(edit self, distance: Int) {
@@ -133,7 +128,7 @@ fn Twins.walk(edit self, distance: Int) {
       (@region.previous(handle), @plain.fragments[@cursor].previous)
     }
 
-    check(found == @handles[id], "a neighbor")
+    check(found == @handles[id], "a neighbor differs")
     if found is not none { @cursor = id }
   }
 }
@@ -160,7 +155,7 @@ fn Twins.edit_at(edit self, handle: Handle) {
     else => {
       @region.remove(handle)
       @plain.remove(@cursor)
-      check(not @region.has(handle), "a removed handle")
+      check(not @region.has(handle), "a removed handle still finds a fragment")
       @handles[@cursor] = none
       @cursor = @plain.fragments[@cursor].next
     }
@@ -172,22 +167,24 @@ pub fn Twins.compare(self) {
   var id = @plain.fragments[start_marker].next, document = List<u8>()
   while @handles[id] is some(handle) {
     fragment = @plain.fragments[id]
-    check(@region.span(handle) is some(span) and span.offset == fragment.offset, "an offset")
-    check(@region.get(handle) == fragment.contents[..], "a fragment's contents")
+    check(
+      @region.span(handle) is some(span) and span.offset == fragment.offset,
+      "an offset differs",
+    )
+    check(@region.get(handle) == fragment.contents[..], "a fragment's contents differ")
     document.extend(fragment.contents)
     id = fragment.next
   }
 
-  check(not @cleared.any(handle => @region.has(handle)), "a cleared handle")
+  check(not @cleared.any(handle => @region.has(handle)), "a cleared handle still finds a fragment")
 
   var swept = List<u8>(), copied = List<u8>()
   @region.sweep(fragment => swept.extend(fragment))
   @region.copy_into(edit copied)
-  check(swept == document and copied == document and @region.to_bytes() == document, "the document")
-}
-
-fn check(agrees: Bool, subject: Str) {
-  if not agrees { fail Mismatch { subject } }
+  check(
+    swept == document and copied == document and @region.to_bytes() == document,
+    "the documents differ",
+  )
 }
 
 fn any_contents(edit rng: random.Rng, sizes: Sizes) -> [u8] {

@@ -5,16 +5,7 @@ import bytes { memory_size }
 import fragments { Handle, Region, Section }
 import random
 import ../../bench/moves/rotation { contents_of, fragment_count }
-
-data CheckFailed { reason: Text }
-
-CheckFailed is Shown {
-  fn text(self) -> Text { @reason }
-}
-
-fn check(holds: Bool, reason: Str) {
-  if not holds { fail CheckFailed { reason } }
-}
+import ../checks { best_times, check }
 
 // Returns the section that it added. `count` can't be 0.
 fn fill(edit page: Region, count: Size) -> Section {
@@ -25,10 +16,8 @@ fn fill(edit page: Region, count: Size) -> Section {
   Section { first, last }
 }
 
-// Other scripts run beside this one, so times are compared by the best of several turns.
 fn check_speed() {
-  var clearing = Duration.from_seconds(3600), removing = clearing
-  for _ in 0..5 {
+  [clearing, removing] = best_times(5, () => {
     var (cleared, emptied) = (Region.new(), Region.new())
     gone = fill(edit cleared, fragment_count)
     whole = fill(edit emptied, fragment_count)
@@ -37,8 +26,7 @@ fn check_speed() {
     cleared.clear()
     halfway = Clock.monotonic()
     emptied.remove_section(whole)
-    removing = min(removing, Clock.monotonic() - halfway)
-    clearing = min(clearing, halfway - started)
+    ended = Clock.monotonic()
 
     _ = fill(edit cleared, fragment_count)
     check(not cleared.has(gone.first) and not cleared.has(gone.last), "a handle was revived")
@@ -46,24 +34,25 @@ fn check_speed() {
       cleared.to_bytes() == contents_of(fragment_count).repeat(fragment_count).bytes,
       "the next page is wrong",
     )
-  }
+    [halfway - started, ended - halfway]
+  })
 
   check(clearing * 10 < removing, "clearing took {clearing}, against {removing} for removing")
 }
 
 // Times short pages in a region that has held a page of `count` fragments.
 fn time_short_pages(count: Size) -> Duration {
-  var page = Region.new(), best = Duration.from_seconds(3600)
+  var page = Region.new()
   _ = fill(edit page, count)
-  for _ in 0..5 {
+  [best] = best_times(5, () => {
     started = Clock.monotonic()
     for _ in 0..10_000 {
       page.clear()
       _ = fill(edit page, 3)
     }
 
-    best = min(best, Clock.monotonic() - started)
-  }
+    [Clock.monotonic() - started]
+  })
 
   best
 }
@@ -121,13 +110,12 @@ fn check_later_pages(past: Past) {
   var large = Region.new()
   handles = go_through(edit large, past)
   for is_at_once in [true, false] {
-    var reused = Duration.from_seconds(3600), fresh = reused
-    for _ in 0..5 {
+    [reused, fresh] = best_times(5, () => {
       var page = copy large, new = Region.new(large.capacity())
-      reused = min(reused, time_later_pages(edit page, is_at_once))
-      fresh = min(fresh, time_later_pages(edit new, is_at_once))
+      times = [time_later_pages(edit page, is_at_once), time_later_pages(edit new, is_at_once)]
       check(page.size == 3200 and not handles.any(handle => page.has(handle)), "a page is wrong")
-    }
+      times
+    })
 
     check(
       reused <= fresh * 2,
@@ -138,8 +126,7 @@ fn check_later_pages(past: Past) {
 
 // Removed fragments leave spare slots, and a copy's lists have no room to grow.
 fn check_speed_after_removing(count: Size) {
-  var of_copy = Duration.from_seconds(3600), of_region = of_copy
-  for _ in 0..5 {
+  [of_copy, of_region] = best_times(5, () => {
     var page = Region.new()
     rows = insert_at_once(edit page, fragment_count)
     page.remove_section(Section {
@@ -148,13 +135,13 @@ fn check_speed_after_removing(count: Size) {
     })
 
     var other = copy page
-    of_copy = min(of_copy, time_clearing(edit other))
+    taken_by_copy = time_clearing(edit other)
     check(
       page.to_bytes() == List.filled(32 * (fragment_count - count), u8('x')),
       "clearing a copy changed the region",
     )
-    of_region = min(of_region, time_clearing(edit page))
-  }
+    [taken_by_copy, time_clearing(edit page)]
+  })
 
   check(
     max(of_copy, of_region) < 50us,

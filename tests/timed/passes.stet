@@ -2,27 +2,17 @@
 
 import fragments { Region }
 import ../../bench/filling/template { Filling, Method, Order, Template }
+import ../checks { best_times, check }
 
-data CheckFailed { reason: Text }
-
-CheckFailed is Shown {
-  fn text(self) -> Text { @reason }
-}
-
-fn check(holds: Bool, reason: Str) {
-  if not holds { fail CheckFailed { reason } }
-}
-
-// Other scripts run beside this one, so times are compared by the best of several turns.
 const turns = 2
 
 fn time_filling(template: Template, order: Order, method: Method, document: [u8]) -> Duration {
-  var best = Duration.from_seconds(3600)
-  for _ in 0..turns {
+  [best] = best_times(turns, () => {
     var filling = Filling.new(template)
-    best = min(best, filling.fill_all(order, method))
+    taken = filling.fill_all(order, method)
     check(filling.page.to_bytes() == document, "a slot's text isn't in its place")
-  }
+    [taken]
+  })
 
   best
 }
@@ -61,11 +51,9 @@ fn time_cells(tag: Str, is_closed_first: Bool) -> Duration {
 }
 
 fn check_writing_inside(tag: Str) {
-  var inside = Duration.from_seconds(3600), appending = inside
-  for _ in 0..2 * turns {
-    inside = min(inside, time_cells(tag, is_closed_first: true))
-    appending = min(appending, time_cells(tag, is_closed_first: false))
-  }
+  [inside, appending] = best_times(2 * turns, () => {
+    [time_cells(tag, is_closed_first: true), time_cells(tag, is_closed_first: false)]
+  })
 
   check(inside <= appending * 5, "writing before \"{tag}\" took {inside}, against {appending}")
 }
