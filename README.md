@@ -197,11 +197,11 @@ The proofs take std's word that a parallel loop gives a plain loop's result. Man
 
 ## What's only tested
 - **That average copying is low.** It's measured on the benchmark's 26 patterns, in bench/patterns.tests and test/large.stet, which limit both `bytes_moved` and `bytes_copied`. test/large_sections.stet adds edits inside a section that arrived with no room to spare.
-- **That steady passes are quick.** tests/passes.tests counts the work on pages of many shapes, and test/large_passes.sh compares times on large ones.
+- **That steady passes are quick.** tests/passes.tests counts the work on pages of many shapes, and tests/timed/passes.stet compares times on large ones.
 - **That a program which adds the package can be released.** slow/release.sh releases one for each public call, and one that makes them all. It takes minutes, so the gate doesn't run it. Run it after changing a claim or a proof.
-- **What a move's time goes by.** test/large_sections.stet compares moves with removing and inserting, and long moves with short ones. The time of the other calls on sections, and the memory that any of them borrows, aren't tested.
+- **What a move's time goes by.** tests/timed/sections.stet compares moves with removing and inserting, and long moves with short ones. The time of the other calls on sections, and the memory that any of them borrows, aren't tested.
 - **That a cleared region gives the same offsets, windows and counts as a new one,** and that clearing leaves a copy alone. tests/clearing.tests checks both, and tests/twins.tests and test/same_as_plain.stet compare a cleared region with a new plain version.
-- **What the time of clearing and of later pages goes by, and that memory doesn't grow from page to page.** test/large_clearing.sh checks those. Its measure of memory leaves out the lists' spare capacity.
+- **What the time of clearing and of later pages goes by, and that memory doesn't grow from page to page.** tests/timed/clearing.stet checks those. Its measure of memory leaves out the lists' spare capacity.
 - **That `bytes_moved` and `bytes_copied` are true,** and leave out the carrying of a section when a window is respaced for it. tests/model.tests checks `bytes_moved` against the offsets, core/window.tests checks the bytes copied against the draft, and both totals are compared with the plain version's, below.
 - **How a gap or a window's free bytes are shared out,** which only affects speed. tests/plain.stet is a plain version of the whole allocator, and tests/twins.tests and test/same_as_plain.stet check that the tuned one gives the same offsets, windows and counts. test/long_run.stet checks the long run's document, capacity and bytes moved.
 - **That a label affects no offset, window or count,** and that a copy keeps its label and takes the earlier handles. tests/labels.tests checks those, and the size of a handle.

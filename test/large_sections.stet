@@ -1,9 +1,9 @@
-// Checks, on pages of a million fragments, that moves are right, and what their time and their
-// copying go by.
+// Checks, on pages of a million fragments, that moves are right, and that edits inside a moved
+// section copy little. tests/timed/sections.stet checks their time.
 
 import fragments { Extent, Region, Section }
-import ../bench/moves/rotation { Method, Rotation, contents_of, fragment_count, row_length }
-import ../tests/checks { best_times, check }
+import ../bench/moves/rotation { Rotation, contents_of, fragment_count, row_length }
+import ../tests/checks { check }
 
 const moves = 100_000
 
@@ -19,38 +19,6 @@ fn check_rotation() {
   }
 
   check(rotation.page.to_bytes() == expected.bytes, "the rotated page is out of order")
-}
-
-fn check_speed() {
-  [together, apart] = best_times(5, () => {
-    var (first, second) = (Rotation.new(), Rotation.new())
-    [first.run(:in_one_call, moves), second.run(:one_by_one, moves)]
-  })
-
-  check(together <= apart * 4, "moves took {together}, against {apart} one by one")
-}
-
-// Moves a row from the front to the end and back, over empty fragments that all have its offset.
-fn time_round_trips(count: Size) -> Duration {
-  var page = Region.new()
-  handles = page.insert_all(:first, List.filled(count, "".bytes))
-  row = Section { first: handles[0], last: handles[row_length - 1] }
-  [best] = best_times(5, () => {
-    started = Clock.monotonic()
-    for _ in 0..10_000 {
-      page.move_section(row, :last)
-      page.move_section(row, :first)
-    }
-
-    [Clock.monotonic() - started]
-  })
-
-  best
-}
-
-fn check_distance() {
-  (near, far) = (time_round_trips(100), time_round_trips(fragment_count))
-  check(far <= near * 10, "long moves took {far}, against {near} for short ones")
 }
 
 // A section that exactly fills a gap has no room inside it, which is the worst start for edits.
@@ -87,7 +55,5 @@ fn check_edits_after_a_tight_move() {
 
 fn main() {
   check_rotation()
-  check_speed()
-  check_distance()
   check_edits_after_a_tight_move()
 }
