@@ -4,23 +4,41 @@
 import bytes { memory_size }
 import fragments { Handle, Region, Section }
 import random
-import ../../bench/moves/rotation { contents_of, fragment_count }
 import ../checks { best_times, check }
 
-// Returns the section that it added. `count` can't be 0.
-fn fill(edit page: Region, count: Size) -> Section {
-  contents = contents_of(count)
-  first = page.insert(:last, contents)
-  var last = first
-  for _ in 1..count { last = page.insert(:last, contents) }
-  Section { first, last }
+const large_count = 1_000_000
+const text = "0123456789abcdef0123456789abcdef"
+
+// The call that adds a page's fragments. The two take up a cleared page's slots at different times.
+type Method = insert | insert_all
+
+fn fill(edit page: Region, count: Size, method: Method) -> List<Handle> {
+  match method {
+    :insert => List.filled_by(count, _ => page.insert(:last, text))
+    :insert_all => page.insert_all(:last, List.filled(count, text.bytes))
+  }
+}
+
+fn section_of(rows: [Handle]) -> Section { Section { first: rows[0], last: rows[rows.size - 1] } }
+
+fn has_only_text(page: Region, count: Size) -> Bool { page.to_bytes() == text.repeat(count).bytes }
+
+// Clears the region and fills it, again and again.
+fn time_pages(edit page: Region, pages: Size, count: Size, method: Method) -> Duration {
+  started = Clock.monotonic()
+  for _ in 0..pages {
+    page.clear()
+    _ = fill(edit page, count, method)
+  }
+
+  Clock.monotonic() - started
 }
 
 fn check_speed() {
   [clearing, removing] = best_times(5, () => {
     var (cleared, emptied) = (Region.new(), Region.new())
-    gone = fill(edit cleared, fragment_count)
-    whole = fill(edit emptied, fragment_count)
+    gone = section_of(fill(edit cleared, large_count, :insert))
+    whole = section_of(fill(edit emptied, large_count, :insert))
 
     started = Clock.monotonic()
     cleared.clear()
@@ -28,12 +46,9 @@ fn check_speed() {
     emptied.remove_section(whole)
     ended = Clock.monotonic()
 
-    _ = fill(edit cleared, fragment_count)
+    _ = fill(edit cleared, large_count, :insert)
     check(not cleared.has(gone.first) and not cleared.has(gone.last), "a handle was revived")
-    check(
-      cleared.to_bytes() == contents_of(fragment_count).repeat(fragment_count).bytes,
-      "the next page is wrong",
-    )
+    check(has_only_text(cleared, large_count), "the next page is wrong")
     [halfway - started, ended - halfway]
   })
 
@@ -43,32 +58,17 @@ fn check_speed() {
 // Times short pages in a region that has held a page of `count` fragments.
 fn time_short_pages(count: Size) -> Duration {
   var page = Region.new()
-  _ = fill(edit page, count)
-  [best] = best_times(5, () => {
-    started = Clock.monotonic()
-    for _ in 0..10_000 {
-      page.clear()
-      _ = fill(edit page, 3)
-    }
-
-    [Clock.monotonic() - started]
-  })
-
+  _ = fill(edit page, count, :insert)
+  [best] = best_times(5, () => [time_pages(edit page, 10_000, 3, :insert)])
   best
 }
 
 fn check_capacity() {
-  (small, large) = (time_short_pages(3), time_short_pages(fragment_count))
+  (small, large) = (time_short_pages(3), time_short_pages(large_count))
   check(
     large <= small * 10,
     "short pages took {large} in a large region, and {small} in a small one",
   )
-}
-
-const text = List.filled(32, u8('x'))
-
-fn insert_at_once(edit page: Region, count: Size) -> List<Handle> {
-  page.insert_all(:last, List.filled(count, text[..]))
 }
 
 // What a region held before it was cleared.
@@ -78,41 +78,32 @@ type Past = reordered | scattered
 fn go_through(edit page: Region, past: Past) -> List<Handle> {
   match past {
     :reordered => {
-      rows = insert_at_once(edit page, fragment_count)
-      for n in 0..fragment_count by 2 {
-        page.move_section(Section { first: rows[n], last: rows[n] }, :last)
-      }
+      rows = fill(edit page, large_count, :insert_all)
+      for n in 0..large_count by 2 { page.move_section(section_of(rows[n..=n]), :last) }
 
-      page.move_section(Section { first: rows[1], last: rows[fragment_count - 1] }, :last)
+      page.move_section(section_of(rows[1..]), :last)
       rows
     }
     :scattered => {
-      var rng = random.new(1), rows = insert_at_once(edit page, 1)
-      for n in 1..fragment_count { rows.push(page.insert(:after(rows[rng.below(n)]), text)) }
+      var rng = random.new(1), rows = fill(edit page, 1, :insert_all)
+      for n in 1..large_count { rows.push(page.insert(:after(rows[rng.below(n)]), text)) }
       page.clear()
-      insert_at_once(edit page, fragment_count)
+      fill(edit page, large_count, :insert_all)
     }
   }
-}
-
-fn time_later_pages(edit page: Region, is_at_once: Bool) -> Duration {
-  started = Clock.monotonic()
-  for _ in 0..20_000 {
-    page.clear()
-    if is_at_once { _ = insert_at_once(edit page, 100) } else { _ = fill(edit page, 100) }
-  }
-
-  Clock.monotonic() - started
 }
 
 // Each turn starts from a copy, so that a cost which is only paid once still counts.
 fn check_later_pages(past: Past) {
   var large = Region.new()
   handles = go_through(edit large, past)
-  for is_at_once in [true, false] {
+  for method in Method.all {
     [reused, fresh] = best_times(5, () => {
       var page = copy large, new = Region.new(large.capacity())
-      times = [time_later_pages(edit page, is_at_once), time_later_pages(edit new, is_at_once)]
+      times = [
+        time_pages(edit page, 20_000, 100, method),
+        time_pages(edit new, 20_000, 100, method),
+      ]
       check(page.size == 3200 and not handles.any(handle => page.has(handle)), "a page is wrong")
       times
     })
@@ -128,18 +119,12 @@ fn check_later_pages(past: Past) {
 fn check_speed_after_removing(count: Size) {
   [of_copy, of_region] = best_times(5, () => {
     var page = Region.new()
-    rows = insert_at_once(edit page, fragment_count)
-    page.remove_section(Section {
-      first: rows[fragment_count - count],
-      last: rows[fragment_count - 1],
-    })
+    rows = fill(edit page, large_count, :insert_all)
+    page.remove_section(section_of(rows[large_count - count..]))
 
     var other = copy page
     taken_by_copy = time_clearing(edit other)
-    check(
-      page.to_bytes() == List.filled(32 * (fragment_count - count), u8('x')),
-      "clearing a copy changed the region",
-    )
+    check(has_only_text(page, large_count - count), "clearing a copy changed the region")
     [taken_by_copy, time_clearing(edit page)]
   })
 
@@ -162,7 +147,7 @@ fn time_clearing(edit page: Region) -> Duration {
 fn check_memory(removes_first: Bool) {
   var page = Region.new(), capacity = 0, memory = 0
   for round in 1..=1000 {
-    whole = fill(edit page, 10_000)
+    whole = section_of(fill(edit page, 10_000, :insert))
     if removes_first { page.remove_section(whole) }
     page.clear()
     if round == 10 { (capacity, memory) = (page.capacity(), memory_of(page)) }
