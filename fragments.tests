@@ -1,7 +1,7 @@
 import runtime
 import sim
 import tasks
-import ./tests/helpers { text_of }
+import ./tests/helpers { page_of, text_of }
 
 test "fragments come out in document order" {
   var region = Region.new()
@@ -25,6 +25,15 @@ test "an empty fragment holds a place, even in a region of no bytes" {
   _ = region.insert(:after(mark), "b")
   _ = region.insert(:before(mark), "a")
   expect text_of(region) == "ab" and region.get(mark)?.size == 0
+}
+
+test "an empty fragment ends a gap, even in a region that's otherwise free" {
+  var region = Region.new(1000)
+  mark = region.insert(:last, "")
+  expect region.span(mark)?.offset == 0 and region.last_window is none
+  _ = region.insert(:before(mark), "ab")
+  expect text_of(region) == "ab" and region.last_window == Span { offset: 0, size: 1000 }
+  expect region.capacity() == 1000 and region.bytes_moved == 0
 }
 
 test "a fragment that fills its gap exactly moves nothing" {
@@ -62,6 +71,15 @@ test "a fragment that grows gets zeros, and not what used to be there" {
   expect text_of(region) == "sec\u{0}\u{0}\u{0}"
 }
 
+test "resizing can cut a character in two, and doesn't bring the rest of it back" {
+  var region = Region.new()
+  letter = region.insert(:first, "é")
+  region.resize(letter, 1)
+  expect region.to_bytes() == [195]
+  region.resize(letter, 2)
+  expect region.to_bytes() == [195, 0]
+}
+
 test "a replacement can use the gaps on both sides without moving a neighbor" {
   var region = Region.new(100)
   first = region.insert(:last, "aaaa")
@@ -71,6 +89,22 @@ test "a replacement can use the gaps on both sides without moving a neighbor" {
   room = (try region.span(last)).offset - (try region.span(first)).end()
   region.replace(middle, "B".repeat(room))
   expect text_of(region) == "aaaa{"B".repeat(room)}cccc" and region.last_window is none
+}
+
+test "a resize respaces where a replacement would use the gap before it" {
+  var (region, handles) = page_of(["aaaa", "bbbb", "cccc"], capacity: 100)
+  [a, b, c] = handles else panic("the page has three fragments")
+  expect handles.map(handle => region.span(handle)?.offset else -1) == [2, 8, 14]
+  region.remove(a)
+  var other = copy region
+
+  region.resize(b, 7)
+  expect region.last_window == Span { offset: 0, size: 100 }
+  expect text_of(region) == "bbbb\u{0}\u{0}\u{0}cccc"
+
+  other.replace(b, "BBBBBBB")
+  expect other.last_window is none and other.span(c)?.offset == 14
+  expect text_of(other) == "BBBBBBBcccc"
 }
 
 test "a replaced fragment's old contents aren't moved" {

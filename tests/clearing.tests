@@ -62,6 +62,16 @@ test "clearing does nothing to a copy" {
   expect not page.has(one) and saved.get(one) == "one".bytes
 }
 
+test "a cleared copy doesn't mix up its long fragments with the region's" {
+  var page = Region.new()
+  long = page.insert(:last, "x".repeat(70_000))
+  var other = copy page
+  other.clear()
+  _ = other.insert(:last, "y".repeat(65_535))
+  expect text_of(other) == "y".repeat(65_535) and other.get(long) is none
+  expect page.get(long) == "x".repeat(70_000).bytes
+}
+
 test "a cleared page's handle can't reach the next page" {
   var page = Region.new()
   anns = page.insert(:last, "Ann's page")

@@ -77,6 +77,19 @@ test "typing single bytes is cheap, even at the end of a pass" {
   expect page.bytes_copied - copied <= 8 * 20_000
 }
 
+test "more passes than the region can follow still fill each slot in its place" {
+  set_time_limit(120s)
+  var page = Region.new(), buffer = List.filled(1_000_000, u8('?'))
+  slots = List.filled_by(50_000, _ => page.insert(:last, ""))
+  for step in 0..10_000 {
+    for number in step..50_000 by 10_000 { page.replace(slots[number], number.zero_pad(8)) }
+  }
+
+  page.copy_into(edit buffer)
+  expect buffer.size == 400_000
+  expect buffer == List.filled_by(50_000, number => number.zero_pad(8)).join("").bytes
+}
+
 type End = top | bottom
 
 // Each turn adds some tags at one end of the page, and then writes on the far side of them all.

@@ -72,6 +72,13 @@ test "removing a section moves nothing, and its handles find nothing" {
   expect not page.has(each(b, c, d))
 }
 
+test "removing everything as a section keeps the counts that clearing would reset" {
+  var (page, handles) = page_of(["x".repeat(10), "x".repeat(100)], capacity: 64)
+  page.remove_section(section(handles[0], handles[1]))
+  expect page.count == 0 and page.size == 0 and page.capacity() == 330
+  expect page.bytes_moved == 10 and page.last_window == Span { offset: 0, size: 330 }
+}
+
 test "several fragments can take a removed section's place, under new handles" {
   var (page, handles) = page_of(["a", "b", "c", "d", "e"])
   [a, b, c, d, _] = handles else panic("the page has five fragments")
@@ -198,6 +205,19 @@ test "a backward section is refused" {
   expect page.move_section(backward, :after(handles[4])) fails NoSuchFragment {}
   expect writes == 0 and text_of(page) == "abcd"
   expect_unchanged(page, before, handles)
+}
+
+test "a section is whatever lies between its ends at the time of a call" {
+  var page = Region.new()
+  [_, b, c, _] = page.insert_all(:last, ["a", "b", "c", "d"]) else panic("four were inserted")
+  middle = section(b, c)
+  _ = page.insert(:after(b), "XY")
+  expect page.measure(middle) == Extent { count: 3, size: 4 }
+  expect page.section_bytes(middle) == "bXYc".bytes
+
+  page.move_section(section(c, c), :first)
+  expect page.remove_section(middle) fails BackwardSection {}
+  expect text_of(page) == "cabXYd"
 }
 
 test "a section with a removed or foreign end is refused" {
