@@ -1,200 +1,106 @@
 // Patterns of edits, both everyday and hostile, for measuring how much a region copies.
 
-import fragments { Handle, Place, PlaceInsideSection, Region, Section }
+import fragments {
+  BackwardSection, Handle, NoSuchFragment, Place, PlaceInsideSection, Region, Section,
+}
 import random
 
-pub type Pattern =
-  | append        // Always at the end.
-  | prepend       // Always at the start.
-  | scattered     // After any fragment.
-  | typing        // After the previous insertion.
-  | same_spot     // Always after the same fragment.
-  | many_cursors  // Typing at 16 places in turn.
-  | bisecting     // On a random side of the previous insertion.
-  | wandering     // Within ten fragments of the previous insertion.
-  | grow_one      // One fragment keeps growing.
-  | mixed_edits   // Inserts, resizes, replacements and removals, anywhere.
-  | mixed_sizes   // Scattered, from 8 bytes to 256 KiB, with each size half as common as the last.
-  | beside_giant  // Single bytes at both ends of a fragment as big as the rest of the document.
-  | empties       // Single bytes, in the midst of ever more empty fragments.
-  | queue         // Added at the end, and removed from the start.
-  | roomy         // Like bisecting, with only a few fragments at a time, in a nearly empty region.
-  | keystrokes    // Like wandering, with single bytes.
-  | tightest      // Single bytes, in the tightest of five gaps near a wandering cursor.
-  | placeholders  // A crowd of empty fragments gets one byte in its midst, and is then removed.
+part session
 
-  // A row is three fragments, and a chapter a thousand, or a tenth of a small document. In these,
-  // each fragment that's moved or inserted counts as an edit.
-  | rows_to_end      // The first row moves to the end.
-  | rows_to_start    // The last row moves to the start.
-  | rows_anywhere    // Any row moves after any fragment.
-  | rows_one_down    // Any row changes places with the next.
-  | rows_wandering   // Any row moves to within ten fragments of the previous one.
-  | rows_pasted      // New rows are inserted, each in one call, after any fragment.
-  | chapters         // Any chapter moves after any fragment.
-  | chapters_edited  // The same, and then one in ten of its fragments grows.
+// Whether a pattern's averages include the building of its document, which is by scattered
+// insertions. As a rule they do, so that they cover the region's whole life. It's left out where it
+// would hide what's being measured: `keystrokes` and `tightest` add fewer bytes than the document
+// has, `roomy` doesn't use the document, and the rows and chapters measure the calls on sections.
+type Building = counted | left_out
 
-const row_length = 3
-const chapter_length = 1000
+// Makes about the given number of edits.
+type MakeEdits = fn(edit Session, Size) fails NoSuchFragment | BackwardSection
 
-const filler = List.filled(256 << 10, u8('x'))
-
-// `handles` has every fragment, and `bytes_added` is the total by which edits have grown them.
-pub type Session {
-  pub readonly region: Region,
-  pub readonly bytes_added: Size = 0,
-  handles: List<Handle> = [],
-  rng: random.Rng,
-
-  // What the averages leave out.
-  moved_earlier: Int = 0,
-  copied_earlier: Int = 0,
-}
-
-pub fn Session.new() -> Session { Session { region: Region.new(), rng: random.new(1) } }
-
-pub fn Session.moves_per_byte(self) -> F64 {
-  F64(@region.bytes_moved - @moved_earlier) / F64(@bytes_added)
-}
-
-pub fn Session.copies_per_byte(self) -> F64 {
-  F64(@region.bytes_copied - @copied_earlier) / F64(@bytes_added)
+pub table Pattern | make_edits: MakeEdits   | building: Building {
+  append          | Session.append          | :counted
+  prepend         | Session.prepend         | :counted
+  scattered       | Session.scattered       | :counted
+  typing          | Session.typing          | :counted
+  same_spot       | Session.same_spot       | :counted
+  many_cursors    | Session.many_cursors    | :counted
+  bisecting       | Session.bisecting       | :counted
+  wandering       | Session.wandering       | :counted
+  grow_one        | Session.grow_one        | :counted
+  mixed_edits     | Session.mixed_edits     | :counted
+  mixed_sizes     | Session.mixed_sizes     | :counted
+  beside_giant    | Session.beside_giant    | :counted
+  empties         | Session.empties         | :counted
+  queue           | Session.queue           | :counted
+  roomy           | Session.roomy           | :left_out
+  keystrokes      | Session.keystrokes      | :left_out
+  tightest        | Session.tightest        | :left_out
+  placeholders    | Session.placeholders    | :counted
+  rows_to_end     | Session.rows_to_end     | :left_out
+  rows_to_start   | Session.rows_to_start   | :left_out
+  rows_anywhere   | Session.rows_anywhere   | :left_out
+  rows_one_down   | Session.rows_one_down   | :left_out
+  rows_wandering  | Session.rows_wandering  | :left_out
+  rows_pasted     | Session.rows_pasted     | :left_out
+  chapters        | Session.chapters        | :left_out
+  chapters_edited | Session.chapters_edited | :left_out
 }
 
 // Builds a small document, and then makes about `edits` edits to it.
 pub fn Session.run(edit self, pattern: Pattern, edits: Size) {
-  _ = @add(:first)
-  for _ in 0..edits / 10 { _ = @add(:after(@any_handle())) }
-  var cursor = @any_handle()
-
-  match pattern {
-    :append => for _ in 0..edits { _ = @add(:last) }
-    :prepend => for _ in 0..edits { _ = @add(:first) }
-    :scattered => for _ in 0..edits { _ = @add(:after(@any_handle())) }
-    :typing => for _ in 0..edits { cursor = @add(:after(cursor)) }
-    :same_spot => for _ in 0..edits { _ = @add(:after(cursor)) }
-    :many_cursors => {
-      var cursors = List.filled_by(16, _ => @any_handle())
-      for n in 0..edits { cursors[n % 16] = @add(:after(cursors[n % 16])) }
-    }
-    :bisecting => for _ in 0..edits {
-      cursor = @add(if @rng.below(2) == 0 { :before(cursor) } else { :after(cursor) })
-    }
-    :wandering => for _ in 0..edits { cursor = @add(:after(@near(cursor))) }
-    :grow_one => for _ in 0..edits { @resize(cursor, @size_of(cursor) + @word_size()) }
-    :mixed_edits => for _ in 0..edits { @edit_anywhere() }
-    :mixed_sizes => for _ in 0..edits {
-      _ = @add_sized(:after(@any_handle()), (256 << 10) >> @rng.below(1 << 15).bit_width())
-    }
-    :beside_giant => {
-      @resize(cursor, @region.size)
-      for _ in 0..edits / 3 {
-        _ = @add_sized(:before(cursor), 1)
-        _ = @add_sized(:after(cursor), 1)
-        @resize(cursor, @size_of(cursor) + 1)
-      }
-    }
-    :empties => for n in 0..edits {
-      cursor = @add_sized(if @rng.below(2) == 0 { :before(cursor) } else { :after(cursor) }, n % 2)
-    }
-    :queue => {
-      @handles.clear()
-      for _ in 0..edits / 2 {
-        _ = @add(:last)
-        @region.remove(@region.first() else panic("a fragment has just been added"))
-      }
-    }
-    :roomy => {
-      self = Session { region: Region.new(500_000), rng: @rng }
-      cursor = @add(:first)
-      for _ in 0..edits / 2 {
-        cursor = @add(if @rng.below(2) == 0 { :before(cursor) } else { :after(cursor) })
-        if @handles.size > 8 { @region.remove(@handles.remove(0)) }
-      }
-    }
-    :keystrokes => {
-      // The document has more bytes than these edits add, so building it would hide their cost.
-      @restart_averages()
-      for _ in 0..edits { cursor = @add_sized(:after(@near(cursor)), 1) }
-    }
-    :tightest => {
-      @restart_averages()
-      for _ in 0..edits { cursor = @add_sized(:after(@tightest_near(cursor)), 1) }
-    }
-    :placeholders => for _ in 0..10 { @crowd_with_empties(edits / 20) }
-    :rows_to_end | :rows_to_start | :rows_anywhere | :rows_one_down | :rows_wandering
-        | :rows_pasted => {
-      @restart_averages()
-      for _ in 0..edits / row_length { cursor = @edit_row(pattern, cursor) }
-    }
-    :chapters | :chapters_edited => {
-      @restart_averages()
-      length = min(chapter_length, @region.count.ceil_div(10))
-      for _ in 0..edits.ceil_div(length) {
-        chapter = @section_from(@any_handle(), length)
-        @move(chapter, :after(@any_handle()))
-        if pattern is :chapters_edited { @grow_some_of(chapter) }
-      }
-    }
-  }
+  @build_document(edits / 10)
+  if pattern.building is :left_out { @restart_averages() }
+  pattern.make_edits(edit self, edits)
 }
 
-fn Session.restart_averages(edit self) {
-  (@bytes_added, @moved_earlier, @copied_earlier) = (0, @region.bytes_moved, @region.bytes_copied)
+fn Session.append(edit self, edits: Size) {
+  for _ in 0..edits { _ = @add(:last) }
 }
 
-fn Session.word_size(edit self) -> Size { 1 + @rng.below(63) }
-
-fn Session.any_handle(edit self) -> Handle { @handles[@rng.below(@handles.size)] }
-
-fn Session.size_of(self, handle: Handle) -> Size {
-  @region.span(handle)?.size else panic("a session only keeps handles that are in use")
+fn Session.prepend(edit self, edits: Size) {
+  for _ in 0..edits { _ = @add(:first) }
 }
 
-fn Session.near(edit self, handle: Handle, farthest: Size = 10) -> Handle {
-  var found = handle
-  goes_forward = @rng.below(2) == 0
-  for _ in 0..@rng.below(farthest + 1) {
-    found = (if goes_forward { @region.next(found) } else { @region.previous(found) }) else break
-  }
-
-  found
+fn Session.scattered(edit self, edits: Size) {
+  for _ in 0..edits { _ = @add(:after(@any_handle())) }
 }
 
-// The edits stray too far for a run to carry its room along, but not far enough to spread out.
-fn Session.tightest_near(edit self, handle: Handle) -> Handle {
-  choices = List.filled_by(5, _ => @near(handle, farthest: 64))
-  choices.min_by(choice => @gap_after(choice)) else panic("there are five choices")
+// Each fragment goes after the previous one.
+fn Session.typing(edit self, edits: Size) {
+  var cursor = @starting_handle()
+  for _ in 0..edits { cursor = @add(:after(cursor)) }
 }
 
-fn Session.gap_after(self, handle: Handle) -> Int {
-  span = @region.span(handle) else panic("a session only keeps handles that are in use")
-  next = @region.next(handle) else return @region.capacity() - span.end()
-  (@region.span(next)?.offset else panic("a neighbor has a span")) - span.end()
+fn Session.same_spot(edit self, edits: Size) {
+  spot = @starting_handle()
+  for _ in 0..edits { _ = @add(:after(spot)) }
 }
 
-fn Session.add(edit self, place: Place) -> Handle { @add_sized(place, @word_size()) }
-
-fn Session.add_sized(edit self, place: Place, size: Size) -> Handle {
-  handle = @region.insert(place, filler[..size])
-  @handles.push(handle)
-  @bytes_added += size
-  handle
+// Typing at 16 places in turn.
+fn Session.many_cursors(edit self, edits: Size) {
+  var cursors = List.filled_by(16, _ => @any_handle())
+  for n in 0..edits { cursors[n % 16] = @add(:after(cursors[n % 16])) }
 }
 
-fn Session.resize(edit self, handle: Handle, size: Size) {
-  @bytes_added += max(size - @size_of(handle), 0)
-  @region.resize(handle, size)
+// Each fragment goes on a random side of the previous one.
+fn Session.bisecting(edit self, edits: Size) {
+  var cursor = @starting_handle()
+  for _ in 0..edits { cursor = @add(@either_side(cursor)) }
 }
 
-// Each empty fragment counts as a byte added, as it does toward density.
-fn Session.crowd_with_empties(edit self, count: Size) {
-  kept = @handles.size
-  var cursor = @any_handle()
-  for _ in 0..=count { cursor = @add_sized(:after(cursor), 0) }
-  @bytes_added += count + 1
-  _ = @add_sized(:after(@handles[kept + count / 2]), 1)
-  for handle in @handles.split_off(kept) { @region.remove(handle) }
+// Each fragment goes within ten fragments of the previous one.
+fn Session.wandering(edit self, edits: Size) {
+  var cursor = @starting_handle()
+  for _ in 0..edits { cursor = @add(:after(@near(cursor))) }
+}
+
+fn Session.grow_one(edit self, edits: Size) {
+  grown = @starting_handle()
+  for _ in 0..edits { @resize(grown, @size_of(grown) + @word_size()) }
+}
+
+// Insertions, resizes, replacements and removals, anywhere.
+fn Session.mixed_edits(edit self, edits: Size) {
+  for _ in 0..edits { @edit_anywhere() }
 }
 
 fn Session.edit_anywhere(edit self) {
@@ -212,51 +118,151 @@ fn Session.edit_anywhere(edit self) {
   }
 }
 
-// Returns the row's last fragment.
-fn Session.edit_row(edit self, pattern: Pattern, previous: Handle) -> Handle {
-  start = match pattern {
-    :rows_to_end => @region.first() else panic("the document is never empty")
-    :rows_to_start => @back_from(@region.last() else panic("the document is never empty"))
-    else => @any_handle()
+// Scattered, from 8 bytes to 256 KiB, with each size half as common as the last.
+fn Session.mixed_sizes(edit self, edits: Size) {
+  for _ in 0..edits {
+    _ = @add_sized(:after(@any_handle()), (256 << 10) >> @rng.below(1 << 15).bit_width())
   }
-
-  if pattern is :rows_pasted {
-    fragments = List.filled_by(row_length, _ => filler[..@word_size()])
-    @handles.extend(@region.insert_all(:after(start), fragments))
-    @bytes_added += fragments.sum(fragment => fragment.size)
-    return @handles[@handles.size - 1]
-  }
-
-  row = @section_from(start, row_length)
-  @move(row, match pattern {
-    :rows_to_end => :last
-    :rows_to_start => :first
-    :rows_one_down => :after(@section_from(row.last, row_length + 1).last)
-    :rows_wandering => :after(@near(previous))
-    else => :after(@any_handle())
-  })
-
-  row.last
 }
 
-// The first fragment of the row that ends with this one.
-fn Session.back_from(self, last: Handle) -> Handle {
+// Single bytes at both ends of a fragment as big as the rest of the document.
+fn Session.beside_giant(edit self, edits: Size) {
+  giant = @starting_handle()
+  @resize(giant, @region.size)
+  for _ in 0..edits / 3 {
+    _ = @add_sized(:before(giant), 1)
+    _ = @add_sized(:after(giant), 1)
+    @resize(giant, @size_of(giant) + 1)
+  }
+}
+
+// Single bytes, in the midst of ever more empty fragments.
+fn Session.empties(edit self, edits: Size) {
+  var cursor = @starting_handle()
+  for n in 0..edits { cursor = @add_sized(@either_side(cursor), n % 2) }
+}
+
+// Fragments are added at the end, and removed from the start.
+fn Session.queue(edit self, edits: Size) {
+  @handles.clear()
+  for _ in 0..edits / 2 {
+    _ = @add(:last)
+    @region.remove(@first())
+  }
+}
+
+// Like bisecting, with only a few fragments at a time, in a nearly empty region.
+fn Session.roomy(edit self, edits: Size) {
+  self = Session { region: Region.new(500_000), rng: @rng }
+  var cursor = @add(:first)
+  for _ in 0..edits / 2 {
+    cursor = @add(@either_side(cursor))
+    if @handles.size > 8 { @region.remove(@handles.remove(0)) }
+  }
+}
+
+// Like wandering, with single bytes.
+fn Session.keystrokes(edit self, edits: Size) {
+  var cursor = @starting_handle()
+  for _ in 0..edits { cursor = @add_sized(:after(@near(cursor)), 1) }
+}
+
+// Single bytes, in the tightest of five gaps near a wandering cursor.
+fn Session.tightest(edit self, edits: Size) {
+  var cursor = @starting_handle()
+  for _ in 0..edits { cursor = @add_sized(:after(@tightest_near(cursor)), 1) }
+}
+
+// The edits stray too far for a run to carry its room along, but not far enough to spread out.
+fn Session.tightest_near(edit self, handle: Handle) -> Handle {
+  choices = List.filled_by(5, _ => @near(handle, farthest: 64))
+  choices.min_by(choice => @gap_after(choice)) else panic("there are five choices")
+}
+
+// A crowd of empty fragments gets one byte in its midst, and is then removed.
+fn Session.placeholders(edit self, edits: Size) {
+  for _ in 0..10 { @crowd_with_empties(edits / 20) }
+}
+
+// Each empty fragment counts as a byte added, as it does toward density.
+fn Session.crowd_with_empties(edit self, count: Size) {
+  kept = @handles.size
+  var cursor = @any_handle()
+  for _ in 0..=count { cursor = @add_sized(:after(cursor), 0) }
+  @bytes_added += count + 1
+  _ = @add_sized(:after(@handles[kept + count / 2]), 1)
+  for handle in @handles.split_off(kept) { @region.remove(handle) }
+}
+
+// In the rest, each fragment that's moved or inserted counts as an edit. A chapter is shorter than
+// this in a small document, where it's a tenth of the whole.
+const row_length = 3
+const chapter_length = 1000
+
+fn Session.rows_to_end(edit self, edits: Size) {
+  for _ in 0..edits / row_length { @move(@section_from(@first(), row_length), :last) }
+}
+
+fn Session.rows_to_start(edit self, edits: Size) {
+  for _ in 0..edits / row_length { @move(@last_row(), :first) }
+}
+
+fn Session.last_row(self) -> Section {
+  last = @last()
   var first = last
   for _ in 1..row_length { first = @region.previous(first) else break }
-  first
-}
-
-// It's shorter than that if the document ends first.
-fn Session.section_from(self, first: Handle, length: Size) -> Section {
-  var last = first
-  for _ in 1..length { last = @region.next(last) else break }
   Section { first, last }
 }
 
-// A moved section counts as bytes added. A place that falls inside it is just skipped.
-fn Session.move(edit self, section: Section, place: Place) {
-  @region.move_section(section, place) catch PlaceInsideSection(_) { return }
-  @bytes_added += @region.measure(section).size
+fn Session.rows_anywhere(edit self, edits: Size) {
+  for _ in 0..edits / row_length { @move(@any_row(), :after(@any_handle())) }
+}
+
+fn Session.any_row(edit self) -> Section { @section_from(@any_handle(), row_length) }
+
+// Any row changes places with the next.
+fn Session.rows_one_down(edit self, edits: Size) {
+  for _ in 0..edits / row_length {
+    row = @any_row()
+    @move(row, :after(@section_from(row.last, row_length + 1).last))
+  }
+}
+
+// Any row moves to within ten fragments of the previous one.
+fn Session.rows_wandering(edit self, edits: Size) {
+  var cursor = @starting_handle()
+  for _ in 0..edits / row_length {
+    row = @any_row()
+    @move(row, :after(@near(cursor)))
+    cursor = row.last
+  }
+}
+
+// New rows are inserted, each in one call, after any fragment.
+fn Session.rows_pasted(edit self, edits: Size) {
+  for _ in 0..edits / row_length {
+    place: Place = :after(@any_handle())
+    fragments = List.filled_by(row_length, _ => filler[..@word_size()])
+    @handles.extend(@region.insert_all(place, fragments))
+    @bytes_added += fragments.sum(fragment => fragment.size)
+  }
+}
+
+fn Session.chapters(edit self, edits: Size) {
+  for _ in 0..edits.ceil_div(@fragments_per_chapter()) { _ = @move_any_chapter() }
+}
+
+// After each move, one in ten of the chapter's fragments grows.
+fn Session.chapters_edited(edit self, edits: Size) {
+  for _ in 0..edits.ceil_div(@fragments_per_chapter()) { @grow_some_of(@move_any_chapter()) }
+}
+
+fn Session.fragments_per_chapter(self) -> Size { min(chapter_length, @region.count.ceil_div(10)) }
+
+fn Session.move_any_chapter(edit self) -> Section {
+  chapter = @section_from(@any_handle(), @fragments_per_chapter())
+  @move(chapter, :after(@any_handle()))
+  chapter
 }
 
 fn Session.grow_some_of(edit self, section: Section) {
