@@ -1,5 +1,6 @@
 // Times each pattern of edits, and counts what it copies. The argument is the number of edits.
 
+import ./columns { Columns }
 import ./patterns { Pattern, Session }
 
 const default_edits = 1_000_000
@@ -12,17 +13,14 @@ fn edits_wanted() -> Size? {
   }
 }
 
-fn print_row(name: Str, cells: [Text]) {
-  Console.print(name.pad_end(16) + cells.map(cell => cell.pad_start(14)).join(""))
-}
-
 fn main() -> u8 {
   edits = edits_wanted() else {
     Log.line("usage: bench [EDITS]")
     return 2
   }
 
-  print_row("pattern", ["moves/byte", "copies/byte", "ns/edit", "fragments", "sweep MB/s"])
+  columns = Columns { name_width: 16, cell_width: 14 }
+  columns.print_row("pattern", ["moves/byte", "copies/byte", "ns/edit", "fragments", "sweep MB/s"])
   for pattern in Pattern.all {
     var session = Session.new()
     started = Clock.monotonic()
@@ -31,7 +29,7 @@ fn main() -> u8 {
     document = session.region.to_bytes()
     swept = Clock.monotonic()
 
-    print_row(pattern.name, [
+    columns.print_row(pattern.name, [
       session.moves_per_byte().to_fixed(1),
       session.copies_per_byte().to_fixed(1),
       ((edited - started).float_seconds() * 1e9 / F64(edits)).to_fixed(0),

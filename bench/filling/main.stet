@@ -1,13 +1,11 @@
 // Times filling a page's slots in each order, and counts what it copies.
 
+import ../columns { Columns }
 import ./template { Filling, Method, Order, Template }
 
-fn print_row(name: Str, cells: [Text]) {
-  Console.print(name.pad_end(44) + cells.map(cell => cell.pad_start(18)).join(""))
-}
-
 fn main() {
-  print_row("ns/edit (copies/byte)", Order.all.map(order => "{order.name}"))
+  columns = Columns { name_width: 44, cell_width: 18 }
+  columns.print_row("ns/edit (copies/byte)", Order.all.map(order => "{order.name}"))
   for template in [
     Template { slots: 1_000_000, filled_size: 200 },
     Template { slots: 1_000_000, slot_size: 32, filled_size: 100 },
@@ -17,7 +15,7 @@ fn main() {
   ] {
     markup = template.markup.join("")
     for method in Method.all {
-      print_row(
+      columns.print_row(
         "{template.slots} {markup}[{template.slot_size} to {template.filled_size}] {method.name}",
         Order.all.map(order => measure(template, order, method)),
       )

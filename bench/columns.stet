@@ -1,0 +1,7 @@
+// Lines up the rows that a benchmark prints.
+
+pub data Columns { name_width: Size, cell_width: Size }
+
+pub fn Columns.print_row(self, name: Str, cells: [Text]) {
+  Console.print(name.pad_end(@name_width) + cells.map(cell => cell.pad_start(@cell_width)).join(""))
+}
