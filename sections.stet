@@ -34,16 +34,12 @@ pub fn Region.measure(self, section: Section) -> Extent fails NoSuchFragment | B
     result.count == end - start and result.size == joined(@contents(), start, end).size
   }
 
-  bounds = @bounds_of(section)
-  var at = bounds.left, count = 0, size = 0
-  while at != bounds.last {
-    invariant @directory.position(at) == start + count - 1 and 0 <= count <= end - start
+  var count = 0, size = 0
+  for at in @walk(section) {
+    invariant _rest.covers(@directory, start + count, end) and 0 <= count
     invariant size == layout.size_of(@spans(), start, start + count)
-    decreases end - start - count
 
-    proof directory.cursors_are_unique(@directory, at, bounds.last)
     proof layout.sizes_fit(@spans(), start, start + count + 1)
-    at = @directory.next(at)
     count += 1
     size += @directory.size(at)
   }
@@ -71,14 +67,9 @@ pub fn Region.sweep_section<E>(self, section: Section, write: fn([u8]) fails E)
   claim before emit(_, _) { not emit failed _ } except [write]
   claim fails == (not @has_section(section) or emit failed _) except [write]
 
-  bounds = @bounds_of(section)
-  var at = bounds.left
-  while at != bounds.last {
-    invariant @directory.position(at) == start + emit.calls.size - 1 < end
-    decreases end - @directory.position(at)
+  for at in @walk(section) {
+    invariant _rest.covers(@directory, start + emit.calls.size, end)
 
-    proof directory.cursors_are_unique(@directory, at, bounds.last)
-    at = @directory.next(at)
     span = @directory.span(at)
     prefetch_past(span, @bytes)
     emit(@bytes[span.offset..span.end()], write)
@@ -97,16 +88,14 @@ pub fn Region.section_bytes(self, section: Section) -> List<u8>
   claim (fails BackwardSection) == @is_backward(section)
   claim if succeeds { result == joined(@contents(), start, end) }
 
-  bounds = @bounds_of(section)
-  var at = bounds.left, output = List<u8>()
+  var output = List<u8>()
   output.reserve(@measure(section).size)
-  while at != bounds.last {
-    invariant start - 1 <= @directory.position(at) < end
-    invariant output == joined(@contents(), start, @directory.position(at) + 1)
-    decreases end - @directory.position(at)
+  for at in @walk(section) {
+    spec k = @directory.position(_rest.left) + 1
 
-    proof directory.cursors_are_unique(@directory, at, bounds.last)
-    at = @directory.next(at)
+    invariant start <= k and _rest.covers(@directory, k, end)
+    invariant output == joined(@contents(), start, k)
+
     span = @directory.span(at)
     prefetch_past(span, @bytes)
     output.extend(@bytes[span.offset..span.end()])
@@ -201,13 +190,13 @@ pub fn Region.move_section(edit self, section: Section, place: Place)
   }
 
   left = @left_of(place)
-  bounds = @bounds_of(section)
-  proof directory.cursors_are_unique(@directory, left, bounds.left)
-  proof directory.cursors_are_unique(@directory, left, bounds.last)
-  if left == bounds.left or left == bounds.last { return }
+  walk = @walk(section)
+  proof directory.cursors_are_unique(@directory, left, walk.left)
+  proof directory.cursors_are_unique(@directory, left, walk.last)
+  if left == walk.left or left == walk.last { return }
 
   // Offsets can't tell where an empty fragment is, short of walking all the way to it.
-  handles = @handles_in(bounds)
+  handles = @handles_in(walk)
   if @directory.handle(left) is some(neighbor) and handles.has(neighbor) {
     fail PlaceInsideSection {}
   }
@@ -239,7 +228,7 @@ pub fn Region.remove_section(edit self, section: Section) fails NoSuchFragment |
     }
   }
 
-  handles = @handles_in(@bounds_of(section))
+  handles = @handles_in(@walk(section))
   for _done, handle in handles {
     invariant @has_cut(start, start + _done, old self) and @label() == (old self).label()
     invariant every n in 0.._done { @has_retired(handles[n]) }
@@ -249,18 +238,28 @@ pub fn Region.remove_section(edit self, section: Section) fails NoSuchFragment |
   }
 }
 
-// A section has the entries after `left`, up to and including `last`.
-data Bounds { left: Cursor, last: Cursor }
+// Goes through a section's entries, which are those after `left`, up to and including `last`.
+type Walk { directory: read Directory, left: Cursor, last: Cursor }
+  claim @directory.holds(@left) and @directory.holds(@last)
+  claim @directory.position(@left) <= @directory.position(@last)
 
-fn Region.bounds_of(self, section: Section) -> Bounds {
+Walk is Iterator {
+  inline fn next(edit self) -> Cursor? {
+    proof directory.cursors_are_unique(@directory, @left, @last)
+    if @left == @last { return none }
+    @left = @directory.next(@left)
+    @left
+  }
+}
+
+fn Region.walk(self, section: Section) -> Walk {
   claim never panics
   claim terminates
   claim (fails NoSuchFragment) == not @has_ends(section)
   claim (fails BackwardSection) == @is_backward(section)
   claim if succeeds {
     1 <= @start(section) < @end(section) <= @count + 1
-      and @directory.position(result.left) == @start(section) - 1
-      and @directory.position(result.last) == @end(section) - 1
+      and result.covers(@directory, @start(section), @end(section))
   }
 
   first = @directory.find(section.first) else fail NoSuchFragment {}
@@ -268,26 +267,23 @@ fn Region.bounds_of(self, section: Section) -> Bounds {
   prove @handles()[@directory.position(first)] == section.first
   prove @handles()[@directory.position(last)] == section.last
   if not @directory.is_in_order(first, last) { fail BackwardSection {} }
-  Bounds { left: @directory.previous(first), last }
+  Walk { directory: @directory, left: @directory.previous(first), last }
 }
 
-fn Region.handles_in(self, bounds: Bounds) -> List<Handle> {
-  spec start = @directory.position(bounds.left) + 1
-  spec end = @directory.position(bounds.last) + 1
-  proved require 1 <= start < end <= @count + 1
+inline fn Region.handles_in(self, walk: Walk) -> List<Handle> {
+  spec start = @directory.position(walk.left) + 1
+  spec end = @directory.position(walk.last) + 1
+  proved require 1 <= start < end <= @count + 1 and walk.covers(@directory, start, end)
 
   claim never panics
   claim terminates
   claim listed(result) == @handles()[start..end]
 
-  var at = bounds.left, handles = List<Handle>()
-  while at != bounds.last {
-    invariant @directory.position(at) == start + handles.size - 1 < end
+  var handles = List<Handle>()
+  for at in walk {
+    invariant _rest.covers(@directory, start + handles.size, end)
     invariant every n, handle in handles { @handles()[start + n] == handle }
-    decreases end - @directory.position(at)
 
-    proof directory.cursors_are_unique(@directory, at, bounds.last)
-    at = @directory.next(at)
     handles.push(@directory.handle(at) else panic("a section has no markers"))
   }
 
@@ -425,6 +421,13 @@ pub spec fn Region.has_section(self, section: Section) -> Bool {
 pub spec fn Region.start(self, section: Section) -> Int { @position(section.first) }
 
 pub spec fn Region.end(self, section: Section) -> Int { @position(section.last) + 1 }
+
+// The walk has the entries at the positions in `start..end` left.
+spec fn Walk.covers(self, owner: Directory, start: Int, end: Int) -> Bool {
+  identical(@directory, owner)
+    and owner.position(@left) == start - 1
+    and owner.position(@last) == end - 1
+}
 
 // Since `before`, the fragments at the positions in `start..end` have gone, and nothing else has
 // changed.
