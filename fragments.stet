@@ -331,11 +331,8 @@ pub simd fn Region.remove(edit self, handle: Handle) fails NoSuchFragment {
   claim @bytes == old @bytes and @last_window == old @last_window
   claim @bytes_moved == old @bytes_moved and @bytes_copied == old @bytes_copied
 
-  at = @locate(handle)
-  @count -= 1
-  @size -= @directory.size(at)
-  @directory.remove(at)
-  prove contents_of(@directory.spans(), @bytes) == (old self).contents().without(k)
+  _ = @take_out(@locate(handle))
+  @directory.retire(handle)
 }
 
 // Removes every fragment, and resets the counts of copying. Later edits go as they would in a new
@@ -438,6 +435,24 @@ inline fn Region.gap_after(self, left: Cursor) -> Span {
   proved require 0 <= @directory.position(left) <= @count
 
   @directory.between(left, @directory.next(left))
+}
+
+// Takes a fragment out of the document, and returns its size. Its handle is left loose, to be
+// retired or put down somewhere else.
+inline fn Region.take_out(edit self, at: Cursor) -> Size {
+  spec k = (old @directory).position(at)
+  proved require 1 <= k <= @count
+
+  claim never panics
+  claim @has_cut(k, k + 1, old self) and result == (old self).contents()[k].size
+  claim (old self).handles()[k] is some(taken) and @directory.has_loosened(taken, old @directory)
+
+  size = @directory.size(at)
+  @count -= 1
+  @size -= size
+  @directory.take_out(at)
+  prove contents_of(@directory.spans(), @bytes) == (old self).contents().without(k)
+  size
 }
 
 // Gives a fragment new contents, at an offset where they fit between its neighbors.

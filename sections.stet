@@ -317,30 +317,13 @@ fn Region.lift(edit self, handles: [Handle], saved: [u8]) -> List<[u8]> {
     prove @handles()[start] == handle
     proof @is_only_at(handle, start)
     proof layout.joined_in_two(contents, start, start + _done + 1, end)
-    size = @take_out(handle)
+    at = @directory.find(handle) else panic("a section's handle has lost its fragment")
+    size = @take_out(at)
     fragments.push(saved[filled..filled + size])
     filled += size
   }
 
   fragments
-}
-
-// Returns the fragment's size.
-inline fn Region.take_out(edit self, handle: Handle) -> Size {
-  spec k = (old self).position(handle)
-  proved require @handles().has(handle)
-
-  claim never panics
-  claim @has_cut(k, k + 1, old self) and @directory.has_loosened(handle, old @directory)
-  claim result == (old self).contents()[k].size
-
-  at = @directory.find(handle) else panic("a section's handle has lost its fragment")
-  size = @directory.size(at)
-  @count -= 1
-  @size -= size
-  @directory.take_out(at)
-  prove contents_of(@directory.spans(), @bytes) == (old self).contents().without(k)
-  size
 }
 
 // Makes room after `left` for all the fragments at once, and puts them there under their handles,

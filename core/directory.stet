@@ -154,7 +154,7 @@ inline fn Directory.release_all(edit self, page: Page) {
     }
 
     entry = page.get(row)
-    if entry.slot >= marker_count { @release(entry) }
+    if entry.slot >= marker_count { @release(entry.slot, entry.generation) }
   }
 }
 
@@ -785,35 +785,30 @@ fn Directory.add_page(edit self) -> u32 {
   id
 }
 
-// Removes an entry, which can't be a marker.
-pub inline fn Directory.remove(edit self, at: Cursor) {
-  spec k = (old self).position(at)
-  proved require @is_valid() and 0 < @position(at) < @spans().size - 1
+// Gives up a loose handle for good, so that its slot can give out the next.
+pub inline fn Directory.retire(edit self, handle: Handle) {
+  proved require @is_valid() and @is_loose(handle) and @idle_slots() > 0
 
   claim never panics
-  claim @is_valid()
-  claim @spans() == (old self).spans().without(k) and @handles() == (old self).handles().without(k)
-  claim if (old self).handles()[k] is some(removed) { not @may_issue(removed) }
+  claim @keeps_cursors(old self) and not @may_issue(handle)
   claim every other: Handle {
-    if @may_issue(other) { (old self).may_issue(other) }
+    if @may_issue(other) {
+      (old self).may_issue(other) or (handle.leads_to(other) and other != handle)
+    }
   }
 
-  entry = @pages[at.page].get(at.index)
-  @take_out(at)
-  @release(entry)
-  @model = proof_only(@model.with_vacancy(entry.slot, entry.generation + 1))
+  @release(handle.slot, handle.generation)
+  @model = proof_only(@model.with_vacancy(handle.slot, handle.generation + 1))
 }
 
-// Makes a removed entry's slot spare, unless it has run out of generations.
-inline fn Directory.release(edit self, entry: Entry) {
-  proved require entry.slot >= marker_count
+// Makes a slot spare, unless it has run out of generations. `generation` is the last that it gave.
+inline fn Directory.release(edit self, slot: u32, generation: u32) {
+  proved require slot >= marker_count
 
-  if entry.generation < last_generation {
-    @spares.push(Spare { slot: entry.slot, generation: entry.generation + 1 })
-  }
+  if generation < last_generation { @spares.push(Spare { slot, generation: generation + 1 }) }
 }
 
-// Removes an entry, which can't be a marker, and leaves its handle loose, to be put back elsewhere.
+// Removes an entry, which can't be a marker, and leaves its handle loose.
 pub inline fn Directory.take_out(edit self, at: Cursor) {
   spec k = (old self).position(at)
   proved require @is_valid() and 0 < @position(at) < @spans().size - 1

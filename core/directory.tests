@@ -65,7 +65,8 @@ test "entries keep their order over many pages" (seed: u8) {
 
 fn Directory.drop(edit self, edit model: List<Listed>, position: Size) -> Handle {
   listed = model.remove(position)
-  @remove(@cursor_of(listed))
+  @take_out(@cursor_of(listed))
+  @retire(listed.handle)
   listed.handle
 }
 
