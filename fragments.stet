@@ -7,8 +7,9 @@
 
 pub module
 
-import ./core/arrival { Berth, Cargo, Credits, listed, owned, total_size, total_weight }
+import ./core/arrival { Berth, Cargo, listed, owned, total_size, total_weight }
 import ./core/copying
+import ./core/credit { Ledger }
 import ./core/crowding { Spot }
 import ./core/density
 import ./core/directory { Cursor, Directory, Stretch, lead_to, prefetch_past }
@@ -18,8 +19,7 @@ import ./core/layout {
 }
 import ./core/limits
 import ./core/page { cache_line }
-import ./core/runs { Runs }
-import ./core/window { Window }
+import ./core/window { Window, Work }
 
 part sections
 
@@ -47,7 +47,7 @@ pub type Region {
   // Scratch space for respacing.
   draft: List<u8> = [],
 
-  runs: Runs,
+  ledger: Ledger,
 
   // The number of fragments.
   pub readonly count: Size = 0,
@@ -91,7 +91,7 @@ pub fn Region.new(capacity: Size = 0, label: u32 = 0) -> Region {
   Region {
     bytes: List.filled(capacity, u8(0)),
     directory: Directory.new(limits.capacity(capacity), label),
-    runs: Runs.new(),
+    ledger: Ledger.new(),
   }
 }
 
@@ -187,20 +187,15 @@ pub simd fn Region.insert(edit self, place: Place, contents: [u8]) -> Handle fai
   }
 
   left = @left_of(place)
-
-  // The new fragment takes over its neighbors' credit, so that credit follows a run of insertions.
-  left_credit = @directory.replace_credit(left, 0)
-  right_credit = @directory.replace_credit(@directory.next(left), 0)
-  credit = density.earn(left_credit, Int(right_credit) + contents.size)
-  @runs.earn(contents.size)
-  unspent = @make_room(left, contents.size, credit)
+  takeover = @ledger.earn_by_arriving(edit @directory, left, contents.size)
+  unspent = @make_room(left, contents.size, takeover.credit)
 
   spec roomy = self
   proof if contents.size > spot.gap().size and @last_window is some(chosen) {
     spot.window_has_gaps(chosen, @spans())
   }
 
-  span = placed(@gap_after(left), contents.size, keep_left: left_credit >= right_credit)
+  span = placed(@gap_after(left), contents.size, keep_left: takeover.keeps_left())
   handle = @directory.insert_after(left, span, unspent)
   copying.write(edit @bytes[span.offset..span.end()], contents)
   proof layout.insert_keeps_others(roomy.spans(), k, span, roomy.bytes, @bytes)
@@ -242,7 +237,6 @@ pub simd fn Region.resize(edit self, handle: Handle, size: Size) fails NoSuchFra
   growth = size - @directory.size(at)
   spec var roomy = self
   if growth > 0 {
-    @runs.earn(growth)
     @make_room_to_grow(at, growth, needed: growth)
     spec roomy = self
     proof if growth > spot.gap().size and @last_window is some(chosen) {
@@ -296,7 +290,6 @@ pub simd fn Region.replace(edit self, handle: Handle, contents: [u8]) fails NoSu
   @directory.focus(at)
   previous = @directory.previous(at)
   growth = contents.size - @directory.size(at)
-  @runs.earn(max(growth, 0))
   var offset = @directory.offset(at)
   if growth > @gap_after(at).size {
     // The old contents aren't worth moving. Emptying the fragment also joins its two gaps.
@@ -309,6 +302,8 @@ pub simd fn Region.replace(edit self, handle: Handle, contents: [u8]) fails NoSu
       spot.window_has_gaps(chosen, @spans())
       spot.may_be_filled(chosen, @spans(), Span { offset, size: contents.size })
     }
+  } else {
+    @ledger.earn_in_place(max(growth, 0))
   }
 
   @rewrite(at, offset, contents)
@@ -353,7 +348,7 @@ pub fn Region.clear(edit self) {
   }
 
   @directory.clear()
-  @runs = Runs.new()
+  @ledger = Ledger.new()
   @count = 0
   @size = 0
   @bytes_moved = 0
@@ -498,6 +493,7 @@ simd fn Region.respace(edit self, left: Cursor, needed: Size, credit: u32) -> u3
   claim before limits.too_much_copying() { (old self).nears_copying_limit() }
   claim terminates
   claim @has_room_at(spot, old self) and @has_respaced(spot, @spans(), old self)
+  claim result <= credit
 
   crowded = Window.around(@directory, @bytes, left, limits.capacity(needed))
   if not crowded.is_sparse_enough(@directory) {
@@ -506,12 +502,14 @@ simd fn Region.respace(edit self, left: Cursor, needed: Size, credit: u32) -> u3
   }
 
   span = crowded.span(@directory)
-  var unspent = credit
   right = @directory.next(left)
-  @runs.arrive(@directory.offset(right))
-  extra = @runs.buy_extra_room(edit unspent, crowded.load, span.size, @bytes.size)
-  work = crowded.respace(edit @directory, edit @bytes, edit @draft, extra)
-  @runs.settle(@directory.offset(right))
+  offset = @directory.offset(right)
+  var unspent = credit, work = Work { moved: 0, copied: 0 }
+  @ledger.with_extra_room(edit unspent, offset, crowded.load, span.size, @bytes.size, extra => {
+    work = crowded.respace(edit @directory, edit @bytes, edit @draft, extra)
+    @directory.offset(right)
+  })
+
   limits.add(edit @bytes_moved, work.moved)
   limits.add(edit @bytes_copied, work.copied)
   @last_window = span
@@ -531,7 +529,8 @@ inline fn Region.make_room_to_grow(edit self, at: Cursor, growth: Size, needed: 
   claim terminates
   claim @has_made_room(spot, old self)
 
-  unspent = @make_room(at, needed, density.earn(@directory.credit(at), growth))
+  credit = @ledger.earn_by_growing(@directory.credit(at), growth)
+  unspent = @make_room(at, needed, credit)
   _ = @directory.replace_credit(at, unspent)
 }
 

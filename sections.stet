@@ -356,12 +356,9 @@ fn put_down(edit region: Region, left: Cursor, handles: [Handle], fragments: [[u
 
   prove total_weight(fragments) <= total_size(fragments) + fragments.size
   cargo = Cargo.of(fragments)
-  left_credit = region.directory.replace_credit(left, 0)
-  right_credit = region.directory.replace_credit(region.directory.next(left), 0)
-  var credit = density.earn(left_credit, Int(right_credit) + cargo.size)
-  region.runs.earn(cargo.size)
+  var takeover = region.ledger.earn_by_arriving(edit region.directory, left, cargo.size)
   if region.gap_after(left).size < cargo.size {
-    credit = region.respace(left, cargo.weight, credit)
+    takeover.credit = region.respace(left, cargo.weight, takeover.credit)
   }
 
   spec roomy = region
@@ -370,9 +367,8 @@ fn put_down(edit region: Region, left: Cursor, handles: [Handle], fragments: [[u
     spot.window_has_gaps(chosen, region.spans())
   }
 
-  berth = Berth.new(cargo, region.gap_after(left), keep_left: left_credit >= right_credit)
-  credits = Credits.new(credit, left_credit, right_credit)
-  berth.fill(edit region.directory, edit region.bytes, left, handles, fragments, credits)
+  berth = Berth.new(cargo, region.gap_after(left), keep_left: takeover.keeps_left())
+  berth.fill(edit region.directory, edit region.bytes, left, handles, fragments, takeover.shares())
   prove cut(region.directory.spans(), k, k + fragments.size) == roomy.spans()
   proof layout.contents_fit(region.directory.spans(), region.bytes)
   region.count += fragments.size

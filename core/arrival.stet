@@ -1,6 +1,7 @@
 // Lays out fragments that arrive together in one gap, whether they're new or have been moved.
 
 import ./copying
+import ./credit { Shares }
 import ./density { weight }
 import ./directory { Cursor, Directory, Handle, Span, lead_to }
 import ./layout { contents_of, cut, differ_only_in, end_of, inserted, is_layout, spliced }
@@ -52,20 +53,6 @@ fn Berth.padding_before(self, halves: Size) -> Size {
   Int(i128(@padding) * halves / (2 * @cargo.weight))
 }
 
-// The credit that the first and the last of the fragments get.
-pub data Credits { first: u32, last: u32 }
-
-// Credit follows a run of arrivals, so it goes to the end where the next is expected. That's the
-// one away from the neighbor that had more, or both if there's no telling.
-pub fn Credits.new(credit: u32, left_had: u32, right_had: u32) -> Credits {
-  first = if left_had > right_had { 0 } else if left_had < right_had { credit } else { credit / 2 }
-  Credits { first, last: credit - first }
-}
-
-fn Credits.at(self, n: Size, count: Size) -> u32 {
-  density.earn(if n == 0 { @first } else { 0 }, if n == count - 1 { @last } else { 0 })
-}
-
 // Writes the fragments into the berth, and gives their loose handles entries after `left`.
 pub simd fn Berth.fill(
   self,
@@ -74,7 +61,7 @@ pub simd fn Berth.fill(
   left: Cursor,
   handles: [Handle],
   fragments: [[u8]],
-  credits: Credits,
+  shares: Shares,
 ) {
   spec before = (old directory).spans()
   spec k = (old directory).position(left) + 1
@@ -124,7 +111,7 @@ pub simd fn Berth.fill(
     spec (spans_before, bytes_before) = (directory.spans(), bytes)
     padding = @padding_before(2 * preceding + weight(fragment.size))
     span = Span { offset: @offset + filled + padding, size: fragment.size }
-    at = directory.put_after(at, handles[n], span, credits.at(n, fragments.size))
+    at = directory.put_after(at, handles[n], span, shares.at(n, fragments.size))
     copying.write(edit bytes[span.offset..span.end()], fragment)
     proof layout.insert_keeps_others(spans_before, k + n, span, bytes_before, bytes)
     filled += fragment.size

@@ -41,30 +41,6 @@ pub data Load { before: Size, needed: Size, after: Size }
 
 pub fn Load.total(self) -> Int { @before + @needed + @after }
 
-// Edits tend to come where the last ones did, and an even spread would soon have that spot crowded
-// again. So bytes that are added earn credit, which buys extra room at their spot. Credit is spent
-// when it's used, so a wrong guess costs no more than adding a few times as many bytes would have.
-const room_per_credit = 4
-
-// Credit only steers spacing, so any that doesn't fit is simply not earned.
-pub fn earn(credit: u32, bytes: Size) -> u32 { u32(min(credit + bytes, u32.max_value())) }
-
-// How many of a window's free bytes this much credit can set aside.
-pub inline fn extra_room(credit: u32, load: Load, width: Size) -> Size {
-  require load.total() <= width
-
-  // The rest of the window keeps a quarter of its free bytes, or else half as many as its load.
-  claim 4 * result <= 3 * (width - load.total())
-    or width - load.total() - result >= load.total() / 2
-  claim price(result, load) <= credit
-
-  free = width - load.total()
-  min(room_per_credit * Int(credit), max(free * 3 / 4, free - load.total() / 2))
-}
-
-// The harm of extra room is in packing the other fragments closer, so it's limited by their weight.
-pub fn price(extra: Size, load: Load) -> Size { min(extra, load.total()).ceil_div(room_per_credit) }
-
 // How far past the crowded spot its extra room goes, in bytes of weight. If it's negative, the room
 // goes before the spot.
 pub type Lead = Int where -longest_lead <= it <= longest_lead

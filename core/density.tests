@@ -33,25 +33,6 @@ test "extra room goes to the spot, and the rest is shared as usual" {
   expect spread.offset(0, 10) == 5 and spread.offset(10, 30) == 35 and spread.offset(40, 40) == 190
 }
 
-// Returns the extra room, and the credit that's left.
-fn purchase(credit: u32, width: Size) -> (Size, Int) {
-  load = Load { before: 40, needed: 20, after: 40 }
-  extra = extra_room(credit, load, width)
-  (extra, credit - price(extra, load))
-}
-
-test purchase {
-  0, 200         => (0, 0)
-  10, 200        => (40, 0)
-  1000, 200      => (75, 981)
-  1000, 10_000   => (4000, 975)
-
-  // The rest of a window that's mostly gaps keeps just half its load.
-  10_000, 10_000 => (9850, 9975)
-}
-
-expect earn(5, 7) == 12 and earn(5, 1 << 40) == u32.max_value()
-
 test "a huge window is spread without overflow" {
   huge = 1 << 54
   spread = Spread.new(Load { before: 0, needed: huge, after: huge }, no_extra, 4 * huge)

@@ -14,7 +14,7 @@ const slots_per_line = cache_line / 4
 
 pub type Index = Int where 0 <= it < page_size
 
-// The credit is for bytes that were added here lately (see density.stet).
+// The credit is for bytes that were added here lately (see credit.stet).
 pub data Entry { span: u64, slot: u32, generation: u32 = 0, credit: u32 = 0 }
 
 // Rows that aren't in use have slot 0, which no handle has.
