@@ -8,17 +8,17 @@
 pub module
 
 import ./core/arrival { Berth, Cargo, listed, owned, total_size, total_weight }
+import ./core/cache { cache_line, prefetch_past }
 import ./core/copying
 import ./core/credit { Ledger }
 import ./core/crowding { Spot }
 import ./core/density
-import ./core/directory { Cursor, Directory, Stretch, lead_to, prefetch_past }
+import ./core/directory { Cursor, Directory, Stretch, lead_to }
 import ./core/joining
 import ./core/layout {
   bytes_at, contents_of, cut, differ_only_in, end_of, inserted, is_layout, joined, spliced,
 }
 import ./core/limits
-import ./core/page { cache_line }
 import ./core/window { Window, Work }
 
 part sections
@@ -373,7 +373,7 @@ pub fn Region.sweep<E>(self, write: fn([u8]) fails E) fails E {
     invariant @directory.progress(sweep) == emit.calls.size + 1
     decreases @count + 1 - @directory.progress(sweep)
 
-    prefetch_past(span, @bytes)
+    prefetch_past(span.offset, @bytes)
     emit(@bytes[span.offset..span.end()], write)
   }
 }

@@ -71,7 +71,7 @@ pub fn Region.sweep_section<E>(self, section: Section, write: fn([u8]) fails E)
     invariant _rest.covers(@directory, start + emit.calls.size, end)
 
     span = @directory.span(at)
-    prefetch_past(span, @bytes)
+    prefetch_past(span.offset, @bytes)
     emit(@bytes[span.offset..span.end()], write)
   }
 }
@@ -97,7 +97,7 @@ pub fn Region.section_bytes(self, section: Section) -> List<u8>
     invariant output == joined(@contents(), start, k)
 
     span = @directory.span(at)
-    prefetch_past(span, @bytes)
+    prefetch_past(span.offset, @bytes)
     output.extend(@bytes[span.offset..span.end()])
   }
 

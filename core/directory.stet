@@ -6,7 +6,7 @@
 
 import ./layout { inserted, size_of, with_offset }
 import ./limits
-import ./page { Entry, Index, Page, cache_line, page_size }
+import ./page { Entry, Index, Page, page_size }
 
 part directory_model
 
@@ -470,8 +470,7 @@ pub fn Directory.total_size(self, stretch: Stretch) -> Int {
   }
 }
 
-// How far ahead of a sweep the region's bytes and the directory's pages are fetched into the cache.
-const bytes_ahead = 4096
+// How many pages ahead of a sweep are fetched into the cache.
 const pages_ahead = 6
 
 // A pass over a stretch. It has rows `index..end` of its page left, and has fetched up to `ahead`.
@@ -537,13 +536,6 @@ pub inline fn Directory.advance(self, edit sweep: Sweep) -> Span? {
   proof pages_are_apart(self, -1, sweep.page)
   sweep.index += 1
   @span(Cursor { page: sweep.page, index: sweep.index - 1 })
-}
-
-// Starts fetching the bytes that a sweep will reach soon after this span's.
-pub inline fn prefetch_past(span: Span, bytes: [u8]) {
-  for line in 0..3 {
-    bytes.prefetch(span.offset + bytes_ahead + line * cache_line)
-  }
 }
 
 // Adds an entry after `left`, which can't be the end marker.

@@ -1,10 +1,10 @@
 // Joins a region's fragments into one run of bytes.
 
 import parallel
+import ./cache { cache_line, prefetch_past }
 import ./copying { block_size }
-import ./directory { Directory, Stretch, prefetch_past }
+import ./directory { Directory, Stretch }
 import ./layout { contents_of, is_layout, joined }
-import ./page { cache_line }
 
 // A stretch of this many pages is long enough to be worth handing to another core.
 pub const pages_per_stretch = 512
@@ -29,7 +29,7 @@ pub simd fn join(directory: Directory, stretch: Stretch, bytes: [u8], edit outpu
     decreases directory.end(stretch) - directory.progress(sweep)
 
     proof layout.joined_in_two(contents, start, directory.progress(sweep), directory.end(stretch))
-    prefetch_past(span, bytes)
+    prefetch_past(span.offset, bytes)
     output.prefetch(filled + fetch_distance)
     output.prefetch(filled + fetch_distance + cache_line)
     if filled + block_size <= output.size and span.offset + block_size <= bytes.size {

@@ -5,10 +5,10 @@
 // the part that matters, whose length the processor can't predict.
 
 import masks
+import ./cache { cache_line }
 
 pub const page_size = 32
 
-pub const cache_line = 64
 const spans_per_line = cache_line / 8
 const slots_per_line = cache_line / 4
 

@@ -3,6 +3,7 @@
 // Windows are centered on the spot, and not aligned to powers of two as in the usual packed memory
 // array. A long fragment would straddle aligned ones, and could be moved for a few bytes' sake.
 
+import ./cache { cache_line }
 import ./copying { block_size }
 import ./crowding { Spot, reach_at }
 import ./density { Extra, Load, NarrowSpread, Plan, Spread, weight }
@@ -12,7 +13,6 @@ import ./layout {
   moves_only_between, weight_of, weight_of_one,
 }
 import ./limits
-import ./page { cache_line }
 
 part window_model
 
