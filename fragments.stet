@@ -558,9 +558,9 @@ fn placed(gap: Span, size: Size, keep_left: Bool) -> Span {
 
   claim gap.offset <= result.offset and result.end() <= gap.end() and result.size == size
 
-  spare = gap.size - size
-  margin = min(spare, size) / 2
-  Span { offset: gap.offset + if keep_left { margin } else { spare - margin }, size }
+  slack = gap.size - size
+  margin = min(slack, size) / 2
+  Span { offset: gap.offset + if keep_left { margin } else { slack - margin }, size }
 }
 
 // The claims above are written in terms of these definitions, which are never compiled.

@@ -38,9 +38,9 @@ pub fn Berth.new(cargo: Cargo, gap: Span, keep_left: Bool) -> Berth {
   claim never panics
   claim result.cargo == cargo and result.is_inside(gap)
 
-  spare = gap.size - cargo.size
-  padding = min(spare, cargo.weight / 2)
-  Berth { cargo, offset: gap.offset + if keep_left { 0 } else { spare - padding }, padding }
+  slack = gap.size - cargo.size
+  padding = min(slack, cargo.weight / 2)
+  Berth { cargo, offset: gap.offset + if keep_left { 0 } else { slack - padding }, padding }
 }
 
 // Each fragment gets a share of the padding in proportion to its weight, half on each side. This

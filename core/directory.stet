@@ -10,7 +10,7 @@ import ./page { Entry, Index, Page, page_size }
 
 part directory_model
 
-// A page with no more entries than this is merged with a neighbor, if there's room to spare.
+// A page with no more entries than this is merged with a neighbor, if they fit in half a page.
 const thin_page = page_size / 4
 
 // A slot that gets this far is retired, since starting again at 0 would revive its old handles.
@@ -71,7 +71,7 @@ pub type Directory {
   // `slot_pages`, where neighbors are far apart and seldom in the cache.
   focused_page: u32 = 0,
 
-  vacant_pages: List<u32> = [],
+  unused_pages: List<u32> = [],
   spares: List<Spare> = [],
 
   model: ProofOnly<Model>,
@@ -127,7 +127,7 @@ pub fn Directory.clear(edit self) {
   @slot_pages[..marker_count].fill(0)
   @links.truncate(1)
   @links[0] = Link { count: marker_count, previous: 0, next: 0 }
-  @vacant_pages.clear()
+  @unused_pages.clear()
   @focused_page = 0
   @set_capacity(capacity)
 }
@@ -416,7 +416,7 @@ pub type Stretch { first: u32, end: u32 }
 
 pub fn Stretch.whole() -> Stretch { Stretch { first: 0, end: 0 } }
 
-pub fn Directory.page_count(self) -> Int { @links.size - @vacant_pages.size }
+pub fn Directory.page_count(self) -> Int { @links.size - @unused_pages.size }
 
 // Divides the ring into stretches of `page_count` pages. The last may have fewer.
 pub fn Directory.stretches(self, page_count: Size) -> List<Stretch> {
@@ -635,13 +635,13 @@ pub inline fn Directory.put_after(
   spec k = (old self).position(left) + 1
   proved require @holds(left) and @position(left) < @spans().size - 1
   proved require span.offset <= limits.max_capacity
-  proved require @is_loose(handle) and @idle_slots() > 0
+  proved require @is_loose(handle) and @loose_count() > 0
 
   claim never panics except [limits.too_many_fragments]
   claim @is_valid() and @label == old @label and @position(result) == k
   claim @spans() == inserted((old self).spans(), k, span)
   claim @handles() == inserted((old self).handles(), k, some(handle))
-  claim @idle_slots() == (old self).idle_slots() - 1
+  claim @loose_count() == (old self).loose_count() - 1
   claim every other: Handle {
     if (old self).is_loose(other) and not other.shares_slot(handle) { @is_loose(other) }
   }
@@ -664,7 +664,7 @@ pub inline fn Directory.put_after(
 
   spec added = Listing { slot: handle.slot, generation: handle.generation, span }
   @model = proof_only(@model.with_list(id, inserted(@list(), k, added)))
-  prove is_ring(@links, @model.starts) and are_vacant(@vacant_pages, @model.starts)
+  prove is_ring(@links, @model.starts) and are_unused(@unused_pages, @model.starts)
   prove are_tiled(@links, @model.starts, @list().size, -1)
   prove have_rows(@pages, @links, @model.starts, @list(), @slot_pages)
   prove lead_to_pages(@slot_pages, @links, @model.starts, @list())
@@ -682,15 +682,15 @@ simd fn Directory.relieve_page(edit self, at: Cursor) -> Cursor {
 
   (previous, next) = (@links[at.page].previous, @links[at.page].next)
   var id = at.page, index: Int = at.index
-  if next != 0 and @spare_rows(next) >= thin_page {
-    for _moved in 0..@spare_rows(next) / 2 {
+  if next != 0 and @free_rows(next) >= thin_page {
+    for _moved in 0..@free_rows(next) / 2 {
       invariant @has_passed(old self, id, next, _moved)
 
       @move_entry(@last_of(id), Cursor { page: next, index: 0 })
     }
-  } else if id != 0 and @spare_rows(previous) >= thin_page {
+  } else if id != 0 and @free_rows(previous) >= thin_page {
     (id, index) = (previous, index + @links[previous].count)
-    for _moved in 0..@spare_rows(previous) / 2 {
+    for _moved in 0..@free_rows(previous) / 2 {
       invariant @has_passed(old self, previous, at.page, -_moved)
 
       end = Cursor { page: previous, index: @links[previous].count }
@@ -736,13 +736,13 @@ inline fn Directory.move_entry(edit self, from: Cursor, to: Cursor) {
   @model = proof_only(
     if to.index == 0 { @model.with_start(to.page, k) } else { @model.with_start(from.page, k + 1) }
   )
-  prove is_ring(@links, @model.starts) and are_vacant(@vacant_pages, @model.starts)
+  prove is_ring(@links, @model.starts) and are_unused(@unused_pages, @model.starts)
   prove are_tiled(@links, @model.starts, @list().size, -1)
   prove lead_to_pages(@slot_pages, @links, @model.starts, @list())
   prove have_rows(@pages, @links, @model.starts, @list(), @slot_pages)
 }
 
-fn Directory.spare_rows(self, id: u32) -> Int { page_size - Int(@links[id].count) }
+fn Directory.free_rows(self, id: u32) -> Int { page_size - Int(@links[id].count) }
 
 // Moves the second half of a full page to a new page, which follows it.
 fn Directory.split(edit self, id: u32) {
@@ -754,14 +754,14 @@ fn Directory.split(edit self, id: u32) {
   claim @links[id].next != 0 and @links[id].count == @links[@links[id].next].count == page_size / 2
 
   next = @links[id].next
-  added = @vacant_pages.pop() else @add_page()
+  added = @unused_pages.pop() else @add_page()
   @link(id, added)
   @link(added, next)
   @transfer(id, page_size / 2, added)
   @model = proof_only(@model.with_start(added, @model.starts[id] + page_size / 2))
 }
 
-// Returns an empty page that's neither in the ring nor listed as vacant. It only makes a new one if
+// Returns an empty page that's neither in the ring nor listed as unused. It only makes a new one if
 // no cleared ones are left.
 fn Directory.add_page(edit self) -> u32 {
   proved require @is_valid()
@@ -779,7 +779,7 @@ fn Directory.add_page(edit self) -> u32 {
 
 // Gives up a loose handle for good, so that its slot can give out the next.
 pub inline fn Directory.retire(edit self, handle: Handle) {
-  proved require @is_valid() and @is_loose(handle) and @idle_slots() > 0
+  proved require @is_valid() and @is_loose(handle) and @loose_count() > 0
 
   claim never panics
   claim @keeps_cursors(old self) and not @may_issue(handle)
@@ -852,7 +852,7 @@ fn Directory.absorb_next(edit self, id: u32) {
   next = @links[id].next
   @transfer(next, 0, id)
   @link(id, @links[next].next)
-  @vacant_pages.push(next)
+  @unused_pages.push(next)
   @model = proof_only(@model.with_start(next, -1))
 }
 

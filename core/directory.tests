@@ -137,7 +137,7 @@ test "an entry that's put back elsewhere keeps its handle, and needs no other sl
   expect directory.slot_pages.size == marker_count + 100 and directory.spares.is_empty()
 }
 
-test "a vacant slot takes eight bytes" {
+test "a spare slot takes eight bytes" {
   var directory = Directory.new(0), model = List<Listed>()
   for offset in 0..1000 { directory.add(edit model, 0, offset) }
   for _ in 0..1000 { _ = directory.drop(edit model, 0) }
@@ -231,7 +231,7 @@ test "after any past, a document takes up just the pages that it would in a new 
     var new = Directory.new(0)
     reused.append(count, is_at_once)
     new.append(count, is_at_once)
-    expect reused.links == new.links and reused.vacant_pages == new.vacant_pages
+    expect reused.links == new.links and reused.unused_pages == new.unused_pages
   }
 }
 

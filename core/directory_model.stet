@@ -13,7 +13,7 @@ spec fn Listing.handle(self, label: u32) -> Handle? {
 pub spec fn Handle.belongs_to(self, label: u32) -> Bool { @label == label }
 
 // `list` has the entries in order, with the markers. `starts` has the position there of each page's
-// first entry, or -1 for a vacant page. `vacancies` has the next generation of each slot that's
+// first entry, or -1 for an unused page. `vacancies` has the next generation of each slot that's
 // spare or is waiting on a cleared page, so it stays the same when a page is reclaimed.
 spec data Model { list: List<Listing>, starts: List<Int>, vacancies: List<Int?> }
 
@@ -147,20 +147,20 @@ pub spec fn Directory.is_loose(self, handle: Handle) -> Bool {
 }
 
 // The number of slots that are loose.
-pub spec fn Directory.idle_slots(self) -> Int { taken_slots(@vacancies()) - @list().size }
+pub spec fn Directory.loose_count(self) -> Int { taken_slots(@vacancies()) - @list().size }
 
 spec fn taken_slots(vacancies: [Int?]) -> Int { vacancies.count(vacancy => vacancy is none) }
 
 // Each of the handles can be given an entry.
 pub spec fn Directory.has_loose(self, handles: [Handle]) -> Bool {
-  handles.size <= @idle_slots() and every n, handle in handles {
+  handles.size <= @loose_count() and every n, handle in handles {
     @is_loose(handle) and every m in 0..n { not handles[m].shares_slot(handle) }
   }
 }
 
 // Since `before`, the handle has become loose, and those that were loose still are.
 pub spec fn Directory.has_loosened(self, handle: Handle, before: Directory) -> Bool {
-  @is_loose(handle) and @idle_slots() == before.idle_slots() + 1 and every other: Handle {
+  @is_loose(handle) and @loose_count() == before.loose_count() + 1 and every other: Handle {
     if before.is_loose(other) { @is_loose(other) and not other.shares_slot(handle) }
   }
 }
@@ -186,7 +186,7 @@ spec fn Directory.is_valid_but_for(self, emptied: Int) -> Bool {
     and @vacancies().size == @slot_pages.size <= 1 << 32
     and is_ring(@links, starts)
     and are_tiled(@links, starts, list.size, emptied)
-    and are_vacant(@vacant_pages, starts)
+    and are_unused(@unused_pages, starts)
     and have_rows(@pages, @links, starts, list, @slot_pages)
     and lead_to_pages(@slot_pages, @links, starts, list)
     and have_long_sizes(@long_sizes, list)
@@ -239,7 +239,7 @@ spec fn are_tiled(links: [Link], starts: [Int], total: Int, emptied: Int) -> Boo
   }
 }
 
-spec fn are_vacant(ids: [u32], starts: [Int]) -> Bool {
+spec fn are_unused(ids: [u32], starts: [Int]) -> Bool {
   opaque
 
   every n, id in ids {

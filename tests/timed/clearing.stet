@@ -142,7 +142,7 @@ fn time_clearing(edit page: Region) -> Duration {
   taken
 }
 
-// Removing the fragments first leaves the directory with vacant pages and spare slots to carry
+// Removing the fragments first leaves the directory with unused pages and spare slots to carry
 // over.
 fn check_memory(removes_first: Bool) {
   var page = Region.new(), capacity = 0, memory = 0
