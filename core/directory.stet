@@ -45,7 +45,7 @@ pub type Cursor { page: u32, index: Index }
 pub Cursor is Equal
 
 // A page's place in the ring, and its number of entries. No page in the ring is empty.
-type Link { count: u32, previous: u32, next: u32 }
+type Link { count: u32 = 0, previous: u32 = 0, next: u32 = 0 }
 
 // The first and last entries are markers of no size, for the two ends of the region, so every
 // fragment has a neighbor on each side. They have the first two slots, and no handles.
@@ -56,9 +56,6 @@ pub type Directory {
   // nothing finds, until their room or their slots are needed.
   pages: List<Page>,
   links: List<Link>,
-
-  // Clearing needs page 0 for the markers, so its old entries wait here until a slot is needed.
-  first_cleared: Page? = none,
 
   // The page that has each slot's entry, or last had it.
   slot_pages: List<u32>,
@@ -79,6 +76,25 @@ pub type Directory {
 
 const marker_count = 2
 
+// Copying this into a new directory is quicker than building a page there.
+const blank_page = Page {}
+
+// Puts the markers on page 0, which has to be blank, and makes it a ring of its own.
+inline fn Directory.lay_out_markers(edit self, capacity: Size) {
+  proved require capacity <= limits.max_capacity
+
+  edit page = @pages[0]
+  (page.slots[1], page.spans[1]) = (1, u64(capacity) << size_bits)
+  @links[0] = Link { count: marker_count, previous: 0, next: 0 }
+}
+
+// Clearing needs page 0 for the markers and can't allocate, so this page is kept out of the ring,
+// to take page 0's entries. It's then a cleared page like any other, until the next handle is
+// issued.
+const standby_page = 1
+
+fn Directory.has_standby_page(self) -> Bool { @links.size > standby_page }
+
 pub fn Directory.new(capacity: Size, label: u32 = 0) -> Directory {
   proved require capacity <= limits.max_capacity
 
@@ -87,14 +103,13 @@ pub fn Directory.new(capacity: Size, label: u32 = 0) -> Directory {
 
   var directory = Directory {
     label,
-    pages: [Page {}],
-    links: [Link { count: marker_count, previous: 0, next: 0 }],
+    pages: List.filled(standby_page + 1, blank_page),
+    links: List.filled(standby_page + 1, Link {}),
     slot_pages: List.filled(marker_count, u32(0)),
-    model: proof_only(Model.of_markers([none, none])),
+    model: proof_only(Model { ..Model.of_markers(capacity, [none, none]), starts: [0, -1] }),
   }
 
-  directory.pages[0].slots[1] = 1
-  directory.set_capacity(capacity)
+  directory.lay_out_markers(capacity)
   directory
 }
 
@@ -116,20 +131,18 @@ pub fn Directory.clear(edit self) {
   capacity = @capacity()
   prove @list()[0].slot + @list()[@list().size - 1].slot == 1
   prove @vacancies()[0] is none and @vacancies()[1] is none
-  @model = proof_only(Model.of_markers(vacated(@vacancies(), @list())))
+  @model = proof_only(Model.of_markers(capacity, vacated(@vacancies(), @list())))
   prove @vacancies()[0] is none and @vacancies()[1] is none
   proof markers_are_counted(@vacancies())
 
-  // If the last clearing's entries are still waiting, no fragment has been added since.
-  if @first_cleared is none { @first_cleared = @pages[0] }
+  // Without a standby page, no handle has been issued since the last clearing.
+  if @has_standby_page() { @pages[standby_page] = @pages[0] }
   @pages[0] = Page {}
-  @pages[0].slots[1] = 1
   @slot_pages[..marker_count].fill(0)
   @links.truncate(1)
-  @links[0] = Link { count: marker_count, previous: 0, next: 0 }
+  @lay_out_markers(capacity)
   @unused_pages.clear()
   @focused_page = 0
-  @set_capacity(capacity)
 }
 
 // Empties a page whose entries have been cleared, and releases their slots.
@@ -138,24 +151,17 @@ fn Directory.reclaim(edit self, id: Size) {
   claim never panics
   claim @is_valid() and @pages == (old @pages).with_item_at(id, Page {})
 
-  @release_all(replace(edit @pages[id], Page {}))
-}
-
-inline fn Directory.release_all(edit self, page: Page) {
-  proved require are_spare(@spares, @vacancies()) and is_waiting(page, @spares, @vacancies())
-  claim never panics
-  claim are_spare(@spares, @vacancies())
-  claim every spare in @spares { (old @spares).has(spare) or page.slots.has(spare.slot) }
-
   for row in 0..page_size {
     invariant are_spare(@spares, @vacancies())
     invariant every spare in @spares {
-      (old @spares).has(spare) or page.slots[..row].has(spare.slot)
+      (old @spares).has(spare) or @pages[id].slots[..row].has(spare.slot)
     }
 
-    entry = page.get(row)
+    entry = @pages[id].get(row)
     if entry.slot >= marker_count { @release(entry.slot, entry.generation) }
   }
+
+  @pages[id] = Page {}
 }
 
 pub fn Directory.start_marker(self) -> Cursor {
@@ -416,7 +422,10 @@ pub type Stretch { first: u32, end: u32 }
 
 pub fn Stretch.whole() -> Stretch { Stretch { first: 0, end: 0 } }
 
-pub fn Directory.page_count(self) -> Int { @links.size - @unused_pages.size }
+// The number of pages in the ring.
+pub fn Directory.page_count(self) -> Int {
+  @links.size - @unused_pages.size - Int(@has_standby_page())
+}
 
 // Divides the ring into stretches of `page_count` pages. The last may have fewer.
 pub fn Directory.stretches(self, page_count: Size) -> List<Stretch> {
@@ -573,8 +582,8 @@ fn Directory.issue(edit self) -> Handle {
     if @may_issue(other) or result.leads_to(other) { (old self).may_issue(other) }
   }
 
-  if @first_cleared is not none { @reclaim_first() }
-  if @spares.is_empty() and @links.size < @pages.size { @reclaim_slots() }
+  if not @has_standby_page() { _ = @add_page() }
+  if @spares.is_empty() and @links.size < @pages.size { @drop_cleared_pages() }
   if @spares.pop() is some(spare) {
     @model = proof_only(@model.with_vacancy(spare.slot, none))
     return Handle { slot: spare.slot, generation: spare.generation, label: @label }
@@ -586,17 +595,9 @@ fn Directory.issue(edit self) -> Handle {
   Handle { slot, generation: 0, label: @label }
 }
 
-fn Directory.reclaim_first(edit self) {
-  proved require @is_valid()
-  claim never panics
-  claim @keeps_cursors(old self) and @vacancies() == (old self).vacancies()
-
-  if @first_cleared.take() is some(page) { @release_all(page) }
-}
-
 // Drops cleared pages from the end, until there's a spare slot or they run out. Many may be empty,
 // and dropping them means that no later document has to pass over them again.
-fn Directory.reclaim_slots(edit self) {
+fn Directory.drop_cleared_pages(edit self) {
   proved require @is_valid()
   claim never panics
   claim terminates
@@ -772,7 +773,7 @@ fn Directory.add_page(edit self) -> u32 {
 
   id = limits.next_id(@links.size)
   if id < @pages.size { @reclaim(id) } else { @pages.push(Page {}) }
-  @links.push(Link { count: 0, previous: 0, next: 0 })
+  @links.push(Link {})
   @model = proof_only(Model { ..@model, starts: @model.starts + [-1] })
   id
 }

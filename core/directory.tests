@@ -4,6 +4,9 @@ import random
 // The tests tell entries apart by their offsets, which mean nothing to a Directory.
 data Listed { handle: Handle, offset: Size }
 
+// The pages that take memory, apart from the standby page.
+fn Directory.kept_pages(self) -> Int { max(@pages.size - 1, 1) }
+
 fn Directory.add(edit self, edit model: List<Listed>, position: Size, offset: Size) {
   left = if position == 0 { @start_marker() } else { @cursor_of(model[position - 1]) }
   handle = @insert_after(left, Span { offset, size: 0 })
@@ -40,7 +43,7 @@ test "a full page takes an entry at any position" {
   var directory = Directory.new(0), model = List<Listed>()
   for offset in 0..page_size - marker_count { directory.add(edit model, offset, offset) }
   directory.add(edit model, each(0..=page_size - marker_count), 99)
-  expect directory.pages.size == 2
+  expect directory.kept_pages() == 2
   expect_same(directory, model)
 }
 
@@ -53,7 +56,7 @@ test "a full page shares its entries with a neighbor, instead of splitting" {
 
   expect directory.links.any(link => link.count == page_size)
   directory.add(edit model, each(0..=page_size * 3 / 2 - marker_count), 99)
-  expect directory.pages.size == 2
+  expect directory.kept_pages() == 2
   expect_same(directory, model)
 }
 
@@ -113,7 +116,7 @@ test "a steady turnover needs no more memory" {
   }
 
   expect_same(directory, model)
-  expect directory.slot_pages.size == marker_count + 101 and directory.pages.size <= 8
+  expect directory.slot_pages.size == marker_count + 101 and directory.kept_pages() <= 8
 }
 
 fn Directory.relocate(edit self, edit model: List<Listed>, from: Size, to: Size) {
@@ -180,7 +183,7 @@ test "cleared handles find nothing, and their slots and pages are used again" (s
       directory.add(edit model, rng.below(model.size + 1), offset)
       most_entries = max(most_entries, model.size)
       most_pages = max(most_pages, directory.page_count())
-      most_kept = max(most_kept, directory.pages.size)
+      most_kept = max(most_kept, directory.kept_pages())
     }
 
     for _ in 0..rng.below(model.size + 1) { gone.push(directory.drop(edit model, 0)) }
@@ -202,6 +205,16 @@ test "clearing twice in a row loses none of the first page's slots" {
   for offset in 0..10 { directory.add(edit model, offset, offset) }
   expect gone.all(handle => directory.find(handle) is none)
   expect directory.slot_pages.size == marker_count + 10
+}
+
+test "the standby page stays empty, so clearing never overwrites an entry" (seed: u16) {
+  set_time_limit(120s)
+  var rng = random.new(seed), directory = Directory.new(0), model = List<Listed>()
+  for _ in 0..8 {
+    directory.churn(edit model, edit rng)
+    expect model.is_empty() or directory.links[standby_page] == Link {}
+    expect not directory.unused_pages.has(standby_page)
+  }
 }
 
 // Adds, removes or moves a run of entries, or clears them all.
@@ -231,7 +244,10 @@ test "after any past, a document takes up just the pages that it would in a new 
     var new = Directory.new(0)
     reused.append(count, is_at_once)
     new.append(count, is_at_once)
-    expect reused.links == new.links and reused.unused_pages == new.unused_pages
+
+    // An empty document issues no handle, so it leaves the standby page among the cleared ones.
+    expect reused.links == (if count == 0 { new.links[..standby_page] } else { new.links[..] })
+    expect reused.unused_pages == new.unused_pages
   }
 }
 

@@ -13,8 +13,8 @@ spec fn Listing.handle(self, label: u32) -> Handle? {
 pub spec fn Handle.belongs_to(self, label: u32) -> Bool { @label == label }
 
 // `list` has the entries in order, with the markers. `starts` has the position there of each page's
-// first entry, or -1 for an unused page. `vacancies` has the next generation of each slot that's
-// spare or is waiting on a cleared page, so it stays the same when a page is reclaimed.
+// first entry, or -1 if it's out of the ring. `vacancies` has the next generation of each slot
+// that's spare or is waiting on a cleared page, so it stays the same when a page is reclaimed.
 spec data Model { list: List<Listing>, starts: List<Int>, vacancies: List<Int?> }
 
 spec fn Model.with_span(self, k: Int, span: Span) -> Model {
@@ -47,10 +47,11 @@ spec fn Model.with_vacancy(self, slot: Int, generation: Int?) -> Model {
   Model { ..self, vacancies: @vacancies.with_item_at(slot, generation) }
 }
 
-// The model of a directory that has only its markers, before its capacity is set.
-spec fn Model.of_markers(vacancies: [Int?]) -> Model {
-  marker = Listing { slot: 0, generation: 0, span: Span { offset: 0, size: 0 } }
-  Model { list: [marker, Listing { ..marker, slot: 1 }], starts: [0], vacancies }
+// The model of a directory that has only its markers.
+spec fn Model.of_markers(capacity: Size, vacancies: [Int?]) -> Model {
+  start = Listing { slot: 0, generation: 0, span: Span { offset: 0, size: 0 } }
+  end = Listing { slot: 1, generation: 0, span: Span { offset: capacity, size: 0 } }
+  Model { list: [start, end], starts: [0], vacancies }
 }
 
 // The vacancies once every fragment in the list has gone.
@@ -195,9 +196,6 @@ spec fn Directory.is_valid_but_for(self, emptied: Int) -> Bool {
     and are_spare(@spares, @vacancies())
     and are_cleared(@pages, @links.size, @slot_pages, @vacancies())
     and are_unreclaimed(@links.size, @pages, @spares)
-    and if @first_cleared is some(page) {
-      is_waiting(page, @spares, @vacancies()) and led_to_first(page, @slot_pages)
-    }
 }
 
 // The pages that are in use are linked to each other, both ways.
@@ -332,7 +330,8 @@ spec fn are_spare(spares: [Spare], vacancies: [Int?]) -> Bool {
   }
 }
 
-// On the pages from `first` on, each fragment's slot is vacant, and is in no other row.
+// On the pages from `first` on, each fragment's slot is vacant, and is in no other row. Those
+// on the standby page still lead to page 0.
 spec fn are_cleared(pages: [Page], first: Int, slot_pages: [u32], vacancies: [Int?]) -> Bool {
   opaque
 
@@ -343,7 +342,7 @@ spec fn are_cleared(pages: [Page], first: Int, slot_pages: [u32], vacancies: [In
       slot = pages[id].slots[row]
       if slot >= marker_count {
         slot < slot_pages.size
-          and slot_pages[slot] == id
+          and max(slot_pages[slot], standby_page) == id
           and vacancies[slot] == pages[id].generations[row] + 1
           and every earlier in 0..row { pages[id].slots[earlier] != slot }
       }
@@ -361,31 +360,6 @@ spec fn are_unreclaimed(first: Int, pages: [Page], spares: [Spare]) -> Bool {
     every row in 0..page_size {
       every spare in spares { spare.slot != pages[id].slots[row] }
     }
-  }
-}
-
-// Each fragment's slot on the page is vacant, isn't spare yet, and is in no other row.
-spec fn is_waiting(page: Page, spares: [Spare], vacancies: [Int?]) -> Bool {
-  opaque
-
-  every row in 0..page_size {
-    slot = page.slots[row]
-    if slot >= marker_count {
-      slot < vacancies.size
-        and vacancies[slot] == page.generations[row] + 1
-        and (every spare in spares { spare.slot != slot })
-        and every earlier in 0..row { page.slots[earlier] != slot }
-    }
-  }
-}
-
-// The page was page 0, so its slots are on no other cleared page.
-spec fn led_to_first(page: Page, slot_pages: [u32]) -> Bool {
-  opaque
-
-  every row in 0..page_size {
-    slot = page.slots[row]
-    if slot >= marker_count { slot < slot_pages.size and slot_pages[slot] == 0 }
   }
 }
 
