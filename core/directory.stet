@@ -8,7 +8,7 @@ import ./layout { inserted, size_of, with_offset }
 import ./limits
 import ./page { Entry, Index, Page, page_size }
 
-part directory_model
+part directory/model, directory/spans, directory/sweeping
 
 // A page with no more entries than this is merged with a neighbor, if they fit in half a page.
 const thin_page = page_size / 4
@@ -27,17 +27,6 @@ pub Handle is Equal
 // Handle, since the label would take memory in every one.
 type Spare { slot: u32, generation: u32 }
   claim @slot >= marker_count
-
-// The bytes that a fragment occupies.
-pub data Span { offset: Size, size: Size }
-
-pub fn Span.end(self) -> Int { @offset + @size }
-
-// An entry packs its span into one word, with the size in the low 16 bits.
-const size_bits = 16
-
-// In an entry, this stands for any size that's at least as big.
-const long_size = (1 << size_bits) - 1
 
 // The position of an entry. It's only good until an entry is added or removed.
 pub type Cursor { page: u32, index: Index }
@@ -202,75 +191,6 @@ fn Directory.is_marker(self, at: Cursor) -> Bool { @slot(at) < marker_count }
 
 fn Directory.slot(self, at: Cursor) -> u32 { @pages[at.page].slots[at.index] }
 
-pub fn Directory.offset(self, at: Cursor) -> Size {
-  proved require @holds(at)
-  claim result == @spans()[@position(at)].offset
-
-  Int(@pages[at.page].spans[at.index] >> size_bits)
-}
-
-pub inline fn Directory.size(self, at: Cursor) -> Size {
-  proved require @holds(at)
-  claim result == @spans()[@position(at)].size
-
-  @span(at).size
-}
-
-pub inline fn Directory.span(self, at: Cursor) -> Span {
-  proved require @holds(at)
-  claim result == @spans()[@position(at)]
-
-  @unpack(@pages[at.page].spans[at.index], at)
-}
-
-inline fn Directory.unpack(self, packed: u64, at: Cursor) -> Span {
-  proved require @holds(at) and packed == @pages[at.page].spans[at.index]
-  claim result == @spans()[@position(at)]
-
-  size = Int(packed & long_size)
-  Span {
-    offset: Int(packed >> size_bits),
-    size: if size < long_size { size } else { @long_sizes[@slot(at)] },
-  }
-}
-
-pub fn Directory.set_offset(edit self, at: Cursor, offset: Size) {
-  proved require @holds(at)
-  proved require offset <= limits.max_capacity
-  claim never panics
-  claim @keeps_pages(old self)
-  claim @spans() == with_offset((old self).spans(), (old self).position(at), offset)
-
-  edit packed = @pages[at.page].spans[at.index]
-  packed = (u64(offset) << size_bits) | (packed & long_size)
-
-  spec k = @position(at)
-  @model = proof_only(@model.with_span(k, Span { offset, size: @list()[k].span.size }))
-}
-
-pub inline fn Directory.set_span(edit self, at: Cursor, span: Span) {
-  proved require @holds(at)
-  proved require span.offset <= limits.max_capacity
-  claim never panics
-  claim @keeps_pages(old self)
-  claim @spans() == (old self).spans().with_item_at((old self).position(at), span)
-
-  packed = @pack(span, @slot(at))
-  @pages[at.page].spans[at.index] = packed
-  @model = proof_only(@model.with_span(@position(at), span))
-}
-
-inline fn Directory.pack(edit self, span: Span, slot: u32) -> u64 {
-  claim result == packed_span(span)
-
-  if span.size >= long_size {
-    @long_sizes.grow_to(Int(slot) + 1, 0)
-    @long_sizes[slot] = span.size
-  }
-
-  (u64(span.offset) << size_bits) | u64(min(span.size, long_size))
-}
-
 pub fn Directory.credit(self, at: Cursor) -> u32 { @pages[at.page].credits[at.index] }
 
 // Returns the credit that the entry had.
@@ -279,18 +199,6 @@ pub inline fn Directory.replace_credit(edit self, at: Cursor, credit: u32) -> u3
   claim @keeps_pages(old self) and @spans() == (old self).spans()
 
   replace(edit @pages[at.page].credits[at.index], credit)
-}
-
-// The bytes from the end of one entry to the start of a later one.
-pub inline fn Directory.between(self, left: Cursor, right: Cursor) -> Span {
-  proved require @holds(left) and @holds(right)
-  proved require @position(left) < @position(right) and layout.is_ordered(@spans())
-  claim never panics
-  claim result.offset == @spans()[@position(left)].end()
-  claim result.offset + result.size == @spans()[@position(right)].offset
-
-  offset = @span(left).end()
-  Span { offset, size: @offset(right) - offset }
 }
 
 pub inline fn Directory.next(self, at: Cursor) -> Cursor {
@@ -377,174 +285,9 @@ pub inline fn Directory.handle(self, at: Cursor) -> Handle? {
   Handle { slot: @slot(at), generation: @pages[at.page].generations[at.index], label: @label }
 }
 
-// The spans that a walk has finished with, by which a closure's proof knows how far it has got.
-pub type Visited = ProofOnly<List<Span>>
-
-// Gives each entry between two others, in order, the offset that `place` returns for its span.
-pub inline fn Directory.move_each(
-  edit self,
-  left: Cursor,
-  right: Cursor,
-  edit done: Visited,
-  place: fn(Span) -> Int,
-) {
-  spec before = (old self).spans()
-  spec stop = (old self).position(right)
-  proved require @holds(left) and @holds(right) and @position(left) < stop
-  proved require done == before[..@position(left) + 1]
-
-  var id = left.page, first = left.index + 1
-  loop {
-    invariant @keeps_pages(old self) and @is_in_ring(id) and 0 <= first <= @links[id].count
-    invariant done.size == @model.starts[id] + first <= stop
-    invariant @spans() == done + before[done.size..]
-    decreases @list().size - @model.starts[id]
-
-    proof pages_are_apart(self, -1, id)
-    end = if id == right.page { right.index } else { Int(@links[id].count) }
-    prove first <= end and @model.starts[id] + end <= stop
-    for index in first..end {
-      invariant @keeps_pages(old self) and done.size == @model.starts[id] + index
-      invariant @spans() == done + before[done.size..]
-
-      at = Cursor { page: id, index }
-      @set_offset(at, place(@span(at)))
-      done = proof_only(done + [@spans()[done.size]])
-    }
-
-    if id == right.page { return }
-    (id, first) = (@links[id].next, 0)
-  }
-}
-
-// A run of pages, from `first` up to but not including `end`, which is 0 at the end of the ring.
-pub type Stretch { first: u32, end: u32 }
-
-pub fn Stretch.whole() -> Stretch { Stretch { first: 0, end: 0 } }
-
 // The number of pages in the ring.
 pub fn Directory.page_count(self) -> Int {
   @links.size - @unused_pages.size - Int(@has_standby_page())
-}
-
-// Divides the ring into stretches of `page_count` pages. The last may have fewer.
-pub fn Directory.stretches(self, page_count: Size) -> List<Stretch> {
-  proved require @is_valid() and page_count > 0
-  claim @has_chain(result) and result.last() is some(last) and @end(last) == @spans().size - 1
-
-  var stretches = List<Stretch>(), first: u32 = 0, id: u32 = 0, length = 0
-  loop {
-    invariant @is_in_ring(first) and @is_in_ring(id) and @model.starts[first] <= @model.starts[id]
-
-    // The stretches so far cover the ring up to `first`.
-    invariant @has_chain(stretches) and 0 <= length < page_count
-    invariant if stretches.last() is some(last) {
-      last.end == first and first != 0
-    } else {
-      first == 0
-    }
-
-    decreases @list().size - @model.starts[id]
-
-    id = @links[id].next
-    length += 1
-    if id == 0 or length == page_count {
-      stretches.push(Stretch { first, end: id })
-      (first, length) = (id, 0)
-    }
-
-    if id == 0 { return stretches }
-  }
-}
-
-pub fn Directory.total_size(self, stretch: Stretch) -> Int {
-  proved require @has_stretch(stretch) and layout.is_ordered(@spans())
-  claim result == size_of(@spans(), @start(stretch), @end(stretch))
-
-  // With so little to do for each entry, going a page at a time is quicker than `advance`.
-  var total = 0, sweep = @sweep(stretch)
-  loop {
-    invariant @is_sweeping(stretch, sweep)
-    invariant total == size_of(@spans(), @start(stretch), @progress(sweep))
-    decreases @list().size - @model.starts[sweep.page]
-
-    for index in sweep.index..sweep.end {
-      invariant total == size_of(@spans(), @start(stretch), @model.starts[sweep.page] + index)
-
-      proof layout.sizes_fit(@spans(), @start(stretch), @model.starts[sweep.page] + index + 1)
-      total += @size(Cursor { page: sweep.page, index })
-    }
-
-    sweep = @turn_page(sweep) else return total
-  }
-}
-
-// How many pages ahead of a sweep are fetched into the cache.
-const pages_ahead = 6
-
-// A pass over a stretch. It has rows `index..end` of its page left, and has fetched up to `ahead`.
-pub type Sweep { stretch: Stretch, page: u32, index: Int, end: Int, ahead: u32 }
-
-pub inline fn Directory.sweep(self, stretch: Stretch) -> Sweep {
-  proved require @has_stretch(stretch)
-  claim @is_sweeping(stretch, result) and @progress(result) == @start(stretch)
-
-  var ahead = stretch.first
-  for _ in 0..=pages_ahead { ahead = @links[ahead].next }
-  @enter_page(stretch, stretch.first, ahead)
-}
-
-inline fn Directory.enter_page(self, stretch: Stretch, id: u32, ahead: u32) -> Sweep {
-  @prefetch_spans(ahead)
-
-  // The rows leave out the markers.
-  link = @links[id]
-  Sweep { stretch, page: id, index: Int(id == 0), end: link.count - Int(link.next == 0), ahead }
-}
-
-// Returns none after the stretch's last page.
-inline fn Directory.turn_page(self, sweep: Sweep) -> Sweep? {
-  proved require @is_sweeping(sweep.stretch, sweep)
-
-  spec start = @model.starts[sweep.page]
-
-  claim if result is some(turned) {
-    @is_sweeping(sweep.stretch, turned)
-      and @progress(turned) == start + sweep.end
-      and @model.starts[turned.page] > start
-  } else {
-    @end(sweep.stretch) == start + sweep.end
-  }
-
-  proof pages_are_apart(self, -1, sweep.page)
-  next = @links[sweep.page].next
-  if next == sweep.stretch.end { return none }
-  @enter_page(sweep.stretch, next, @links[sweep.ahead].next)
-}
-
-// Returns the span of the stretch's next fragment, if it has any left.
-pub inline fn Directory.advance(self, edit sweep: Sweep) -> Span? {
-  spec stretch = old sweep.stretch
-  spec k = @progress(old sweep)
-  proved require @is_sweeping(stretch, sweep)
-
-  claim @is_sweeping(stretch, sweep)
-  claim if k < @end(stretch) {
-    result == @spans()[k] and @progress(sweep) == k + 1
-  } else {
-    result is none and @progress(sweep) == k
-  }
-
-  while sweep.index >= sweep.end {
-    invariant @is_sweeping(stretch, sweep) and @progress(sweep) == k
-    decreases @list().size - @model.starts[sweep.page]
-
-    sweep = try @turn_page(sweep)
-  }
-
-  proof pages_are_apart(self, -1, sweep.page)
-  sweep.index += 1
-  @span(Cursor { page: sweep.page, index: sweep.index - 1 })
 }
 
 // Adds an entry after `left`, which can't be the end marker.
