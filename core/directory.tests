@@ -147,7 +147,7 @@ test "a spare slot takes eight bytes" {
   expect try memory_size(directory.spares) == try memory_size(List.filled(1000, u64(0)))
 }
 
-test "a slot is retired before its generation can wrap around" {
+test "a slot goes out of use before its generation can wrap around" {
   var directory = Directory.new(0), model = List<Listed>()
   directory.add(edit model, 0, 0)
   first = directory.drop(edit model, 0)
@@ -261,7 +261,7 @@ fn Directory.append(edit self, count: Size, is_at_once: Bool) {
   }
 }
 
-test "clearing retires a slot that has run out of generations, on any page" {
+test "clearing never frees a slot that has run out of generations, on any page" {
   var directory = Directory.new(0), model = List<Listed>()
   for offset in 0..100 { directory.add(edit model, offset, offset) }
   position = each(0, 99)
