@@ -206,7 +206,6 @@ pub fn Region.move_section(edit self, section: Section, place: Place)
   saved = @section_bytes(section)
   fragments = @lift(handles, saved)
   prove total_size(fragments) == (old self).contents()[start..end].sum(contents => contents.size)
-  prove @size + total_size(fragments) == old @size
   prove @has_place(place) and @position_for(place) == target
   put_down(edit self, @left_of(place), handles, fragments)
 }
@@ -315,7 +314,6 @@ fn Region.lift(edit self, handles: [Handle], saved: [u8]) -> List<[u8]> {
     invariant @directory.has_loose(handles[.._done])
 
     prove @handles()[start] == handle
-    proof @is_only_at(handle, start)
     proof layout.joined_in_two(contents, start, start + _done + 1, end)
     at = @directory.find(handle) else panic("a section's handle has lost its fragment")
     size = @take_out(at)

@@ -286,6 +286,8 @@ simd fn Window.spread_over(
 
     invariant directory.keeps_pages(old directory) and respacing.left < k <= respacing.right
     invariant preceding == respacing.preceding(k)
+
+    // Of the fragments so far, those that go left have gone.
     invariant respacing.has_reached(k, respacing.right, directory.spans())
 
     // Each fragment has its own bytes, whether or not it has moved yet.
