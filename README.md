@@ -87,7 +87,7 @@ fn main() {
 | Call | What it does |
 |-|-|
 | `move_section(section, place)` | Moves a section to any place where you can insert. Its fragments keep their order, bytes and handles. Moving it to where it already is changes nothing. |
-| `insert_all(place, fragments)` | Adds several fragments, and returns their handles in order. Pass a list of texts as `texts.map(text => text.bytes)`. |
+| `insert_all(place, fragments)` | Adds several fragments, and returns their handles in order. An empty list changes nothing, but its place is still checked. Pass a list of texts as `texts.map(text => text.bytes)`. |
 | `remove_section(section)` | Removes a section's fragments. |
 | `measure(section)` | Returns its `count` and `size`, as an `Extent`. |
 | `sweep_section(section, write)`, `section_bytes(section)` | Stream its fragments out in order, or join them. |
@@ -252,3 +252,5 @@ The proofs assume that the standard library's parallel loop gives the same resul
 - **A region reuses the numbers that it tracks fragments by,** so it takes about 2^32 fragments at once to run out. core/directory.tests checks that, and core/limits.tests checks what each limit's panic says.
 
 tests/model.tests also checks the proved rules on running code, against a plain list, with fragments of up to a megabyte.
+
+To work on the package itself, start with AGENTS.md.
